@@ -1,0 +1,27 @@
+import codec
+
+fn hex_of(request: Request) -> Text { codec.hex(pack(request)) }
+
+test "a request is laid out as documented" {
+  io = Io { descriptor: 0x0a0b_0c0d, address: 0x1122_3344, size: 0x5566_7788 }
+  expect hex_of(Request { tag: 0x0102_0304_0506_0708, op: :write(io) })
+    == "030000000d0c0b0a" + "0807060504030201" + "4433221188776655" + "0000000000000000"
+  expect hex_of(Request { tag: 0, op: :nop }).starts_with("0000")
+  expect hex_of(Request { tag: 0, op: :read(io) }).starts_with("0100")
+  expect hex_of(Request { tag: 0, op: :read_exact(io) }).starts_with("0200")
+}
+
+test "an unknown opcode or flag isn't unpacked" {
+  var packed = pack(Request { tag: 1, op: :nop })
+  packed[each(0..4)] = 0x80
+  expect unpack(packed) is none
+}
+
+test "a batch holds its requests in order" (requests: List<Request>) {
+  var batch = Batch.of(requests)
+  expect batch.size() == requests.size
+  expect batch.packed.chunks(request_size).filter_map(packed => unpack(packed)) == requests
+
+  batch.clear()
+  expect batch.size() == 0
+}
