@@ -1,0 +1,57 @@
+type Few = Int where 1 <= it <= 7
+type Step = write(Few) | read(Few)
+
+test "bytes come out of a pipe as they went in" (capacity: Few, steps: List<Step>) {
+  var pipes = Pipes.new(), held = List<u8>(), written = 0
+  pipe = pipes.open(capacity)
+  for step in steps {
+    match step {
+      :write(size) => {
+        bytes = List.filled_by(size, i => u8.wrap(written + i))
+        fits = min(size, capacity - held.size)
+        expect pipes.write(pipe, bytes) == if fits == 0 { :would_block } else { :moved(fits) }
+        held.extend(bytes[..fits])
+        written += fits
+      }
+      :read(size) => {
+        var buffer = List.filled(size, u8(0))
+        found = min(size, held.size)
+        expect pipes.read(pipe, edit buffer)
+          == if found == 0 { :would_block } else { :moved(found) }
+        expect buffer[..found] == held[..found]
+        held.remove_range(0, found)
+      }
+    }
+  }
+}
+
+test "a closed pipe gives up what it holds, and then its memory" {
+  var pipes = Pipes.new(), buffer = [u8(0); 4]
+  pipe = pipes.open(4)
+  expect pipes.write(pipe, "ab") == :moved(2)
+  expect pipes.close(pipe) and not pipes.close(pipe)
+  expect pipes.write(pipe, "c") == :closed
+  expect pipes.read(pipe, edit buffer) == :moved(2) and buffer[..2] == "ab"
+  expect pipes.read(pipe, edit buffer) == :closed
+  expect pipes.pipes[pipe].buffer.is_empty()
+  expect pipes.open(4) != pipe
+}
+
+test "a descriptor that was never opened is refused" {
+  var pipes = Pipes.new(), buffer = [u8(0); 4]
+  expect pipes.read(0, edit buffer) == :bad_descriptor
+  expect pipes.write(0, "a") == :bad_descriptor
+  expect not pipes.close(0)
+}
+
+test "a pipe is reported once, and only after a call has blocked on it" {
+  var pipes = Pipes.new(), buffer = [u8(0); 4]
+  quiet = pipes.open(4)
+  watched = pipes.open(4)
+  expect pipes.read(watched, edit buffer) == :would_block
+  expect pipes.next_ready() is none
+
+  for pipe in [quiet, watched, watched] { _ = pipes.write(pipe, "a") }
+  expect pipes.next_ready() == watched
+  expect pipes.next_ready() is none
+}
