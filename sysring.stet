@@ -1,9 +1,15 @@
-// Batched asynchronous system calls for a simulated task.
+// Batched asynchronous system calls for a simulated task. The task hands the kernel a batch of
+// packed requests in one crossing. The kernel finishes what it can, parks the rest in a fixed pool,
+// and posts a completion for each, which the task collects without crossing again.
 
 pub module
 
-import ./engine/completions
-import ./engine/wire
+part scheduler
+
+import ./engine/completions { CompletionQueue }
+import ./engine/pool { Pending, Pool, Slot }
+import ./engine/queues { Queues }
+import ./engine/wire { request_size }
 
 pub type Io = wire.Io
 pub type Op = wire.Op
@@ -30,4 +36,115 @@ pub trait Devices {
   // as the answer might be different. A false alarm is harmless, but each event is reported only
   // once, so that the calls come to an end with none.
   next_ready(edit self) -> u32?
+}
+
+// Slots and addresses are 32 bits wide.
+pub type Capacity = Int where 1 <= it <= 1 << 32
+pub type MemorySize = Int where 0 <= it <= 1 << 32
+
+pub data Limits {
+  pool: Capacity,         // The most requests that can be pending at once.
+  completions: Capacity,  // The most that can be pending, or completed and not yet collected.
+  memory: MemorySize,     // The bytes of task memory, which holds every buffer.
+}
+
+// Why a batch was refused. None of it has run, and none of it will get a completion.
+pub type Refusal =
+  | malformed(Size)  // The request at this position is cut short, or has a field that's invalid.
+  | pool_full
+  | completions_full
+
+Refusal is Shown {
+  fn text(self) -> Text {
+    match self {
+      :malformed(position) => "request {position} of the batch is malformed"
+      :pool_full => "the batch doesn't fit in what's left of Limits.pool"
+      :completions_full => "the batch doesn't fit in what's left of Limits.completions"
+    }
+  }
+}
+
+pub data Counters {
+  crossings: Size = 0,  // Every entry into the kernel, even one that was refused.
+  refused_batches: Size = 0,
+  accepted: Size = 0,
+  parked: Size = 0,  // Accepted requests that were still pending when their batch had been run.
+  completed: Size = 0,
+}
+
+// Compares with making one system call for each request. It's negative if batching has cost more.
+pub fn Counters.crossings_saved(self) -> Int { @accepted - @crossings }
+
+// One task's connection to the kernel.
+pub type Ring<D: Devices + Owned> {
+  pub readonly devices: D,
+  pub readonly counters: Counters = Counters {},
+  task_memory: List<u8>,
+  completions: CompletionQueue,
+  pool: Pool,
+  blocked: Queues,  // The parked reads and writes, by wait_key.
+}
+
+// Sets aside all the memory that the ring will ever use.
+pub fn Ring.new(take devices: D, limits: Limits) -> Ring<D> {
+  Ring {
+    devices,
+    task_memory: List.filled(limits.memory, u8(0)),
+    completions: CompletionQueue.new(limits.completions),
+    pool: Pool.new(limits.pool),
+    blocked: Queues.new(limits.pool),
+  }
+}
+
+// The task's memory. Leave a buffer alone from when it's submitted until its completion.
+pub fn Ring.memory(self) -> edit [u8] { @task_memory[..] }
+
+// The number of requests that have been accepted and haven't completed.
+pub fn Ring.pending(self) -> Size { @pool.size }
+
+// The number of requests in the largest batch that would be accepted now.
+pub fn Ring.room(self) -> Size { min(@pool.room(), @completions.room()) }
+
+// Crosses into the kernel with a batch, such as a Batch's `packed`, which is accepted or refused as
+// a whole. Any request might have to wait, so there has to be room for all of them in the pool.
+pub fn Ring.submit(edit self, packed: [u8]) fails Refusal {
+  @counters.crossings += 1
+  count = @admit(packed) catch refusal {
+    @counters.refused_batches += 1
+    fail refusal
+  }
+
+  @run_batch(packed)
+  @counters.parked += @pending_since(@counters.accepted - count)
+}
+
+// Checks a batch, reserves a place for each of its completions, and returns how many there are.
+fn Ring.admit(edit self, packed: [u8]) -> Size fails Refusal {
+  if wire.first_malformed(packed) is some(position) { fail :malformed(position) }
+
+  count = packed.size / request_size
+  if count > @pool.room() { fail :pool_full }
+  if not @completions.reserve(count) { fail :completions_full }
+  count
+}
+
+// Counts the pending requests whose sequence number is at least the given one.
+fn Ring.pending_since(self, sequence: Int) -> Size {
+  var count = 0, next = @pool.newest
+  while next is some(slot) and @pool.at(slot).sequence >= sequence {
+    count += 1
+    next = @pool.older(slot)
+  }
+
+  count
+}
+
+// Takes the oldest completion. The queue is shared with the task, so this isn't a crossing.
+pub fn Ring.next_completion(edit self) -> Completion? { @completions.pop() }
+
+// Lets the outside world act on the devices, and then resumes the requests that this unblocked.
+pub fn Ring.interrupt<D: Devices + Owned, T: Owned>(edit self, event: fn(edit D) -> T) -> T {
+  answer = event(edit @devices)
+  @settle()
+  answer
 }

@@ -82,6 +82,22 @@ pub inline fn unpack(packed: [u8]) -> Request? {
 
 pub proof fn unpacks_as_packed(request: Request) { claim unpack(pack(request)) == request }
 
+// Returns the position of the first request that's cut short or can't be unpacked.
+pub fn first_malformed(batch: [u8]) -> Size? {
+  count = batch.size / request_size
+  for position in 0..count {
+    if unpack(packed_at(batch, position)) is none { return position }
+  }
+
+  if batch.size % request_size != 0 { count } else { none }
+}
+
+pub inline fn packed_at(batch: [u8], position: Size) -> [u8] {
+  require position < batch.size / request_size
+
+  batch[position * request_size..(position + 1) * request_size]
+}
+
 // Packed requests, ready to submit. Clear it and fill it again to reuse its memory.
 pub type Batch { pub readonly packed: List<u8> }
 

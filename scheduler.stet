@@ -1,0 +1,121 @@
+// The kernel's side of a ring: starting requests, parking them and completing them.
+//
+// A request that finishes during its own submission never enters the pool. Any other leaves it by
+// `retire`, which also takes it out of everything that could wake it. That's why it can complete
+// only once, whichever event gets to it first.
+
+part of sysring
+
+type Direction = reading | writing
+
+// A descriptor has one queue for its readers and another for its writers.
+fn wait_key(descriptor: u32, direction: Direction) -> u64 {
+  (u64(descriptor) << 1) | u64(Int(direction is :writing))
+}
+
+fn wait_key_of(op: Op) -> u64? {
+  match op {
+    :read(io) | :read_exact(io) => wait_key(io.descriptor, :reading)
+    :write(io) => wait_key(io.descriptor, :writing)
+    :nop => none
+  }
+}
+
+// Runs a batch that has been admitted.
+fn Ring.run_batch(edit self, packed: [u8]) {
+  for position in 0..packed.size / request_size {
+    request = wire.unpack(wire.packed_at(packed, position)) else panic("the batch was checked")
+    var pending = Pending { request, sequence: @counters.accepted }
+    @counters.accepted += 1
+
+    if @attempt(edit pending) is some(status) {
+      @post(pending, status)
+    } else {
+      @park(@pool.add(pending))
+    }
+  }
+
+  @settle()
+}
+
+// Starts a request. Returns how it ended, or none if it has to be parked.
+fn Ring.attempt(edit self, edit pending: Pending) -> Status? {
+  match pending.request.op {
+    :nop => :ok
+    :read(io) | :read_exact(io) => @attempt_io(edit pending, io, :reading)
+    :write(io) => @attempt_io(edit pending, io, :writing)
+  }
+}
+
+fn Ring.attempt_io(edit self, edit pending: Pending, io: Io, direction: Direction) -> Status? {
+  if Int(io.address) + io.size > @task_memory.size { return :bad_address }
+  if io.size == 0 { return :ok }
+
+  // To pass a request that's parked would mix its bytes with this one's.
+  if @blocked.first(wait_key(io.descriptor, direction)) is not none { return none }
+  transfer(edit @devices, edit @task_memory, edit pending)
+}
+
+// Moves what it can of a read's or a write's bytes. Returns how the request ended, or none if the
+// device would block.
+fn transfer<D: Devices>(edit devices: D, edit memory: [u8], edit pending: Pending) -> Status? {
+  op = pending.request.op
+  io = match op {
+    :read(io) | :read_exact(io) | :write(io) => io
+    :nop => panic("only reads and writes use a device")
+  }
+
+  loop {
+    edit rest = memory[Int(io.address) + pending.moved..Int(io.address) + io.size]
+    answer = if op is :write(_) {
+      devices.write(io.descriptor, rest)
+    } else {
+      devices.read(io.descriptor, edit rest)
+    }
+
+    match answer {
+      :moved(count) => {
+        if not 1 <= count <= rest.size { panic("a device reported an impossible count of bytes") }
+        pending.moved += u32(count)
+        if pending.moved == io.size or op is :read(_) { return :ok }
+      }
+      :would_block => return none
+      :closed => return :closed
+      :bad_descriptor => return :bad_descriptor
+      :io_error => return :io_error
+    }
+  }
+}
+
+// Has a request that can't finish yet wait for what it needs.
+fn Ring.park(edit self, slot: Slot) {
+  if wait_key_of(@pool.at(slot).request.op) is some(key) { @blocked.push(key, slot) }
+}
+
+// Does everything that can be done at this instant.
+fn Ring.settle(edit self) {
+  while @devices.next_ready() is some(descriptor) {
+    @resume(wait_key(descriptor, :reading))
+    @resume(wait_key(descriptor, :writing))
+  }
+}
+
+// Retries the requests in one queue, in order, until one of them blocks.
+fn Ring.resume(edit self, key: u64) {
+  while @blocked.first(key) is some(slot) {
+    status = transfer(edit @devices, edit @task_memory, edit @pool.at(slot)) else return
+    @retire(slot, status)
+  }
+}
+
+// Completes a request that's in the pool.
+fn Ring.retire(edit self, slot: Slot, status: Status) {
+  @post(@pool.at(slot), status)
+  @blocked.remove(slot)
+  @pool.remove(slot)
+}
+
+fn Ring.post(edit self, pending: Pending, status: Status) {
+  @completions.post(Completion { tag: pending.request.tag, status, moved: pending.moved })
+  @counters.completed += 1
+}

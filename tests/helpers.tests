@@ -1,0 +1,49 @@
+import sysring { Batch, Completion, Io, Limits, Request, Ring, Status }
+import ../pipes { Pipes }
+
+// Returns a ring with 64 bytes of memory, and pipes 0, 1 and 2, which hold 8 bytes each.
+pub fn small_ring(pool: Int = 8, completions: Int = 16) -> Ring<Pipes> {
+  var pipes = Pipes.new()
+  for _ in 0..3 { _ = pipes.open(8) }
+  Ring.new(pipes, Limits { pool, completions, memory: 64 })
+}
+
+pub fn nop(tag: u64) -> Request { Request { tag, op: :nop } }
+
+pub fn read_some(tag: u64, descriptor: u32, address: u32, size: u32) -> Request {
+  Request { tag, op: :read(Io { descriptor, address, size }) }
+}
+
+pub fn read_exact(tag: u64, descriptor: u32, address: u32, size: u32) -> Request {
+  Request { tag, op: :read_exact(Io { descriptor, address, size }) }
+}
+
+pub fn write(tag: u64, descriptor: u32, address: u32, size: u32) -> Request {
+  Request { tag, op: :write(Io { descriptor, address, size }) }
+}
+
+pub fn done(tag: u64, status: Status, moved: u32 = 0) -> Completion {
+  Completion { tag, status, moved }
+}
+
+pub fn submit(edit ring: Ring<Pipes>, requests: [Request]) {
+  ring.submit(Batch.of(requests).packed)
+}
+
+pub fn collect(edit ring: Ring<Pipes>) -> List<Completion> {
+  var completions = List<Completion>()
+  while ring.next_completion() is some(completion) { completions.push(completion) }
+  completions
+}
+
+// The outside world writes to a pipe.
+pub fn deliver(edit ring: Ring<Pipes>, descriptor: u32, bytes: [u8]) {
+  expect ring.interrupt((edit pipes) => pipes.write(descriptor, bytes)) == :moved(bytes.size)
+}
+
+// The outside world empties a pipe.
+pub fn receive(edit ring: Ring<Pipes>, descriptor: u32) -> Text {
+  var buffer = [u8(0); 8]
+  answer = ring.interrupt((edit pipes) => pipes.read(descriptor, edit buffer))
+  if answer is :moved(count) { buffer[..count].utf8_lossy() } else { "" }
+}

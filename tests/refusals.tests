@@ -1,0 +1,32 @@
+import sysring { Batch, Counters }
+import ./helpers { collect, deliver, done, nop, read_some, receive, small_ring, submit, write }
+
+test "parked requests and uncollected completions both use up completion space" {
+  var ring = small_ring(completions: 3)
+  submit(edit ring, [read_some(1, 0, 0, 1), nop(2)])
+  expect ring.room() == 1
+  expect submit(edit ring, [write(3, 1, 0, 1), nop(4)]) fails :completions_full
+  expect receive(edit ring, 1) == ""
+
+  submit(edit ring, [nop(5)])
+  deliver(edit ring, 0, "a")
+  expect submit(edit ring, [nop(6)]) fails :completions_full
+  expect collect(edit ring) == [done(2, :ok), done(5, :ok), done(1, :ok, 1)]
+  expect ring.room() == 3
+}
+
+test "a batch that might not fit in the pool is refused" {
+  var ring = small_ring(pool: 2)
+  submit(edit ring, [read_some(1, 0, 0, 1)])
+  expect submit(edit ring, [nop(2), nop(3)]) fails :pool_full
+  expect ring.counters == Counters { crossings: 2, refused_batches: 1, accepted: 1, parked: 1 }
+  expect ring.counters.crossings_saved() == -1
+}
+
+test "a malformed request stops the good ones before it from running" {
+  var ring = small_ring(), packed = Batch.of([write(1, 0, 0, 1), nop(2)]).packed
+  expect ring.submit(packed[..63]) fails :malformed(1)
+  packed[32] = 0xff
+  expect ring.submit(packed) fails :malformed(1)
+  expect collect(edit ring) == [] and receive(edit ring, 0) == "" and ring.room() == 8
+}
