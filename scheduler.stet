@@ -3,6 +3,9 @@
 // A request that finishes during its own submission never enters the pool. Any other leaves it by
 // `retire`, which also takes it out of everything that could wake it. That's why it can complete
 // only once, whichever event gets to it first.
+//
+// The pool keeps its requests in the order of submission, so a chain's requests are neighbors
+// there, and need no links of their own.
 
 part of sysring
 
@@ -23,19 +26,39 @@ fn wait_key_of(op: Op) -> u64? {
 
 // Runs a batch that has been admitted.
 fn Ring.run_batch(edit self, packed: [u8]) {
+  var is_chain_broken = false
   for position in 0..packed.size / request_size {
     request = wire.unpack(wire.packed_at(packed, position)) else panic("the batch was checked")
     var pending = Pending { request, sequence: @counters.accepted }
     @counters.accepted += 1
 
-    if @attempt(edit pending) is some(status) {
+    if is_chain_broken {
+      @post(pending, :canceled)
+      is_chain_broken = request.links_next
+    } else if @links_onward(@pool.newest) {
+      _ = @pool.add(pending)
+    } else if @attempt(edit pending) is some(status) {
       @post(pending, status)
+      is_chain_broken = request.links_next and status is not :ok
     } else {
       @park(@pool.add(pending))
     }
   }
 
   @settle()
+}
+
+// Whether there's a request in this slot that the next one has to wait for.
+fn Ring.links_onward(self, slot: Slot?) -> Bool {
+  slot is some(found) and @pool.at(found).request.links_next
+}
+
+// Starts a request that has been waiting in the pool.
+fn Ring.start(edit self, slot: Slot) {
+  var pending = copy @pool.at(slot)
+  ending = @attempt(edit pending)
+  @pool.at(slot).moved = pending.moved
+  if ending is some(status) { @finish(slot, status) } else { @park(slot) }
 }
 
 // Starts a request. Returns how it ended, or none if it has to be parked.
@@ -104,15 +127,34 @@ fn Ring.settle(edit self) {
 fn Ring.resume(edit self, key: u64) {
   while @blocked.first(key) is some(slot) {
     status = transfer(edit @devices, edit @task_memory, edit @pool.at(slot)) else return
-    @retire(slot, status)
+    @finish(slot, status)
+    @start_unblocked()
   }
 }
 
-// Completes a request that's in the pool.
-fn Ring.retire(edit self, slot: Slot, status: Status) {
+// Starts the requests that were only waiting for others to complete, oldest first. It's a loop,
+// and isn't part of `finish`, so that a long chain can't use up the stack.
+fn Ring.start_unblocked(edit self) {
+  while @successor.take() is some(slot) { @start(slot) }
+}
+
+// Completes a request that's in the pool, and lets its chain go on or cancels the rest of it.
+fn Ring.finish(edit self, slot: Slot, status: Status) {
+  var next = @retire(slot, status)
+  if status is :ok {
+    @successor = next
+  } else {
+    while next is some(linked) { next = @retire(linked, :canceled) }
+  }
+}
+
+// Completes one request, and returns the next in its chain.
+fn Ring.retire(edit self, slot: Slot, status: Status) -> Slot? {
+  next = if @links_onward(slot) { @pool.newer(slot) } else { none }
   @post(@pool.at(slot), status)
   @blocked.remove(slot)
   @pool.remove(slot)
+  next
 }
 
 fn Ring.post(edit self, pending: Pending, status: Status) {

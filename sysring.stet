@@ -50,7 +50,7 @@ pub data Limits {
 
 // Why a batch was refused. None of it has run, and none of it will get a completion.
 pub type Refusal =
-  | malformed(Size)  // The request at this position is cut short, or has a field that's invalid.
+  | malformed(Size)  // The request at this position is cut short, invalid, or linked to nothing.
   | pool_full
   | completions_full
 
@@ -83,6 +83,9 @@ pub type Ring<D: Devices + Owned> {
   completions: CompletionQueue,
   pool: Pool,
   blocked: Queues,  // The parked reads and writes, by wait_key.
+
+  // A request whose predecessor has just succeeded. It starts before anything else happens.
+  successor: Slot? = none,
 }
 
 // Sets aside all the memory that the ring will ever use.

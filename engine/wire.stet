@@ -3,7 +3,7 @@
 //
 //     offset  size  field
 //          0     2  opcode
-//          2     2  flags
+//          2     2  flags: 1 for links_next
 //          4     4  descriptor
 //          8     8  tag
 //         16     8  operand: a buffer's address (low half) and size (high half)
@@ -26,6 +26,10 @@ pub type Op =
 pub data Request {
   tag: u64,  // Comes back in the completion. It needn't be unique.
   op: Op,
+
+  // The next request in the batch starts only once this one has succeeded. If this one fails, the
+  // rest of the chain is canceled.
+  links_next: Bool = false,
 }
 
 const nop_code = 0
@@ -33,11 +37,15 @@ const read_code = 1
 const read_exact_code = 2
 const write_code = 3
 
+const link_flag: u16 = 1
+const known_flags = link_flag
+
 pub fn pack(request: Request) -> [u8; request_size] {
   (opcode, descriptor, operand) = fields_of(request.op)
 
   var packed = [u8(0); request_size]
   packed.store_le16(0, opcode)
+  packed.store_le16(2, flags_of(request))
   packed.store_le32(4, descriptor)
   packed.store_le64(8, request.tag)
   packed.store_le64(16, operand)
@@ -54,6 +62,10 @@ fn fields_of(op: Op) -> (u16, u32, u64) {
   }
 }
 
+fn flags_of(request: Request) -> u16 {
+  if request.links_next { link_flag } else { 0 }
+}
+
 fn Io.operand(self) -> u64 { u64(@address) | (u64(@size) << 32) }
 
 // Returns none for an opcode or a flag that isn't known, since to ignore one would be to do
@@ -61,7 +73,8 @@ fn Io.operand(self) -> u64 { u64(@address) | (u64(@size) << 32) }
 pub inline fn unpack(packed: [u8]) -> Request? {
   require packed.size == request_size
 
-  if packed.load_le16(2) != 0 { return none }
+  flags = packed.load_le16(2)
+  if (flags & ~known_flags) != 0 { return none }
 
   io = Io {
     descriptor: packed.load_le32(4),
@@ -77,16 +90,18 @@ pub inline fn unpack(packed: [u8]) -> Request? {
     else => return none
   }
 
-  Request { tag: packed.load_le64(8), op }
+  Request { tag: packed.load_le64(8), op, links_next: (flags & link_flag) != 0 }
 }
 
 pub proof fn unpacks_as_packed(request: Request) { claim unpack(pack(request)) == request }
 
-// Returns the position of the first request that's cut short or can't be unpacked.
+// Returns the position of the first request that's cut short, can't be unpacked, or links to a
+// request that isn't there.
 pub fn first_malformed(batch: [u8]) -> Size? {
   count = batch.size / request_size
   for position in 0..count {
-    if unpack(packed_at(batch, position)) is none { return position }
+    request = unpack(packed_at(batch, position)) else return position
+    if request.links_next and (position + 1) * request_size == batch.size { return position }
   }
 
   if batch.size % request_size != 0 { count } else { none }

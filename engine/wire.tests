@@ -4,8 +4,8 @@ fn hex_of(request: Request) -> Text { codec.hex(pack(request)) }
 
 test "a request is laid out as documented" {
   io = Io { descriptor: 0x0a0b_0c0d, address: 0x1122_3344, size: 0x5566_7788 }
-  expect hex_of(Request { tag: 0x0102_0304_0506_0708, op: :write(io) })
-    == "030000000d0c0b0a" + "0807060504030201" + "4433221188776655" + "0000000000000000"
+  expect hex_of(Request { tag: 0x0102_0304_0506_0708, op: :write(io), links_next: true })
+    == "030001000d0c0b0a" + "0807060504030201" + "4433221188776655" + "0000000000000000"
   expect hex_of(Request { tag: 0, op: :nop }).starts_with("0000")
   expect hex_of(Request { tag: 0, op: :read(io) }).starts_with("0100")
   expect hex_of(Request { tag: 0, op: :read_exact(io) }).starts_with("0200")

@@ -22,6 +22,8 @@ pub fn write(tag: u64, descriptor: u32, address: u32, size: u32) -> Request {
   Request { tag, op: :write(Io { descriptor, address, size }) }
 }
 
+pub fn linked(request: Request) -> Request { Request { ..request, links_next: true } }
+
 pub fn done(tag: u64, status: Status, moved: u32 = 0) -> Completion {
   Completion { tag, status, moved }
 }
