@@ -20,8 +20,19 @@ fn wait_key_of(op: Op) -> u64? {
   match op {
     :read(io) | :read_exact(io) => wait_key(io.descriptor, :reading)
     :write(io) => wait_key(io.descriptor, :writing)
-    :nop => none
+    :nop | :timer(_) => none
   }
+}
+
+// How long a request can stay parked, and how it ends if it's still parked then.
+data Expiry { after: Delay, status: Status }
+
+fn expiry_of(request: Request) -> Expiry? {
+  if request.op is :timer(delay) and delay <= (request.timeout else delay) {
+    return Expiry { after: delay, status: :ok }
+  }
+
+  Expiry { after: try request.timeout, status: :timed_out }
 }
 
 // Runs a batch that has been admitted.
@@ -65,6 +76,7 @@ fn Ring.start(edit self, slot: Slot) {
 fn Ring.attempt(edit self, edit pending: Pending) -> Status? {
   match pending.request.op {
     :nop => :ok
+    :timer(delay) => if delay == 0s { :ok } else { none }
     :read(io) | :read_exact(io) => @attempt_io(edit pending, io, :reading)
     :write(io) => @attempt_io(edit pending, io, :writing)
   }
@@ -85,7 +97,7 @@ fn transfer<D: Devices>(edit devices: D, edit memory: [u8], edit pending: Pendin
   op = pending.request.op
   io = match op {
     :read(io) | :read_exact(io) | :write(io) => io
-    :nop => panic("only reads and writes use a device")
+    :nop | :timer(_) => panic("only reads and writes use a device")
   }
 
   loop {
@@ -112,15 +124,38 @@ fn transfer<D: Devices>(edit devices: D, edit memory: [u8], edit pending: Pendin
 
 // Has a request that can't finish yet wait for what it needs.
 fn Ring.park(edit self, slot: Slot) {
-  if wait_key_of(@pool.at(slot).request.op) is some(key) { @blocked.push(key, slot) }
+  pending = @pool.at(slot)
+  if wait_key_of(pending.request.op) is some(key) { @blocked.push(key, slot) }
+  if expiry_of(pending.request) is some(expiry) {
+    at = @now.micros() + expiry.after.micros()
+    @deadlines.add(Deadline { at, sequence: pending.sequence, slot })
+  }
 }
 
-// Does everything that can be done at this instant.
+// Does everything that can be done at this instant. Deadlines come last, so that a request whose
+// bytes are there doesn't time out.
 fn Ring.settle(edit self) {
-  while @devices.next_ready() is some(descriptor) {
-    @resume(wait_key(descriptor, :reading))
-    @resume(wait_key(descriptor, :writing))
+  loop {
+    @start_unblocked()
+    if @devices.next_ready() is some(descriptor) {
+      @resume(wait_key(descriptor, :reading))
+      @resume(wait_key(descriptor, :writing))
+    } else if @deadlines.earliest() is some(deadline) and deadline.at <= @now.micros() {
+      expiry = expiry_of(@pool.at(deadline.slot).request) else panic("it was given a deadline")
+      @finish(deadline.slot, expiry.status)
+    } else {
+      return
+    }
   }
+}
+
+// Sets the clock to the next deadline and returns true, unless there's none by the limit.
+fn Ring.jump_to_deadline(edit self, limit: Duration) -> Bool {
+  deadline = @deadlines.earliest() else return false
+  if deadline.at > limit.micros() { return false }
+
+  @now = deadline.at * 1us
+  true
 }
 
 // Retries the requests in one queue, in order, until one of them blocks.
@@ -153,6 +188,7 @@ fn Ring.retire(edit self, slot: Slot, status: Status) -> Slot? {
   next = if @links_onward(slot) { @pool.newer(slot) } else { none }
   @post(@pool.at(slot), status)
   @blocked.remove(slot)
+  @deadlines.remove(slot)
   @pool.remove(slot)
   next
 }

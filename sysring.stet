@@ -7,10 +7,12 @@ pub module
 part scheduler
 
 import ./engine/completions { CompletionQueue }
+import ./engine/deadlines { Deadline, Deadlines }
 import ./engine/pool { Pending, Pool, Slot }
 import ./engine/queues { Queues }
 import ./engine/wire { request_size }
 
+pub type Delay = wire.Delay
 pub type Io = wire.Io
 pub type Op = wire.Op
 pub type Request = wire.Request
@@ -79,10 +81,12 @@ pub fn Counters.crossings_saved(self) -> Int { @accepted - @crossings }
 pub type Ring<D: Devices + Owned> {
   pub readonly devices: D,
   pub readonly counters: Counters = Counters {},
+  pub readonly now: Duration = 0s,  // The simulated time since the ring was made.
   task_memory: List<u8>,
   completions: CompletionQueue,
   pool: Pool,
   blocked: Queues,  // The parked reads and writes, by wait_key.
+  deadlines: Deadlines,
 
   // A request whose predecessor has just succeeded. It starts before anything else happens.
   successor: Slot? = none,
@@ -96,6 +100,7 @@ pub fn Ring.new(take devices: D, limits: Limits) -> Ring<D> {
     completions: CompletionQueue.new(limits.completions),
     pool: Pool.new(limits.pool),
     blocked: Queues.new(limits.pool),
+    deadlines: Deadlines.new(limits.pool),
   }
 }
 
@@ -150,4 +155,13 @@ pub fn Ring.interrupt<D: Devices + Owned, T: Owned>(edit self, event: fn(edit D)
   answer = event(edit @devices)
   @settle()
   answer
+}
+
+// Lets time pass while the task does something else. The clock stops at each deadline on the way,
+// so one long step has the same effect as many short ones.
+pub fn Ring.advance_to(edit self, time: Duration) {
+  require time >= @now
+
+  while @jump_to_deadline(time) { @settle() }
+  @now = time
 }

@@ -3,7 +3,8 @@
 
 pub type Status =
   | ok
-  | canceled     // A request before it in its chain failed.
+  | canceled  // A request before it in its chain failed.
+  | timed_out
   | closed       // A read found the end of the stream, or a write found nobody to take its bytes.
   | bad_address  // The buffer isn't inside the task's memory.
   | bad_descriptor

@@ -3,16 +3,20 @@
 //
 //     offset  size  field
 //          0     2  opcode
-//          2     2  flags: 1 for links_next
+//          2     2  flags: 1 for links_next, and 2 if there is a timeout
 //          4     4  descriptor
 //          8     8  tag
-//         16     8  operand: a buffer's address (low half) and size (high half)
-//         24     8  unused
+//         16     8  operand: a buffer's address (low half) and size (high half), or a timer's delay
+//         24     8  timeout
+//
+// Times are in microseconds. A field that a request doesn't use is ignored.
 
 // A task may put any bytes in a batch.
 must not panic
 
 pub const request_size = 32
+
+pub type Delay = Duration where it >= 0s
 
 // A buffer in the task's memory, and the descriptor that it's filled from or sent to.
 pub data Io { descriptor: u32, address: u32, size: u32 }
@@ -22,10 +26,14 @@ pub type Op =
   | read(Io)        // Waits for at least one byte, and takes as many as are there and fit.
   | read_exact(Io)  // Waits until the buffer is full.
   | write(Io)       // Waits until the whole buffer has been written.
+  | timer(Delay)    // Succeeds this long after it starts.
 
 pub data Request {
   tag: u64,  // Comes back in the completion. It needn't be unique.
   op: Op,
+
+  // The request fails if it hasn't finished this long after it starts. With 0s, it never waits.
+  timeout: Delay? = none,
 
   // The next request in the batch starts only once this one has succeeded. If this one fails, the
   // rest of the chain is canceled.
@@ -36,9 +44,11 @@ const nop_code = 0
 const read_code = 1
 const read_exact_code = 2
 const write_code = 3
+const timer_code = 4
 
 const link_flag: u16 = 1
-const known_flags = link_flag
+const timeout_flag: u16 = 2
+const known_flags = link_flag | timeout_flag
 
 pub fn pack(request: Request) -> [u8; request_size] {
   (opcode, descriptor, operand) = fields_of(request.op)
@@ -49,6 +59,7 @@ pub fn pack(request: Request) -> [u8; request_size] {
   packed.store_le32(4, descriptor)
   packed.store_le64(8, request.tag)
   packed.store_le64(16, operand)
+  if request.timeout is some(timeout) { packed.store_le64(24, u64(timeout.micros())) }
   packed
 }
 
@@ -59,17 +70,21 @@ fn fields_of(op: Op) -> (u16, u32, u64) {
     :read(io) => (read_code, io.descriptor, io.operand())
     :read_exact(io) => (read_exact_code, io.descriptor, io.operand())
     :write(io) => (write_code, io.descriptor, io.operand())
+    :timer(delay) => (timer_code, 0, u64(delay.micros()))
   }
 }
 
 fn flags_of(request: Request) -> u16 {
-  if request.links_next { link_flag } else { 0 }
+  var flags: u16 = 0
+  if request.links_next { flags |= link_flag }
+  if request.timeout is not none { flags |= timeout_flag }
+  flags
 }
 
 fn Io.operand(self) -> u64 { u64(@address) | (u64(@size) << 32) }
 
 // Returns none for an opcode or a flag that isn't known, since to ignore one would be to do
-// something other than what the task asked for.
+// something other than what the task asked for. So too for a time that no Duration can hold.
 pub inline fn unpack(packed: [u8]) -> Request? {
   require packed.size == request_size
 
@@ -87,11 +102,19 @@ pub inline fn unpack(packed: [u8]) -> Request? {
     wire.read_code => :read(io)
     wire.read_exact_code => :read_exact(io)
     wire.write_code => :write(io)
+    wire.timer_code => :timer(try delay_of(packed.load_le64(16)))
     else => return none
   }
 
-  Request { tag: packed.load_le64(8), op, links_next: (flags & link_flag) != 0 }
+  Request {
+    tag: packed.load_le64(8),
+    op,
+    timeout: if (flags & timeout_flag) != 0 { try delay_of(packed.load_le64(24)) } else { none },
+    links_next: (flags & link_flag) != 0,
+  }
 }
+
+fn delay_of(micros: u64) -> Delay? { try Duration.checked_from_micros(try Int.of(micros)) }
 
 pub proof fn unpacks_as_packed(request: Request) { claim unpack(pack(request)) == request }
 

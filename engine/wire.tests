@@ -4,16 +4,31 @@ fn hex_of(request: Request) -> Text { codec.hex(pack(request)) }
 
 test "a request is laid out as documented" {
   io = Io { descriptor: 0x0a0b_0c0d, address: 0x1122_3344, size: 0x5566_7788 }
-  expect hex_of(Request { tag: 0x0102_0304_0506_0708, op: :write(io), links_next: true })
-    == "030001000d0c0b0a" + "0807060504030201" + "4433221188776655" + "0000000000000000"
+  expect hex_of(Request {
+    tag: 0x0102_0304_0506_0708,
+    op: :write(io),
+    timeout: 258us,
+    links_next: true,
+  }) == "030003000d0c0b0a" + "0807060504030201" + "4433221188776655" + "0201000000000000"
+
   expect hex_of(Request { tag: 0, op: :nop }).starts_with("0000")
   expect hex_of(Request { tag: 0, op: :read(io) }).starts_with("0100")
   expect hex_of(Request { tag: 0, op: :read_exact(io) }).starts_with("0200")
+  expect hex_of(Request { tag: 0, op: :timer(255us) })[..34] == "04" + "00".repeat(15) + "ff"
 }
 
 test "an unknown opcode or flag isn't unpacked" {
   var packed = pack(Request { tag: 1, op: :nop })
   packed[each(0..4)] = 0x80
+  expect unpack(packed) is none
+}
+
+test "a time has to fit in a Duration" {
+  var packed = pack(Request { tag: 1, op: :timer(1s), timeout: 1s })
+  field = each(16, 24)
+  packed.store_le64(field, 1 << 60)
+  expect unpack(packed) is not none
+  packed.store_le64(field, each((1 << 60) + 1, u64.max_value()))
   expect unpack(packed) is none
 }
 

@@ -1,4 +1,4 @@
-import sysring { Batch, Completion, Io, Limits, Request, Ring, Status }
+import sysring { Batch, Completion, Delay, Io, Limits, Request, Ring, Status }
 import ../pipes { Pipes }
 
 // Returns a ring with 64 bytes of memory, and pipes 0, 1 and 2, which hold 8 bytes each.
@@ -21,6 +21,10 @@ pub fn read_exact(tag: u64, descriptor: u32, address: u32, size: u32) -> Request
 pub fn write(tag: u64, descriptor: u32, address: u32, size: u32) -> Request {
   Request { tag, op: :write(Io { descriptor, address, size }) }
 }
+
+pub fn timer(tag: u64, delay: Delay) -> Request { Request { tag, op: :timer(delay) } }
+
+pub fn with_timeout(request: Request, timeout: Delay) -> Request { Request { ..request, timeout } }
 
 pub fn linked(request: Request) -> Request { Request { ..request, links_next: true } }
 
