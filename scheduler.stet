@@ -20,7 +20,7 @@ fn wait_key_of(op: Op) -> u64? {
   match op {
     :read(io) | :read_exact(io) => wait_key(io.descriptor, :reading)
     :write(io) => wait_key(io.descriptor, :writing)
-    :nop | :timer(_) => none
+    :nop | :timer(_) | :cancel(_) => none
   }
 }
 
@@ -47,16 +47,22 @@ fn Ring.run_batch(edit self, packed: [u8]) {
       @post(pending, :canceled)
       is_chain_broken = request.links_next
     } else if @links_onward(@pool.newest) {
-      _ = @pool.add(pending)
+      _ = @enter_pool(pending)
     } else if @attempt(edit pending) is some(status) {
       @post(pending, status)
       is_chain_broken = request.links_next and status is not :ok
     } else {
-      @park(@pool.add(pending))
+      @park(@enter_pool(pending))
     }
   }
 
   @settle()
+}
+
+fn Ring.enter_pool(edit self, pending: Pending) -> Slot {
+  slot = @pool.add(pending)
+  @by_tag.push(pending.request.tag, slot)
+  slot
 }
 
 // Whether there's a request in this slot that the next one has to wait for.
@@ -77,9 +83,21 @@ fn Ring.attempt(edit self, edit pending: Pending) -> Status? {
   match pending.request.op {
     :nop => :ok
     :timer(delay) => if delay == 0s { :ok } else { none }
+    :cancel(tag) => if @cancel_oldest(tag, pending.sequence) { :ok } else { :not_found }
     :read(io) | :read_exact(io) => @attempt_io(edit pending, io, :reading)
     :write(io) => @attempt_io(edit pending, io, :writing)
   }
+}
+
+// Only looks at sequence numbers below the limit, so a cancel can't hit itself or its own chain.
+fn Ring.cancel_oldest(edit self, tag: u64, limit: Size) -> Bool {
+  target = @by_tag.first(tag) else return false
+  if @pool.at(target).sequence >= limit { return false }
+
+  // If the target is in the middle of a chain, the requests before it carry on without it.
+  if @pool.older(target) is some(older) { @pool.at(older).request.links_next = false }
+  @finish(target, :canceled)
+  true
 }
 
 fn Ring.attempt_io(edit self, edit pending: Pending, io: Io, direction: Direction) -> Status? {
@@ -97,7 +115,7 @@ fn transfer<D: Devices>(edit devices: D, edit memory: [u8], edit pending: Pendin
   op = pending.request.op
   io = match op {
     :read(io) | :read_exact(io) | :write(io) => io
-    :nop | :timer(_) => panic("only reads and writes use a device")
+    :nop | :timer(_) | :cancel(_) => panic("only reads and writes use a device")
   }
 
   loop {
@@ -188,6 +206,7 @@ fn Ring.retire(edit self, slot: Slot, status: Status) -> Slot? {
   next = if @links_onward(slot) { @pool.newer(slot) } else { none }
   @post(@pool.at(slot), status)
   @blocked.remove(slot)
+  @by_tag.remove(slot)
   @deadlines.remove(slot)
   @pool.remove(slot)
   next

@@ -86,6 +86,7 @@ pub type Ring<D: Devices + Owned> {
   completions: CompletionQueue,
   pool: Pool,
   blocked: Queues,  // The parked reads and writes, by wait_key.
+  by_tag: Queues,   // Everything in the pool.
   deadlines: Deadlines,
 
   // A request whose predecessor has just succeeded. It starts before anything else happens.
@@ -100,6 +101,7 @@ pub fn Ring.new(take devices: D, limits: Limits) -> Ring<D> {
     completions: CompletionQueue.new(limits.completions),
     pool: Pool.new(limits.pool),
     blocked: Queues.new(limits.pool),
+    by_tag: Queues.new(limits.pool),
     deadlines: Deadlines.new(limits.pool),
   }
 }
@@ -145,6 +147,16 @@ fn Ring.pending_since(self, sequence: Int) -> Size {
   }
 
   count
+}
+
+// Crosses into the kernel to cancel the oldest pending request with this tag, and returns whether
+// there was one. Unlike a cancel in a batch, it needs no room and has no completion of its own, so
+// it can clear a ring that's full of requests that will never finish.
+pub fn Ring.cancel(edit self, tag: u64) -> Bool {
+  @counters.crossings += 1
+  was_found = @cancel_oldest(tag, @counters.accepted)
+  @settle()
+  was_found
 }
 
 // Takes the oldest completion. The queue is shared with the task, so this isn't a crossing.

@@ -3,8 +3,9 @@
 
 pub type Status =
   | ok
-  | canceled  // A request before it in its chain failed.
+  | canceled  // By a cancel, or because a request before it in its chain failed.
   | timed_out
+  | not_found    // A cancel had nothing to cancel, perhaps because its target finished first.
   | closed       // A read found the end of the stream, or a write found nobody to take its bytes.
   | bad_address  // The buffer isn't inside the task's memory.
   | bad_descriptor

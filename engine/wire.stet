@@ -6,7 +6,8 @@
 //          2     2  flags: 1 for links_next, and 2 if there is a timeout
 //          4     4  descriptor
 //          8     8  tag
-//         16     8  operand: a buffer's address (low half) and size (high half), or a timer's delay
+//         16     8  operand: a buffer's address (low half) and size (high half), a timer's delay,
+//                   or the tag to cancel
 //         24     8  timeout
 //
 // Times are in microseconds. A field that a request doesn't use is ignored.
@@ -27,6 +28,7 @@ pub type Op =
   | read_exact(Io)  // Waits until the buffer is full.
   | write(Io)       // Waits until the whole buffer has been written.
   | timer(Delay)    // Succeeds this long after it starts.
+  | cancel(u64)     // Cancels the oldest pending request with this tag, of those submitted earlier.
 
 pub data Request {
   tag: u64,  // Comes back in the completion. It needn't be unique.
@@ -45,6 +47,7 @@ const read_code = 1
 const read_exact_code = 2
 const write_code = 3
 const timer_code = 4
+const cancel_code = 5
 
 const link_flag: u16 = 1
 const timeout_flag: u16 = 2
@@ -71,6 +74,7 @@ fn fields_of(op: Op) -> (u16, u32, u64) {
     :read_exact(io) => (read_exact_code, io.descriptor, io.operand())
     :write(io) => (write_code, io.descriptor, io.operand())
     :timer(delay) => (timer_code, 0, u64(delay.micros()))
+    :cancel(tag) => (cancel_code, 0, tag)
   }
 }
 
@@ -103,6 +107,7 @@ pub inline fn unpack(packed: [u8]) -> Request? {
     wire.read_exact_code => :read_exact(io)
     wire.write_code => :write(io)
     wire.timer_code => :timer(try delay_of(packed.load_le64(16)))
+    wire.cancel_code => :cancel(packed.load_le64(16))
     else => return none
   }
 

@@ -24,6 +24,8 @@ pub fn write(tag: u64, descriptor: u32, address: u32, size: u32) -> Request {
 
 pub fn timer(tag: u64, delay: Delay) -> Request { Request { tag, op: :timer(delay) } }
 
+pub fn cancel(tag: u64, target: u64) -> Request { Request { tag, op: :cancel(target) } }
+
 pub fn with_timeout(request: Request, timeout: Delay) -> Request { Request { ..request, timeout } }
 
 pub fn linked(request: Request) -> Request { Request { ..request, links_next: true } }
