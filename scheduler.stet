@@ -46,6 +46,9 @@ fn Ring.run_batch(edit self, packed: [u8]) {
     if is_chain_broken {
       @post(pending, :canceled)
       is_chain_broken = request.links_next
+    } else if request.is_barrier or @first_held is not none or @is_barrier_oldest() {
+      slot = @enter_pool(pending)
+      if @first_held is none { @first_held = slot }
     } else if @links_onward(@pool.newest) {
       _ = @enter_pool(pending)
     } else if @attempt(edit pending) is some(status) {
@@ -68,6 +71,20 @@ fn Ring.enter_pool(edit self, pending: Pending) -> Slot {
 // Whether there's a request in this slot that the next one has to wait for.
 fn Ring.links_onward(self, slot: Slot?) -> Bool {
   slot is some(found) and @pool.at(found).request.links_next
+}
+
+// A barrier starts only when it's the oldest request, so this finds any that's running.
+fn Ring.is_barrier_oldest(self) -> Bool {
+  @pool.oldest is some(oldest) and @pool.at(oldest).request.is_barrier
+}
+
+fn Ring.is_held(self, slot: Slot) -> Bool {
+  @first_held is some(first) and @pool.at(slot).sequence >= @pool.at(first).sequence
+}
+
+// Whether barriers no longer stand in the way of the first request that's held.
+fn Ring.can_release(self, slot: Slot) -> Bool {
+  @pool.oldest == slot or not (@pool.at(slot).request.is_barrier or @is_barrier_oldest())
 }
 
 // Starts a request that has been waiting in the pool.
@@ -188,7 +205,16 @@ fn Ring.resume(edit self, key: u64) {
 // Starts the requests that were only waiting for others to complete, oldest first. It's a loop,
 // and isn't part of `finish`, so that a long chain can't use up the stack.
 fn Ring.start_unblocked(edit self) {
-  while @successor.take() is some(slot) { @start(slot) }
+  loop {
+    if @successor.take() is some(slot) {
+      if not @is_held(slot) { @start(slot) }
+    } else if @first_held is some(slot) and @can_release(slot) {
+      @first_held = @pool.newer(slot)
+      if not @links_onward(@pool.older(slot)) { @start(slot) }
+    } else {
+      return
+    }
+  }
 }
 
 // Completes a request that's in the pool, and lets its chain go on or cancels the rest of it.
@@ -205,6 +231,7 @@ fn Ring.finish(edit self, slot: Slot, status: Status) {
 fn Ring.retire(edit self, slot: Slot, status: Status) -> Slot? {
   next = if @links_onward(slot) { @pool.newer(slot) } else { none }
   @post(@pool.at(slot), status)
+  if @first_held == slot { @first_held = @pool.newer(slot) }
   @blocked.remove(slot)
   @by_tag.remove(slot)
   @deadlines.remove(slot)

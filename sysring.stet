@@ -91,6 +91,9 @@ pub type Ring<D: Devices + Owned> {
 
   // A request whose predecessor has just succeeded. It starts before anything else happens.
   successor: Slot? = none,
+
+  // This request and all newer ones are held back, because each is a barrier or is behind one.
+  first_held: Slot? = none,
 }
 
 // Sets aside all the memory that the ring will ever use.

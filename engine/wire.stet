@@ -3,7 +3,7 @@
 //
 //     offset  size  field
 //          0     2  opcode
-//          2     2  flags: 1 for links_next, and 2 if there is a timeout
+//          2     2  flags: 1 for links_next, 2 if there is a timeout, and 4 for is_barrier
 //          4     4  descriptor
 //          8     8  tag
 //         16     8  operand: a buffer's address (low half) and size (high half), a timer's delay,
@@ -40,6 +40,10 @@ pub data Request {
   // The next request in the batch starts only once this one has succeeded. If this one fails, the
   // rest of the chain is canceled.
   links_next: Bool = false,
+
+  // A drain barrier starts only once every earlier request has completed, in any batch, and no
+  // later request starts until it has completed too.
+  is_barrier: Bool = false,
 }
 
 const nop_code = 0
@@ -51,7 +55,8 @@ const cancel_code = 5
 
 const link_flag: u16 = 1
 const timeout_flag: u16 = 2
-const known_flags = link_flag | timeout_flag
+const barrier_flag: u16 = 4
+const known_flags = link_flag | timeout_flag | barrier_flag
 
 pub fn pack(request: Request) -> [u8; request_size] {
   (opcode, descriptor, operand) = fields_of(request.op)
@@ -82,6 +87,7 @@ fn flags_of(request: Request) -> u16 {
   var flags: u16 = 0
   if request.links_next { flags |= link_flag }
   if request.timeout is not none { flags |= timeout_flag }
+  if request.is_barrier { flags |= barrier_flag }
   flags
 }
 
@@ -116,6 +122,7 @@ pub inline fn unpack(packed: [u8]) -> Request? {
     op,
     timeout: if (flags & timeout_flag) != 0 { try delay_of(packed.load_le64(24)) } else { none },
     links_next: (flags & link_flag) != 0,
+    is_barrier: (flags & barrier_flag) != 0,
   }
 }
 

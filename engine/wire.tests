@@ -11,7 +11,8 @@ test "a request is laid out as documented" {
     links_next: true,
   }) == "030003000d0c0b0a" + "0807060504030201" + "4433221188776655" + "0201000000000000"
 
-  expect hex_of(Request { tag: 0, op: :nop }).starts_with("0000")
+  expect hex_of(Request { tag: 0, op: :nop }).starts_with("00000000")
+  expect hex_of(Request { tag: 0, op: :nop, is_barrier: true }).starts_with("00000400")
   expect hex_of(Request { tag: 0, op: :read(io) }).starts_with("0100")
   expect hex_of(Request { tag: 0, op: :read_exact(io) }).starts_with("0200")
   expect hex_of(Request { tag: 0, op: :timer(255us) })[..34] == "04" + "00".repeat(15) + "ff"

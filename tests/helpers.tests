@@ -30,6 +30,8 @@ pub fn with_timeout(request: Request, timeout: Delay) -> Request { Request { ..r
 
 pub fn linked(request: Request) -> Request { Request { ..request, links_next: true } }
 
+pub fn barrier(request: Request) -> Request { Request { ..request, is_barrier: true } }
+
 pub fn done(tag: u64, status: Status, moved: u32 = 0) -> Completion {
   Completion { tag, status, moved }
 }
