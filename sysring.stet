@@ -152,6 +152,36 @@ fn Ring.pending_since(self, sequence: Int) -> Size {
   count
 }
 
+// Sleeps until `count` completions are ready to collect, or the clock reaches `until`, and returns
+// whether they're ready. It's a crossing unless they already were. The outside world does nothing
+// meanwhile, so make `until` the time of its next event.
+pub fn Ring.wait(edit self, count: Size, until: Duration) -> Bool {
+  if @completions.posted >= count { return true }
+
+  @counters.crossings += 1
+  @sleep(count, until)
+}
+
+// Does a `submit` and then a `wait`, in one crossing. If the batch is refused, it doesn't wait.
+pub fn Ring.submit_and_wait(edit self, packed: [u8], count: Size, until: Duration) -> Bool
+    fails Refusal {
+  @submit(packed)
+  @sleep(count, until)
+}
+
+fn Ring.sleep(edit self, count: Size, until: Duration) -> Bool {
+  while @completions.posted < count {
+    if not @jump_to_deadline(until) {
+      @now = max(@now, until)
+      return false
+    }
+
+    @settle()
+  }
+
+  true
+}
+
 // Crosses into the kernel to cancel the oldest pending request with this tag, and returns whether
 // there was one. Unlike a cancel in a batch, it needs no room and has no completion of its own, so
 // it can clear a ring that's full of requests that will never finish.
