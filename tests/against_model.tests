@@ -1,0 +1,105 @@
+import random { Rng }
+import sysring { Batch, Io, Limits, Op, Refusal, Request, Ring }
+import ./model { Model, Streams }
+
+const memory_size = 32
+
+// Few tags, descriptors and times are used, so that requests often meet and tie.
+fn random_request(edit rng: Rng) -> Request {
+  io = Io {
+    descriptor: u32(rng.below(if rng.chance(0.1) { 5 } else { 3 })),
+    address: u32(rng.below(27)),
+    size: u32(rng.below(8)),
+  }
+
+  ops: List<Op> = [
+    :nop,
+    :read(io),
+    :read_exact(io),
+    :write(io),
+    :write(io),
+    :timer(rng.below(4) * 1us),
+    :cancel(u64(rng.below(6))),
+  ]
+
+  Request {
+    tag: u64(rng.below(6)),
+    op: ops[rng.below(ops.size)],
+    timeout: if rng.chance(0.4) { rng.below(5) * 1us } else { none },
+    links_next: rng.chance(0.4),
+    is_barrier: rng.chance(0.07),
+  }
+}
+
+fn random_batch(edit rng: Rng) -> List<Request> {
+  var requests = List<Request>()
+  for _ in 0..rng.below(7) { requests.push(random_request(edit rng)) }
+  if not requests.is_empty() and rng.chance(0.9) { requests[requests.size - 1].links_next = false }
+  requests
+}
+
+fn try_submit(edit ring: Ring<Streams>, requests: [Request]) -> Refusal? {
+  ring.submit(Batch.of(requests).packed) catch refusal { return refusal }
+  none
+}
+
+// Does the same thing to both, as the outside world.
+fn interrupt(edit ring: Ring<Streams>, edit model: Model, event: fn(edit Streams)) {
+  ring.interrupt((edit streams) => event(edit streams))
+  event(edit model.streams)
+  model.settle()
+}
+
+fn take_step(edit ring: Ring<Streams>, edit model: Model, edit rng: Rng) {
+  descriptor = u32(rng.below(3))
+  match rng.below(100) {
+    0..=34 => {
+      requests = random_batch(edit rng)
+      expect try_submit(edit ring, requests) == model.submit(requests)
+    }
+    35..=46 => {
+      tag = u64(rng.below(6))
+      expect ring.cancel(tag) == model.cancel(tag)
+    }
+    47..=56 => {
+      for _ in 0..rng.below(6) { model.tick() }
+      ring.advance_to(model.now)
+    }
+    57..=61 => {
+      (count, until) = (rng.below(5), model.now + rng.below(6) * 1us)
+      if model.completions.size < count { model.counters.crossings += 1 }
+      while model.completions.size < count and model.now < until { model.tick() }
+      expect ring.wait(count, until) == (model.completions.size >= count)
+    }
+    62..=70 => {
+      bytes = rng.bytes(1 + rng.below(3))
+      interrupt(edit ring, edit model, (edit streams) => { _ = streams.write(descriptor, bytes) })
+    }
+    71..=78 => interrupt(edit ring, edit model, (edit streams) => {
+      var buffer = [u8(0); 3]
+      _ = streams.read(descriptor, edit buffer)
+    })
+    79 => interrupt(edit ring, edit model, (edit streams) => streams.close(descriptor))
+    else => for _ in 0..rng.below(20) {
+      expect ring.next_completion() == model.completions.first()
+      if not model.completions.is_empty() { _ = model.completions.remove(0) }
+    }
+  }
+}
+
+test "the ring does just what the plain kernel does" (seed: u32) {
+  var rng = random.new(seed)
+  limits = Limits { pool: rng.between(1, 24), completions: rng.between(1, 40), memory: memory_size }
+  var ring = Ring.new(Streams {}, limits), model = Model { limits, memory: rng.bytes(memory_size) }
+  ring.memory().copy_from(model.memory)
+
+  for _ in 0..150 {
+    take_step(edit ring, edit model, edit rng)
+    expect ring.counters == model.counters and ring.now == model.now
+    expect ring.pending() == model.pending().size
+    expect ring.memory() == model.memory and ring.devices == model.streams
+  }
+
+  for completion in model.completions { expect ring.next_completion() == completion }
+  expect ring.next_completion() is none
+}

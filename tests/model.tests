@@ -1,0 +1,241 @@
+// A slow, plain kernel, written from the rules. It keeps one list, and searches it for everything.
+// It shares only data types with the package.
+
+import sysring { Completion, Counters, Devices, Io, Limits, Refusal, Request, Status, Transfer }
+
+// Streams that are as awkward as the Devices trait allows: they move at most three bytes in a call,
+// and raise false alarms. Stream 3 is broken. The log has every call that a kernel makes.
+pub data Streams {
+  held: List<List<u8>> = [[], [], []],
+  closed: List<u32> = [],
+  ready: List<u32> = [],
+  log: List<(Text, u32, Int)> = [],
+}
+
+const stream_capacity = 5
+
+fn Streams.fault(self, descriptor: u32) -> Transfer? {
+  if descriptor == 3 { :io_error } else if descriptor > 3 { :bad_descriptor } else { none }
+}
+
+pub fn Streams.close(edit self, descriptor: u32) {
+  @closed.push(descriptor)
+  @ready.push(descriptor)
+}
+
+pub Streams is Devices {
+  fn read(edit self, descriptor: u32, edit buffer: [u8]) -> Transfer {
+    @log.push(("read", descriptor, buffer.size))
+    if @fault(descriptor) is some(fault) { return fault }
+
+    count = min(min(buffer.size, 3), @held[descriptor].size)
+    if count == 0 {
+      return if @closed.has(descriptor) { :closed } else { :would_block }
+    }
+
+    for i in 0..count { buffer[i] = @held[descriptor].remove(0) }
+    @ready.push(descriptor)
+    :moved(count)
+  }
+
+  fn write(edit self, descriptor: u32, buffer: [u8]) -> Transfer {
+    @log.push(("write", descriptor, buffer.size))
+    if @fault(descriptor) is some(fault) { return fault }
+    if @closed.has(descriptor) { return :closed }
+
+    count = min(min(buffer.size, 3), stream_capacity - @held[descriptor].size)
+    if count == 0 { return :would_block }
+    @held[descriptor].extend(buffer[..count])
+    @ready.push(descriptor)
+    :moved(count)
+  }
+
+  fn next_ready(edit self) -> u32? {
+    if @ready.is_empty() { none } else { @ready.remove(0) }
+  }
+}
+
+pub data Job {
+  request: Request,
+  chain: Int,
+  started: (Duration, Int)? = none,  // When it started, and how many had started before it.
+  is_done: Bool = false,
+  moved: u32 = 0,
+}
+
+pub data Model {
+  limits: Limits,
+  memory: List<u8>,
+  streams: Streams = Streams {},
+  jobs: List<Job> = [],  // Every request that was ever accepted.
+  completions: List<Completion> = [],
+  now: Duration = 0s,
+  counters: Counters = Counters {},
+}
+
+pub fn Model.pending(self) -> List<Int> {
+  List.filled_by(@jobs.size, id => id).filter(id => not @jobs[id].is_done)
+}
+
+pub fn Model.submit(edit self, requests: [Request]) -> Refusal? {
+  @counters.crossings += 1
+  if @refusal(requests) is some(refusal) {
+    @counters.refused_batches += 1
+    return refusal
+  }
+
+  first = @jobs.size
+  var chain = first
+  for request in requests {
+    @jobs.push(Job { request, chain })
+    if not request.links_next { chain = @jobs.size }
+  }
+
+  @settle()
+  @counters.accepted += requests.size
+  @counters.parked += @pending().count(id => id >= first)
+  none
+}
+
+fn Model.refusal(self, requests: [Request]) -> Refusal? {
+  pending = @pending().size + requests.size
+  if requests.last() is some(last) and last.links_next { return :malformed(requests.size - 1) }
+  if pending > @limits.pool { return :pool_full }
+  if pending + @completions.size > @limits.completions { :completions_full } else { none }
+}
+
+pub fn Model.cancel(edit self, tag: u64) -> Bool {
+  @counters.crossings += 1
+  was_found = @cancel_before(@jobs.size, tag)
+  @settle()
+  was_found
+}
+
+fn Model.cancel_before(edit self, end: Int, tag: u64) -> Bool {
+  targets = @pending().filter(id => id < end and @jobs[id].request.tag == tag)
+  @complete(targets.first() else return false, :canceled)
+  true
+}
+
+pub fn Model.tick(edit self) {
+  @now += 1us
+  @settle()
+}
+
+// At one instant, requests start, then ready descriptors are served, and then deadlines pass.
+pub fn Model.settle(edit self) {
+  loop {
+    @start_all()
+    if @streams.next_ready() is some(descriptor) {
+      @serve(descriptor, false)
+      @serve(descriptor, true)
+    } else if @pending().find_where(id => @expiry(id) is not none) is some(at) {
+      id = @pending()[at]
+      @complete(id, @expiry(id) else panic("it was just found"))
+    } else {
+      return
+    }
+  }
+}
+
+fn Model.expiry(self, id: Int) -> Status? {
+  request = @jobs[id].request
+  (start, _) = try @jobs[id].started
+  if request.op is :timer(delay) and @now == start + delay { return :ok }
+  if @now == start + try request.timeout { :timed_out } else { none }
+}
+
+fn Model.start_all(edit self) {
+  while @pending().filter(id => @may_start(id)).first() is some(id) {
+    @jobs[id].started = (@now, @jobs.count(job => job.started is not none))
+    match @jobs[id].request.op {
+      :nop => @complete(id, :ok)
+      :timer(delay) => if delay == 0s { @complete(id, :ok) }
+      :cancel(tag) => {
+        was_found = @cancel_before(id, tag)
+        @complete(id, if was_found { :ok } else { :not_found })
+      }
+      :read(io) | :read_exact(io) => @start_io(id, io, false)
+      :write(io) => @start_io(id, io, true)
+    }
+  }
+}
+
+fn Model.may_start(self, id: Int) -> Bool {
+  job = @jobs[id]
+  job.started is none and @jobs[..id].all(earlier => {
+    earlier.is_done
+      or not (earlier.chain == job.chain or earlier.request.is_barrier or job.request.is_barrier)
+  })
+}
+
+fn Model.start_io(edit self, id: Int, io: Io, is_write: Bool) {
+  if Int(io.address) + io.size > @memory.size {
+    @complete(id, :bad_address)
+  } else if io.size == 0 {
+    @complete(id, :ok)
+  } else if @first_in_line(io.descriptor, is_write) == id {
+    @move_bytes(id)
+  }
+}
+
+fn Model.serve(edit self, descriptor: u32, is_write: Bool) {
+  while @first_in_line(descriptor, is_write) is some(id) {
+    @move_bytes(id)
+    if not @jobs[id].is_done { return }
+    @start_all()
+  }
+}
+
+fn Model.first_in_line(self, descriptor: u32, is_write: Bool) -> Int? {
+  line = @pending().filter_map(id => {
+    op = @jobs[id].request.op
+    (_, turn) = try @jobs[id].started
+    if (try io_of(op)).descriptor == descriptor and (op is :write(_)) == is_write {
+      some((turn, id))
+    } else {
+      none
+    }
+  })
+
+  (try line.min()).1
+}
+
+pub fn io_of(op: sysring.Op) -> Io? {
+  if op is :read(io) | :read_exact(io) | :write(io) { io } else { none }
+}
+
+fn Model.move_bytes(edit self, id: Int) {
+  op = @jobs[id].request.op
+  io = io_of(op) else panic("only reads and writes stand in line")
+  while @jobs[id].moved < io.size {
+    (from, to) = (io.address + @jobs[id].moved, io.address + io.size)
+    answer = if op is :write(_) {
+      @streams.write(io.descriptor, @memory[from..to])
+    } else {
+      @streams.read(io.descriptor, edit @memory[from..to])
+    }
+
+    match answer {
+      :moved(count) => @jobs[id].moved += u32(count)
+      :would_block => return
+      :closed => return @complete(id, :closed)
+      :bad_descriptor => return @complete(id, :bad_descriptor)
+      :io_error => return @complete(id, :io_error)
+    }
+
+    if op is :read(_) { break }
+  }
+
+  @complete(id, :ok)
+}
+
+fn Model.complete(edit self, id: Int, status: Status) {
+  @jobs[id].is_done = true
+  job = @jobs[id]
+  @completions.push(Completion { tag: job.request.tag, status, moved: job.moved })
+  @counters.completed += 1
+  if status is not :ok and @jobs.get(id + 1) is some(next) and next.chain == job.chain {
+    if not next.is_done { @complete(id + 1, :canceled) }
+  }
+}
