@@ -162,8 +162,7 @@ fn Ring.park(edit self, slot: Slot) {
   pending = @pool.at(slot)
   if wait_key_of(pending.request.op) is some(key) { @blocked.push(key, slot) }
   if expiry_of(pending.request) is some(expiry) {
-    at = @now.micros() + expiry.after.micros()
-    @deadlines.add(Deadline { at, sequence: pending.sequence, slot })
+    @deadlines.add(slot, @deadlines.now + expiry.after.micros())
   }
 }
 
@@ -175,22 +174,13 @@ fn Ring.settle(edit self) {
     if @devices.next_ready() is some(descriptor) {
       @resume(wait_key(descriptor, :reading))
       @resume(wait_key(descriptor, :writing))
-    } else if @deadlines.earliest() is some(deadline) and deadline.at <= @now.micros() {
-      expiry = expiry_of(@pool.at(deadline.slot).request) else panic("it was given a deadline")
-      @finish(deadline.slot, expiry.status)
+    } else if @deadlines.due() is some(slot) {
+      expiry = expiry_of(@pool.at(slot).request) else panic("it was given a deadline")
+      @finish(slot, expiry.status)
     } else {
       return
     }
   }
-}
-
-// Sets the clock to the next deadline and returns true, unless there's none by the limit.
-fn Ring.jump_to_deadline(edit self, limit: Duration) -> Bool {
-  deadline = @deadlines.earliest() else return false
-  if deadline.at > limit.micros() { return false }
-
-  @now = deadline.at * 1us
-  true
 }
 
 // Retries the requests in one queue, in order, until one of them blocks.

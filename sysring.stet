@@ -7,7 +7,7 @@ pub module
 part scheduler
 
 import ./engine/completions { CompletionQueue }
-import ./engine/deadlines { Deadline, Deadlines }
+import ./engine/deadlines { Deadlines }
 import ./engine/pool { Pending, Pool, Slot }
 import ./engine/queues { Queues }
 import ./engine/wire { request_size }
@@ -81,7 +81,6 @@ pub fn Counters.crossings_saved(self) -> Int { @accepted - @crossings }
 pub type Ring<D: Devices + Owned> {
   pub readonly devices: D,
   pub readonly counters: Counters = Counters {},
-  pub readonly now: Duration = 0s,  // The simulated time since the ring was made.
   task_memory: List<u8>,
   completions: CompletionQueue,
   pool: Pool,
@@ -111,6 +110,9 @@ pub fn Ring.new(take devices: D, limits: Limits) -> Ring<D> {
 
 // The task's memory. Leave a buffer alone from when it's submitted until its completion.
 pub fn Ring.memory(self) -> edit [u8] { @task_memory[..] }
+
+// The simulated time since the ring was made.
+pub fn Ring.now(self) -> Duration { @deadlines.now * 1us }
 
 // The number of requests that have been accepted and haven't completed.
 pub fn Ring.pending(self) -> Size { @pool.size }
@@ -171,11 +173,7 @@ pub fn Ring.submit_and_wait(edit self, packed: [u8], count: Size, until: Duratio
 
 fn Ring.sleep(edit self, count: Size, until: Duration) -> Bool {
   while @completions.posted < count {
-    if not @jump_to_deadline(until) {
-      @now = max(@now, until)
-      return false
-    }
-
+    if until < @now() or not @deadlines.advance(until.micros()) { return false }
     @settle()
   }
 
@@ -205,8 +203,7 @@ pub fn Ring.interrupt<D: Devices + Owned, T: Owned>(edit self, event: fn(edit D)
 // Lets time pass while the task does something else. The clock stops at each deadline on the way,
 // so one long step has the same effect as many short ones.
 pub fn Ring.advance_to(edit self, time: Duration) {
-  require time >= @now
+  require time >= @now()
 
-  while @jump_to_deadline(time) { @settle() }
-  @now = time
+  while @deadlines.advance(time.micros()) { @settle() }
 }

@@ -61,7 +61,7 @@ fn nanoseconds_per_request(load: Load, pool: Size) -> F64 {
       ring.interrupt((edit devices) => exchange(edit devices, edit scratch))
     }
 
-    ring.advance_to(ring.now + 1s)
+    ring.advance_to(ring.now() + 1s)
     while ring.next_completion() is some(completion) { succeeded += Int(completion.status is :ok) }
   }
 

@@ -73,8 +73,8 @@ fn Server.collect(edit self) -> Int {
   while @ring.next_completion() is some(completion) {
     truck = Int(completion.tag) / Step.all.size
     match (Step.all[Int(completion.tag) % Step.all.size], completion.status) {
-      (:receive, :timed_out) => Console.print("by {@ring.now}, truck {truck} had gone silent")
-      (:receive, :closed) => Console.print("by {@ring.now}, truck {truck} had hung up")
+      (:receive, :timed_out) => Console.print("by {@ring.now()}, truck {truck} had gone silent")
+      (:receive, :closed) => Console.print("by {@ring.now()}, truck {truck} had hung up")
       (:acknowledge, :ok) => {
         acknowledged += 1
         @expect_report(truck)
@@ -105,7 +105,7 @@ fn main() {
   for time in 0..ticks {
     server.ring.submit(server.batch.packed)
     server.batch.clear()
-    server.ring.advance_to(server.ring.now + tick)
+    server.ring.advance_to(server.ring.now() + tick)
     server.ring.interrupt((edit pipes) => drive(edit pipes, server.trucks, time))
     reports += server.collect()
   }

@@ -95,7 +95,7 @@ test "the ring does just what the plain kernel does" (seed: u32) {
 
   for _ in 0..150 {
     take_step(edit ring, edit model, edit rng)
-    expect ring.counters == model.counters and ring.now == model.now
+    expect ring.counters == model.counters and ring.now() == model.now
     expect ring.pending() == model.pending().size
     expect ring.memory() == model.memory and ring.devices == model.streams
   }

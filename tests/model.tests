@@ -129,13 +129,17 @@ pub fn Model.settle(edit self) {
     if @streams.next_ready() is some(descriptor) {
       @serve(descriptor, false)
       @serve(descriptor, true)
-    } else if @pending().find_where(id => @expiry(id) is not none) is some(at) {
-      id = @pending()[at]
+    } else if @first_due() is some(id) {
       @complete(id, @expiry(id) else panic("it was just found"))
     } else {
       return
     }
   }
+}
+
+fn Model.first_due(self) -> Int? {
+  due = @pending().filter(id => @expiry(id) is not none)
+  try due.min_by(id => (@jobs[id].started else panic("it's due")).1)
 }
 
 fn Model.expiry(self, id: Int) -> Status? {

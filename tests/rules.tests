@@ -91,7 +91,7 @@ fn random_history(seed: u32) -> History {
       _ = ring.cancel(u64(max(history.accepted.size - rng.below(8), 0)))
     }
 
-    if rng.chance(0.5) { ring.advance_to(ring.now + 1ms) }
+    if rng.chance(0.5) { ring.advance_to(ring.now() + 1ms) }
     if rng.chance(0.5) { history.collect(edit ring) }
   }
 

@@ -3,7 +3,7 @@ import ./helpers {
   with_timeout, write,
 }
 
-test "timers fire at their times, and in the order of submission if they tie" {
+test "timers fire at their times, and in the order that they started if they tie" {
   var ring = small_ring()
   submit(edit ring, [timer(1, 7ms), timer(2, 5ms), timer(3, 5ms), timer(4, 0s)])
   ring.advance_to(5ms - 1us)
@@ -11,7 +11,7 @@ test "timers fire at their times, and in the order of submission if they tie" {
   ring.advance_to(5ms)
   expect collect(edit ring) == [done(2, :ok), done(3, :ok)]
   ring.advance_to(1h)
-  expect collect(edit ring) == [done(1, :ok)] and ring.now == 1h
+  expect collect(edit ring) == [done(1, :ok)] and ring.now() == 1h
 }
 
 test "linked timers add up, however coarsely the clock moves" {
