@@ -60,9 +60,11 @@ fn Ring.run_batch(edit self, packed: [u8]) {
   }
 
   @settle()
+  @batch_start = @counters.accepted
 }
 
 fn Ring.enter_pool(edit self, pending: Pending) -> Slot {
+  @counters.parked += 1
   slot = @pool.add(pending)
   @by_tag.push(pending.request.tag, slot)
   slot
@@ -96,7 +98,7 @@ fn Ring.start(edit self, slot: Slot) {
 }
 
 // Starts a request. Returns how it ended, or none if it has to be parked.
-fn Ring.attempt(edit self, edit pending: Pending) -> Status? {
+inline fn Ring.attempt(edit self, edit pending: Pending) -> Status? {
   match pending.request.op {
     :nop => :ok
     :timer(delay) => if delay == 0s { :ok } else { none }
@@ -221,6 +223,10 @@ fn Ring.finish(edit self, slot: Slot, status: Status) {
 fn Ring.retire(edit self, slot: Slot, status: Status) -> Slot? {
   next = if @links_onward(slot) { @pool.newer(slot) } else { none }
   @post(@pool.at(slot), status)
+
+  // It doesn't count as parked after all, if its own submission is still under way.
+  if @pool.at(slot).sequence >= @batch_start { @counters.parked -= 1 }
+
   if @first_held == slot { @first_held = @pool.newer(slot) }
   @blocked.remove(slot)
   @by_tag.remove(slot)

@@ -93,6 +93,9 @@ pub type Ring<D: Devices + Owned> {
 
   // This request and all newer ones are held back, because each is a barrier or is behind one.
   first_held: Slot? = none,
+
+  // The first sequence number of the batch that's being submitted, or else of the next one.
+  batch_start: Size = 0,
 }
 
 // Sets aside all the memory that the ring will ever use.
@@ -124,34 +127,21 @@ pub fn Ring.room(self) -> Size { min(@pool.room(), @completions.room()) }
 // a whole. Any request might have to wait, so there has to be room for all of them in the pool.
 pub fn Ring.submit(edit self, packed: [u8]) fails Refusal {
   @counters.crossings += 1
-  count = @admit(packed) catch refusal {
+  @admit(packed) catch refusal {
     @counters.refused_batches += 1
     fail refusal
   }
 
   @run_batch(packed)
-  @counters.parked += @pending_since(@counters.accepted - count)
 }
 
-// Checks a batch, reserves a place for each of its completions, and returns how many there are.
-fn Ring.admit(edit self, packed: [u8]) -> Size fails Refusal {
+// Checks a batch, and reserves a place for each of its completions.
+fn Ring.admit(edit self, packed: [u8]) fails Refusal {
   if wire.first_malformed(packed) is some(position) { fail :malformed(position) }
 
   count = packed.size / request_size
   if count > @pool.room() { fail :pool_full }
   if not @completions.reserve(count) { fail :completions_full }
-  count
-}
-
-// Counts the pending requests whose sequence number is at least the given one.
-fn Ring.pending_since(self, sequence: Int) -> Size {
-  var count = 0, next = @pool.newest
-  while next is some(slot) and @pool.at(slot).sequence >= sequence {
-    count += 1
-    next = @pool.older(slot)
-  }
-
-  count
 }
 
 // Sleeps until `count` completions are ready to collect, or the clock reaches `until`, and returns
