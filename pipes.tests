@@ -55,3 +55,18 @@ test "a pipe is reported once, and only after a call has blocked on it" {
   expect pipes.next_ready() == watched
   expect pipes.next_ready() is none
 }
+
+test "pipes are reported in the order that they became ready, even if one blocks again" {
+  var pipes = Pipes.new(), buffer = [u8(0); 4]
+  for pipe in 0..u32(3) {
+    expect pipes.open(4) == pipe
+    expect pipes.read(pipe, edit buffer) == :would_block
+  }
+
+  for pipe in [u32(2), 0, 2, 1] {
+    expect pipes.write(pipe, "a") == :moved(1) and pipes.read(pipe, edit buffer) == :moved(1)
+    expect pipes.read(pipe, edit buffer) == :would_block
+  }
+
+  expect List.filled_by(4, _ => pipes.next_ready()) == [some(2), some(0), some(1), none]
+}

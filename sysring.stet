@@ -36,7 +36,9 @@ pub trait Devices {
 
   // After a read or a write has returned :would_block, this has to return its descriptor as soon
   // as the answer might be different. A false alarm is harmless, but each event is reported only
-  // once, so that the calls come to an end with none.
+  // once, so that the calls come to an end with none. Until then the ring makes no other read (or
+  // write) of that descriptor for a parked request, so whether one blocks mustn't depend on its
+  // size.
   next_ready(edit self) -> u32?
 }
 
@@ -137,6 +139,11 @@ pub fn Ring.submit(edit self, packed: [u8]) fails Refusal {
 
 // Checks a batch, and reserves a place for each of its completions.
 fn Ring.admit(edit self, packed: [u8]) fails Refusal {
+  claim succeeds
+    == (wire.first_malformed(packed) is none and packed.size / request_size <= (old self).room())
+  claim @completions.reserved
+    == old @completions.reserved + if succeeds { packed.size / request_size } else { 0 }
+
   if wire.first_malformed(packed) is some(position) { fail :malformed(position) }
 
   count = packed.size / request_size
