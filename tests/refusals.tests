@@ -1,4 +1,4 @@
-import sysring { Batch, Counters }
+import sysring { Batch, Counters, Refusal }
 import ./helpers { collect, deliver, done, nop, read_some, receive, small_ring, submit, write }
 
 test "parked requests and uncollected completions both use up completion space" {
@@ -29,4 +29,10 @@ test "a malformed request stops the good ones before it from running" {
   packed[32] = 0xff
   expect ring.submit(packed) fails :malformed(1)
   expect collect(edit ring) == [] and receive(edit ring, 0) == "" and ring.room() == 8
+}
+
+test "a refusal names the request or the limit at fault" {
+  expect "{Refusal.malformed(3)}" == "request 3 of the batch is malformed"
+  expect "{Refusal.pool_full}".ends_with("Limits.pool")
+  expect "{Refusal.completions_full}".ends_with("Limits.completions")
 }

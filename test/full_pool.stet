@@ -1,0 +1,50 @@
+// Fills a pool of a million requests in the shapes that would show up any work that grows with the
+// pool, and checks that each request completes once. A quadratic step would take hours here.
+
+import sysring { Batch, Io, Limits, Request, Ring, Status }
+import ../pipes { Pipes }
+
+const size = 1 << 20
+
+type Shape = one_descriptor | one_chain | all_barriers | one_deadline
+
+data Failed { shape: Shape }
+
+fn request_for(shape: Shape, i: Int) -> Request {
+  Request {
+    tag: u64(i) << 32,
+    op: :read(Io { descriptor: 0, address: 0, size: 1 }),
+    timeout: if shape is :one_deadline { 1h } else { none },
+    links_next: shape is :one_chain and i < size - 1,
+    is_barrier: shape is :all_barriers,
+  }
+}
+
+// The first half of the requests get their bytes, and the rest time out or are canceled.
+fn run(shape: Shape) {
+  var pipes = Pipes.new(), batch = Batch.new()
+  pipe = pipes.open(size)
+  var ring = Ring.new(pipes, Limits { pool: size, completions: size, memory: 1 })
+  for i in 0..size { batch.add(request_for(shape, i)) }
+
+  ring.submit(batch.packed)
+  if ring.counters.parked != size or ring.room() != 0 { fail Failed { shape } }
+
+  _ = ring.interrupt((edit devices) => devices.write(pipe, List.filled(size / 2, u8(1))))
+  ring.advance_to(1h)
+  for i in reverse 0..size { _ = ring.cancel(u64(i) << 32) }
+
+  ending: Status = if shape is :one_deadline { :timed_out } else { :canceled }
+  var counts = List.filled(size, 0)
+  while ring.next_completion() is some(completion) {
+    i = Int(completion.tag >> 32)
+    counts[i] += 1
+    if completion.status != if i < size / 2 { :ok } else { ending } { fail Failed { shape } }
+  }
+
+  if counts.any(count => count != 1) or ring.room() != size { fail Failed { shape } }
+}
+
+fn main() {
+  for shape in Shape.all { run(shape) }
+}
