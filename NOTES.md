@@ -14,3 +14,16 @@
 5. A completion tells the truth about my bytes: none is lost, repeated or reordered, and my buffer isn't touched afterward.
 6. A timer or a timeout fires at its time, never early or late.
 7. Parking a request takes no thread and no new memory.
+
+## Other rules that a user would notice
+- A batch needs a free slot in the pool for each of its requests, even those that turn out to finish at once.
+- A chain ends within its batch. A batch whose last request links to the next is malformed.
+- A descriptor serves its reads in the order that they started, and its writes likewise, so one request's bytes are never mixed with another's. Other requests can come between two requests of a chain.
+- At one instant, requests that can start do so first, oldest first. Then descriptors that are ready are served, and last, deadlines fire in the order that their requests started.
+- A timer whose timeout equals its delay succeeds. A timeout of zero still takes bytes that its own batch provides.
+- Canceling a request in the middle of a chain cancels the rest, and leaves those before it running.
+- A cancel that ends as `:not_found` has failed, so it cancels the rest of its own chain.
+- A barrier waits for earlier requests however they end. One that's canceled no longer holds back later requests.
+- A read or a write of no bytes succeeds without looking at its descriptor.
+- The end of a stream is the failure `:closed`, so it stops a chain.
+- Moving the clock backward with `advance_to` is the caller's mistake, and panics. A `wait` whose limit has passed just returns.
