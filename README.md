@@ -70,7 +70,7 @@ A completion has the `tag`, a `status`, and the bytes `moved`, which count even 
 `counters.crossings_saved()` is the requests accepted, less the crossings made. To put your own sockets or disks behind the descriptors in place of `Pipes`, implement the three methods of `sysring.Devices`.
 
 ## Speed
-These are nanoseconds per request on a shared, virtual Xeon, from `stet build bench/main.stet -o tmp/bench && tmp/bench`. They vary by a quarter between runs. The larger pool is slower because it doesn't fit in the cache: a request that can be parked needs about 160 bytes.
+These are nanoseconds per request on a shared, virtual Xeon, from `stet build bench/main.stet -o tmp/bench && tmp/bench`. They vary by a quarter between runs. The larger pool is slower because it doesn't fit in the cache: a request that can be parked needs about 170 bytes.
 
 | Load | Batches of 256 | Batches of 1,048,576 |
 |-|-:|-:|
@@ -82,11 +82,11 @@ These are nanoseconds per request on a shared, virtual Xeon, from `stet build be
 
 ## What's proved, and what's tested
 Proved:
-- A batch is admitted exactly when the format check passes and it fits in both the pool and the completion queue. A place is then reserved for each of its completions, and none is reserved otherwise.
+- A batch is admitted exactly when the format check passes and it has no more requests than `room()`. A place is then reserved for each of its completions, and none is reserved otherwise.
 - The completion queue never overwrites a completion that hasn't been taken, and gives them out in the order they were posted.
 - A request unpacks as it was packed, and no bytes can make the format check panic.
 - With `Pipes`, submitting, waiting, canceling, passing time and collecting never allocate.
 
 Checked on every call: a completion is posted only into a reserved place, and a device's count of bytes fits its buffer. Either would panic otherwise.
 
-Only tested: that each accepted request completes exactly once, links, barriers, cancellation, timing, the counters, and that no byte is lost or reordered. The tests compare random histories with a plain kernel (tests/model.tests), check the rules directly on others (tests/rules.tests), and fill a pool of a million requests (test/full_pool.stet).
+Only tested: which batches the format check refuses, the count of free slots in the pool, that each accepted request completes exactly once, links, barriers, cancellation, timing, the counters, and that no byte is lost or reordered. The tests compare random histories with a plain kernel (tests/model.tests), check the rules directly on others (tests/rules.tests), and fill a pool of a million requests (test/full_pool.stet).
