@@ -1,0 +1,6 @@
+// The checksum was recorded before any tuning, and covers the order of the completions.
+test "a small fleet gets the completions that it always has" {
+  outcome = serve(1000, 1000, 0)
+  expect outcome.counters.accepted == 31_919
+  expect outcome.checksum +% u64(outcome.counters.parked) == 17_804_988_617_654_967_028
+}
