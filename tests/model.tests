@@ -63,10 +63,10 @@ pub data Job {
   moved: u32 = 0,
 }
 
-pub data Model {
+pub data Model<D: Devices + Owned> {
   limits: Limits,
   memory: List<u8>,
-  streams: Streams = Streams {},
+  devices: D,
   jobs: List<Job> = [],  // Every request that was ever accepted.
   completions: List<Completion> = [],
   now: Duration = 0s,
@@ -117,8 +117,9 @@ fn Model.cancel_before(edit self, end: Int, tag: u64) -> Bool {
   true
 }
 
-pub fn Model.tick(edit self) {
-  @now += 1us
+// Every delay and timeout has to be a multiple of the step.
+pub fn Model.tick(edit self, step: Duration = 1us) {
+  @now += step
   @settle()
 }
 
@@ -126,7 +127,7 @@ pub fn Model.tick(edit self) {
 pub fn Model.settle(edit self) {
   loop {
     @start_all()
-    if @streams.next_ready() is some(descriptor) {
+    if @devices.next_ready() is some(descriptor) {
       @serve(descriptor, false)
       @serve(descriptor, true)
     } else if @first_due() is some(id) {
@@ -215,9 +216,9 @@ fn Model.move_bytes(edit self, id: Int) {
   while @jobs[id].moved < io.size {
     (from, to) = (io.address + @jobs[id].moved, io.address + io.size)
     answer = if op is :write(_) {
-      @streams.write(io.descriptor, @memory[from..to])
+      @devices.write(io.descriptor, @memory[from..to])
     } else {
-      @streams.read(io.descriptor, edit @memory[from..to])
+      @devices.read(io.descriptor, edit @memory[from..to])
     }
 
     match answer {
