@@ -33,7 +33,7 @@ test "a closed pipe gives up what it holds, and then its memory" {
   expect pipes.write(pipe, "c") == :closed
   expect pipes.read(pipe, edit buffer) == :moved(2) and buffer[..2] == "ab"
   expect pipes.read(pipe, edit buffer) == :closed
-  expect pipes.pipes[pipe].buffer.is_empty()
+  expect pipes.shelves[pipes.pipes[pipe].shelf].buffer_count() == 0
   expect pipes.open(4) != pipe
 }
 
@@ -69,4 +69,25 @@ test "pipes are reported in the order that they became ready, even if one blocks
   }
 
   expect List.filled_by(4, _ => pipes.next_ready()) == [some(2), some(0), some(1), none]
+}
+
+test "connections that come and go reuse the memory of those before them" {
+  var pipes = Pipes.new()
+  if each(true, false) { _ = pipes.open(64) }
+  for _ in 0..1000 { expect pipes.close(pipes.open(64)) }
+  expect pipes.shelves.size <= 2 and pipes.shelves.sum(shelf => shelf.buffer_count()) <= 3
+}
+
+test "every pipe can hold bytes and be ready at once" {
+  count: u32 = 140_000  // Enough to fill a shelf that has the most buffers.
+  var pipes = Pipes.new(), buffer = [u8(0); 4]
+  for pipe in 0..count {
+    expect pipes.open(4) == pipe and pipes.read(pipe, edit buffer) == :would_block
+    expect pipes.write(pipe, pipe.le_bytes()) == :moved(4)
+  }
+
+  for pipe in 0..count {
+    expect pipes.next_ready() == pipe
+    expect pipes.read(pipe, edit buffer) == :moved(4) and buffer == pipe.le_bytes()
+  }
 }
