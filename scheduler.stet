@@ -9,19 +9,16 @@
 
 part of sysring
 
-type Direction = reading | writing
-
-// A descriptor has one queue for its readers and another for its writers.
-fn wait_key(descriptor: u32, direction: Direction) -> u64 {
-  (u64(descriptor) << 1) | u64(Int(direction is :writing))
-}
-
-fn wait_key_of(op: Op) -> u64? {
+fn line_of(op: Op) -> Line? {
   match op {
-    :read(io) | :read_exact(io) => wait_key(io.descriptor, :reading)
-    :write(io) => wait_key(io.descriptor, :writing)
+    :read(io) | :read_exact(io) => Line { descriptor: io.descriptor, is_for_writes: false }
+    :write(io) => Line { descriptor: io.descriptor, is_for_writes: true }
     :nop | :timer(_) | :cancel(_) => none
   }
+}
+
+inline fn Ring.first_in(self, line: Line) -> Slot? {
+  @blocked.first(line, slot => line_of(@pool.at(slot).request.op) else panic("it's in a line"))
 }
 
 // How long a request can stay parked, and how it ends if it's still parked then.
@@ -103,8 +100,8 @@ inline fn Ring.attempt(edit self, edit pending: Pending) -> Status? {
     :nop => :ok
     :timer(delay) => if delay == 0s { :ok } else { none }
     :cancel(tag) => if @cancel_oldest(tag, pending.sequence) { :ok } else { :not_found }
-    :read(io) | :read_exact(io) => @attempt_io(edit pending, io, :reading)
-    :write(io) => @attempt_io(edit pending, io, :writing)
+    :read(io) | :read_exact(io) => @attempt_io(edit pending, io, false)
+    :write(io) => @attempt_io(edit pending, io, true)
   }
 }
 
@@ -119,12 +116,12 @@ fn Ring.cancel_oldest(edit self, tag: u64, limit: Size) -> Bool {
   true
 }
 
-fn Ring.attempt_io(edit self, edit pending: Pending, io: Io, direction: Direction) -> Status? {
+fn Ring.attempt_io(edit self, edit pending: Pending, io: Io, is_for_writes: Bool) -> Status? {
   if Int(io.address) + io.size > @task_memory.size { return :bad_address }
   if io.size == 0 { return :ok }
 
   // To pass a request that's parked would mix its bytes with this one's.
-  if @blocked.first(wait_key(io.descriptor, direction)) is not none { return none }
+  if @first_in(Line { descriptor: io.descriptor, is_for_writes }) is not none { return none }
   transfer(edit @devices, edit @task_memory, edit pending)
 }
 
@@ -162,7 +159,10 @@ fn transfer<D: Devices>(edit devices: D, edit memory: [u8], edit pending: Pendin
 // Has a request that can't finish yet wait for what it needs.
 fn Ring.park(edit self, slot: Slot) {
   pending = @pool.at(slot)
-  if wait_key_of(pending.request.op) is some(key) { @blocked.push(key, slot) }
+  if line_of(pending.request.op) is some(line) {
+    @pool.at(slot).standing = @blocked.push(line, slot)
+  }
+
   if expiry_of(pending.request) is some(expiry) {
     @deadlines.add(slot, @deadlines.now + expiry.after.micros())
   }
@@ -174,8 +174,8 @@ fn Ring.settle(edit self) {
   loop {
     @start_unblocked()
     if @devices.next_ready() is some(descriptor) {
-      @resume(wait_key(descriptor, :reading))
-      @resume(wait_key(descriptor, :writing))
+      @resume(Line { descriptor, is_for_writes: false })
+      @resume(Line { descriptor, is_for_writes: true })
     } else if @deadlines.due() is some(slot) {
       expiry = expiry_of(@pool.at(slot).request) else panic("it was given a deadline")
       @finish(slot, expiry.status)
@@ -185,9 +185,9 @@ fn Ring.settle(edit self) {
   }
 }
 
-// Retries the requests in one queue, in order, until one of them blocks.
-fn Ring.resume(edit self, key: u64) {
-  while @blocked.first(key) is some(slot) {
+// Retries the requests in one line, in order, until one of them blocks.
+fn Ring.resume(edit self, line: Line) {
+  while @first_in(line) is some(slot) {
     status = transfer(edit @devices, edit @task_memory, edit @pool.at(slot)) else return
     @finish(slot, status)
     @start_unblocked()
@@ -228,7 +228,10 @@ fn Ring.retire(edit self, slot: Slot, status: Status) -> Slot? {
   if @pool.at(slot).sequence >= @batch_start { @counters.parked -= 1 }
 
   if @first_held == slot { @first_held = @pool.newer(slot) }
-  @blocked.remove(slot)
+  if line_of(@pool.at(slot).request.op) is some(line) {
+    @blocked.remove(line, slot, @pool.at(slot).standing)
+  }
+
   @by_tag.remove(slot)
   @deadlines.remove(slot)
   @pool.remove(slot)

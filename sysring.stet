@@ -8,6 +8,7 @@ part scheduler
 
 import ./engine/completions { CompletionQueue }
 import ./engine/deadlines { Deadlines }
+import ./engine/lines { Line, Lines }
 import ./engine/pool { Pending, Pool, Slot }
 import ./engine/queues { Queues }
 import ./engine/wire { request_size }
@@ -86,8 +87,8 @@ pub type Ring<D: Devices + Owned> {
   task_memory: List<u8>,
   completions: CompletionQueue,
   pool: Pool,
-  blocked: Queues,  // The parked reads and writes, by wait_key.
-  by_tag: Queues,   // Everything in the pool.
+  blocked: Lines,
+  by_tag: Queues,  // Everything in the pool.
   deadlines: Deadlines,
 
   // A request whose predecessor has just succeeded. It starts before anything else happens.
@@ -107,7 +108,7 @@ pub fn Ring.new(take devices: D, limits: Limits) -> Ring<D> {
     task_memory: List.filled(limits.memory, u8(0)),
     completions: CompletionQueue.new(limits.completions),
     pool: Pool.new(limits.pool),
-    blocked: Queues.new(limits.pool),
+    blocked: Lines.new(limits.pool),
     by_tag: Queues.new(limits.pool),
     deadlines: Deadlines.new(limits.pool),
   }

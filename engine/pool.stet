@@ -1,6 +1,7 @@
 // The fixed pool of requests that have been accepted and haven't completed. They're linked in the
 // order that they were submitted.
 
+import ./lines { Standing }
 import ./wire { Request }
 
 // A position in the pool. The queues and the deadlines keep their own tables by it.
@@ -10,6 +11,7 @@ pub data Pending {
   request: Request,
   sequence: Size,  // How many requests were accepted before this one.
   moved: u32 = 0,  // The bytes that have been read or written so far.
+  standing: Standing = :absent,
 }
 
 // In a free entry, newer is the next free slot.

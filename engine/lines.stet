@@ -1,0 +1,72 @@
+// The reads and writes that are parked, in a line for each descriptor and direction.
+//
+// Descriptors are usually small numbers with one request waiting on each, so the head of a line is
+// kept in a table that the descriptor's low bits index. A request that finds its cell taken, or
+// that has others ahead of it, goes in a hashed queue.
+
+import ./pool { Slot }
+import ./queues { Queues }
+
+pub data Line { descriptor: u32, is_for_writes: Bool }
+
+// Where a request is kept.
+pub type Standing = absent | in_table | in_queue
+
+pub type Lines {
+  cells: List<u32>,  // A slot plus one, or 0. Its size is a power of two.
+  queues: Queues,
+  queued: Size = 0,
+  writers: Size = 0,  // Writes seldom wait, and while none does, they needn't look.
+}
+
+pub fn Lines.new(capacity: Size) -> Lines {
+  require 1 <= capacity <= 1 << 32
+
+  bits = Int(u64(capacity - 1).bit_width())
+  Lines { cells: List.filled(1 << bits, u32(0)), queues: Queues.new(capacity) }
+}
+
+fn Line.key(self) -> u64 { (u64(@descriptor) << 1) | u64(Int(@is_for_writes)) }
+
+// Writers start from the middle of the table, so that readers are close together.
+inline fn Lines.cell_of(self, line: Line) -> Size {
+  (Int(line.descriptor) + if line.is_for_writes { @cells.size / 2 } else { 0 }) & (@cells.size - 1)
+}
+
+// The table doesn't say which line a cell's request is in, so the caller does.
+pub inline fn Lines.first(self, line: Line, line_of: fn(Slot) -> Line) -> Slot? {
+  if line.is_for_writes and @writers == 0 { return none }
+
+  cell = @cells[@cell_of(line)]
+  if cell != 0 and line_of(cell - 1) == line { return cell - 1 }
+  if @queued == 0 { none } else { @queues.first(line.key()) }
+}
+
+pub inline fn Lines.push(edit self, line: Line, slot: Slot) -> Standing {
+  @writers += Int(line.is_for_writes)
+
+  // A request in the table comes before any in the queue, so it mustn't pass them.
+  at = @cell_of(line)
+  can_lead = @queued == 0 or @queues.first(line.key()) is none
+  if @cells[at] == 0 and can_lead and slot < u32.max_value() {
+    @cells[at] = slot + 1
+    return :in_table
+  }
+
+  @queues.push(line.key(), slot)
+  @queued += 1
+  :in_queue
+}
+
+pub inline fn Lines.remove(edit self, line: Line, slot: Slot, standing: Standing) {
+  match standing {
+    :absent => return
+    :in_table => @cells[@cell_of(line)] = 0
+    :in_queue => {
+      @queues.remove(slot)
+      @queued -= 1
+    }
+  }
+
+  @writers -= Int(line.is_for_writes)
+}
