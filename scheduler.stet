@@ -63,7 +63,7 @@ fn Ring.run_batch(edit self, packed: [u8]) {
 fn Ring.enter_pool(edit self, pending: Pending) -> Slot {
   @counters.parked += 1
   slot = @pool.add(pending)
-  @by_tag.push(pending.request.tag, slot)
+  @pool.at(slot).place = @by_tag.add(pending.request.tag, slot)
   slot
 }
 
@@ -107,8 +107,15 @@ inline fn Ring.attempt(edit self, edit pending: Pending) -> Status? {
 
 // Only looks at sequence numbers below the limit, so a cancel can't hit itself or its own chain.
 fn Ring.cancel_oldest(edit self, tag: u64, limit: Size) -> Bool {
-  target = @by_tag.first(tag) else return false
-  if @pool.at(target).sequence >= limit { return false }
+  var oldest: Slot? = none, sequence = limit
+  @by_tag.visit_candidates(tag, slot => {
+    pending = @pool.at(slot)
+    if pending.request.tag == tag and pending.sequence < sequence {
+      (oldest, sequence) = (slot, pending.sequence)
+    }
+  })
+
+  target = oldest else return false
 
   // If the target is in the middle of a chain, the requests before it carry on without it.
   if @pool.older(target) is some(older) { @pool.at(older).request.links_next = false }
@@ -232,7 +239,7 @@ fn Ring.retire(edit self, slot: Slot, status: Status) -> Slot? {
     @blocked.remove(line, slot, @pool.at(slot).standing)
   }
 
-  @by_tag.remove(slot)
+  @by_tag.remove(@pool.at(slot).request.tag, slot, @pool.at(slot).place)
   @deadlines.remove(slot)
   @pool.remove(slot)
   next

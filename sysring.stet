@@ -10,7 +10,7 @@ import ./engine/completions { CompletionQueue }
 import ./engine/deadlines { Deadlines }
 import ./engine/lines { Line, Lines }
 import ./engine/pool { Pending, Pool, Slot }
-import ./engine/queues { Queues }
+import ./engine/tags { Tags }
 import ./engine/wire { request_size }
 
 pub type Delay = wire.Delay
@@ -88,7 +88,7 @@ pub type Ring<D: Devices + Owned> {
   completions: CompletionQueue,
   pool: Pool,
   blocked: Lines,
-  by_tag: Queues,  // Everything in the pool.
+  by_tag: Tags,  // Everything in the pool.
   deadlines: Deadlines,
 
   // A request whose predecessor has just succeeded. It starts before anything else happens.
@@ -109,7 +109,7 @@ pub fn Ring.new(take devices: D, limits: Limits) -> Ring<D> {
     completions: CompletionQueue.new(limits.completions),
     pool: Pool.new(limits.pool),
     blocked: Lines.new(limits.pool),
-    by_tag: Queues.new(limits.pool),
+    by_tag: Tags.new(limits.pool),
     deadlines: Deadlines.new(limits.pool),
   }
 }

@@ -2,6 +2,7 @@
 // order that they were submitted.
 
 import ./lines { Standing }
+import ./tags { Place }
 import ./wire { Request }
 
 // A position in the pool. The queues and the deadlines keep their own tables by it.
@@ -12,6 +13,7 @@ pub data Pending {
   sequence: Size,  // How many requests were accepted before this one.
   moved: u32 = 0,  // The bytes that have been read or written so far.
   standing: Standing = :absent,
+  place: Place = 0,
 }
 
 // In a free entry, newer is the next free slot.
