@@ -1,159 +1,143 @@
 // The kernel's side of a ring: starting requests, parking them and completing them.
 //
-// A request that finishes during its own submission never enters the pool. Any other leaves it by
-// `retire`, which also takes it out of everything that could wake it. That's why it can complete
-// only once, whichever event gets to it first.
-//
-// The pool keeps its requests in the order of submission, so a chain's requests are neighbors
-// there, and need no links of their own.
+// A request that finishes during its own submission never enters the pool. Any other is taken out
+// of everything that could wake it as it completes. That's why it can complete only once, whichever
+// event gets to it first.
 
 part of sysring
 
-fn line_of(op: Op) -> Line? {
-  match op {
-    :read(io) | :read_exact(io) => Line { descriptor: io.descriptor, is_for_writes: false }
-    :write(io) => Line { descriptor: io.descriptor, is_for_writes: true }
-    :nop | :timer(_) | :cancel(_) => none
-  }
-}
-
-inline fn Ring.first_in(self, line: Line) -> Slot? {
-  @blocked.first(line, slot => line_of(@pool.at(slot).request.op) else panic("it's in a line"))
-}
-
-// How long a request can stay parked, and how it ends if it's still parked then.
-data Expiry { after: Delay, status: Status }
-
-fn expiry_of(request: Request) -> Expiry? {
-  if request.op is :timer(delay) and delay <= (request.timeout else delay) {
-    return Expiry { after: delay, status: :ok }
-  }
-
-  Expiry { after: try request.timeout, status: :timed_out }
-}
+import hint
 
 // Runs a batch that has been admitted.
 fn Ring.run_batch(edit self, packed: [u8]) {
-  var is_chain_broken = false
-  for position in 0..packed.size / request_size {
-    request = wire.unpack(wire.packed_at(packed, position)) else panic("the batch was checked")
-    var pending = Pending { request, sequence: @counters.accepted }
-    @counters.accepted += 1
-
+  var rest = packed, is_chain_broken = false
+  while rest.size >= request_size {
+    Decoded { kind, call: submitted, links_next, is_barrier } = decode(rest[..request_size])
+    var call = copy submitted
+    rest = rest[request_size..]
     if is_chain_broken {
-      @post(pending, :canceled)
-      is_chain_broken = request.links_next
-    } else if request.is_barrier or @first_held is not none or @is_barrier_oldest() {
-      slot = @enter_pool(pending)
-      if @first_held is none { @first_held = slot }
-    } else if @links_onward(@pool.newest) {
-      _ = @enter_pool(pending)
-    } else if @attempt(edit pending) is some(status) {
-      @post(pending, status)
-      is_chain_broken = request.links_next and status is not :ok
-    } else {
-      @park(@enter_pool(pending))
+      @post(call, :canceled)
+      is_chain_broken = links_next
+      continue
     }
+
+    is_held = is_barrier or @pool.is_holding()
+    if not is_held and @attempt(kind, edit call, @next_sequence) is some(status) {
+      @post(call, status)
+      is_chain_broken = links_next and status is not :ok
+      continue
+    }
+
+    slot = @enter_pool(kind, call)
+    if is_held { @pool.hold(slot, is_barrier) } else { @park(slot, kind, call) }
+    if links_next { rest = rest[@add_chain(slot, is_barrier, rest)..] }
   }
 
+  @counters.accepted += packed.size / request_size
   @settle()
-  @batch_start = @counters.accepted
+  @batch_start = @next_sequence
 }
 
-fn Ring.enter_pool(edit self, pending: Pending) -> Slot {
+inline fn Ring.enter_pool(edit self, kind: Kind, call: Call) -> Slot {
   @counters.parked += 1
-  slot = @pool.add(pending)
-  @pool.at(slot).place = @by_tag.add(pending.request.tag, slot)
+  slot = @pool.add(kind, call, @next_sequence)
+  @next_sequence += 1
+  @pool.segments[slot].place = @by_tag.add(call.tag, slot)
   slot
 }
 
-// Whether there's a request in this slot that the next one has to wait for.
-fn Ring.links_onward(self, slot: Slot?) -> Bool {
-  slot is some(found) and @pool.at(found).request.links_next
-}
+// Adds the rest of a chain, whose first request has just entered the pool, from the start of these
+// bytes. Returns how many of them it took.
+inline fn Ring.add_chain(edit self, first: Slot, is_barrier: Bool, packed: [u8]) -> Size {
+  var slot = first, position: Size = if is_barrier { max_followers } else { 0 }, taken: Size = 0
+  var tag = @pool.segments[slot].call.tag, place = @pool.segments[slot].place
+  loop {
+    next = decode(packed[taken..taken + request_size])
+    taken += request_size
 
-// A barrier starts only when it's the oldest request, so this finds any that's running.
-fn Ring.is_barrier_oldest(self) -> Bool {
-  @pool.oldest is some(oldest) and @pool.at(oldest).request.is_barrier
-}
+    var follows_at: Place? = none
+    if position < max_followers and not next.is_barrier and Follower.can_hold(next.call) {
+      can_inherit = family_of(next.call.tag) == family_of(tag) and place != spilled
+      follows_at = if can_inherit { inherited } else { @by_tag.try_add(next.call.tag, slot) }
+    }
 
-fn Ring.is_held(self, slot: Slot) -> Bool {
-  @first_held is some(first) and @pool.at(slot).sequence >= @pool.at(first).sequence
-}
+    if follows_at is some(found) {
+      @pool.segments[slot].followers[position] = Follower.of(next.kind, next.call, found)
+      @counters.parked += 1
+      (position, place) = (position + 1, found)
+    } else {
+      slot = @add_segment(slot, packed[taken - request_size..taken])
+      position = if next.is_barrier { max_followers } else { 0 }
+      place = @pool.segments[slot].place
+    }
 
-// Whether barriers no longer stand in the way of the first request that's held.
-fn Ring.can_release(self, slot: Slot) -> Bool {
-  @pool.oldest == slot or not (@pool.at(slot).request.is_barrier or @is_barrier_oldest())
-}
-
-// Starts a request that has been waiting in the pool.
-fn Ring.start(edit self, slot: Slot) {
-  var pending = copy @pool.at(slot)
-  ending = @attempt(edit pending)
-  @pool.at(slot).moved = pending.moved
-  if ending is some(status) { @finish(slot, status) } else { @park(slot) }
-}
-
-// Starts a request. Returns how it ended, or none if it has to be parked.
-inline fn Ring.attempt(edit self, edit pending: Pending) -> Status? {
-  match pending.request.op {
-    :nop => :ok
-    :timer(delay) => if delay == 0s { :ok } else { none }
-    :cancel(tag) => if @cancel_oldest(tag, pending.sequence) { :ok } else { :not_found }
-    :read(io) | :read_exact(io) => @attempt_io(edit pending, io, false)
-    :write(io) => @attempt_io(edit pending, io, true)
+    if not next.links_next { return taken }
+    tag = next.call.tag
   }
 }
 
-// Only looks at sequence numbers below the limit, so a cancel can't hit itself or its own chain.
-fn Ring.cancel_oldest(edit self, tag: u64, limit: Size) -> Bool {
-  var oldest: Slot? = none, sequence = limit
-  @by_tag.visit_candidates(tag, slot => {
-    pending = @pool.at(slot)
-    if pending.request.tag == tag and pending.sequence < sequence {
-      (oldest, sequence) = (slot, pending.sequence)
-    }
-  })
-
-  target = oldest else return false
-
-  // If the target is in the middle of a chain, the requests before it carry on without it.
-  if @pool.older(target) is some(older) { @pool.at(older).request.links_next = false }
-  @finish(target, :canceled)
-  true
+// Continues a chain in a new slot.
+fn Ring.add_segment(edit self, predecessor: Slot, packed: [u8]) -> Slot {
+  hint.no_inline()
+  next = decode(packed)
+  slot = @enter_pool(next.kind, next.call)
+  @pool.link(predecessor, slot)
+  if next.is_barrier or @pool.is_holding() { @pool.hold(slot, next.is_barrier) }
+  slot
 }
 
-fn Ring.attempt_io(edit self, edit pending: Pending, io: Io, is_for_writes: Bool) -> Status? {
-  if Int(io.address) + io.size > @task_memory.size { return :bad_address }
-  if io.size == 0 { return :ok }
+// Starts a request. Returns how it ended, or none if it has to be parked.
+inline fn Ring.attempt(edit self, kind: Kind, edit call: Call, sequence: Size) -> Status? {
+  if line_of(kind, call) is some(line) {
+    if Int(call.address()) + call.size() > @task_memory.size { return :bad_address }
+    if call.size() == 0 { return :ok }
 
-  // To pass a request that's parked would mix its bytes with this one's.
-  if @first_in(Line { descriptor: io.descriptor, is_for_writes }) is not none { return none }
-  transfer(edit @devices, edit @task_memory, edit pending)
+    // To pass a request that's parked would mix its bytes with this one's.
+    if @first_in(line) is not none { return none }
+    return transfer(edit @devices, edit @task_memory, kind, edit call)
+  }
+
+  if kind is :cancel {
+    return if @cancel_oldest(call.operand, sequence) { :ok } else { :not_found }
+  }
+
+  if kind is :nop { :ok } else { none }
+}
+
+inline fn line_of(kind: Kind, call: Call) -> Line? {
+  if kind is not (:read | :read_exact | :write) { return none }
+  Line { descriptor: call.descriptor, is_for_writes: kind is :write }
+}
+
+inline fn Ring.first_in(self, line: Line) -> Slot? {
+  @blocked.first(line, slot => {
+    segment = @pool.segments[slot]
+    Line { descriptor: segment.call.descriptor, is_for_writes: segment.kind is :write }
+  })
 }
 
 // Moves what it can of a read's or a write's bytes. Returns how the request ended, or none if the
 // device would block.
-fn transfer<D: Devices>(edit devices: D, edit memory: [u8], edit pending: Pending) -> Status? {
-  op = pending.request.op
-  io = match op {
-    :read(io) | :read_exact(io) | :write(io) => io
-    :nop | :timer(_) | :cancel(_) => panic("only reads and writes use a device")
-  }
-
+inline fn transfer<D: Devices>(
+  edit devices: D,
+  edit memory: [u8],
+  kind: Kind,
+  edit call: Call,
+) -> Status? {
+  start = Int(call.address())
   loop {
-    edit rest = memory[Int(io.address) + pending.moved..Int(io.address) + io.size]
-    answer = if op is :write(_) {
-      devices.write(io.descriptor, rest)
+    edit rest = memory[start + call.moved..start + call.size()]
+    answer = if kind is :write {
+      devices.write(call.descriptor, rest)
     } else {
-      devices.read(io.descriptor, edit rest)
+      devices.read(call.descriptor, edit rest)
     }
 
     match answer {
       :moved(count) => {
         if not 1 <= count <= rest.size { panic("a device reported an impossible count of bytes") }
-        pending.moved += u32(count)
-        if pending.moved == io.size or op is :read(_) { return :ok }
+        call.moved += u32(count)
+        if count == rest.size or kind is :read { return :ok }
       }
       :would_block => return none
       :closed => return :closed
@@ -163,89 +147,175 @@ fn transfer<D: Devices>(edit devices: D, edit memory: [u8], edit pending: Pendin
   }
 }
 
-// Has a request that can't finish yet wait for what it needs.
-fn Ring.park(edit self, slot: Slot) {
-  pending = @pool.at(slot)
-  if line_of(pending.request.op) is some(line) {
-    @pool.at(slot).standing = @blocked.push(line, slot)
+// Has a segment's request, which can't finish yet, wait for what it needs.
+inline fn Ring.park(edit self, slot: Slot, kind: Kind, call: Call) {
+  if line_of(kind, call) is some(line) { @blocked.push(line, slot) }
+  if call.expiry != no_expiry { @deadlines.add(slot, @deadlines.now + call.expiry) }
+}
+
+// Takes a segment's request out of whatever it's waiting in.
+fn Ring.unpark(edit self, slot: Slot) {
+  segment = @pool.segments[slot]
+  if line_of(segment.kind, segment.call) is some(line) { @blocked.remove(line, slot) }
+  @deadlines.remove(slot)
+}
+
+// Only looks at segments whose sequence is below the limit, so that a cancel can't hit itself or
+// its own chain.
+fn Ring.cancel_oldest(edit self, tag: u64, limit: Size) -> Bool {
+  hint.no_inline()
+  var oldest: Slot? = none, sequence = limit
+  @by_tag.visit_candidates(tag, slot => {
+    segment = @pool.segments[slot]
+    has_tag = segment.call.tag == tag or segment.find_follower(tag) is not none
+    if has_tag and segment.sequence < sequence { (oldest, sequence) = (slot, segment.sequence) }
+  })
+
+  slot = oldest else return false
+  segment = @pool.segments[slot]
+  if segment.call.tag != tag and segment.find_follower(tag) is some(position) {
+    @cancel_followers(slot, position)
+  } else {
+    @unpark(slot)
+    @fail_chain(slot, :canceled)
   }
 
-  if expiry_of(pending.request) is some(expiry) {
-    @deadlines.add(slot, @deadlines.now + expiry.after.micros())
+  true
+}
+
+// Cancels a chain from one of a segment's followers on. The requests before it carry on.
+fn Ring.cancel_followers(edit self, slot: Slot, from: Size) {
+  for position in from..max_followers {
+    follower = @pool.segments[slot].followers[position]
+    if follower.kind is :absent { continue }
+
+    @pool.segments[slot].followers[position].kind = :absent
+    if follower.place != inherited { @by_tag.remove(follower.tag, slot, follower.place) }
+    @post_from_pool(follower.call(), :canceled, @pool.segments[slot].sequence)
   }
+
+  if @pool.joint(slot).successor is some(successor) { @fail_chain(successor, :canceled) }
 }
 
 // Does everything that can be done at this instant. Deadlines come last, so that a request whose
 // bytes are there doesn't time out.
 fn Ring.settle(edit self) {
   loop {
-    @start_unblocked()
+    @start_released()
     if @devices.next_ready() is some(descriptor) {
       @resume(Line { descriptor, is_for_writes: false })
-      @resume(Line { descriptor, is_for_writes: true })
+      if @blocked.has_writers() { @resume_writers(descriptor) }
     } else if @deadlines.due() is some(slot) {
-      expiry = expiry_of(@pool.at(slot).request) else panic("it was given a deadline")
-      @finish(slot, expiry.status)
+      @expire(slot)
     } else {
-      return
+      break
     }
   }
+
+  @counters.completed = @counters.accepted - @pending()
 }
 
 // Retries the requests in one line, in order, until one of them blocks.
-fn Ring.resume(edit self, line: Line) {
+inline fn Ring.resume(edit self, line: Line) {
   while @first_in(line) is some(slot) {
-    status = transfer(edit @devices, edit @task_memory, edit @pool.at(slot)) else return
-    @finish(slot, status)
-    @start_unblocked()
-  }
-}
-
-// Starts the requests that were only waiting for others to complete, oldest first. It's a loop,
-// and isn't part of `finish`, so that a long chain can't use up the stack.
-fn Ring.start_unblocked(edit self) {
-  loop {
-    if @successor.take() is some(slot) {
-      if not @is_held(slot) { @start(slot) }
-    } else if @first_held is some(slot) and @can_release(slot) {
-      @first_held = @pool.newer(slot)
-      if not @links_onward(@pool.older(slot)) { @start(slot) }
+    edit segment = @pool.segments[slot]
+    kind: Kind = if line.is_for_writes {
+      :write
+    } else if segment.kind is :read {
+      :read
     } else {
-      return
+      :read_exact
     }
+
+    status = transfer(edit @devices, edit @task_memory, kind, edit segment.call) else return
+    @blocked.remove(line, slot)
+    @deadlines.remove(slot)
+    @run_chain(slot, status)
+    @start_released()
   }
 }
 
-// Completes a request that's in the pool, and lets its chain go on or cancels the rest of it.
-fn Ring.finish(edit self, slot: Slot, status: Status) {
-  var next = @retire(slot, status)
-  if status is :ok {
-    @successor = next
-  } else {
-    while next is some(linked) { next = @retire(linked, :canceled) }
+fn Ring.resume_writers(edit self, descriptor: u32) {
+  hint.no_inline()
+  @resume(Line { descriptor, is_for_writes: true })
+}
+
+fn Ring.expire(edit self, slot: Slot) {
+  hint.no_inline()
+  @unpark(slot)
+  @run_chain(slot, if @pool.segments[slot].kind is :timer { :ok } else { :timed_out })
+}
+
+// Starts the requests that barriers no longer hold back, oldest first.
+inline fn Ring.start_released(edit self) {
+  while @pool.oldest_held is not none and @pool.release() is some(slot) {
+    if @pool.joint(slot).predecessor is none { @run_released(slot) }
   }
 }
 
-// Completes one request, and returns the next in its chain.
-fn Ring.retire(edit self, slot: Slot, status: Status) -> Slot? {
-  next = if @links_onward(slot) { @pool.newer(slot) } else { none }
-  @post(@pool.at(slot), status)
+fn Ring.run_released(edit self, slot: Slot) {
+  hint.no_inline()
+  if @start(slot) is some(status) { @run_chain(slot, status) }
+}
 
+// Starts a segment's request. Returns how it ended, or else parks it.
+inline fn Ring.start(edit self, slot: Slot) -> Status? {
+  Segment { kind, sequence, .. } = @pool.segments[slot]
+  var call = copy @pool.segments[slot].call
+  ending = @attempt(kind, edit call, sequence)
+  @pool.segments[slot].call.moved = call.moved
+  if ending is none { @park(slot, kind, call) }
+  ending
+}
+
+// Completes a segment's request, and runs its chain until that ends or has to wait.
+fn Ring.run_chain(edit self, first: Slot, first_status: Status) {
+  var slot = first, status = first_status
+  while status is :ok {
+    next = @retire(slot, :ok) else return
+    if next != slot and @pool.joint(next).is_held { return }
+    slot = next
+    status = @start(slot) else return
+  }
+
+  @fail_chain(slot, status)
+}
+
+// Completes a segment's request, and cancels the rest of its chain.
+fn Ring.fail_chain(edit self, first: Slot, first_status: Status) {
+  var slot = first, status = first_status
+  while @retire(slot, status) is some(next) { (slot, status) = (next, :canceled) }
+}
+
+// Completes a segment's request, which isn't parked. Returns the slot whose request is the next in
+// its chain, which is the same slot if it has a follower.
+inline fn Ring.retire(edit self, slot: Slot, status: Status) -> Slot? {
+  Segment { call, place, sequence, .. } = @pool.segments[slot]
+  @post_from_pool(call, status, sequence)
+
+  edit segment = @pool.segments[slot]
+  edit follower = segment.followers[Int(segment.followers[0].kind is :absent)]
+  if follower.kind is :absent {
+    @by_tag.remove(call.tag, slot, place)
+    return @pool.remove(slot)
+  }
+
+  segment.call = follower.call()
+  segment.kind = replace(edit follower.kind, :absent)
+  if follower.place != inherited {
+    segment.place = follower.place
+    @by_tag.remove(call.tag, slot, place)
+  }
+
+  slot
+}
+
+inline fn Ring.post_from_pool(edit self, call: Call, status: Status, sequence: Size) {
   // It doesn't count as parked after all, if its own submission is still under way.
-  if @pool.at(slot).sequence >= @batch_start { @counters.parked -= 1 }
-
-  if @first_held == slot { @first_held = @pool.newer(slot) }
-  if line_of(@pool.at(slot).request.op) is some(line) {
-    @blocked.remove(line, slot, @pool.at(slot).standing)
-  }
-
-  @by_tag.remove(@pool.at(slot).request.tag, slot, @pool.at(slot).place)
-  @deadlines.remove(slot)
-  @pool.remove(slot)
-  next
+  if sequence >= @batch_start { @counters.parked -= 1 }
+  @post(call, status)
 }
 
-fn Ring.post(edit self, pending: Pending, status: Status) {
-  @completions.post(Completion { tag: pending.request.tag, status, moved: pending.moved })
-  @counters.completed += 1
+inline fn Ring.post(edit self, call: Call, status: Status) {
+  @completions.post(Completion { tag: call.tag, status, moved: call.moved })
 }

@@ -6,11 +6,12 @@ pub module
 
 part scheduler
 
+import ./engine/calls { Call, Decoded, Kind, decode, no_expiry }
 import ./engine/completions { CompletionQueue }
 import ./engine/deadlines { Deadlines }
 import ./engine/lines { Line, Lines }
-import ./engine/pool { Pending, Pool, Slot }
-import ./engine/tags { Tags }
+import ./engine/pool { Follower, Pool, Segment, Slot, inherited, max_followers }
+import ./engine/tags { Place, Tags, family_of, spilled }
 import ./engine/wire { request_size }
 
 pub type Delay = wire.Delay
@@ -91,11 +92,7 @@ pub type Ring<D: Devices + Owned> {
   by_tag: Tags,  // Everything in the pool.
   deadlines: Deadlines,
 
-  // A request whose predecessor has just succeeded. It starts before anything else happens.
-  successor: Slot? = none,
-
-  // This request and all newer ones are held back, because each is a barrier or is behind one.
-  first_held: Slot? = none,
+  next_sequence: Size = 0,
 
   // The first sequence number of the batch that's being submitted, or else of the next one.
   batch_start: Size = 0,
@@ -121,10 +118,13 @@ pub fn Ring.memory(self) -> edit [u8] { @task_memory[..] }
 pub fn Ring.now(self) -> Duration { @deadlines.now * 1us }
 
 // The number of requests that have been accepted and haven't completed.
-pub fn Ring.pending(self) -> Size { @pool.size }
+pub fn Ring.pending(self) -> Size { @completions.reserved }
 
 // The number of requests in the largest batch that would be accepted now.
-pub fn Ring.room(self) -> Size { min(@pool.room(), @completions.room()) }
+pub fn Ring.room(self) -> Size { min(@pool_room(), @completions.room()) }
+
+// Each pending request counts as a slot, though several may share one.
+fn Ring.pool_room(self) -> Size { @pool.segments.size - @pending() }
 
 // Crosses into the kernel with a batch, such as a Batch's `packed`, which is accepted or refused as
 // a whole. Any request might have to wait, so there has to be room for all of them in the pool.
@@ -148,7 +148,7 @@ fn Ring.admit(edit self, packed: [u8]) fails Refusal {
   if wire.first_malformed(packed) is some(position) { fail :malformed(position) }
 
   count = packed.size / request_size
-  if count > @pool.room() { fail :pool_full }
+  if count > @pool_room() { fail :pool_full }
   if not @completions.reserve(count) { fail :completions_full }
 }
 
@@ -183,7 +183,7 @@ fn Ring.sleep(edit self, count: Size, until: Duration) -> Bool {
 // it can clear a ring that's full of requests that will never finish.
 pub fn Ring.cancel(edit self, tag: u64) -> Bool {
   @counters.crossings += 1
-  was_found = @cancel_oldest(tag, @counters.accepted)
+  was_found = @cancel_oldest(tag, @next_sequence)
   @settle()
   was_found
 }

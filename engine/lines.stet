@@ -9,9 +9,6 @@ import ./queues { Queues }
 
 pub data Line { descriptor: u32, is_for_writes: Bool }
 
-// Where a request is kept.
-pub type Standing = absent | in_table | in_queue
-
 pub type Lines {
   cells: List<u32>,  // A slot plus one, or 0. Its size is a power of two.
   queues: Queues,
@@ -33,6 +30,8 @@ inline fn Lines.cell_of(self, line: Line) -> Size {
   (Int(line.descriptor) + if line.is_for_writes { @cells.size / 2 } else { 0 }) & (@cells.size - 1)
 }
 
+pub fn Lines.has_writers(self) -> Bool { @writers > 0 }
+
 // The table doesn't say which line a cell's request is in, so the caller does.
 pub inline fn Lines.first(self, line: Line, line_of: fn(Slot) -> Line) -> Slot? {
   if line.is_for_writes and @writers == 0 { return none }
@@ -42,7 +41,7 @@ pub inline fn Lines.first(self, line: Line, line_of: fn(Slot) -> Line) -> Slot? 
   if @queued == 0 { none } else { @queues.first(line.key()) }
 }
 
-pub inline fn Lines.push(edit self, line: Line, slot: Slot) -> Standing {
+pub inline fn Lines.push(edit self, line: Line, slot: Slot) {
   @writers += Int(line.is_for_writes)
 
   // A request in the table comes before any in the queue, so it mustn't pass them.
@@ -50,22 +49,23 @@ pub inline fn Lines.push(edit self, line: Line, slot: Slot) -> Standing {
   can_lead = @queued == 0 or @queues.first(line.key()) is none
   if @cells[at] == 0 and can_lead and slot < u32.max_value() {
     @cells[at] = slot + 1
-    return :in_table
+    return
   }
 
   @queues.push(line.key(), slot)
   @queued += 1
-  :in_queue
 }
 
-pub inline fn Lines.remove(edit self, line: Line, slot: Slot, standing: Standing) {
-  match standing {
-    :absent => return
-    :in_table => @cells[@cell_of(line)] = 0
-    :in_queue => {
-      @queues.remove(slot)
-      @queued -= 1
-    }
+// Takes a slot out of its line, if it's in it.
+pub inline fn Lines.remove(edit self, line: Line, slot: Slot) {
+  edit cell = @cells[@cell_of(line)]
+  if Int(cell) == Int(slot) + 1 {
+    cell = 0
+  } else if @queued > 0 and @queues.has(slot) {
+    @queues.remove(slot)
+    @queued -= 1
+  } else {
+    return
   }
 
   @writers -= Int(line.is_for_writes)

@@ -2,7 +2,7 @@ import random
 
 const slot_count = 7
 
-data Waiter { slot: Slot, line: Line, standing: Standing }
+data Waiter { slot: Slot, line: Line }
 
 test "each line's first request is its oldest, though lines share cells" (seed: u32) {
   var lines = Lines.new(slot_count), model = List<Waiter>(), rng = random.new(seed)
@@ -15,11 +15,14 @@ test "each line's first request is its oldest, though lines share cells" (seed: 
     slot = u32(rng.below(slot_count))
     if model.find_where(waiter => waiter.slot == slot) is some(at) {
       waiter = model.remove(at)
-      lines.remove(waiter.line, slot, waiter.standing)
+      lines.remove(waiter.line, slot)
+    } else if rng.chance(0.1) {
+      lines.remove(last_lines[slot], slot)
     } else {
       line = all[rng.below(all.size)]
       last_lines[slot] = line
-      model.push(Waiter { slot, line, standing: lines.push(line, slot) })
+      lines.push(line, slot)
+      model.push(Waiter { slot, line })
     }
 
     for line in all {

@@ -1,67 +1,186 @@
-// The fixed pool of requests that have been accepted and haven't completed. They're linked in the
-// order that they were submitted.
+// The fixed pool of requests that have been accepted and haven't completed.
+//
+// A slot holds a segment of a chain: one request, and up to two that follow it. So a short chain is
+// parked, resumed and freed as one thing, in two cache lines. What only longer chains and barriers
+// need is kept apart, in a slot's joint.
 
-import ./lines { Standing }
+import ./calls { Call, Kind }
 import ./tags { Place }
-import ./wire { Request }
 
-// A position in the pool. The queues and the deadlines keep their own tables by it.
+// A position in the pool. The indexes and the deadlines refer to segments by it.
 pub type Slot = u32
 
-pub data Pending {
-  request: Request,
-  sequence: Size,  // How many requests were accepted before this one.
-  moved: u32 = 0,  // The bytes that have been read or written so far.
-  standing: Standing = :absent,
+// A follower's place if its tag is in the same family as the one before it, whose place it
+// inherits.
+pub const inherited = Place.max_value()
+
+// A request that hasn't started, with narrower fields. One that doesn't fit begins a new segment.
+pub data Follower {
+  tag: u64 = 0,
+  descriptor: u32 = 0,
+  operand_low: u32 = 0,
+  expiry: i32 = 0,
+  operand_high: u16 = 0,
+  kind: Kind = :nop,
   place: Place = 0,
 }
 
-// In a free entry, newer is the next free slot.
-type Entry { pending: Pending, older: Slot? = none, newer: Slot? }
+pub inline fn Follower.can_hold(call: Call) -> Bool {
+  call.operand < 1 << 48 and call.expiry <= i32.max_value()
+}
+
+pub inline fn Follower.of(kind: Kind, call: Call, place: Place) -> Follower {
+  Follower {
+    tag: call.tag,
+    descriptor: call.descriptor,
+    operand_low: call.address(),
+    expiry: i32(call.expiry),
+    operand_high: u16(call.size()),
+    kind,
+    place,
+  }
+}
+
+pub inline fn Follower.call(self) -> Call {
+  operand = u64(@operand_low) | (u64(@operand_high) << 32)
+  Call { tag: @tag, operand, descriptor: @descriptor, expiry: @expiry }
+}
+
+pub const max_followers = 2
+
+// This takes 96 bytes, with none to spare. Every default is zero, so that the system doesn't have
+// to provide the pool's pages until they're used.
+pub data Segment {
+  call: Call = Call {},  // The oldest request. In a free slot, its descriptor is the next free one.
+  kind: Kind = :nop,
+  place: Place = 0,
+  has_joint: Bool = false,
+  sequence: Size = 0,  // How many segments entered the pool before it.
+
+  // A follower's kind is :absent if there's none, or it has left.
+  followers: [Follower; max_followers] = [Follower {}; max_followers],
+}
+
+pub inline fn Segment.find_follower(self, tag: u64) -> Size? {
+  @followers.find_where(follower => follower.tag == tag and follower.kind is not :absent)
+}
+
+pub data Joint {
+  // The segments of its chain that it waits for, and that waits for it.
+  predecessor: Slot? = none,
+  successor: Slot? = none,
+
+  is_barrier: Bool = false,  // A barrier has a segment to itself.
+  is_held: Bool = false,
+  older_held: Slot? = none,
+  newer_held: Slot? = none,
+}
 
 pub type Pool {
-  entries: List<Entry>,
-  free: Slot?,
-  pub readonly oldest: Slot? = none,
-  pub readonly newest: Slot? = none,
-  pub readonly size: Size = 0,
+  pub segments: List<Segment>,
+  joints: List<Joint>,
+  free: Slot = 0,
+  pub readonly used: Size = 0,
+  ever_used: Size = 0,  // The slots from here on have never been used.
+
+  // The segments that are held back, because each is a barrier or is behind one.
+  pub readonly oldest_held: Slot? = none,
+  newest_held: Slot? = none,
+  held: Size = 0,
+  is_barrier_running: Bool = false,
 }
 
 pub fn Pool.new(capacity: Size) -> Pool {
   require 1 <= capacity <= 1 << 32
 
-  unused = Pending { request: Request { tag: 0, op: :nop }, sequence: 0 }
-  entries = List.filled_by(capacity, i => {
-    Entry { pending: unused, newer: if i + 1 < capacity { u32(i + 1) } else { none } }
-  })
-
-  Pool { entries, free: 0 }
+  Pool { segments: List.filled(capacity, Segment {}), joints: List.filled(capacity, Joint {}) }
 }
 
-pub fn Pool.room(self) -> Size { @entries.size - @size }
+// Adds a segment of one request. The slot that was freed last is likely to be in the cache.
+pub inline fn Pool.add(edit self, kind: Kind, call: Call, sequence: Size) -> Slot {
+  var slot = @free
+  if @used == @ever_used {
+    slot = Slot(@used)
+    @ever_used += 1
+  } else {
+    @free = @segments[slot].call.descriptor
+  }
 
-pub fn Pool.at(self, slot: Slot) -> edit Pending { @entries[slot].pending }
-
-pub fn Pool.older(self, slot: Slot) -> Slot? { @entries[slot].older }
-
-pub fn Pool.newer(self, slot: Slot) -> Slot? { @entries[slot].newer }
-
-pub fn Pool.add(edit self, pending: Pending) -> Slot {
-  slot = @free else panic("a batch is accepted only if the pool has room for all of it")
-  @free = @entries[slot].newer
-  @entries[slot] = Entry { pending, older: @newest, newer: none }
-  if @newest is some(newest) { @entries[newest].newer = slot } else { @oldest = slot }
-  @newest = slot
-  @size += 1
+  @used += 1
+  edit segment = @segments[slot]
+  (segment.call, segment.kind, segment.sequence, segment.has_joint) = (call, kind, sequence, false)
+  for edit follower in segment.followers { follower.kind = :absent }
   slot
 }
 
-pub fn Pool.remove(edit self, slot: Slot) {
-  older = @older(slot)
-  newer = @newer(slot)
-  if older is some(before) { @entries[before].newer = newer } else { @oldest = newer }
-  if newer is some(after) { @entries[after].older = older } else { @newest = older }
-  @entries[slot].newer = @free
+// Frees a slot, and returns the next segment of its chain. Any before it carry on without it.
+pub inline fn Pool.remove(edit self, slot: Slot) -> Slot? {
+  @segments[slot].call.descriptor = @free
   @free = slot
-  @size -= 1
+  @used -= 1
+  if @segments[slot].has_joint { @detach(slot) } else { none }
+}
+
+fn Pool.detach(edit self, slot: Slot) -> Slot? {
+  joint = @joints[slot]
+  if joint.is_held { @unhold(slot) } else if joint.is_barrier { @is_barrier_running = false }
+  if joint.predecessor is some(predecessor) { @joints[predecessor].successor = none }
+  if joint.successor is some(successor) { @joints[successor].predecessor = none }
+  joint.successor
+}
+
+pub fn Pool.joint(self, slot: Slot) -> Joint {
+  if @segments[slot].has_joint { @joints[slot] } else { Joint {} }
+}
+
+fn Pool.add_joint(edit self, slot: Slot) {
+  if not replace(edit @segments[slot].has_joint, true) { @joints[slot] = Joint {} }
+}
+
+pub fn Pool.link(edit self, predecessor: Slot, successor: Slot) {
+  @add_joint(predecessor)
+  @add_joint(successor)
+  @joints[predecessor].successor = successor
+  @joints[successor].predecessor = predecessor
+}
+
+// Whether a barrier stands in the way of a new request.
+pub fn Pool.is_holding(self) -> Bool { @held > 0 or @is_barrier_running }
+
+// Holds back the newest segment.
+pub fn Pool.hold(edit self, slot: Slot, is_barrier: Bool) {
+  @add_joint(slot)
+  @joints[slot] = Joint { ..@joints[slot], is_barrier, is_held: true, older_held: @newest_held }
+  if @newest_held is some(newest) { @joints[newest].newer_held = slot } else { @oldest_held = slot }
+  @newest_held = slot
+  @held += 1
+}
+
+// Releases the oldest segment that's held, if barriers no longer stand in its way.
+pub fn Pool.release(edit self) -> Slot? {
+  slot = try @oldest_held
+  is_barrier = @joints[slot].is_barrier
+  if @is_barrier_running or (is_barrier and @held < @used) { return none }
+
+  @unhold(slot)
+  @is_barrier_running = is_barrier
+  slot
+}
+
+fn Pool.unhold(edit self, slot: Slot) {
+  Joint { older_held, newer_held, .. } = @joints[slot]
+  if older_held is some(older) {
+    @joints[older].newer_held = newer_held
+  } else {
+    @oldest_held = newer_held
+  }
+
+  if newer_held is some(newer) {
+    @joints[newer].older_held = older_held
+  } else {
+    @newest_held = older_held
+  }
+
+  @joints[slot].is_held = false
+  @held -= 1
 }

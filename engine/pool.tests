@@ -1,25 +1,36 @@
 type Step = add | remove(u8)
 
-test "the pool keeps its order as slots are reused" (steps: List<Step>) {
+test "the pool keeps its held segments in order as slots are reused" (steps: List<Step>) {
   var pool = Pool.new(5), slots = List<Slot>(), sequences = List<Int>()
   for sequence, step in steps {
     match step {
       :add => if slots.size < 5 {
-        slots.push(pool.add(Pending { request: Request { tag: 0, op: :nop }, sequence }))
+        slot = pool.add(:nop, Call {}, sequence)
+        pool.hold(slot, false)
+        slots.push(slot)
         sequences.push(sequence)
       }
       :remove(pick) => if not slots.is_empty() {
         at = Int(pick) % slots.size
-        pool.remove(slots.remove(at))
+        expect pool.remove(slots.remove(at)) is none
         _ = sequences.remove(at)
       }
     }
 
-    expect pool.room() == 5 - slots.size
-    expect pool.oldest == slots.first() and pool.newest == slots.last()
+    expect pool.used == slots.size and pool.ever_used <= 5
+    expect pool.oldest_held == slots.first() and pool.newest_held == slots.last()
     for at, slot in slots {
-      expect pool.at(slot).sequence == sequences[at]
-      expect pool.older(slot) == slots.get(at - 1) and pool.newer(slot) == slots.get(at + 1)
+      joint = pool.joint(slot)
+      expect pool.segments[slot].sequence == sequences[at]
+      expect joint.older_held == slots.get(at - 1) and joint.newer_held == slots.get(at + 1)
     }
   }
+}
+
+test "a follower keeps a call exactly, or says that it can't" {
+  operand = each(u64(0), (1 << 48) - 1, 1 << 48, u64.max_value())
+  expiry = each(calls.no_expiry, 0, (1 << 31) - 1, 1 << 31, 1 << 60)
+  call = Call { tag: u64.max_value(), operand, descriptor: u32.max_value(), expiry }
+  expect Follower.can_hold(call) == (operand < 1 << 48 and expiry < 1 << 31)
+  if Follower.can_hold(call) { expect Follower.of(:read, call, 0).call() == call }
 }

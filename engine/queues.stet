@@ -37,6 +37,8 @@ pub fn Queues.first(self, key: u64) -> Slot? {
   slot
 }
 
+pub fn Queues.has(self, slot: Slot) -> Bool { @nodes[slot].role is not :absent }
+
 pub fn Queues.push(edit self, key: u64, slot: Slot) {
   require @nodes[slot].role is :absent
 

@@ -53,9 +53,9 @@ const write_code = 3
 const timer_code = 4
 const cancel_code = 5
 
-const link_flag: u16 = 1
-const timeout_flag: u16 = 2
-const barrier_flag: u16 = 4
+pub const link_flag: u16 = 1
+pub const timeout_flag: u16 = 2
+pub const barrier_flag: u16 = 4
 const known_flags = link_flag | timeout_flag | barrier_flag
 
 pub fn pack(request: Request) -> [u8; request_size] {
