@@ -150,14 +150,16 @@ inline fn transfer<D: Devices>(
 // Has a segment's request, which can't finish yet, wait for what it needs.
 inline fn Ring.park(edit self, slot: Slot, kind: Kind, call: Call) {
   if line_of(kind, call) is some(line) { @blocked.push(line, slot) }
-  if call.expiry != no_expiry { @deadlines.add(slot, @deadlines.now + call.expiry) }
+  if call.expiry != no_expiry {
+    @deadlines.add(edit @pool.segments, slot, @deadlines.now + call.expiry)
+  }
 }
 
 // Takes a segment's request out of whatever it's waiting in.
 fn Ring.unpark(edit self, slot: Slot) {
   segment = @pool.segments[slot]
   if line_of(segment.kind, segment.call) is some(line) { @blocked.remove(line, slot) }
-  @deadlines.remove(slot)
+  @deadlines.remove(edit @pool.segments[slot])
 }
 
 // Only looks at segments whose sequence is below the limit, so that a cancel can't hit itself or
@@ -229,7 +231,7 @@ inline fn Ring.resume(edit self, line: Line) {
 
     status = transfer(edit @devices, edit @task_memory, kind, edit segment.call) else return
     @blocked.remove(line, slot)
-    @deadlines.remove(slot)
+    @deadlines.remove(edit @pool.segments[slot])
     @run_chain(slot, status)
     @start_released()
   }

@@ -171,7 +171,7 @@ pub fn Ring.submit_and_wait(edit self, packed: [u8], count: Size, until: Duratio
 
 fn Ring.sleep(edit self, count: Size, until: Duration) -> Bool {
   while @completions.posted < count {
-    if until < @now() or not @deadlines.advance(until.micros()) { return false }
+    if until < @now() or not @advance(until) { return false }
     @settle()
   }
 
@@ -203,5 +203,9 @@ pub fn Ring.interrupt<D: Devices + Owned, T: Owned>(edit self, event: fn(edit D)
 pub fn Ring.advance_to(edit self, time: Duration) {
   require time >= @now()
 
-  while @deadlines.advance(time.micros()) { @settle() }
+  while @advance(time) { @settle() }
+}
+
+fn Ring.advance(edit self, limit: Duration) -> Bool {
+  @deadlines.advance(edit @pool.segments, limit.micros())
 }

@@ -22,7 +22,8 @@ pub data Call {
   descriptor: u32 = 0,
   moved: u32 = 0,  // The bytes that have been read or written so far.
 
-  // For how many microseconds it can stay parked, by its timeout or its delay.
+  // For how many microseconds it can stay parked, by its timeout or its delay. Once it's parked,
+  // the time at which that runs out.
   expiry: Int = 0,
 }
 

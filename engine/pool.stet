@@ -5,6 +5,7 @@
 // need is kept apart, in a slot's joint.
 
 import ./calls { Call, Kind }
+import ./deadlines { Chunk }
 import ./tags { Place }
 
 // A position in the pool. The indexes and the deadlines refer to segments by it.
@@ -56,6 +57,10 @@ pub data Segment {
   place: Place = 0,
   has_joint: Bool = false,
   sequence: Size = 0,  // How many segments entered the pool before it.
+
+  // Where its deadline is kept. Positions count from 1, and 0 means that it has none.
+  chunk: Chunk = 0,
+  position_in_chunk: u8 = 0,
 
   // A follower's kind is :absent if there's none, or it has left.
   followers: [Follower; max_followers] = [Follower {}; max_followers],
