@@ -202,9 +202,11 @@ fn Ring.cancel_followers(edit self, slot: Slot, from: Size) {
 // Does everything that can be done at this instant. Deadlines come last, so that a request whose
 // bytes are there doesn't time out.
 fn Ring.settle(edit self) {
+  var is_first = true
   loop {
     @start_released()
     if @devices.next_ready() is some(descriptor) {
+      @look_ahead(replace(edit is_first, false))
       @resume(Line { descriptor, is_for_writes: false })
       if @blocked.has_writers() { @resume_writers(descriptor) }
     } else if @deadlines.due() is some(slot) {

@@ -4,7 +4,7 @@
 
 pub module
 
-part scheduler
+part lookahead, scheduler
 
 import ./engine/calls { Call, Decoded, Kind, decode, no_expiry }
 import ./engine/completions { CompletionQueue }
@@ -42,6 +42,10 @@ pub trait Devices {
   // write) of that descriptor for a parked request, so whether one blocks mustn't depend on its
   // size.
   next_ready(edit self) -> u32?
+
+  // Optional: a guess at what `next_ready` will return after this many other descriptors. A large
+  // ring uses it to load their requests into the cache early, so a wrong guess only costs time.
+  upcoming_ready(self, _ahead: Size) -> u32? { none }
 }
 
 // Slots and addresses are 32 bits wide.

@@ -78,6 +78,8 @@ pub inline fn Deadlines.remove(edit self, edit segment: Segment) {
   segment.position_in_chunk = 0
 }
 
+pub inline fn Deadlines.prefetch(self, segment: Segment) { @live.prefetch(segment.chunk) }
+
 // Of the slots that are due now, returns the one that was added first.
 pub inline fn Deadlines.due(edit self) -> Slot? {
   bucket = @now % buckets_per_level

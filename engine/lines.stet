@@ -41,6 +41,16 @@ pub inline fn Lines.first(self, line: Line, line_of: fn(Slot) -> Line) -> Slot? 
   if @queued == 0 { none } else { @queues.first(line.key()) }
 }
 
+pub inline fn Lines.prefetch_reader(self, descriptor: u32) {
+  @cells.prefetch(@cell_of(Line { descriptor, is_for_writes: false }))
+}
+
+// A quick guess at a descriptor's first reader, which may be some other request.
+pub inline fn Lines.likely_reader(self, descriptor: u32) -> Slot? {
+  cell = @cells[@cell_of(Line { descriptor, is_for_writes: false })]
+  if cell == 0 { none } else { cell - 1 }
+}
+
 pub inline fn Lines.push(edit self, line: Line, slot: Slot) {
   @writers += Int(line.is_for_writes)
 

@@ -75,6 +75,8 @@ pub inline fn Tags.remove(edit self, tag: u64, slot: Slot, place: Place) {
   }
 }
 
+pub inline fn Tags.prefetch(self, tag: u64) { @taken.prefetch(@row_of(tag)) }
+
 // Visits the oldest slot that was added with this tag, and perhaps some others.
 pub inline fn Tags.visit_candidates(self, tag: u64, visit: fn(Slot)) {
   row = @row_of(tag)

@@ -1,0 +1,52 @@
+// Asks the cache for what the next few ready descriptors will need. None of this changes a result.
+//
+// Resuming a read takes three loads, each of which needs the one before: the descriptor's cell, its
+// segment, and its buffer. In a large pool all three miss the cache, so each is asked for a few
+// descriptors before the next.
+
+part of sysring
+
+// How many descriptors pass between one of those steps and the next.
+const lead = 6
+
+// Fewer segments than this stay in the cache by themselves.
+const cached_segments = 4096
+
+// Is called for each ready descriptor. The first of a run has to catch up on those just after it.
+inline fn Ring.look_ahead(self, is_first: Bool) {
+  if @pool.used < cached_segments { return }
+
+  if is_first { @catch_up() }
+  @prefetch_cell(3 * lead)
+  @prefetch_segment(2 * lead)
+  @prefetch_buffer(lead)
+}
+
+fn Ring.catch_up(self) {
+  hint.no_inline()
+  if @devices.upcoming_ready(0) is none { return }
+
+  for ahead in 0..3 * lead { @prefetch_cell(ahead) }
+  for ahead in 0..2 * lead { @prefetch_segment(ahead) }
+  for ahead in 0..lead { @prefetch_buffer(ahead) }
+}
+
+inline fn Ring.prefetch_cell(self, ahead: Size) {
+  if @devices.upcoming_ready(ahead) is some(descriptor) { @blocked.prefetch_reader(descriptor) }
+}
+
+inline fn Ring.prefetch_segment(self, ahead: Size) {
+  if @upcoming_slot(ahead) is some(slot) { @pool.segments.prefetch(slot) }
+}
+
+inline fn Ring.prefetch_buffer(self, ahead: Size) {
+  segment = @pool.segments[@upcoming_slot(ahead) else return]
+  @task_memory.prefetch(segment.call.address())
+  @task_memory.prefetch(Int(segment.call.address()) + segment.call.size() - 1)
+  @by_tag.prefetch(segment.call.tag)
+  @deadlines.prefetch(segment)
+}
+
+inline fn Ring.upcoming_slot(self, ahead: Size) -> Slot? {
+  @blocked.likely_reader(try @devices.upcoming_ready(ahead))
+}
