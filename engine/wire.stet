@@ -59,16 +59,21 @@ pub const barrier_flag: u16 = 4
 const known_flags = link_flag | timeout_flag | barrier_flag
 
 pub fn pack(request: Request) -> [u8; request_size] {
-  (opcode, descriptor, operand) = fields_of(request.op)
-
   var packed = [u8(0); request_size]
+  pack_into(edit packed, request)
+  packed
+}
+
+inline fn pack_into(edit packed: [u8], request: Request) {
+  require packed.size == request_size
+
+  (opcode, descriptor, operand) = fields_of(request.op)
   packed.store_le16(0, opcode)
   packed.store_le16(2, flags_of(request))
   packed.store_le32(4, descriptor)
   packed.store_le64(8, request.tag)
   packed.store_le64(16, operand)
-  if request.timeout is some(timeout) { packed.store_le64(24, u64(timeout.micros())) }
-  packed
+  packed.store_le64(24, u64((request.timeout else 0s).micros()))
 }
 
 // Returns the opcode, the descriptor and the operand.
@@ -133,6 +138,33 @@ pub proof fn unpacks_as_packed(request: Request) { claim unpack(pack(request)) =
 // Returns the position of the first request that's cut short, can't be unpacked, or links to a
 // request that isn't there.
 pub fn first_malformed(batch: [u8]) -> Size? {
+  tested claim same as plain_first_malformed
+
+  if is_plainly_valid(batch) { none } else { plain_first_malformed(batch) }
+}
+
+// Adding this to the first four bytes of a request sets a bit of unknown_bits if the opcode is
+// past the last one.
+const opcode_bias = 7 - cancel_code
+const unknown_bits = ~((u32(known_flags) << 16) | 7)
+
+// Whether a batch is valid at a glance, with no branch for each request. One that has 2^60 or more
+// in a time, or in a field that might have been one, needs a closer look.
+fn is_plainly_valid(batch: [u8]) -> Bool {
+  if batch.size % request_size != 0 { return false }
+
+  var codes: u32 = 0, times: u64 = 0, last: u32 = 0
+  for position in 0..batch.size / request_size {
+    packed = packed_at(batch, position)
+    last = packed.load_le32(0)
+    codes |= last | (last +% opcode_bias)
+    times |= packed.load_le64(16) | packed.load_le64(24)
+  }
+
+  (codes & unknown_bits) == 0 and times < 1 << 60 and (u16(last >> 16) & link_flag) == 0
+}
+
+fn plain_first_malformed(batch: [u8]) -> Size? {
   count = batch.size / request_size
   for position in 0..count {
     request = unpack(packed_at(batch, position)) else return position
@@ -159,7 +191,12 @@ pub fn Batch.of(requests: [Request]) -> Batch {
   batch
 }
 
-pub fn Batch.add(edit self, request: Request) { @packed.extend(pack(request)) }
+// It packs in place, because a processor stalls on copying bytes that it has just stored in pieces.
+pub inline fn Batch.add(edit self, request: Request) {
+  start = @packed.size
+  @packed.extend([u8(0); request_size])
+  pack_into(edit @packed[start..start + request_size], request)
+}
 
 pub fn Batch.clear(edit self) { @packed.clear() }
 

@@ -42,3 +42,18 @@ test "a batch holds its requests in order" (requests: List<Request>) {
   batch.clear()
   expect batch.size() == 0
 }
+
+test "the quick format check agrees with the plain one, whichever byte is changed" {
+  io = Io { descriptor: 1, address: 2, size: 3 }
+  first = Request { tag: 1, op: each(Op.timer(1s), :write(io)), timeout: 1s, links_next: true }
+  valid = Batch.of([first, Request { tag: 2, op: :cancel(1) }]).packed
+  expect is_plainly_valid(valid)
+  for at in 0..valid.size {
+    expect first_malformed(valid[..at]) == plain_first_malformed(valid[..at])
+    for byte in [u8(0), 1, 2, 3, 4, 5, 6, 7, 8, 0x0f, 0x10, 0x11, 0x80, 0xfe, 0xff] {
+      var batch = copy valid
+      batch[at] = byte
+      expect first_malformed(batch) == plain_first_malformed(batch)
+    }
+  }
+}
