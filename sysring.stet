@@ -122,7 +122,7 @@ pub fn Ring.memory(self) -> edit [u8] { @task_memory[..] }
 pub fn Ring.now(self) -> Duration { @deadlines.now * 1us }
 
 // The number of requests that have been accepted and haven't completed.
-pub fn Ring.pending(self) -> Size { @completions.reserved }
+pub fn Ring.pending(self) -> Size { @completions.reserved() }
 
 // The number of requests in the largest batch that would be accepted now.
 pub fn Ring.room(self) -> Size { min(@pool_room(), @completions.room()) }
@@ -146,8 +146,8 @@ pub fn Ring.submit(edit self, packed: [u8]) fails Refusal {
 fn Ring.admit(edit self, packed: [u8]) fails Refusal {
   claim succeeds
     == (wire.first_malformed(packed) is none and packed.size / request_size <= (old self).room())
-  claim @completions.reserved
-    == old @completions.reserved + if succeeds { packed.size / request_size } else { 0 }
+  claim @completions.reserved()
+    == (old self).completions.reserved() + if succeeds { packed.size / request_size } else { 0 }
 
   if wire.first_malformed(packed) is some(position) { fail :malformed(position) }
 
@@ -160,7 +160,7 @@ fn Ring.admit(edit self, packed: [u8]) fails Refusal {
 // whether they're ready. It's a crossing unless they already were. The outside world does nothing
 // meanwhile, so make `until` the time of its next event.
 pub fn Ring.wait(edit self, count: Size, until: Duration) -> Bool {
-  if @completions.posted >= count { return true }
+  if @completions.posted() >= count { return true }
 
   @counters.crossings += 1
   @sleep(count, until)
@@ -174,7 +174,7 @@ pub fn Ring.submit_and_wait(edit self, packed: [u8], count: Size, until: Duratio
 }
 
 fn Ring.sleep(edit self, count: Size, until: Duration) -> Bool {
-  while @completions.posted < count {
+  while @completions.posted() < count {
     if until < @now() or not @advance(until) { return false }
     @settle()
   }

@@ -19,66 +19,78 @@ pub data Completion {
   moved: u32 = 0,
 }
 
+// Positions run on past the end of the entries, and are all moved back when the front gets there.
+// So a post or a pop changes only one of them.
 pub type CompletionQueue {
   entries: List<Completion>,
-  front: Size = 0,
-  pub readonly posted: Size = 0,
-  pub readonly reserved: Size = 0,
+  front: Size = 0,  // The oldest completion.
+  back: Size = 0,   // The first reserved place.
+  end: Size = 0,    // The first place that isn't reserved.
 }
   claim @front < @entries.size
-  claim @posted + @reserved <= @entries.size
+  claim @front <= @back <= @end <= @front + @entries.size
 
 pub fn CompletionQueue.new(capacity: Size) -> CompletionQueue {
   require capacity > 0
 
-  claim result.room() == capacity and result.posted == 0 and result.reserved == 0
+  claim result.room() == capacity and result.posted() == 0 and result.reserved() == 0
 
   CompletionQueue { entries: List.filled(capacity, Completion { tag: 0, status: :ok }) }
 }
 
+pub fn CompletionQueue.posted(self) -> Size { @back - @front }
+
+pub fn CompletionQueue.reserved(self) -> Size { @end - @back }
+
 // How many more places can be reserved.
-pub fn CompletionQueue.room(self) -> Size { @entries.size - @posted - @reserved }
+pub fn CompletionQueue.room(self) -> Size { @entries.size - (@end - @front) }
 
 // Reserves all of the places, or else none of them.
 pub fn CompletionQueue.reserve(edit self, count: Size) -> Bool {
   claim result == (count <= (old self).room())
-  claim @reserved == old @reserved + if result { count } else { 0 }
-  claim @posted == old @posted and every i in 0..@posted { @unread(i) == (old self).unread(i) }
+  claim @reserved() == (old self).reserved() + if result { count } else { 0 }
+  claim @posted() == (old self).posted()
+  claim every i in 0..@posted() { @unread(i) == (old self).unread(i) }
 
   if count > @room() { return false }
-  @reserved += count
+
+  // An empty queue starts again from the top, so that the rest of it stays untouched.
+  if @front == @back { (@front, @back, @end) = (0, 0, @reserved()) }
+  @end += count
   true
 }
 
-pub fn CompletionQueue.post(edit self, completion: Completion) {
-  require @reserved > 0
+pub inline fn CompletionQueue.post(edit self, completion: Completion) {
+  require @reserved() > 0
 
-  claim @posted == old @posted + 1 and @reserved == old @reserved - 1
-  claim @unread(old @posted) == completion
+  claim @posted() == (old self).posted() + 1 and @reserved() == (old self).reserved() - 1
+  claim @unread((old self).posted()) == completion
 
   // No completion is overwritten before the task has taken it.
-  claim every i in 0..old @posted { @unread(i) == (old self).unread(i) }
+  claim every i in 0..(old self).posted() { @unread(i) == (old self).unread(i) }
 
-  back = @front + @posted
-  @entries[if back < @entries.size { back } else { back - @entries.size }] = completion
-  @posted += 1
-  @reserved -= 1
+  @entries[if @back < @entries.size { @back } else { @back - @entries.size }] = completion
+  @back += 1
 }
 
-pub fn CompletionQueue.pop(edit self) -> Completion? {
-  claim if old @posted == 0 {
-    result is none and @posted == 0
+pub inline fn CompletionQueue.pop(edit self) -> Completion? {
+  claim if (old self).posted() == 0 {
+    result is none and @posted() == 0
   } else {
-    result == (old self).unread(0) and @posted == old @posted - 1
+    result == (old self).unread(0) and @posted() == (old self).posted() - 1
   }
 
-  claim @reserved == old @reserved
-  claim every i in 0..@posted { @unread(i) == (old self).unread(i + 1) }
+  claim @reserved() == (old self).reserved()
+  claim every i in 0..@posted() { @unread(i) == (old self).unread(i + 1) }
 
-  if @posted == 0 { return none }
+  if @front == @back { return none }
   completion = @entries[@front]
-  @front = if @front + 1 < @entries.size { @front + 1 } else { 0 }
-  @posted -= 1
+  if @front + 1 < @entries.size {
+    @front += 1
+  } else {
+    (@front, @back, @end) = (0, @back - @entries.size, @end - @entries.size)
+  }
+
   completion
 }
 

@@ -20,3 +20,14 @@ test "completions keep their order as the queue wraps around" {
     expect queue.pop() is none
   }
 }
+
+test "completions keep their order as a queue that's never empty wraps around" {
+  var queue = CompletionQueue.new(each(2, 3, 5))
+  expect queue.reserve(1)
+  queue.post(done(0))
+  for tag in 1..u64(20) {
+    expect queue.reserve(1)
+    queue.post(done(tag))
+    expect queue.pop() == done(tag - 1) and queue.posted() == 1 and queue.reserved() == 0
+  }
+}
