@@ -9,103 +9,142 @@ part of sysring
 import hint
 
 // Runs a batch that has been admitted.
-fn Ring.run_batch(edit self, packed: [u8]) {
-  var rest = packed, is_chain_broken = false
+simd fn Ring.run_batch(edit self, packed: [u8]) {
+  var rest = packed
   while rest.size >= request_size {
-    Decoded { kind, call: submitted, links_next, is_barrier } = decode(rest[..request_size])
-    var call = copy submitted
+    request = rest[..request_size]
     rest = rest[request_size..]
-    if is_chain_broken {
-      @post(call, :canceled)
-      is_chain_broken = links_next
+
+    var moved: u32 = 0
+    is_held = is_barrier(request) or @pool.is_holding()
+    if not is_held
+        and @attempt(kind_of(request), call_of(request), edit moved, @next_sequence)
+          is some(status) {
+      @post(tag_of(request), status, moved)
+      if status is not :ok and links_next(request) { rest = @cancel_submitted(rest) }
       continue
     }
 
-    is_held = is_barrier or @pool.is_holding()
-    if not is_held and @attempt(kind, edit call, @next_sequence) is some(status) {
-      @post(call, status)
-      is_chain_broken = links_next and status is not :ok
-      continue
-    }
-
-    slot = @enter_pool(kind, call)
-    if is_held { @pool.hold(slot, is_barrier) } else { @park(slot, kind, call) }
-    if links_next { rest = rest[@add_chain(slot, is_barrier, rest)..] }
+    slot = @enter_pool(request, moved)
+    if is_held { @pool.hold(slot, is_barrier(request)) } else { @park(slot) }
+    if links_next(request) { rest = @add_chain(slot, is_barrier(request), rest) }
   }
 
   @counters.accepted += packed.size / request_size
   @settle()
+  @counters.parked += replace(edit @parked_in_batch, 0)
   @batch_start = @next_sequence
 }
 
-inline fn Ring.enter_pool(edit self, kind: Kind, call: Call) -> Slot {
-  @counters.parked += 1
-  slot = @pool.add(kind, call, @next_sequence)
+// Cancels the rest of a chain, from the start of these bytes, and returns those after it.
+fn Ring.cancel_submitted(edit self, packed: [u8]) -> [u8] {
+  from packed
+
+  hint.no_inline()
+  var rest = packed
+  loop {
+    request = rest[..request_size]
+    rest = rest[request_size..]
+    @post(tag_of(request), :canceled, 0)
+    if not links_next(request) { return rest }
+  }
+}
+
+inline fn Ring.enter_pool(edit self, request: [u8], moved: u32) -> Slot {
+  require request.size == request_size
+
+  slot = @pool.add(@next_sequence)
   @next_sequence += 1
-  @pool.segments[slot].place = @by_tag.add(call.tag, slot)
+  @parked_in_batch += 1
+
+  edit segment = @pool.segments[slot]
+  (segment.kind, segment.call) = (kind_of(request), Call { ..call_of(request), moved })
+  segment.place = @by_tag.add(tag_of(request), slot)
   slot
 }
 
 // Adds the rest of a chain, whose first request has just entered the pool, from the start of these
-// bytes. Returns how many of them it took.
-inline fn Ring.add_chain(edit self, first: Slot, is_barrier: Bool, packed: [u8]) -> Size {
-  var slot = first, position: Size = if is_barrier { max_followers } else { 0 }, taken: Size = 0
-  var tag = @pool.segments[slot].call.tag, place = @pool.segments[slot].place
+// bytes. Returns those after it.
+inline fn Ring.add_chain(edit self, first: Slot, starts_with_barrier: Bool, packed: [u8]) -> [u8] {
+  from packed
+
+  var slot = first, rest = packed, takes_followers = not starts_with_barrier
   loop {
-    next = decode(packed[taken..taken + request_size])
-    taken += request_size
+    if takes_followers {
+      edit segment = @pool.segments[slot]
+      var family = if segment.place == spilled { no_family } else { family_of(segment.call.tag) }
+      for edit follower in segment.followers {
+        request = rest[..request_size]
+        call = call_of(request)
+        if is_barrier(request) or not Follower.can_hold(call) { break }
 
-    var follows_at: Place? = none
-    if position < max_followers and not next.is_barrier and Follower.can_hold(next.call) {
-      can_inherit = family_of(next.call.tag) == family_of(tag) and place != spilled
-      follows_at = if can_inherit { inherited } else { @by_tag.try_add(next.call.tag, slot) }
+        follower.place = inherited
+        if family_of(call.tag) != family {
+          follower.place = @by_tag.try_add(call.tag, slot) else break
+          family = family_of(call.tag)
+        }
+
+        follower.hold(kind_of(request), call)
+        @parked_in_batch += 1
+        rest = rest[request_size..]
+        if not links_next(request) { return rest }
+      }
     }
 
-    if follows_at is some(found) {
-      @pool.segments[slot].followers[position] = Follower.of(next.kind, next.call, found)
-      @counters.parked += 1
-      (position, place) = (position + 1, found)
-    } else {
-      slot = @add_segment(slot, packed[taken - request_size..taken])
-      position = if next.is_barrier { max_followers } else { 0 }
-      place = @pool.segments[slot].place
-    }
-
-    if not next.links_next { return taken }
-    tag = next.call.tag
+    request = rest[..request_size]
+    rest = rest[request_size..]
+    slot = @add_segment(slot, request)
+    takes_followers = not is_barrier(request)
+    if not links_next(request) { return rest }
   }
 }
 
 // Continues a chain in a new slot.
-fn Ring.add_segment(edit self, predecessor: Slot, packed: [u8]) -> Slot {
+fn Ring.add_segment(edit self, predecessor: Slot, request: [u8]) -> Slot {
   hint.no_inline()
-  next = decode(packed)
-  slot = @enter_pool(next.kind, next.call)
+  slot = @enter_pool(request, 0)
   @pool.link(predecessor, slot)
-  if next.is_barrier or @pool.is_holding() { @pool.hold(slot, next.is_barrier) }
+  if is_barrier(request) or @pool.is_holding() { @pool.hold(slot, is_barrier(request)) }
   slot
 }
 
 // Starts a request. Returns how it ended, or none if it has to be parked.
-inline fn Ring.attempt(edit self, kind: Kind, edit call: Call, sequence: Size) -> Status? {
-  if line_of(kind, call) is some(line) {
-    if Int(call.address()) + call.size() > @task_memory.size { return :bad_address }
-    if call.size() == 0 { return :ok }
-
-    // To pass a request that's parked would mix its bytes with this one's.
-    if @first_in(line) is not none { return none }
-    return transfer(edit @devices, edit @task_memory, kind, edit call)
-  }
-
+inline fn Ring.attempt(
+  edit self,
+  kind: Kind,
+  call: Call,
+  edit moved: u32,
+  sequence: Int,
+) -> Status? {
+  if kind is :write { return @attempt_io(true, false, call, edit moved) }
+  if kind.is_read() { return @attempt_io(false, kind is :read, call, edit moved) }
   if kind is :cancel {
     return if @cancel_oldest(call.operand, sequence) { :ok } else { :not_found }
   }
 
-  if kind is :nop { :ok } else { none }
+  if kind is :nop or call.operand == 0 { :ok } else { none }
+}
+
+inline fn Ring.attempt_io(
+  edit self,
+  is_write: Bool,
+  takes_any: Bool,
+  call: Call,
+  edit moved: u32,
+) -> Status? {
+  if Int(call.address()) + call.size() > @task_memory.size { return :bad_address }
+  if call.size() == 0 { return :ok }
+
+  // To pass a request that's parked would mix its bytes with this one's.
+  if @first_in(Line { descriptor: call.descriptor, is_for_writes: is_write }) is not none {
+    return none
+  }
+
+  @transfer(is_write, takes_any, call, edit moved)
 }
 
 inline fn line_of(kind: Kind, call: Call) -> Line? {
-  if kind is not (:read | :read_exact | :write) { return none }
+  if not (kind.is_read() or kind is :write) { return none }
   Line { descriptor: call.descriptor, is_for_writes: kind is :write }
 }
 
@@ -118,40 +157,78 @@ inline fn Ring.first_in(self, line: Line) -> Slot? {
 
 // Moves what it can of a read's or a write's bytes. Returns how the request ended, or none if the
 // device would block.
-inline fn transfer<D: Devices>(
-  edit devices: D,
-  edit memory: [u8],
-  kind: Kind,
-  edit call: Call,
+inline fn Ring.transfer(
+  edit self,
+  is_write: Bool,
+  takes_any: Bool,
+  call: Call,
+  edit moved: u32,
 ) -> Status? {
-  start = Int(call.address())
-  loop {
-    edit rest = memory[start + call.moved..start + call.size()]
-    answer = if kind is :write {
-      devices.write(call.descriptor, rest)
-    } else {
-      devices.read(call.descriptor, edit rest)
-    }
+  var answer = @call_device(is_write, call, edit moved)
+  while answer is :moved(_) and moved < call.size() and not takes_any {
+    answer = @call_device_again(is_write, call.descriptor, call.operand, edit moved)
+  }
 
-    match answer {
-      :moved(count) => {
-        if not 1 <= count <= rest.size { panic("a device reported an impossible count of bytes") }
-        call.moved += u32(count)
-        if count == rest.size or kind is :read { return :ok }
-      }
-      :would_block => return none
-      :closed => return :closed
-      :bad_descriptor => return :bad_descriptor
-      :io_error => return :io_error
-    }
+  ending_of(answer)
+}
+
+// One call is usually enough. Inlining this too would make that one pay for setting up the loop.
+fn Ring.call_device_again(
+  edit self,
+  is_write: Bool,
+  descriptor: u32,
+  operand: u64,
+  edit moved: u32,
+) -> Transfer {
+  hint.no_inline()
+  @call_device(is_write, Call { descriptor, operand }, edit moved)
+}
+
+inline fn Ring.call_device(edit self, is_write: Bool, call: Call, edit moved: u32) -> Transfer {
+  start = Int(call.address())
+  edit rest = @task_memory[start + moved..start + call.size()]
+  answer = if is_write {
+    @devices.write(call.descriptor, rest)
+  } else {
+    @devices.read(call.descriptor, edit rest)
+  }
+
+  if answer is :moved(count) {
+    if not 1 <= count <= rest.size { panic("a device reported an impossible count of bytes") }
+    moved += u32(count)
+  }
+
+  answer
+}
+
+// How a request ends, given its device's last answer.
+inline fn ending_of(answer: Transfer) -> Status? {
+  match answer {
+    :moved(_) => :ok
+    :would_block => none
+    :closed => :closed
+    :bad_descriptor => :bad_descriptor
+    :io_error => :io_error
   }
 }
 
 // Has a segment's request, which can't finish yet, wait for what it needs.
-inline fn Ring.park(edit self, slot: Slot, kind: Kind, call: Call) {
-  if line_of(kind, call) is some(line) { @blocked.push(line, slot) }
-  if call.expiry != no_expiry {
-    @deadlines.add(edit @pool.segments, slot, @deadlines.now + call.expiry)
+inline fn Ring.park(edit self, slot: Slot) {
+  edit segment = @pool.segments[slot]
+  descriptor = segment.call.descriptor
+  if segment.kind.is_read() {
+    @blocked.push(Line { descriptor, is_for_writes: false }, slot)
+  } else if segment.kind is :write {
+    @blocked.push(Line { descriptor, is_for_writes: true }, slot)
+  } else if segment.call.expiry == no_expiry or segment.call.operand <= u64(segment.call.expiry) {
+    segment.call.expiry = Int(segment.call.operand)
+  } else {
+    segment.kind = :short_timer
+  }
+
+  expiry = segment.call.expiry
+  if expiry != no_expiry {
+    @deadlines.add(edit @pool.segments, slot, @deadlines.now + expiry)
   }
 }
 
@@ -164,7 +241,7 @@ fn Ring.unpark(edit self, slot: Slot) {
 
 // Only looks at segments whose sequence is below the limit, so that a cancel can't hit itself or
 // its own chain.
-fn Ring.cancel_oldest(edit self, tag: u64, limit: Size) -> Bool {
+simd fn Ring.cancel_oldest(edit self, tag: u64, limit: Int) -> Bool {
   hint.no_inline()
   var oldest: Slot? = none, sequence = limit
   @by_tag.visit_candidates(tag, slot => {
@@ -176,7 +253,9 @@ fn Ring.cancel_oldest(edit self, tag: u64, limit: Size) -> Bool {
   slot = oldest else return false
   segment = @pool.segments[slot]
   if segment.call.tag != tag and segment.find_follower(tag) is some(position) {
+    // The requests before the target carry on without it.
     @cancel_followers(slot, position)
+    if @pool.joint(slot).successor is some(successor) { @fail_chain(successor, :canceled) }
   } else {
     @unpark(slot)
     @fail_chain(slot, :canceled)
@@ -185,7 +264,6 @@ fn Ring.cancel_oldest(edit self, tag: u64, limit: Size) -> Bool {
   true
 }
 
-// Cancels a chain from one of a segment's followers on. The requests before it carry on.
 fn Ring.cancel_followers(edit self, slot: Slot, from: Size) {
   for position in from..max_followers {
     follower = @pool.segments[slot].followers[position]
@@ -193,15 +271,13 @@ fn Ring.cancel_followers(edit self, slot: Slot, from: Size) {
 
     @pool.segments[slot].followers[position].kind = :absent
     if follower.place != inherited { @by_tag.remove(follower.tag, slot, follower.place) }
-    @post_from_pool(follower.call(), :canceled, @pool.segments[slot].sequence)
+    @post_from_pool(follower.tag, :canceled, 0, @pool.segments[slot].sequence)
   }
-
-  if @pool.joint(slot).successor is some(successor) { @fail_chain(successor, :canceled) }
 }
 
 // Does everything that can be done at this instant. Deadlines come last, so that a request whose
 // bytes are there doesn't time out.
-fn Ring.settle(edit self) {
+simd fn Ring.settle(edit self) {
   var is_first = true
   loop {
     @start_released()
@@ -222,18 +298,15 @@ fn Ring.settle(edit self) {
 // Retries the requests in one line, in order, until one of them blocks.
 inline fn Ring.resume(edit self, line: Line) {
   while @first_in(line) is some(slot) {
-    edit segment = @pool.segments[slot]
-    kind: Kind = if line.is_for_writes {
-      :write
-    } else if segment.kind is :read {
-      :read
-    } else {
-      :read_exact
-    }
+    Segment { call, kind, .. } = @pool.segments[slot]
+    var moved = call.moved
+    ending = @transfer(line.is_for_writes, kind is :read, call, edit moved)
 
-    status = transfer(edit @devices, edit @task_memory, kind, edit segment.call) else return
+    edit segment = @pool.segments[slot]
+    segment.call.moved = moved
+    status = ending else return
+    @deadlines.remove(edit segment)
     @blocked.remove(line, slot)
-    @deadlines.remove(edit @pool.segments[slot])
     @run_chain(slot, status)
     @start_released()
   }
@@ -252,74 +325,112 @@ fn Ring.expire(edit self, slot: Slot) {
 
 // Starts the requests that barriers no longer hold back, oldest first.
 inline fn Ring.start_released(edit self) {
-  while @pool.oldest_held is not none and @pool.release() is some(slot) {
-    if @pool.joint(slot).predecessor is none { @run_released(slot) }
+  if @pool.oldest_held is not none { @release_held() }
+}
+
+fn Ring.release_held(edit self) {
+  hint.no_inline()
+  while @pool.release() is some(slot) {
+    if @pool.joint(slot).predecessor is none { @run_segments(slot) }
   }
 }
 
-fn Ring.run_released(edit self, slot: Slot) {
-  hint.no_inline()
-  if @start(slot) is some(status) { @run_chain(slot, status) }
-}
-
 // Starts a segment's request. Returns how it ended, or else parks it.
-inline fn Ring.start(edit self, slot: Slot) -> Status? {
-  Segment { kind, sequence, .. } = @pool.segments[slot]
-  var call = copy @pool.segments[slot].call
-  ending = @attempt(kind, edit call, sequence)
-  @pool.segments[slot].call.moved = call.moved
-  if ending is none { @park(slot, kind, call) }
+fn Ring.start(edit self, slot: Slot) -> Status? {
+  hint.no_inline()
+  Segment { kind, call, sequence, .. } = @pool.segments[slot]
+  var moved: u32 = 0
+  ending = @attempt(kind, call, edit moved, sequence)
+  @pool.segments[slot].call.moved = moved
+  if ending is none { @park(slot) }
   ending
 }
 
 // Completes a segment's request, and runs its chain until that ends or has to wait.
-fn Ring.run_chain(edit self, first: Slot, first_status: Status) {
-  var slot = first, status = first_status
-  while status is :ok {
-    next = @retire(slot, :ok) else return
-    if next != slot and @pool.joint(next).is_held { return }
-    slot = next
+inline fn Ring.run_chain(edit self, first: Slot, first_status: Status) {
+  if first_status is not :ok { return @fail_chain(first, first_status) }
+  if @run_segment(first) is some(next) { @run_segments(next) }
+}
+
+fn Ring.run_segments(edit self, first: Slot) {
+  hint.no_inline()
+  var slot = first
+  while not @pool.joint(slot).is_held {
     status = @start(slot) else return
+    if status is not :ok { return @fail_chain(slot, status) }
+    slot = @run_segment(slot) else return
+  }
+}
+
+// Completes a segment's request, which has succeeded, and runs its followers. If they all succeed
+// too, it returns the next segment of the chain.
+simd fn Ring.run_segment(edit self, slot: Slot) -> Slot? {
+  hint.no_inline()
+  Segment { call, sequence, .. } = @pool.segments[slot]
+  @post_from_pool(call.tag, :ok, call.moved, sequence)
+
+  for position in 0..max_followers {
+    edit segment = @pool.segments[slot]
+    edit follower = segment.followers[position]
+    kind = replace(edit follower.kind, :absent)
+    if kind is :absent { continue }
+
+    if follower.place != inherited {
+      @by_tag.remove(segment.call.tag, slot, segment.place)
+      (segment.call.tag, segment.place) = (follower.tag, follower.place)
+    }
+
+    var moved: u32 = 0
+    ending = @attempt(kind, follower.call(), edit moved, segment.sequence)
+    if ending is not some(:ok) {
+      @stop_at(slot, position, kind, moved, ending)
+      return none
+    }
+
+    @post_from_pool(
+      @pool.segments[slot].followers[position].tag,
+      :ok,
+      moved,
+      @pool.segments[slot].sequence,
+    )
   }
 
-  @fail_chain(slot, status)
+  @leave_pool(slot)
 }
 
-// Completes a segment's request, and cancels the rest of its chain.
-fn Ring.fail_chain(edit self, first: Slot, first_status: Status) {
-  var slot = first, status = first_status
-  while @retire(slot, status) is some(next) { (slot, status) = (next, :canceled) }
-}
-
-// Completes a segment's request, which isn't parked. Returns the slot whose request is the next in
-// its chain, which is the same slot if it has a follower.
-inline fn Ring.retire(edit self, slot: Slot, status: Status) -> Slot? {
-  Segment { call, place, sequence, .. } = @pool.segments[slot]
-  @post_from_pool(call, status, sequence)
-
+// A follower that has failed or has to wait becomes its segment's request.
+fn Ring.stop_at(edit self, slot: Slot, position: Size, kind: Kind, moved: u32, ending: Status?) {
+  hint.no_inline()
   edit segment = @pool.segments[slot]
-  edit follower = segment.followers[Int(segment.followers[0].kind is :absent)]
-  if follower.kind is :absent {
-    @by_tag.remove(call.tag, slot, place)
-    return @pool.remove(slot)
-  }
-
-  segment.call = follower.call()
-  segment.kind = replace(edit follower.kind, :absent)
-  if follower.place != inherited {
-    segment.place = follower.place
-    @by_tag.remove(call.tag, slot, place)
-  }
-
-  slot
+  (segment.kind, segment.call) = (kind, Call { ..segment.followers[position].call(), moved })
+  if ending is some(status) { @fail_chain(slot, status) } else { @park(slot) }
 }
 
-inline fn Ring.post_from_pool(edit self, call: Call, status: Status, sequence: Size) {
+// Completes a segment's request, which isn't parked, and cancels the rest of its chain.
+fn Ring.fail_chain(edit self, first: Slot, first_status: Status) {
+  hint.no_inline()
+  var slot = first, status = first_status
+  loop {
+    Segment { call, sequence, .. } = @pool.segments[slot]
+    @post_from_pool(call.tag, status, call.moved, sequence)
+    @cancel_followers(slot, 0)
+    slot = @leave_pool(slot) else return
+    status = :canceled
+  }
+}
+
+// Returns the next segment of the chain.
+inline fn Ring.leave_pool(edit self, slot: Slot) -> Slot? {
+  @by_tag.remove(@pool.segments[slot].call.tag, slot, @pool.segments[slot].place)
+  @pool.remove(slot)
+}
+
+inline fn Ring.post_from_pool(edit self, tag: u64, status: Status, moved: u32, sequence: Int) {
   // It doesn't count as parked after all, if its own submission is still under way.
-  if sequence >= @batch_start { @counters.parked -= 1 }
-  @post(call, status)
+  if sequence >= @batch_start { @parked_in_batch -= 1 }
+  @post(tag, status, moved)
 }
 
-inline fn Ring.post(edit self, call: Call, status: Status) {
-  @completions.post(Completion { tag: call.tag, status, moved: call.moved })
+inline fn Ring.post(edit self, tag: u64, status: Status, moved: u32) {
+  @completions.post(Completion { tag, status, moved })
 }

@@ -6,12 +6,12 @@ pub module
 
 part lookahead, scheduler
 
-import ./engine/calls { Call, Decoded, Kind, decode, no_expiry }
+import ./engine/calls { Call, Kind, call_of, is_barrier, kind_of, links_next, no_expiry, tag_of }
 import ./engine/completions { CompletionQueue }
 import ./engine/deadlines { Deadlines }
 import ./engine/lines { Line, Lines }
 import ./engine/pool { Follower, Pool, Segment, Slot, inherited, max_followers }
-import ./engine/tags { Place, Tags, family_of, spilled }
+import ./engine/tags { Place, Tags, family_of, no_family, spilled }
 import ./engine/wire { request_size }
 
 pub type Delay = wire.Delay
@@ -96,10 +96,11 @@ pub type Ring<D: Devices + Owned> {
   by_tag: Tags,  // Everything in the pool.
   deadlines: Deadlines,
 
-  next_sequence: Size = 0,
+  next_sequence: Int = 0,
 
   // The first sequence number of the batch that's being submitted, or else of the next one.
-  batch_start: Size = 0,
+  batch_start: Int = 0,
+  parked_in_batch: Int = 0,
 }
 
 // Sets aside all the memory that the ring will ever use.

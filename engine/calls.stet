@@ -1,6 +1,6 @@
 // Requests in the form that the scheduler works on.
 
-import ./wire { barrier_flag, link_flag, request_size, timeout_flag }
+import ./wire { barrier_flag, link_flag, timeout_flag }
 
 // The first six are in the order of their opcodes.
 pub type Kind =
@@ -10,8 +10,11 @@ pub type Kind =
   | write
   | timer
   | cancel
-  | short_timer  // A timer whose timeout comes first.
+  | short_timer  // A parked timer whose timeout comes first.
   | absent       // No request at all.
+
+// This is arithmetic so that the kinds aren't told apart by a table of jumps, which is slower.
+pub inline fn Kind.is_read(self) -> Bool { u8(Int(self)) -% 1 < 2 }
 
 // An optional would make a call larger.
 pub const no_expiry = -1
@@ -22,8 +25,7 @@ pub data Call {
   descriptor: u32 = 0,
   moved: u32 = 0,  // The bytes that have been read or written so far.
 
-  // For how many microseconds it can stay parked, by its timeout or its delay. Once it's parked,
-  // the time at which that runs out.
+  // Its timeout in microseconds. Once it's parked, the time at which it ends if it's still there.
   expiry: Int = 0,
 }
 
@@ -31,36 +33,22 @@ pub fn Call.address(self) -> u32 { u32.wrap(@operand) }
 
 pub fn Call.size(self) -> u32 { u32(@operand >> 32) }
 
-pub data Decoded { kind: Kind, call: Call, links_next: Bool, is_barrier: Bool }
+// The rest of these read one packed request that has passed the format check.
 
-// Reads a request that has passed the format check.
-pub inline fn decode(packed: [u8]) -> Decoded {
-  require packed.size == request_size
+pub inline fn kind_of(request: [u8]) -> Kind { Kind.all[request.load_le16(0)] }
 
-  flags = packed.load_le16(2)
-  var kind = Kind.all[packed.load_le16(0)]
-  var call = Call {
-    tag: packed.load_le64(8),
-    operand: packed.load_le64(16),
-    descriptor: packed.load_le32(4),
-    expiry: if (flags & timeout_flag) != 0 { Int(packed.load_le64(24)) } else { no_expiry },
-  }
+pub inline fn tag_of(request: [u8]) -> u64 { request.load_le64(8) }
 
-  if kind is :timer {
-    delay = Int(call.operand)
-    if delay == 0 {
-      kind = :nop
-    } else if call.expiry == no_expiry or delay <= call.expiry {
-      call.expiry = delay
-    } else {
-      kind = :short_timer
-    }
-  }
-
-  Decoded {
-    kind,
-    call,
-    links_next: (flags & link_flag) != 0,
-    is_barrier: (flags & barrier_flag) != 0,
+pub inline fn call_of(request: [u8]) -> Call {
+  has_timeout = (request.load_le16(2) & timeout_flag) != 0
+  Call {
+    tag: tag_of(request),
+    operand: request.load_le64(16),
+    descriptor: request.load_le32(4),
+    expiry: if has_timeout { Int(request.load_le64(24)) } else { no_expiry },
   }
 }
+
+pub inline fn links_next(request: [u8]) -> Bool { (request.load_le16(2) & link_flag) != 0 }
+
+pub inline fn is_barrier(request: [u8]) -> Bool { (request.load_le16(2) & barrier_flag) != 0 }

@@ -40,7 +40,7 @@ pub fn CompletionQueue.new(capacity: Size) -> CompletionQueue {
 
 pub fn CompletionQueue.posted(self) -> Size { @back - @front }
 
-pub fn CompletionQueue.reserved(self) -> Size { @end - @back }
+pub fn CompletionQueue.reserved(self) -> Int { @end - @back }
 
 // How many more places can be reserved.
 pub fn CompletionQueue.room(self) -> Size { @entries.size - (@end - @front) }

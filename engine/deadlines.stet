@@ -10,6 +10,7 @@
 // deadline only clears its bit, and touches no other request. The holes go when their bucket is
 // reached, or when chunks run short and every bucket is packed again.
 
+import arrays
 import hint
 import ./pool { Segment, Slot }
 
@@ -74,7 +75,7 @@ pub inline fn Deadlines.add(edit self, edit segments: [Segment], slot: Slot, at:
 // Removes a segment's deadline, if it has one.
 pub inline fn Deadlines.remove(edit self, edit segment: Segment) {
   if segment.position_in_chunk == 0 { return }
-  @live[segment.chunk] &= ~(u16(1) << (segment.position_in_chunk - 1))
+  @live[segment.chunk] ^= u16(1) << (segment.position_in_chunk - 1)
   segment.position_in_chunk = 0
 }
 
@@ -131,7 +132,7 @@ fn Deadlines.pack(edit self, edit segments: [Segment]) {
 
 // Adds a bucket's deadlines again, in order. If the clock has reached it, they go to lower levels.
 // If they're few, the clock first moves on to the earliest, or to the limit, to skip some levels.
-fn Deadlines.cascade(edit self, edit segments: [Segment], bucket: Size, limit: Micros) {
+simd fn Deadlines.cascade(edit self, edit segments: [Segment], bucket: Size, limit: Micros) {
   Bucket { first, last, .. } = @buckets[bucket]
   @empty_bucket(bucket)
 
@@ -166,15 +167,18 @@ fn Deadlines.cascade(edit self, edit segments: [Segment], bucket: Size, limit: M
   @link_all(edit segments, gathered[..count])
 }
 
-fn Deadlines.link_all(edit self, edit segments: [Segment], slots: [Slot]) {
+inline fn Deadlines.link_all(edit self, edit segments: [Segment], slots: [Slot]) {
   for slot in slots {
     at = segments[slot].call.expiry
     @link(edit segments[slot], slot, at)
   }
 }
 
+// The level of a deadline, by the highest bit in which it differs from the clock.
+const level_by_bit: [u8; 64] = arrays.filled_by(bit => u8(bit / digit_bits))
+
 inline fn Deadlines.bucket_of(self, at: Micros) -> Size {
-  level = (Int(u64((at ^ @now) | 1).bit_width()) - 1) / digit_bits
+  level = Int(level_by_bit[63 - (u64(at ^ @now) | 1).leading_zeros()])
   level * buckets_per_level + (at >> (level * digit_bits)) % buckets_per_level
 }
 

@@ -12,8 +12,8 @@ pub data Line { descriptor: u32, is_for_writes: Bool }
 pub type Lines {
   cells: List<u32>,  // A slot plus one, or 0. Its size is a power of two.
   queues: Queues,
-  queued: Size = 0,
-  writers: Size = 0,  // Writes seldom wait, and while none does, they needn't look.
+  queued: Int = 0,
+  writers: Int = 0,  // Writes seldom wait, and while none does, they needn't look.
 }
 
 pub fn Lines.new(capacity: Size) -> Lines {

@@ -30,16 +30,9 @@ pub inline fn Follower.can_hold(call: Call) -> Bool {
   call.operand < 1 << 48 and call.expiry <= i32.max_value()
 }
 
-pub inline fn Follower.of(kind: Kind, call: Call, place: Place) -> Follower {
-  Follower {
-    tag: call.tag,
-    descriptor: call.descriptor,
-    operand_low: call.address(),
-    expiry: i32(call.expiry),
-    operand_high: u16(call.size()),
-    kind,
-    place,
-  }
+pub inline fn Follower.hold(edit self, kind: Kind, call: Call) {
+  (@kind, @tag, @descriptor, @expiry) = (kind, call.tag, call.descriptor, i32(call.expiry))
+  (@operand_low, @operand_high) = (call.address(), u16(call.size()))
 }
 
 pub inline fn Follower.call(self) -> Call {
@@ -56,7 +49,7 @@ pub data Segment {
   kind: Kind = :nop,
   place: Place = 0,
   has_joint: Bool = false,
-  sequence: Size = 0,  // How many segments entered the pool before it.
+  sequence: Int = 0,  // How many segments entered the pool before it.
 
   // Where its deadline is kept. Positions count from 1, and 0 means that it has none.
   chunk: Chunk = 0,
@@ -85,13 +78,13 @@ pub type Pool {
   pub segments: List<Segment>,
   joints: List<Joint>,
   free: Slot = 0,
-  pub readonly used: Size = 0,
-  ever_used: Size = 0,  // The slots from here on have never been used.
+  pub readonly used: Int = 0,
+  ever_used: Int = 0,  // The slots from here on have never been used.
 
   // The segments that are held back, because each is a barrier or is behind one.
   pub readonly oldest_held: Slot? = none,
   newest_held: Slot? = none,
-  held: Size = 0,
+  held: Int = 0,
   is_barrier_running: Bool = false,
 }
 
@@ -101,8 +94,9 @@ pub fn Pool.new(capacity: Size) -> Pool {
   Pool { segments: List.filled(capacity, Segment {}), joints: List.filled(capacity, Joint {}) }
 }
 
-// Adds a segment of one request. The slot that was freed last is likely to be in the cache.
-pub inline fn Pool.add(edit self, kind: Kind, call: Call, sequence: Size) -> Slot {
+// Adds a segment with no followers, for the caller to fill in. The slot that was freed last is
+// likely to be in the cache.
+pub inline fn Pool.add(edit self, sequence: Int) -> Slot {
   var slot = @free
   if @used == @ever_used {
     slot = Slot(@used)
@@ -113,7 +107,7 @@ pub inline fn Pool.add(edit self, kind: Kind, call: Call, sequence: Size) -> Slo
 
   @used += 1
   edit segment = @segments[slot]
-  (segment.call, segment.kind, segment.sequence, segment.has_joint) = (call, kind, sequence, false)
+  (segment.sequence, segment.has_joint) = (sequence, false)
   for edit follower in segment.followers { follower.kind = :absent }
   slot
 }

@@ -5,7 +5,7 @@ test "the pool keeps its held segments in order as slots are reused" (steps: Lis
   for sequence, step in steps {
     match step {
       :add => if slots.size < 5 {
-        slot = pool.add(:nop, Call {}, sequence)
+        slot = pool.add(sequence)
         pool.hold(slot, false)
         slots.push(slot)
         sequences.push(sequence)
@@ -32,5 +32,9 @@ test "a follower keeps a call exactly, or says that it can't" {
   expiry = each(calls.no_expiry, 0, (1 << 31) - 1, 1 << 31, 1 << 60)
   call = Call { tag: u64.max_value(), operand, descriptor: u32.max_value(), expiry }
   expect Follower.can_hold(call) == (operand < 1 << 48 and expiry < 1 << 31)
-  if Follower.can_hold(call) { expect Follower.of(:read, call, 0).call() == call }
+  if Follower.can_hold(call) {
+    var follower = Follower {}
+    follower.hold(:read, call)
+    expect follower.call() == call
+  }
 }

@@ -2,24 +2,29 @@
 // pipe that uses the shelf, but most pipes are empty most of the time, and the buffer that was
 // returned last is lent first. So a few stay in the cache, and the rest are never touched.
 
+import hint
+
 // A buffer's position on its shelf.
 pub type Buffer = u16
 
 pub const max_buffers = 1 << 16
 
-// Which of a buffer's bytes are in use. In a returned buffer, front is the next one to lend.
-type Fill { front: Size = 0, size: Size = 0 }
+// A number of bytes in one buffer.
+pub type Count = Int where 0 <= it <= 1 << 32
+
+// Which of a buffer's bytes are in use. In a buffer that isn't lent, front is how many buffers to
+// skip to reach the next one to lend, so a new shelf of zeros lends them in order.
+type Fill { front: Count = 0, size: Count = 0 }
 
 pub type Shelf {
-  pub readonly capacity: Size,
+  pub readonly capacity: Count,
   bytes: List<u8>,
   fills: List<Fill>,
-  free: Size = 0,       // The next buffer to lend.
-  ever_lent: Size = 0,  // The buffers from here on have never been lent.
+  free: Buffer = 0,  // The next buffer to lend.
   users: Size = 0,
 }
 
-pub fn Shelf.new(capacity: Size, buffer_count: Size) -> Shelf {
+pub fn Shelf.new(capacity: Count, buffer_count: Size) -> Shelf {
   require buffer_count <= max_buffers
 
   Shelf {
@@ -48,57 +53,66 @@ pub fn Shelf.leave(edit self) {
 pub inline fn Shelf.lend(edit self, bytes: [u8]) -> Buffer {
   require bytes.size <= @capacity
 
-  buffer = Buffer(@free)
-  if buffer == @ever_lent {
-    @ever_lent += 1
-    @free = @ever_lent
-  } else {
-    @free = @fills[buffer].front
-  }
-
-  @fills[buffer] = Fill { size: bytes.size }
+  buffer = @free
+  edit fill = @fills[buffer]
+  @free = buffer +% 1 +% Buffer.wrap(fill.front)
+  (fill.front, fill.size) = (0, bytes.size)
   start = Int(buffer) * @capacity
   copy_bytes(edit @bytes[start..start + bytes.size], bytes)
   buffer
 }
 
 pub inline fn Shelf.take_back(edit self, buffer: Buffer) {
-  @fills[buffer].front = @free
+  @fills[buffer].front = @free -% buffer -% 1
   @free = buffer
 }
 
 // How many bytes a buffer holds.
-pub inline fn Shelf.size_of(self, buffer: Buffer) -> Size { @fills[buffer].size }
+pub inline fn Shelf.size_of(self, buffer: Buffer) -> Count { @fills[buffer].size }
 
-// Adds bytes that fit.
 pub inline fn Shelf.push(edit self, buffer: Buffer, bytes: [u8]) {
+  require bytes.size <= @capacity - @size_of(buffer)
+
+  edit fill = @fills[buffer]
+  back = fill.front + fill.size
+  if back + bytes.size > @capacity { return @push_around(buffer, bytes) }
+
+  fill.size += bytes.size
+  start = Int(buffer) * @capacity + back
+  copy_bytes(edit @bytes[start..start + bytes.size], bytes)
+}
+
+fn Shelf.push_around(edit self, buffer: Buffer, bytes: [u8]) {
+  hint.no_inline()
   edit fill = @fills[buffer]
   edit space = @bytes.chunk(buffer, @capacity)
   back = wrapped(fill.front + fill.size, space.size)
+  head = min(bytes.size, space.size - back)
+  space[back..back + head].copy_from(bytes[..head])
+  space[..bytes.size - head].copy_from(bytes[head..])
   fill.size += bytes.size
-  if bytes.size <= space.size - back {
-    copy_bytes(edit space[back..back + bytes.size], bytes)
-  } else {
-    head = space.size - back
-    space[back..].copy_from(bytes[..head])
-    space[..bytes.size - head].copy_from(bytes[head..])
-  }
 }
 
-// Takes the oldest bytes, of which there have to be enough.
+// Takes the oldest bytes.
 pub inline fn Shelf.pop_into(edit self, buffer: Buffer, edit bytes: [u8]) {
+  require bytes.size <= @size_of(buffer)
+
+  edit fill = @fills[buffer]
+  if fill.front + bytes.size > @capacity { return @pop_around(buffer, edit bytes) }
+
+  start = Int(buffer) * @capacity + fill.front
+  (fill.front, fill.size) = (fill.front + bytes.size, fill.size - bytes.size)
+  copy_bytes(edit bytes, @bytes[start..start + bytes.size])
+}
+
+fn Shelf.pop_around(edit self, buffer: Buffer, edit bytes: [u8]) {
+  hint.no_inline()
   edit fill = @fills[buffer]
   space = @bytes.chunk(buffer, @capacity)
-  if bytes.size <= space.size - fill.front {
-    copy_bytes(edit bytes, space[fill.front..fill.front + bytes.size])
-  } else {
-    head = space.size - fill.front
-    bytes[..head].copy_from(space[fill.front..])
-    bytes[head..].copy_from(space[..bytes.size - head])
-  }
-
-  fill.front = wrapped(fill.front + bytes.size, space.size)
-  fill.size -= bytes.size
+  head = space.size - fill.front
+  bytes[..head].copy_from(space[fill.front..])
+  bytes[head..].copy_from(space[..bytes.size - head])
+  (fill.front, fill.size) = (bytes.size - head, fill.size - bytes.size)
 }
 
 fn wrapped(at: Size, capacity: Size) -> Size {
@@ -117,6 +131,7 @@ inline fn copy_bytes(edit to: [u8], from: [u8]) {
     to[..4].copy_from(from[..4])
     to[size - 4..].copy_from(from[size - 4..])
   } else {
+    hint.cold_path()
     to.copy_from(from)
   }
 }

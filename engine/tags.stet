@@ -22,7 +22,7 @@ pub type Tags {
   // the end of this stays untouched until the pool is nearly full.
   slots: List<Slot>,
   queues: Queues,
-  queued: Size = 0,
+  queued: Int = 0,
 }
 
 // In a full pool, rows are half full on average.
@@ -41,6 +41,8 @@ pub fn Tags.new(capacity: Size) -> Tags {
 // so a slot that holds several of them needs only one place.
 pub fn family_of(tag: u64) -> u64 { tag >> 2 }
 
+pub const no_family = u64.max_value()
+
 inline fn Tags.row_of(self, tag: u64) -> Size {
   Size((family_of(tag) *% 0x9e37_79b9_7f4a_7c15).mul_high(u64(@taken.size)))
 }
@@ -49,10 +51,10 @@ inline fn Tags.row_of(self, tag: u64) -> Size {
 pub inline fn Tags.try_add(edit self, tag: u64, slot: Slot) -> Place? {
   row = @row_of(tag)
   taken = @taken[row]
-  if taken == u16.max_value() { return none }
+  place = Int((~u64(taken)).trailing_zeros())
+  if place >= row_size { return none }
 
-  place = Int((~taken).trailing_zeros())
-  @taken[row] = taken | (taken + 1)
+  @taken[row] = taken | (taken +% 1)
   @slots[place * @taken.size + row] = slot
   Place(place)
 }
@@ -68,7 +70,7 @@ pub inline fn Tags.add(edit self, tag: u64, slot: Slot) -> Place {
 
 pub inline fn Tags.remove(edit self, tag: u64, slot: Slot, place: Place) {
   if place < spilled {
-    @taken[@row_of(tag)] &= ~(u16(1) << place)
+    @taken[@row_of(tag)] ^= u16(1) << place
   } else {
     @queues.remove(slot)
     @queued -= 1
