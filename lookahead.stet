@@ -50,3 +50,26 @@ inline fn Ring.prefetch_buffer(self, ahead: Size) {
 inline fn Ring.upcoming_slot(self, ahead: Size) -> Slot? {
   @blocked.likely_reader(try @devices.upcoming_ready(ahead))
 }
+
+// Asks for what the first chain in these bytes will need, and returns the bytes after it. That's
+// as far as one segment goes, since a long chain isn't started any sooner.
+inline fn Ring.prefetch_chain(self, packed: [u8], ahead: Size) -> [u8] {
+  from packed
+
+  if packed.size < request_size { return packed }
+
+  request = packed[..request_size]
+  call = call_of(request)
+  @pool.prefetch_free(ahead)
+  @by_tag.prefetch_free_place(call.tag)
+  @blocked.prefetch_reader(call.descriptor)
+  @devices.prefetch_descriptor(call.descriptor)
+  @task_memory.prefetch(call.address())
+
+  var rest = packed
+  loop {
+    is_last = not links_next(rest)
+    rest = rest[request_size..]
+    if is_last { return rest }
+  }
+}

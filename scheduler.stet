@@ -10,8 +10,11 @@ import hint
 
 // Runs a batch that has been admitted.
 simd fn Ring.run_batch(edit self, packed: [u8]) {
-  var rest = packed
+  var rest = packed, upcoming = if @pool.used < cached_segments { packed[..0] } else { packed }
+  for ahead in 0..2 * lead { upcoming = @prefetch_chain(upcoming, ahead) }
+
   while rest.size >= request_size {
+    upcoming = @prefetch_chain(upcoming, 2 * lead)
     request = rest[..request_size]
     rest = rest[request_size..]
 

@@ -46,6 +46,9 @@ pub trait Devices {
   // Optional: a guess at what `next_ready` will return after this many other descriptors. A large
   // ring uses it to load their requests into the cache early, so a wrong guess only costs time.
   upcoming_ready(self, _ahead: Size) -> u32? { none }
+
+  // Optional: a large ring calls this shortly before it may use a descriptor, valid or not.
+  prefetch_descriptor(self, _descriptor: u32) {}
 }
 
 // Slots and addresses are 32 bits wide.

@@ -45,7 +45,7 @@ pub const max_followers = 2
 // This takes 96 bytes, with none to spare. Every default is zero, so that the system doesn't have
 // to provide the pool's pages until they're used.
 pub data Segment {
-  call: Call = Call {},  // The oldest request. In a free slot, its descriptor is the next free one.
+  call: Call = Call {},  // The oldest request.
   kind: Kind = :nop,
   place: Place = 0,
   has_joint: Bool = false,
@@ -77,9 +77,11 @@ pub data Joint {
 pub type Pool {
   pub segments: List<Segment>,
   joints: List<Joint>,
-  free: Slot = 0,
   pub readonly used: Int = 0,
-  ever_used: Int = 0,  // The slots from here on have never been used.
+
+  // A stack of the slots that have been freed. While it's empty, those from `used` on are new.
+  free: List<Slot>,
+  free_count: Int = 0,
 
   // The segments that are held back, because each is a barrier or is behind one.
   pub readonly oldest_held: Slot? = none,
@@ -91,18 +93,21 @@ pub type Pool {
 pub fn Pool.new(capacity: Size) -> Pool {
   require 1 <= capacity <= 1 << 32
 
-  Pool { segments: List.filled(capacity, Segment {}), joints: List.filled(capacity, Joint {}) }
+  Pool {
+    segments: List.filled(capacity, Segment {}),
+    joints: List.filled(capacity, Joint {}),
+    free: List.filled(capacity, Slot(0)),
+  }
 }
 
 // Adds a segment with no followers, for the caller to fill in. The slot that was freed last is
 // likely to be in the cache.
 pub inline fn Pool.add(edit self, sequence: Int) -> Slot {
-  var slot = @free
-  if @used == @ever_used {
-    slot = Slot(@used)
-    @ever_used += 1
+  slot = if @free_count == 0 {
+    Slot(@used)
   } else {
-    @free = @segments[slot].call.descriptor
+    @free_count -= 1
+    @free[@free_count]
   }
 
   @used += 1
@@ -112,10 +117,15 @@ pub inline fn Pool.add(edit self, sequence: Int) -> Slot {
   slot
 }
 
+// Asks the cache for the slot that will be used after this many others.
+pub inline fn Pool.prefetch_free(self, ahead: Size) {
+  if @free.get(@free_count - 1 - ahead) is some(slot) { @segments.prefetch(slot) }
+}
+
 // Frees a slot, and returns the next segment of its chain. Any before it carry on without it.
 pub inline fn Pool.remove(edit self, slot: Slot) -> Slot? {
-  @segments[slot].call.descriptor = @free
-  @free = slot
+  @free[@free_count] = slot
+  @free_count += 1
   @used -= 1
   if @segments[slot].has_joint { @detach(slot) } else { none }
 }

@@ -17,7 +17,7 @@ test "the pool keeps its held segments in order as slots are reused" (steps: Lis
       }
     }
 
-    expect pool.used == slots.size and pool.ever_used <= 5
+    expect pool.used == slots.size and slots.all(slot => slot < 5)
     expect pool.oldest_held == slots.first() and pool.newest_held == slots.last()
     for at, slot in slots {
       joint = pool.joint(slot)

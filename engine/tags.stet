@@ -79,6 +79,11 @@ pub inline fn Tags.remove(edit self, tag: u64, slot: Slot, place: Place) {
 
 pub inline fn Tags.prefetch(self, tag: u64) { @taken.prefetch(@row_of(tag)) }
 
+pub inline fn Tags.prefetch_free_place(self, tag: u64) {
+  row = @row_of(tag)
+  @slots.prefetch(Int((~u64(@taken[row])).trailing_zeros()) * @taken.size + row)
+}
+
 // Visits the oldest slot that was added with this tag, and perhaps some others.
 pub inline fn Tags.visit_candidates(self, tag: u64, visit: fn(Slot)) {
   row = @row_of(tag)
