@@ -11,8 +11,10 @@ pub type PipeCapacity = Int where 1 <= it <= 1 << 32
 // Opening a pipe sets aside all that it needs, so that reading and writing never allocate.
 pub type Pipes {
   pipes: List<Pipe> = [],
+  buffers: List<Buffer> = [],  // Each only means something while its pipe is holding bytes.
   shelves: List<Shelf> = [],
   newest_shelves: Map<Int, u32> = Map(),  // By capacity.
+  far_shelves: List<u32> = [],            // By descriptor, up to the last pipe that needs it.
 
   // A circular queue with room for every pipe. Its size is a power of two.
   ready: List<u32> = [0],
@@ -20,15 +22,21 @@ pub type Pipes {
   ready_count: Int = 0,
 }
 
+// Every read and write looks at one of these, so it's kept to two bytes, to stay in the cache.
+type Pipe { shelf: u8, flags: u8 = 0 }
+
+// A shelf number that stands for this or any higher one.
+const far = u8.max_value()
+
+const holding: u8 = 1
+const closed: u8 = 2
+
 // A pipe is watched once a call has blocked on it, and then ready from its next change until that
-// has been reported.
-type Readiness = quiet | watched | ready
+// has been reported. It's never both.
+const watched: u8 = 4
+const ready: u8 = 8
 
-// An open pipe is empty or holding. A closed one is draining until it's empty, and then finished.
-type Stage = empty | holding | draining | finished
-
-// The buffer only means something while the pipe holds bytes.
-type Pipe { shelf: u32, buffer: Buffer = 0, stage: Stage = :empty, readiness: Readiness = :quiet }
+inline fn Pipe.has(self, flags: u8) -> Bool { (@flags & flags) != 0 }
 
 // Each shelf for a capacity is twice as large as the last, up to this many bytes. A pipe that's
 // larger has a shelf to itself.
@@ -41,8 +49,17 @@ pub fn Pipes.new() -> Pipes { Pipes {} }
 pub fn Pipes.open(edit self, capacity: PipeCapacity) -> u32 {
   descriptor = u32.of(@pipes.size) else panic("all 2^32 descriptors have been used")
   if @pipes.size == @ready.size { @grow_ready() }
-  @pipes.push(Pipe { shelf: @join_shelf(capacity) })
+
+  shelf = @join_shelf(capacity)
+  if shelf >= far { @far_shelves.grow_to(@pipes.size + 1, shelf) }
+  @pipes.push(Pipe { shelf: u8(min(shelf, far)) })
+  @buffers.push(0)
   descriptor
+}
+
+inline fn Pipes.shelf_of(self, descriptor: u32) -> u32 {
+  shelf = @pipes[descriptor].shelf
+  if shelf < far { shelf } else { @far_shelves[descriptor] }
 }
 
 fn Pipes.grow_ready(edit self) {
@@ -73,55 +90,56 @@ fn Pipes.join_shelf(edit self, capacity: PipeCapacity) -> u32 {
 // Ends the stream. Writes fail from now on, and reads do once they've taken what's left. Returns
 // false if no such pipe is open.
 pub fn Pipes.close(edit self, descriptor: u32) -> Bool {
-  edit pipe = @pipes.get(descriptor) else return false
-  match pipe.stage {
-    :empty => pipe.finish(edit @shelves[pipe.shelf])
-    :holding => pipe.stage = :draining
-    :draining | :finished => return false
-  }
+  pipe = @pipes.get(descriptor) else return false
+  if pipe.has(closed) { return false }
 
-  @wake(descriptor)
+  if not pipe.has(holding) { @shelves[@shelf_of(descriptor)].leave() }
+  @note_change(descriptor, pipe.flags | closed)
   true
 }
 
 pub Pipes is Devices {
   inline fn read(edit self, descriptor: u32, edit buffer: [u8]) -> Transfer {
-    edit pipe = @pipes.get(descriptor) else return :bad_descriptor
-    if pipe.stage is :empty { return pipe.block() }
-    if pipe.stage is :finished { return :closed }
-
-    edit shelf = @shelves[pipe.shelf]
-    held = shelf.size_of(pipe.buffer)
-    count = min(buffer.size, held)
-    shelf.pop_into(pipe.buffer, edit buffer[..count])
-    if count == held {
-      shelf.take_back(pipe.buffer)
-      if pipe.stage is :draining { pipe.finish(edit shelf) } else { pipe.stage = :empty }
+    pipe = @pipes.get(descriptor) else return :bad_descriptor
+    if not pipe.has(holding) {
+      return if pipe.has(closed) { :closed } else { @block(descriptor) }
     }
 
-    @wake(descriptor)
+    edit shelf = @shelves[@shelf_of(descriptor)]
+    lent = @buffers[descriptor]
+    held = shelf.size_of(lent)
+    count = min(buffer.size, held)
+    shelf.pop_into(lent, edit buffer[..count])
+    var flags = pipe.flags
+    if count == held {
+      shelf.take_back(lent)
+      if pipe.has(closed) { shelf.leave() }
+      flags &= ~holding
+    }
+
+    @note_change(descriptor, flags)
     :moved(count)
   }
 
   inline fn write(edit self, descriptor: u32, buffer: [u8]) -> Transfer {
-    edit pipe = @pipes.get(descriptor) else return :bad_descriptor
-    edit shelf = @shelves[pipe.shelf]
-    var count: Size = 0
-    if pipe.stage is :empty {
-      count = min(buffer.size, shelf.capacity)
-      if count > 0 {
-        (pipe.buffer, pipe.stage) = (shelf.lend(buffer[..count]), :holding)
-      }
-    } else if pipe.stage is :holding {
-      room = shelf.capacity - shelf.size_of(pipe.buffer)
-      if room == 0 { return pipe.block() }
+    pipe = @pipes.get(descriptor) else return :bad_descriptor
+    if pipe.has(closed) { return :closed }
+
+    edit shelf = @shelves[@shelf_of(descriptor)]
+    var count: Size = 0, flags = pipe.flags
+    if pipe.has(holding) {
+      lent = @buffers[descriptor]
+      room = shelf.capacity - shelf.size_of(lent)
+      if room == 0 { return @block(descriptor) }
       count = min(buffer.size, room)
-      shelf.push(pipe.buffer, buffer[..count])
-    } else {
-      return :closed
+      shelf.push(lent, buffer[..count])
+    } else if not buffer.is_empty() {
+      count = min(buffer.size, shelf.capacity)
+      @buffers[descriptor] = shelf.lend(buffer[..count])
+      flags |= holding
     }
 
-    @wake(descriptor)
+    @note_change(descriptor, flags)
     :moved(count)
   }
 
@@ -129,7 +147,7 @@ pub Pipes is Devices {
     if @ready_count == 0 { return none }
 
     descriptor = @ready[@ready_front]
-    @pipes[descriptor].readiness = :quiet
+    @pipes[descriptor].flags &= ~ready
     @ready_count -= 1
 
     // An empty queue starts again from the top, so that the rest of it stays untouched.
@@ -137,7 +155,10 @@ pub Pipes is Devices {
     descriptor
   }
 
-  inline fn prefetch_descriptor(self, descriptor: u32) { @pipes.prefetch(descriptor) }
+  inline fn prefetch_descriptor(self, descriptor: u32) {
+    @pipes.prefetch(descriptor)
+    @buffers.prefetch(descriptor)
+  }
 
   inline fn upcoming_ready(self, ahead: Size) -> u32? {
     if ahead < @ready_count { @ready[@ready_position(ahead)] } else { none }
@@ -148,20 +169,20 @@ fn Pipes.ready_position(self, ahead: Int) -> u32 {
   (@ready_front +% u32.wrap(ahead)) & u32.wrap(@ready.size - 1)
 }
 
-inline fn Pipes.wake(edit self, descriptor: u32) {
-  if @pipes[descriptor].readiness is not :watched { return }
+// Sets the flags of a pipe that has changed, which makes it ready if it was watched.
+inline fn Pipes.note_change(edit self, descriptor: u32, flags: u8) {
+  if (flags & watched) == 0 {
+    @pipes[descriptor].flags = flags
+    return
+  }
 
-  @pipes[descriptor].readiness = :ready
+  @pipes[descriptor].flags = flags ^ watched ^ ready
   @ready[@ready_position(@ready_count)] = descriptor
   @ready_count += 1
 }
 
-fn Pipe.block(edit self) -> Transfer {
-  if @readiness is :quiet { @readiness = :watched }
+inline fn Pipes.block(edit self, descriptor: u32) -> Transfer {
+  edit pipe = @pipes[descriptor]
+  if not pipe.has(ready) { pipe.flags |= watched }
   :would_block
-}
-
-fn Pipe.finish(edit self, edit shelf: Shelf) {
-  @stage = :finished
-  shelf.leave()
 }

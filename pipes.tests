@@ -91,3 +91,19 @@ test "every pipe can hold bytes and be ready at once" {
     expect pipes.read(pipe, edit buffer) == :moved(4) and buffer == pipe.le_bytes()
   }
 }
+
+test "pipes of many capacities each keep their own, on near shelves and far" {
+  var pipes = Pipes.new(), buffer = [u8(0); 700]
+  capacities = List.filled_by(1200, i => if i % 2 == 0 { 1 + i / 2 } else { 1 + i % 7 })
+  for capacity in capacities {
+    pipe = pipes.open(capacity)
+    expect pipes.write(pipe, [u8.wrap(pipe); 700]) == :moved(capacity)
+  }
+
+  for pipe, capacity in capacities {
+    expect pipes.close(u32(pipe)) and pipes.read(u32(pipe), edit buffer) == :moved(capacity)
+    expect buffer[..capacity].all(byte => byte == u8.wrap(pipe))
+  }
+
+  expect pipes.shelves.size > far and pipes.shelves.all(shelf => shelf.buffer_count() == 0)
+}

@@ -45,6 +45,7 @@ pub fn Shelf.join(edit self) -> Bool {
 
 // The last user to leave frees the shelf's memory.
 pub fn Shelf.leave(edit self) {
+  hint.no_inline()
   @users -= 1
   if @users == 0 { (@bytes, @fills) = ([], []) }
 }
