@@ -3,7 +3,7 @@
 
 pub module
 
-import ./engine/shelf { Buffer, Shelf, max_buffers }
+import ./engine/shelf { Buffer, Popped, Shelf, buffers_in }
 import ./sysring { Devices, Transfer }
 
 pub type PipeCapacity = Int where 1 <= it <= 1 << 32
@@ -39,7 +39,7 @@ const ready: u8 = 8
 inline fn Pipe.has(self, flags: u8) -> Bool { (@flags & flags) != 0 }
 
 // Each shelf for a capacity is twice as large as the last, up to this many bytes. A pipe that's
-// larger has a shelf to itself.
+// larger has a shelf to itself. Much larger shelves would get huge pages, and be mostly resident.
 const shelf_size = 1 << 19
 
 pub fn Pipes.new() -> Pipes { Pipes {} }
@@ -73,11 +73,11 @@ fn Pipes.join_shelf(edit self, capacity: PipeCapacity) -> u32 {
   if @newest_shelves.get(capacity) is some(newest) {
     if @shelves[newest].join() { return newest }
 
-    most = min(shelf_size.ceil_div(capacity), max_buffers)
-    buffer_count = (2 * @shelves[newest].buffer_count()).clamp(1, most)
+    most = buffers_in(shelf_size, capacity)
+    buffer_count = (2 * @shelves[newest].buffer_count).clamp(1, most)
 
     // If all of its pipes have finished, the new shelf takes its place.
-    if @shelves[newest].buffer_count() == 0 { shelf = newest }
+    if @shelves[newest].buffer_count == 0 { shelf = newest }
   }
 
   fresh = Shelf.new(capacity, buffer_count)
@@ -106,13 +106,9 @@ pub Pipes is Devices {
     }
 
     edit shelf = @shelves[@shelf_of(descriptor)]
-    lent = @buffers[descriptor]
-    held = shelf.size_of(lent)
-    count = min(buffer.size, held)
-    shelf.pop_into(lent, edit buffer[..count])
+    Popped { count, was_all } = shelf.pop_into(@buffers[descriptor], edit buffer)
     var flags = pipe.flags
-    if count == held {
-      shelf.take_back(lent)
+    if was_all {
       if pipe.has(closed) { shelf.leave() }
       flags &= ~holding
     }
@@ -128,11 +124,7 @@ pub Pipes is Devices {
     edit shelf = @shelves[@shelf_of(descriptor)]
     var count: Size = 0, flags = pipe.flags
     if pipe.has(holding) {
-      lent = @buffers[descriptor]
-      room = shelf.capacity - shelf.size_of(lent)
-      if room == 0 { return @block(descriptor) }
-      count = min(buffer.size, room)
-      shelf.push(lent, buffer[..count])
+      count = shelf.push(@buffers[descriptor], buffer) else return @block(descriptor)
     } else if not buffer.is_empty() {
       count = min(buffer.size, shelf.capacity)
       @buffers[descriptor] = shelf.lend(buffer[..count])

@@ -33,7 +33,7 @@ test "a closed pipe gives up what it holds, and then its memory" {
   expect pipes.write(pipe, "c") == :closed
   expect pipes.read(pipe, edit buffer) == :moved(2) and buffer[..2] == "ab"
   expect pipes.read(pipe, edit buffer) == :closed
-  expect pipes.shelves[pipes.pipes[pipe].shelf].buffer_count() == 0
+  expect pipes.shelves[pipes.pipes[pipe].shelf].buffer_count == 0
   expect pipes.open(4) != pipe
 }
 
@@ -75,11 +75,11 @@ test "connections that come and go reuse the memory of those before them" {
   var pipes = Pipes.new()
   if each(true, false) { _ = pipes.open(64) }
   for _ in 0..1000 { expect pipes.close(pipes.open(64)) }
-  expect pipes.shelves.size <= 2 and pipes.shelves.sum(shelf => shelf.buffer_count()) <= 3
+  expect pipes.shelves.size <= 2 and pipes.shelves.sum(shelf => shelf.buffer_count) <= 3
 }
 
 test "every pipe can hold bytes and be ready at once" {
-  count: u32 = 140_000  // Enough to fill a shelf that has the most buffers.
+  count: u32 = 140_000  // Enough to fill a shelf of the largest size.
   var pipes = Pipes.new(), buffer = [u8(0); 4]
   for pipe in 0..count {
     expect pipes.open(4) == pipe and pipes.read(pipe, edit buffer) == :would_block
@@ -105,5 +105,5 @@ test "pipes of many capacities each keep their own, on near shelves and far" {
     expect buffer[..capacity].all(byte => byte == u8.wrap(pipe))
   }
 
-  expect pipes.shelves.size > far and pipes.shelves.all(shelf => shelf.buffer_count() == 0)
+  expect pipes.shelves.size > far and pipes.shelves.all(shelf => shelf.buffer_count == 0)
 }

@@ -7,21 +7,27 @@ import hint
 // A buffer's position on its shelf.
 pub type Buffer = u16
 
-pub const max_buffers = 1 << 16
+const max_buffers = 1 << 16
 
 // A number of bytes in one buffer.
 pub type Count = Int where 0 <= it <= 1 << 32
 
-// Which of a buffer's bytes are in use. In a buffer that isn't lent, front is how many buffers to
-// skip to reach the next one to lend, so a new shelf of zeros lends them in order.
-type Fill { front: Count = 0, size: Count = 0 }
+// Each buffer comes after a header of two 32-bit numbers. While it's lent, they're the position of
+// its oldest byte, and how many more it holds. Otherwise the first is how many buffers to skip to
+// reach the next one to lend, so a new shelf of zeros lends them in order.
+const header_size = 8
 
 pub type Shelf {
   pub readonly capacity: Count,
+  pub readonly buffer_count: Size,
   bytes: List<u8>,
-  fills: List<Fill>,
   free: Buffer = 0,  // The next buffer to lend.
   users: Size = 0,
+}
+
+// How many buffers it takes to fill this many bytes.
+pub fn buffers_in(size: Size, capacity: Count) -> Size {
+  min(size.ceil_div(header_size + capacity), max_buffers)
 }
 
 pub fn Shelf.new(capacity: Count, buffer_count: Size) -> Shelf {
@@ -29,16 +35,14 @@ pub fn Shelf.new(capacity: Count, buffer_count: Size) -> Shelf {
 
   Shelf {
     capacity,
-    bytes: List.filled(buffer_count * capacity, u8(0)),
-    fills: List.filled(buffer_count, Fill {}),
+    buffer_count,
+    bytes: List.filled(buffer_count * (header_size + capacity), u8(0)),
   }
 }
 
-pub fn Shelf.buffer_count(self) -> Size { @fills.size }
-
 // Sets a buffer aside for one more user, and returns false if there's none left.
 pub fn Shelf.join(edit self) -> Bool {
-  if @users == @fills.size { return false }
+  if @users == @buffer_count { return false }
   @users += 1
   true
 }
@@ -47,73 +51,94 @@ pub fn Shelf.join(edit self) -> Bool {
 pub fn Shelf.leave(edit self) {
   hint.no_inline()
   @users -= 1
-  if @users == 0 { (@bytes, @fills) = ([], []) }
+  if @users == 0 { (@bytes, @buffer_count) = ([], 0) }
+}
+
+// A buffer's header and bytes.
+inline fn Shelf.space(self, buffer: Buffer) -> edit [u8] {
+  start = Int(buffer) * (header_size + @capacity)
+  @bytes[start..start + header_size + @capacity]
+}
+
+inline fn front_of(space: [u8]) -> Int { space.load_le32(0) }
+
+inline fn size_of(space: [u8]) -> Count { Int(space.load_le32(4)) + 1 }
+
+inline fn set_header(edit space: [u8], front: Int, size: Int) {
+  space.store_le32(0, u32(front))
+  space.store_le32(4, u32(size - 1))
 }
 
 // Lends a buffer that holds these bytes.
 pub inline fn Shelf.lend(edit self, bytes: [u8]) -> Buffer {
-  require bytes.size <= @capacity
+  require 1 <= bytes.size <= @capacity
 
   buffer = @free
-  edit fill = @fills[buffer]
-  @free = buffer +% 1 +% Buffer.wrap(fill.front)
-  (fill.front, fill.size) = (0, bytes.size)
-  start = Int(buffer) * @capacity
-  copy_bytes(edit @bytes[start..start + bytes.size], bytes)
+  edit space = @space(buffer)
+  skip = Buffer.wrap(front_of(space))
+  set_header(edit space, 0, bytes.size)
+  copy_bytes(edit space[header_size..header_size + bytes.size], bytes)
+  @free = buffer +% 1 +% skip
   buffer
 }
 
-pub inline fn Shelf.take_back(edit self, buffer: Buffer) {
-  @fills[buffer].front = @free -% buffer -% 1
-  @free = buffer
+// Adds as many of the bytes as fit, and returns how many that is, or none if the buffer is full.
+pub inline fn Shelf.push(edit self, buffer: Buffer, bytes: [u8]) -> Size? {
+  capacity = @capacity
+  edit space = @space(buffer)
+  (front, held) = (front_of(space), size_of(space))
+  if held >= capacity { return none }
+
+  count = min(bytes.size, capacity - held)
+  set_header(edit space, front, held + count)
+  back = front + held
+  if back + count <= capacity {
+    copy_bytes(edit space[header_size + back..header_size + back + count], bytes[..count])
+  } else {
+    write_around(edit space[header_size..], back, bytes[..count])
+  }
+
+  count
 }
 
-// How many bytes a buffer holds.
-pub inline fn Shelf.size_of(self, buffer: Buffer) -> Count { @fills[buffer].size }
+pub data Popped { count: Size, was_all: Bool }
 
-pub inline fn Shelf.push(edit self, buffer: Buffer, bytes: [u8]) {
-  require bytes.size <= @capacity - @size_of(buffer)
+// Takes as many of the oldest bytes as fit. If that's all of them, the shelf takes the buffer back.
+pub inline fn Shelf.pop_into(edit self, buffer: Buffer, edit bytes: [u8]) -> Popped {
+  (capacity, skip) = (@capacity, @free -% buffer -% 1)
+  edit space = @space(buffer)
+  (front, held) = (front_of(space), size_of(space))
+  count = min(bytes.size, held)
+  end = front + count
+  if end <= capacity {
+    copy_bytes(edit bytes[..count], space[header_size + front..header_size + end])
+  } else {
+    read_around(space[header_size..], front, edit bytes[..count])
+  }
 
-  edit fill = @fills[buffer]
-  back = fill.front + fill.size
-  if back + bytes.size > @capacity { return @push_around(buffer, bytes) }
+  if count < held {
+    set_header(edit space, wrapped(end, capacity), held - count)
+  } else {
+    space.store_le32(0, skip)
+    @free = buffer
+  }
 
-  fill.size += bytes.size
-  start = Int(buffer) * @capacity + back
-  copy_bytes(edit @bytes[start..start + bytes.size], bytes)
+  Popped { count, was_all: count == held }
 }
 
-fn Shelf.push_around(edit self, buffer: Buffer, bytes: [u8]) {
+fn write_around(edit circle: [u8], back: Size, bytes: [u8]) {
   hint.no_inline()
-  edit fill = @fills[buffer]
-  edit space = @bytes.chunk(buffer, @capacity)
-  back = wrapped(fill.front + fill.size, space.size)
-  head = min(bytes.size, space.size - back)
-  space[back..back + head].copy_from(bytes[..head])
-  space[..bytes.size - head].copy_from(bytes[head..])
-  fill.size += bytes.size
+  at = wrapped(back, circle.size)
+  head = min(bytes.size, circle.size - at)
+  circle[at..at + head].copy_from(bytes[..head])
+  circle[..bytes.size - head].copy_from(bytes[head..])
 }
 
-// Takes the oldest bytes.
-pub inline fn Shelf.pop_into(edit self, buffer: Buffer, edit bytes: [u8]) {
-  require bytes.size <= @size_of(buffer)
-
-  edit fill = @fills[buffer]
-  if fill.front + bytes.size > @capacity { return @pop_around(buffer, edit bytes) }
-
-  start = Int(buffer) * @capacity + fill.front
-  (fill.front, fill.size) = (fill.front + bytes.size, fill.size - bytes.size)
-  copy_bytes(edit bytes, @bytes[start..start + bytes.size])
-}
-
-fn Shelf.pop_around(edit self, buffer: Buffer, edit bytes: [u8]) {
+fn read_around(circle: [u8], front: Size, edit bytes: [u8]) {
   hint.no_inline()
-  edit fill = @fills[buffer]
-  space = @bytes.chunk(buffer, @capacity)
-  head = space.size - fill.front
-  bytes[..head].copy_from(space[fill.front..])
-  bytes[head..].copy_from(space[..bytes.size - head])
-  (fill.front, fill.size) = (bytes.size - head, fill.size - bytes.size)
+  head = circle.size - front
+  bytes[..head].copy_from(circle[front..])
+  bytes[head..].copy_from(circle[..bytes.size - head])
 }
 
 fn wrapped(at: Size, capacity: Size) -> Size {

@@ -31,9 +31,9 @@ pub fn Tags.new(capacity: Size) -> Tags {
 
   rows = capacity.ceil_div(row_size / 2)
   Tags {
+    queues: Queues.new(capacity),
     taken: List.filled(rows, u16(0)),
     slots: List.filled(rows * row_size, Slot(0)),
-    queues: Queues.new(capacity),
   }
 }
 
