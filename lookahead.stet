@@ -1,4 +1,5 @@
-// Asks the cache for what the next few ready descriptors will need. None of this changes a result.
+// Asks the cache for what the next few ready descriptors, or the next few chains of a batch, will
+// need. None of this changes a result.
 //
 // Resuming a read takes three loads, each of which needs the one before: the descriptor's cell, its
 // segment, and its buffer. In a large pool all three miss the cache, so each is asked for a few
@@ -12,7 +13,7 @@ const lead = 6
 // Fewer segments than this stay in the cache by themselves.
 const cached_segments = 4096
 
-// Is called for each ready descriptor. The first of a run has to catch up on those just after it.
+// This runs for each ready descriptor. The first of a run has to catch up on those just after it.
 inline fn Ring.look_ahead(self, is_first: Bool) {
   if @pool.used < cached_segments { return }
 
@@ -51,8 +52,8 @@ inline fn Ring.upcoming_slot(self, ahead: Size) -> Slot? {
   @blocked.likely_reader(try @devices.upcoming_ready(ahead))
 }
 
-// Asks for what the first chain in these bytes will need, and returns the bytes after it. That's
-// as far as one segment goes, since a long chain isn't started any sooner.
+// Asks for what the first chain in these bytes will need, and returns the bytes after it. It
+// guesses that the chain begins with a read, and takes a slot after `ahead` others have.
 inline fn Ring.prefetch_chain(self, packed: [u8], ahead: Size) -> [u8] {
   from packed
 

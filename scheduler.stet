@@ -102,7 +102,7 @@ inline fn Ring.add_chain(edit self, first: Slot, starts_with_barrier: Bool, pack
   }
 }
 
-// Continues a chain in a new slot.
+// Continues a chain in a new slot, if the last is full or the request can't be a follower.
 fn Ring.add_segment(edit self, predecessor: Slot, request: [u8]) -> Slot {
   hint.no_inline()
   slot = @enter_pool(request, 0)
@@ -111,7 +111,8 @@ fn Ring.add_segment(edit self, predecessor: Slot, request: [u8]) -> Slot {
   slot
 }
 
-// Starts a request. Returns how it ended, or none if it has to be parked.
+// Starts a request. Returns how it ended, or none if it has to be parked, as a timer does unless
+// its delay is zero.
 inline fn Ring.attempt(
   edit self,
   kind: Kind,
@@ -215,7 +216,8 @@ inline fn ending_of(answer: Transfer) -> Status? {
   }
 }
 
-// Has a segment's request, which can't finish yet, wait for what it needs.
+// Has a segment's request, which can't finish yet, wait for what it needs. If it isn't a read or a
+// write then it's a timer, which expires at its delay unless its timeout is shorter.
 inline fn Ring.park(edit self, slot: Slot) {
   edit segment = @pool.segments[slot]
   descriptor = segment.call.descriptor
@@ -355,6 +357,7 @@ inline fn Ring.run_chain(edit self, first: Slot, first_status: Status) {
   if @run_segment(first) is some(next) { @run_segments(next) }
 }
 
+// Starts a segment whose turn in its chain has come, unless a barrier holds it, and so on.
 fn Ring.run_segments(edit self, first: Slot) {
   hint.no_inline()
   var slot = first
@@ -383,6 +386,7 @@ simd fn Ring.run_segment(edit self, slot: Slot) -> Slot? {
       (segment.call.tag, segment.place) = (follower.tag, follower.place)
     }
 
+    // The segment's call is out of date meanwhile, but a cancel never looks at its own segment.
     var moved: u32 = 0
     ending = @attempt(kind, follower.call(), edit moved, segment.sequence)
     if ending is not some(:ok) {
@@ -390,12 +394,8 @@ simd fn Ring.run_segment(edit self, slot: Slot) -> Slot? {
       return none
     }
 
-    @post_from_pool(
-      @pool.segments[slot].followers[position].tag,
-      :ok,
-      moved,
-      @pool.segments[slot].sequence,
-    )
+    tag = @pool.segments[slot].followers[position].tag
+    @post_from_pool(tag, :ok, moved, @pool.segments[slot].sequence)
   }
 
   @leave_pool(slot)

@@ -99,10 +99,13 @@ pub type Ring<D: Devices + Owned> {
   by_tag: Tags,  // Everything in the pool.
   deadlines: Deadlines,
 
+  // Segments are numbered in the order that they enter the pool.
   next_sequence: Int = 0,
 
   // The first sequence number of the batch that's being submitted, or else of the next one.
   batch_start: Int = 0,
+
+  // How many of that batch's requests are in the pool.
   parked_in_batch: Int = 0,
 }
 

@@ -41,6 +41,7 @@ pub fn Tags.new(capacity: Size) -> Tags {
 // so a slot that holds several of them needs only one place.
 pub fn family_of(tag: u64) -> u64 { tag >> 2 }
 
+// No tag is in this family.
 pub const no_family = u64.max_value()
 
 inline fn Tags.row_of(self, tag: u64) -> Size {

@@ -24,10 +24,10 @@ data Style {
 fn random_style(edit rng: Rng) -> Style {
   Style {
     tag_count: [1, 3, 8, 100][rng.below(4)],
-    tag_stride: [1, 1, 3, 1 << 32][rng.below(4)],
+    tag_stride: [1, 1, 3, 1 << 32, 1 << 50][rng.below(5)],
     link_chance: [0.2, 0.65, 0.9][rng.below(3)],
     barrier_chance: [0.0, 0.0, 0.04][rng.below(3)],
-    time_step: [1us, 200us, 100ms][rng.below(3)],
+    time_step: [1us, 200us, 100ms, 10m][rng.below(4)],
   }
 }
 

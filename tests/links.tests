@@ -1,5 +1,8 @@
+import sysring { Limits, Ring }
+import ../pipes { Pipes }
 import ./helpers {
-  collect, deliver, done, linked, nop, read_exact, receive, small_ring, submit, write,
+  collect, deliver, done, linked, nop, read_exact, receive, small_ring, submit, timer, with_timeout,
+  write,
 }
 
 test "a linked write waits for its read, and other requests don't" {
@@ -70,4 +73,19 @@ test "a very long chain runs, or is canceled, without recursion" {
 
   rest = done(2, if arrives { :ok } else { :canceled })
   expect collect(edit ring).count(completion => completion == rest) == length - 1
+}
+
+test "a linked request may have a large buffer and a long timeout" {
+  size = u32(each(65_535, 65_536, 200_000))
+  timeout = each((1 << 31) - 1, 1 << 31, 1 << 59) * 1us
+  var pipes = Pipes.new()
+  pipe = pipes.open(size - 1)
+  var ring = Ring.new(pipes, Limits { pool: 3, completions: 3, memory: size })
+  large = with_timeout(write(2, pipe, 0, size), timeout)
+  submit(edit ring, [linked(timer(1, 1us)), linked(large), nop(3)])
+
+  ring.advance_to(timeout)
+  expect collect(edit ring) == [done(1, :ok)]
+  ring.advance_to(timeout + 1us)
+  expect collect(edit ring) == [done(2, :timed_out, size - 1), done(3, :canceled)]
 }
