@@ -67,26 +67,37 @@ A completion has the `tag`, a `status`, and the bytes `moved`, which count even 
 | `room()`, `pending()`, `now()`, `counters` | The largest batch that would fit, the requests in the pool, the time, and the totals | 0 |
 | `interrupt(event)`, `advance_to(time)` | The outside world acts on the devices, or time passes | 0 |
 
-`counters.crossings_saved()` is the requests accepted, less the crossings made. To put your own sockets or disks behind the descriptors in place of `Pipes`, implement the three methods of `sysring.Devices`.
+`counters.crossings_saved()` is the requests accepted, less the crossings made. To put your own sockets or disks behind the descriptors in place of `Pipes`, implement the three required methods of `sysring.Devices`. Its two optional ones are hints that let a large ring load its requests into the cache early.
 
 ## Speed
-These are nanoseconds per request on a shared, virtual Xeon, from `stet build bench/main.stet -o tmp/bench && tmp/bench`. They vary by a quarter between runs. The larger pool is slower because it doesn't fit in the cache: a request that can be parked needs about 170 bytes.
+These times are from a shared, virtual Xeon, and vary by up to a half between runs.
+
+bench/fleet.stet is a tracking server in which every truck has a chain of three requests parked, and one truck in a hundred sends in each tick. Build it with `stet build bench/fleet.stet -o tmp/fleet`. Each load below is 18 million requests, and includes the server's own work and the pipes.
+
+| Load | Command | Time | Peak memory |
+|-|-|-:|-:|
+| 100,000 trucks | `tmp/fleet 100000 6000` | 1.2 s | 32 MB, or about 42 MB if Linux merges its pages into huge ones |
+| 1,000 trucks | `tmp/fleet 1000 6000 100` | 0.8 s | 1.4 MB |
+
+These are nanoseconds per request, from `stet build bench/main.stet -o tmp/bench && tmp/bench`. The larger pool is slower because it doesn't fit in the cache.
 
 | Load | Batches of 256 | Batches of 1,048,576 |
 |-|-:|-:|
-| Nops | 15 | 20 |
-| Writes and reads of 16 bytes that don't block | 30 | 45 |
-| Parked reads with timeouts, linked to writes | 100 | 440 |
-| Timers of random lengths | 140 | 750 |
-| Parked reads and their cancels | 45 | 160 |
+| Nops | 6 | 13 |
+| Writes and reads of 16 bytes that don't block | 14 | 20 |
+| Parked reads with timeouts, linked to writes | 40 | 110 |
+| Timers of random lengths | 80 | 240 |
+| Parked reads and their cancels | 35 | 95 |
+
+A ring sets aside 55 KB, and about 230 bytes for each request that its limits allow. In a large ring, most of that is never touched: a parked chain of up to three requests takes one slot of 96 bytes, and a few more in the indexes. An empty pipe takes 4 bytes, and borrows a buffer only while it holds something.
 
 ## What's proved, and what's tested
 Proved:
 - A batch is admitted exactly when the format check passes and it has no more requests than `room()`. A place is then reserved for each of its completions, and none is reserved otherwise.
 - The completion queue never overwrites a completion that hasn't been taken, and gives them out in the order they were posted.
-- A request unpacks as it was packed, and no bytes can make the format check panic.
+- A request unpacks as it was packed, and no bytes can make the format check panic. The scheduler reads a checked request with a quicker reader of its own, which is only tested.
 - With `Pipes`, submitting, waiting, canceling, passing time and collecting never allocate.
 
 Checked on every call: a completion is posted only into a reserved place, and a device's count of bytes fits its buffer. Either would panic otherwise.
 
-Only tested: which batches the format check refuses, the count of free slots in the pool, that each accepted request completes exactly once, links, barriers, cancellation, timing, the counters, and that no byte is lost or reordered. The tests compare random histories with a plain kernel (tests/model.tests), check the rules directly on others (tests/rules.tests), and fill a pool of a million requests (test/full_pool.stet).
+Only tested: which batches the format check refuses, that its quick pass agrees with its plain one, the count of free slots in the pool, that each accepted request completes exactly once, links, barriers, cancellation, timing, the counters, and that no byte is lost or reordered. The tests compare random histories with a plain kernel (tests/model.tests) and plain pipes (tests/plain_pipes.tests), check the rules directly on others (tests/rules.tests), fill a pool of a million requests (test/full_pool.stet), and check the server of 100,000 trucks against a checksum from before it was tuned (test/full_fleet.stet).
