@@ -24,7 +24,6 @@ inline fn Ring.look_ahead(self, is_first: Bool) {
 }
 
 fn Ring.catch_up(self) {
-  hint.no_inline()
   if @devices.upcoming_ready(0) is none { return }
 
   for ahead in 0..3 * lead { @prefetch_cell(ahead) }

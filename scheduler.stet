@@ -6,8 +6,6 @@
 
 part of sysring
 
-import hint
-
 // Runs a batch that has been admitted.
 simd fn Ring.run_batch(edit self, packed: [u8]) {
   var rest = packed, upcoming = if @pool.used < cached_segments { packed[..0] } else { packed }
@@ -43,7 +41,6 @@ simd fn Ring.run_batch(edit self, packed: [u8]) {
 fn Ring.cancel_submitted(edit self, packed: [u8]) -> [u8] {
   from packed
 
-  hint.no_inline()
   var rest = packed
   loop {
     request = rest[..request_size]
@@ -104,7 +101,6 @@ inline fn Ring.add_chain(edit self, first: Slot, starts_with_barrier: Bool, pack
 
 // Continues a chain in a new slot, if the last is full or the request can't be a follower.
 fn Ring.add_segment(edit self, predecessor: Slot, request: [u8]) -> Slot {
-  hint.no_inline()
   slot = @enter_pool(request, 0)
   @pool.link(predecessor, slot)
   if is_barrier(request) or @pool.is_holding() { @pool.hold(slot, is_barrier(request)) }
@@ -184,7 +180,6 @@ fn Ring.call_device_again(
   operand: u64,
   edit moved: u32,
 ) -> Transfer {
-  hint.no_inline()
   @call_device(is_write, Call { descriptor, operand }, edit moved)
 }
 
@@ -247,7 +242,6 @@ fn Ring.unpark(edit self, slot: Slot) {
 // Only looks at segments whose sequence is below the limit, so that a cancel can't hit itself or
 // its own chain.
 simd fn Ring.cancel_oldest(edit self, tag: u64, limit: Int) -> Bool {
-  hint.no_inline()
   var oldest: Slot? = none, sequence = limit
   @by_tag.visit_candidates(tag, slot => {
     segment = @pool.segments[slot]
@@ -318,12 +312,10 @@ inline fn Ring.resume(edit self, line: Line) {
 }
 
 fn Ring.resume_writers(edit self, descriptor: u32) {
-  hint.no_inline()
   @resume(Line { descriptor, is_for_writes: true })
 }
 
 fn Ring.expire(edit self, slot: Slot) {
-  hint.no_inline()
   @unpark(slot)
   @run_chain(slot, if @pool.segments[slot].kind is :timer { :ok } else { :timed_out })
 }
@@ -334,7 +326,6 @@ inline fn Ring.start_released(edit self) {
 }
 
 fn Ring.release_held(edit self) {
-  hint.no_inline()
   while @pool.release() is some(slot) {
     if @pool.joint(slot).predecessor is none { @run_segments(slot) }
   }
@@ -342,7 +333,6 @@ fn Ring.release_held(edit self) {
 
 // Starts a segment's request. Returns how it ended, or else parks it.
 fn Ring.start(edit self, slot: Slot) -> Status? {
-  hint.no_inline()
   Segment { kind, call, sequence, .. } = @pool.segments[slot]
   var moved: u32 = 0
   ending = @attempt(kind, call, edit moved, sequence)
@@ -359,7 +349,6 @@ inline fn Ring.run_chain(edit self, first: Slot, first_status: Status) {
 
 // Starts a segment whose turn in its chain has come, unless a barrier holds it, and so on.
 fn Ring.run_segments(edit self, first: Slot) {
-  hint.no_inline()
   var slot = first
   while not @pool.joint(slot).is_held {
     status = @start(slot) else return
@@ -371,7 +360,6 @@ fn Ring.run_segments(edit self, first: Slot) {
 // Completes a segment's request, which has succeeded, and runs its followers. If they all succeed
 // too, it returns the next segment of the chain.
 simd fn Ring.run_segment(edit self, slot: Slot) -> Slot? {
-  hint.no_inline()
   Segment { call, sequence, .. } = @pool.segments[slot]
   @post_from_pool(call.tag, :ok, call.moved, sequence)
 
@@ -403,7 +391,6 @@ simd fn Ring.run_segment(edit self, slot: Slot) -> Slot? {
 
 // A follower that has failed or has to wait becomes its segment's request.
 fn Ring.stop_at(edit self, slot: Slot, position: Size, kind: Kind, moved: u32, ending: Status?) {
-  hint.no_inline()
   edit segment = @pool.segments[slot]
   (segment.kind, segment.call) = (kind, Call { ..segment.followers[position].call(), moved })
   if ending is some(status) { @fail_chain(slot, status) } else { @park(slot) }
@@ -411,7 +398,6 @@ fn Ring.stop_at(edit self, slot: Slot, position: Size, kind: Kind, moved: u32, e
 
 // Completes a segment's request, which isn't parked, and cancels the rest of its chain.
 fn Ring.fail_chain(edit self, first: Slot, first_status: Status) {
-  hint.no_inline()
   var slot = first, status = first_status
   loop {
     Segment { call, sequence, .. } = @pool.segments[slot]

@@ -10,8 +10,6 @@
 // deadline only clears its bit, and touches no other request. The holes go when their bucket is
 // reached, or when chunks run short and every bucket is packed again.
 
-import arrays
-import hint
 import ./pool { Segment, Slot }
 
 const digit_bits = 6
@@ -124,7 +122,6 @@ pub fn Deadlines.advance(edit self, edit segments: [Segment], limit: Micros) -> 
 }
 
 fn Deadlines.pack(edit self, edit segments: [Segment]) {
-  hint.no_inline()
   for bucket in 0..bucket_count {
     if @is_occupied(bucket) { @cascade(edit segments, bucket, @now) }
   }
@@ -175,7 +172,7 @@ inline fn Deadlines.link_all(edit self, edit segments: [Segment], slots: [Slot])
 }
 
 // The level of a deadline, by the highest bit in which it differs from the clock.
-const level_by_bit: [u8; 64] = arrays.filled_by(bit => u8(bit / digit_bits))
+const level_by_bit: List<u8> = List.filled_by(64, bit => u8(bit / digit_bits))
 
 inline fn Deadlines.bucket_of(self, at: Micros) -> Size {
   level = Int(level_by_bit[63 - (u64(at ^ @now) | 1).leading_zeros()])

@@ -2,8 +2,6 @@
 // pipe that uses the shelf, but most pipes are empty most of the time, and the buffer that was
 // returned last is lent first. So a few stay in the cache, and the rest are never touched.
 
-import hint
-
 // A buffer's position on its shelf.
 pub type Buffer = u16
 
@@ -49,7 +47,6 @@ pub fn Shelf.join(edit self) -> Bool {
 
 // The last user to leave frees the shelf's memory.
 pub fn Shelf.leave(edit self) {
-  hint.no_inline()
   @users -= 1
   if @users == 0 { (@bytes, @buffer_count) = ([], 0) }
 }
@@ -127,7 +124,6 @@ pub inline fn Shelf.pop_into(edit self, buffer: Buffer, edit bytes: [u8]) -> Pop
 }
 
 fn write_around(edit circle: [u8], back: Size, bytes: [u8]) {
-  hint.no_inline()
   at = wrapped(back, circle.size)
   head = min(bytes.size, circle.size - at)
   circle[at..at + head].copy_from(bytes[..head])
@@ -135,7 +131,6 @@ fn write_around(edit circle: [u8], back: Size, bytes: [u8]) {
 }
 
 fn read_around(circle: [u8], front: Size, edit bytes: [u8]) {
-  hint.no_inline()
   head = circle.size - front
   bytes[..head].copy_from(circle[front..])
   bytes[head..].copy_from(circle[..bytes.size - head])
@@ -157,7 +152,6 @@ inline fn copy_bytes(edit to: [u8], from: [u8]) {
     to[..4].copy_from(from[..4])
     to[size - 4..].copy_from(from[size - 4..])
   } else {
-    hint.cold_path()
     to.copy_from(from)
   }
 }
