@@ -152,7 +152,8 @@ pub fn Ring.submit(edit self, packed: [u8]) fails Refusal {
 // Checks a batch, and reserves a place for each of its completions.
 fn Ring.admit(edit self, packed: [u8]) fails Refusal {
   claim succeeds
-    == (wire.first_malformed(packed) is none and packed.size / request_size <= (old self).room())
+    == (wire.is_well_formed(packed) and packed.size / request_size <= (old self).room())
+  claim if fails :malformed(position) { wire.is_first_malformed(packed, position) }
   claim @completions.reserved()
     == (old self).completions.reserved() + if succeeds { packed.size / request_size } else { 0 }
 

@@ -103,6 +103,9 @@ fn Io.operand(self) -> u64 { u64(@address) | (u64(@size) << 32) }
 pub inline fn unpack(packed: [u8]) -> Request? {
   require packed.size == request_size
 
+  claim (result is not none) == is_valid(packed)
+  claim if result is some(request) { request.links_next == is_linked(packed) }
+
   flags = packed.load_le16(2)
   if (flags & ~known_flags) != 0 { return none }
 
@@ -135,10 +138,41 @@ fn delay_of(micros: u64) -> Delay? { try Duration.checked_from_micros(try Int.of
 
 pub proof fn unpacks_as_packed(request: Request) { claim unpack(pack(request)) == request }
 
+// These three give the format in numbers of their own, so that a slip in a constant is caught.
+pub spec fn is_valid(packed: [u8]) -> Bool {
+  packed.size == 32
+    and packed.load_le16(0) <= 5
+    and packed.load_le16(2) <= 7
+    and (packed.load_le16(0) != 4 or packed.load_le64(16) <= 1 << 60)
+    and ((packed.load_le16(2) & 2) == 0 or packed.load_le64(24) <= 1 << 60)
+}
+
+pub spec fn is_linked(packed: [u8]) -> Bool { packed.size == 32 and (packed.load_le16(2) & 1) != 0 }
+
+// Whether a request is cut short, isn't valid, or links to one that isn't there.
+pub spec fn is_malformed(batch: [u8], position: Int) -> Bool {
+  (start, end) = (32 * position, 32 * (position + 1))
+  if not 0 <= start < batch.size { return false }
+  if end > batch.size { return true }
+  not is_valid(batch[start..end]) or (end == batch.size and is_linked(batch[start..end]))
+}
+
+pub spec fn is_well_formed(batch: [u8]) -> Bool {
+  batch.size % 32 == 0
+    and every position in 0..batch.size / 32 { not is_malformed(batch, position) }
+}
+
+pub spec fn is_first_malformed(batch: [u8], position: Int) -> Bool {
+  is_malformed(batch, position)
+    and every earlier in 0..position { not is_malformed(batch, earlier) }
+}
+
 // Returns the position of the first request that's cut short, can't be unpacked, or links to a
 // request that isn't there.
 pub fn first_malformed(batch: [u8]) -> Size? {
-  tested claim same as plain_first_malformed
+  claim same as plain_first_malformed
+  claim (result is none) == is_well_formed(batch)
+  claim if result is some(position) { is_first_malformed(batch, position) }
 
   if is_plainly_valid(batch) { none } else { plain_first_malformed(batch) }
 }
@@ -151,10 +185,18 @@ const unknown_bits = ~((u32(known_flags) << 16) | 7)
 // Whether a batch is valid at a glance, with no branch for each request. One that has 2^60 or more
 // in a time, or in a field that might have been one, needs a closer look.
 fn is_plainly_valid(batch: [u8]) -> Bool {
+  claim if result { is_well_formed(batch) }
+
   if batch.size % request_size != 0 { return false }
 
   var codes: u32 = 0, times: u64 = 0, last: u32 = 0
   for position in 0..batch.size / request_size {
+    invariant if (codes & unknown_bits) == 0 and times < 1 << 60 {
+      every earlier in 0..position { is_valid(packed_at(batch, earlier)) }
+    }
+
+    invariant if position > 0 { last == packed_at(batch, position - 1).load_le32(0) }
+
     packed = packed_at(batch, position)
     last = packed.load_le32(0)
     codes |= last | (last +% opcode_bias)
@@ -165,8 +207,13 @@ fn is_plainly_valid(batch: [u8]) -> Bool {
 }
 
 fn plain_first_malformed(batch: [u8]) -> Size? {
+  claim (result is none) == is_well_formed(batch)
+  claim if result is some(position) { is_first_malformed(batch, position) }
+
   count = batch.size / request_size
   for position in 0..count {
+    invariant every earlier in 0..position { not is_malformed(batch, earlier) }
+
     request = unpack(packed_at(batch, position)) else return position
     if request.links_next and (position + 1) * request_size == batch.size { return position }
   }
