@@ -1,6 +1,6 @@
 // Requests in the form that the scheduler works on.
 
-import ./wire { barrier_flag, link_flag, timeout_flag }
+import ./wire { Io, Request, barrier_flag, link_flag, timeout_flag }
 
 // The first six are in the order of their opcodes.
 pub type Kind =
@@ -14,7 +14,11 @@ pub type Kind =
   | absent       // No request at all.
 
 // This is arithmetic so that the kinds aren't told apart by a table of jumps, which is slower.
-pub inline fn Kind.is_read(self) -> Bool { u8(Int(self)) -% 1 < 2 }
+pub inline fn Kind.is_read(self) -> Bool {
+  claim result == (self is :read | :read_exact)
+
+  u8(Int(self)) -% 1 < 2
+}
 
 // An optional would make a call larger.
 pub const no_expiry = -1
@@ -32,6 +36,28 @@ pub data Call {
 pub fn Call.address(self) -> u32 { u32.wrap(@operand) }
 
 pub fn Call.size(self) -> u32 { u32(@operand >> 32) }
+
+// Whether a kind and a call ask for just what the request does, and haven't done any of it.
+pub spec fn is_call_for(request: Request, kind: Kind, call: Call) -> Bool {
+  has_op_of(request, kind, call)
+    and call.moved == 0
+    and call.expiry == (request.timeout?.micros() else no_expiry)
+}
+
+pub spec fn has_op_of(request: Request, kind: Kind, call: Call) -> Bool {
+  call.tag == request.tag and match request.op {
+    :nop => kind is :nop
+    :read(io) => kind is :read and has_io(call, io)
+    :read_exact(io) => kind is :read_exact and has_io(call, io)
+    :write(io) => kind is :write and has_io(call, io)
+    :timer(delay) => kind is :timer and call.operand == delay.micros()
+    :cancel(tag) => kind is :cancel and call.operand == tag
+  }
+}
+
+pub spec fn has_io(call: Call, io: Io) -> Bool {
+  call.descriptor == io.descriptor and call.address() == io.address and call.size() == io.size
+}
 
 // The rest of these read one packed request that has passed the format check.
 
@@ -52,3 +78,10 @@ pub inline fn call_of(request: [u8]) -> Call {
 pub inline fn links_next(request: [u8]) -> Bool { (request.load_le16(2) & link_flag) != 0 }
 
 pub inline fn is_barrier(request: [u8]) -> Bool { (request.load_le16(2) & barrier_flag) != 0 }
+
+pub proof fn reads_as_unpacked(packed: [u8], request: Request) {
+  require packed.size == wire.request_size and wire.unpack(packed) == request
+
+  claim is_call_for(request, kind_of(packed), call_of(packed)) and tag_of(packed) == request.tag
+  claim links_next(packed) == request.links_next and is_barrier(packed) == request.is_barrier
+}

@@ -31,6 +31,9 @@ pub inline fn Follower.can_hold(call: Call) -> Bool {
 }
 
 pub inline fn Follower.hold(edit self, kind: Kind, call: Call) {
+  claim if call.moved == 0 { @call() == call }
+  claim @kind == kind and @place == old @place
+
   (@kind, @tag, @descriptor, @expiry) = (kind, call.tag, call.descriptor, i32(call.expiry))
   (@operand_low, @operand_high) = (call.address(), u16(call.size()))
 }

@@ -67,6 +67,8 @@ pub fn pack(request: Request) -> [u8; request_size] {
 inline fn pack_into(edit packed: [u8], request: Request) {
   require packed.size == request_size
 
+  claim unpack(packed) == request
+
   (opcode, descriptor, operand) = fields_of(request.op)
   packed.store_le16(0, opcode)
   packed.store_le16(2, flags_of(request))
@@ -227,19 +229,35 @@ pub inline fn packed_at(batch: [u8], position: Size) -> [u8] {
   batch[position * request_size..(position + 1) * request_size]
 }
 
+// Whether these bytes are just those requests, in order.
+pub spec fn holds(batch: [u8], requests: [Request]) -> Bool {
+  batch.size == request_size * requests.size
+    and every i, request in requests { unpack(batch[32 * i..32 * i + 32]) == request }
+}
+
 // Packed requests, ready to submit. Clear it and fill it again to reuse its memory.
 pub type Batch { pub readonly packed: List<u8> }
 
 pub fn Batch.new() -> Batch { Batch { packed: [] } }
 
 pub fn Batch.of(requests: [Request]) -> Batch {
+  claim holds(result.packed, requests)
+
   var batch = Batch.new()
-  for request in requests { batch.add(request) }
+  for done, request in requests {
+    invariant holds(batch.packed, requests[..done])
+
+    batch.add(request)
+  }
+
   batch
 }
 
 // It packs in place, because a processor stalls on copying bytes that it has just stored in pieces.
 pub inline fn Batch.add(edit self, request: Request) {
+  claim @packed.size == old @packed.size + request_size and (old @packed).is_prefix_of(@packed)
+  claim unpack(@packed[old @packed.size..]) == request
+
   start = @packed.size
   @packed.extend([u8(0); request_size])
   pack_into(edit @packed[start..start + request_size], request)
