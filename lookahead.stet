@@ -5,7 +5,7 @@
 // segment, and its buffer. In a large pool all three miss the cache, so each is asked for a few
 // descriptors before the next.
 
-part of sysring
+part of scheduler
 
 // How many descriptors pass between one of those steps and the next.
 const lead = 6
@@ -14,46 +14,46 @@ const lead = 6
 const cached_segments = 4096
 
 // This runs for each ready descriptor. The first of a run has to catch up on those just after it.
-inline fn Ring.look_ahead(self, is_first: Bool) {
+inline fn Kernel.look_ahead<D: Devices>(self, devices: D, is_first: Bool) {
   if @pool.used < cached_segments { return }
 
-  if is_first { @catch_up() }
-  @prefetch_cell(3 * lead)
-  @prefetch_segment(2 * lead)
-  @prefetch_buffer(lead)
+  if is_first { @catch_up(devices) }
+  @prefetch_cell(devices, 3 * lead)
+  @prefetch_segment(devices, 2 * lead)
+  @prefetch_buffer(devices, lead)
 }
 
-fn Ring.catch_up(self) {
-  if @devices.upcoming_ready(0) is none { return }
+fn Kernel.catch_up<D: Devices>(self, devices: D) {
+  if devices.upcoming_ready(0) is none { return }
 
-  for ahead in 0..3 * lead { @prefetch_cell(ahead) }
-  for ahead in 0..2 * lead { @prefetch_segment(ahead) }
-  for ahead in 0..lead { @prefetch_buffer(ahead) }
+  for ahead in 0..3 * lead { @prefetch_cell(devices, ahead) }
+  for ahead in 0..2 * lead { @prefetch_segment(devices, ahead) }
+  for ahead in 0..lead { @prefetch_buffer(devices, ahead) }
 }
 
-inline fn Ring.prefetch_cell(self, ahead: Size) {
-  if @devices.upcoming_ready(ahead) is some(descriptor) { @blocked.prefetch_reader(descriptor) }
+inline fn Kernel.prefetch_cell<D: Devices>(self, devices: D, ahead: Size) {
+  if devices.upcoming_ready(ahead) is some(descriptor) { @blocked.prefetch_reader(descriptor) }
 }
 
-inline fn Ring.prefetch_segment(self, ahead: Size) {
-  if @upcoming_slot(ahead) is some(slot) { @pool.segments.prefetch(slot) }
+inline fn Kernel.prefetch_segment<D: Devices>(self, devices: D, ahead: Size) {
+  if @upcoming_slot(devices, ahead) is some(slot) { @pool.segments.prefetch(slot) }
 }
 
-inline fn Ring.prefetch_buffer(self, ahead: Size) {
-  segment = @pool.segments[@upcoming_slot(ahead) else return]
+inline fn Kernel.prefetch_buffer<D: Devices>(self, devices: D, ahead: Size) {
+  segment = @pool.segments[@upcoming_slot(devices, ahead) else return]
   @task_memory.prefetch(segment.call.address())
   @task_memory.prefetch(Int(segment.call.address()) + segment.call.size() - 1)
   @by_tag.prefetch(segment.call.tag)
   @deadlines.prefetch(segment)
 }
 
-inline fn Ring.upcoming_slot(self, ahead: Size) -> Slot? {
-  @blocked.likely_reader(try @devices.upcoming_ready(ahead))
+inline fn Kernel.upcoming_slot<D: Devices>(self, devices: D, ahead: Size) -> Slot? {
+  @blocked.likely_reader(try devices.upcoming_ready(ahead))
 }
 
 // Asks for what the first chain in these bytes will need, and returns the bytes after it. It
 // guesses that the chain begins with a read, and takes a slot after `ahead` others have.
-inline fn Ring.prefetch_chain(self, packed: [u8], ahead: Size) -> [u8] {
+inline fn Kernel.prefetch_chain<D: Devices>(self, devices: D, packed: [u8], ahead: Size) -> [u8] {
   from packed
 
   if packed.size < request_size { return packed }
@@ -63,7 +63,7 @@ inline fn Ring.prefetch_chain(self, packed: [u8], ahead: Size) -> [u8] {
   @pool.prefetch_free(ahead)
   @by_tag.prefetch_free_place(call.tag)
   @blocked.prefetch_reader(call.descriptor)
-  @devices.prefetch_descriptor(call.descriptor)
+  devices.prefetch_descriptor(call.descriptor)
   @task_memory.prefetch(call.address())
 
   var rest = packed

@@ -4,22 +4,97 @@
 // of everything that could wake it as it completes. That's why it can complete only once, whichever
 // event gets to it first.
 
-part of sysring
+part lookahead
 
-// Runs a batch that has been admitted.
-simd fn Ring.run_batch(edit self, packed: [u8]) {
+import ./engine/calls { Call, Kind, call_of, is_barrier, kind_of, links_next, no_expiry, tag_of }
+import ./engine/completions { Completion, CompletionQueue, Status }
+import ./engine/deadlines { Deadlines, Micros }
+import ./engine/lines { Line, Lines }
+import ./engine/pool { Follower, Pool, Segment, Slot, inherited, max_followers }
+import ./engine/tags { Place, Tags, family_of, no_family, spilled }
+import ./engine/wire { request_size }
+import ./sysring { Devices, Limits, Refusal, Transfer }
+
+pub type Kernel {
+  task_memory: List<u8>,
+  completions: CompletionQueue,
+  pool: Pool,
+  blocked: Lines,
+  by_tag: Tags,  // Everything in the pool.
+  deadlines: Deadlines,
+
+  // Segments are numbered in the order that they enter the pool.
+  next_sequence: Int = 0,
+
+  // The first sequence number of the batch that's being submitted, or else of the next one.
+  batch_start: Int = 0,
+
+  // How many of that batch's requests are in the pool.
+  parked_in_batch: Int = 0,
+}
+
+pub fn Kernel.new(limits: Limits) -> Kernel {
+  Kernel {
+    task_memory: List.filled(limits.memory, u8(0)),
+    completions: CompletionQueue.new(limits.completions),
+    pool: Pool.new(limits.pool),
+    blocked: Lines.new(limits.pool),
+    by_tag: Tags.new(limits.pool),
+    deadlines: Deadlines.new(limits.pool),
+  }
+}
+
+pub fn Kernel.memory(self) -> edit [u8] { @task_memory[..] }
+
+pub fn Kernel.now(self) -> Micros { @deadlines.now }
+
+pub fn Kernel.pending(self) -> Size { @completions.reserved() }
+
+pub fn Kernel.posted(self) -> Size { @completions.posted() }
+
+pub fn Kernel.room(self) -> Size { min(@pool_room(), @completions.room()) }
+
+// Each pending request counts as a slot, though several may share one.
+fn Kernel.pool_room(self) -> Size { @pool.segments.size - @pending() }
+
+pub inline fn Kernel.next_completion(edit self) -> Completion? { @completions.pop() }
+
+// Moves the clock to the next deadline and returns true, or else to the limit if that comes first.
+pub fn Kernel.advance(edit self, limit: Micros) -> Bool {
+  @deadlines.advance(edit @pool.segments, limit)
+}
+
+pub fn Kernel.cancel(edit self, tag: u64) -> Bool { @cancel_oldest(tag, @next_sequence) }
+
+// Checks a batch, and reserves a place for each of its completions.
+pub fn Kernel.admit(edit self, packed: [u8]) fails Refusal {
+  claim succeeds
+    == (wire.is_well_formed(packed) and packed.size / request_size <= (old self).room())
+  claim if fails :malformed(position) { wire.is_first_malformed(packed, position) }
+  claim @completions.reserved()
+    == (old self).completions.reserved() + if succeeds { packed.size / request_size } else { 0 }
+
+  if wire.first_malformed(packed) is some(position) { fail :malformed(position) }
+
+  count = packed.size / request_size
+  if count > @pool_room() { fail :pool_full }
+  if not @completions.reserve(count) { fail :completions_full }
+}
+
+// Runs a batch that has been admitted, and returns how many of its requests are left in the pool.
+pub simd fn Kernel.run_batch<D: Devices>(edit self, edit devices: D, packed: [u8]) -> Int {
   var rest = packed, upcoming = if @pool.used < cached_segments { packed[..0] } else { packed }
-  for ahead in 0..2 * lead { upcoming = @prefetch_chain(upcoming, ahead) }
+  for ahead in 0..2 * lead { upcoming = @prefetch_chain(devices, upcoming, ahead) }
 
   while rest.size >= request_size {
-    upcoming = @prefetch_chain(upcoming, 2 * lead)
+    upcoming = @prefetch_chain(devices, upcoming, 2 * lead)
     request = rest[..request_size]
     rest = rest[request_size..]
 
     var moved: u32 = 0
     is_held = is_barrier(request) or @pool.is_holding()
     if not is_held
-        and @attempt(kind_of(request), call_of(request), edit moved, @next_sequence)
+        and @attempt(edit devices, kind_of(request), call_of(request), edit moved, @next_sequence)
           is some(status) {
       @post(tag_of(request), status, moved)
       if status is not :ok and links_next(request) { rest = @cancel_submitted(rest) }
@@ -31,14 +106,13 @@ simd fn Ring.run_batch(edit self, packed: [u8]) {
     if links_next(request) { rest = @add_chain(slot, is_barrier(request), rest) }
   }
 
-  @counters.accepted += packed.size / request_size
-  @settle()
-  @counters.parked += replace(edit @parked_in_batch, 0)
+  @settle(edit devices)
   @batch_start = @next_sequence
+  replace(edit @parked_in_batch, 0)
 }
 
 // Cancels the rest of a chain, from the start of these bytes, and returns those after it.
-fn Ring.cancel_submitted(edit self, packed: [u8]) -> [u8] {
+fn Kernel.cancel_submitted(edit self, packed: [u8]) -> [u8] {
   from packed
 
   var rest = packed
@@ -50,7 +124,7 @@ fn Ring.cancel_submitted(edit self, packed: [u8]) -> [u8] {
   }
 }
 
-inline fn Ring.enter_pool(edit self, request: [u8], moved: u32) -> Slot {
+inline fn Kernel.enter_pool(edit self, request: [u8], moved: u32) -> Slot {
   require request.size == request_size
 
   slot = @pool.add(@next_sequence)
@@ -65,7 +139,12 @@ inline fn Ring.enter_pool(edit self, request: [u8], moved: u32) -> Slot {
 
 // Adds the rest of a chain, whose first request has just entered the pool, from the start of these
 // bytes. Returns those after it.
-inline fn Ring.add_chain(edit self, first: Slot, starts_with_barrier: Bool, packed: [u8]) -> [u8] {
+inline fn Kernel.add_chain(
+  edit self,
+  first: Slot,
+  starts_with_barrier: Bool,
+  packed: [u8],
+) -> [u8] {
   from packed
 
   var slot = first, rest = packed, takes_followers = not starts_with_barrier
@@ -100,7 +179,7 @@ inline fn Ring.add_chain(edit self, first: Slot, starts_with_barrier: Bool, pack
 }
 
 // Continues a chain in a new slot, if the last is full or the request can't be a follower.
-fn Ring.add_segment(edit self, predecessor: Slot, request: [u8]) -> Slot {
+fn Kernel.add_segment(edit self, predecessor: Slot, request: [u8]) -> Slot {
   slot = @enter_pool(request, 0)
   @pool.link(predecessor, slot)
   if is_barrier(request) or @pool.is_holding() { @pool.hold(slot, is_barrier(request)) }
@@ -109,15 +188,22 @@ fn Ring.add_segment(edit self, predecessor: Slot, request: [u8]) -> Slot {
 
 // Starts a request. Returns how it ended, or none if it has to be parked, as a timer does unless
 // its delay is zero.
-inline fn Ring.attempt(
+inline fn Kernel.attempt<D: Devices>(
   edit self,
+  edit devices: D,
   kind: Kind,
   call: Call,
   edit moved: u32,
   sequence: Int,
 ) -> Status? {
-  if kind is :write { return @attempt_io(true, false, call, edit moved) }
-  if kind.is_read() { return @attempt_io(false, kind is :read, call, edit moved) }
+  if kind is :write {
+    return @attempt_io(edit devices, true, false, call, edit moved)
+  }
+
+  if kind.is_read() {
+    return @attempt_io(edit devices, false, kind is :read, call, edit moved)
+  }
+
   if kind is :cancel {
     return if @cancel_oldest(call.operand, sequence) { :ok } else { :not_found }
   }
@@ -125,8 +211,9 @@ inline fn Ring.attempt(
   if kind is :nop or call.operand == 0 { :ok } else { none }
 }
 
-inline fn Ring.attempt_io(
+inline fn Kernel.attempt_io<D: Devices>(
   edit self,
+  edit devices: D,
   is_write: Bool,
   takes_any: Bool,
   call: Call,
@@ -140,7 +227,7 @@ inline fn Ring.attempt_io(
     return none
   }
 
-  @transfer(is_write, takes_any, call, edit moved)
+  @transfer(edit devices, is_write, takes_any, call, edit moved)
 }
 
 inline fn line_of(kind: Kind, call: Call) -> Line? {
@@ -148,7 +235,7 @@ inline fn line_of(kind: Kind, call: Call) -> Line? {
   Line { descriptor: call.descriptor, is_for_writes: kind is :write }
 }
 
-inline fn Ring.first_in(self, line: Line) -> Slot? {
+inline fn Kernel.first_in(self, line: Line) -> Slot? {
   @blocked.first(line, slot => {
     segment = @pool.segments[slot]
     Line { descriptor: segment.call.descriptor, is_for_writes: segment.kind is :write }
@@ -157,39 +244,47 @@ inline fn Ring.first_in(self, line: Line) -> Slot? {
 
 // Moves what it can of a read's or a write's bytes. Returns how the request ended, or none if the
 // device would block.
-inline fn Ring.transfer(
+inline fn Kernel.transfer<D: Devices>(
   edit self,
+  edit devices: D,
   is_write: Bool,
   takes_any: Bool,
   call: Call,
   edit moved: u32,
 ) -> Status? {
-  var answer = @call_device(is_write, call, edit moved)
+  var answer = @call_device(edit devices, is_write, call, edit moved)
   while answer is :moved(_) and moved < call.size() and not takes_any {
-    answer = @call_device_again(is_write, call.descriptor, call.operand, edit moved)
+    answer = @call_device_again(edit devices, is_write, call.descriptor, call.operand, edit moved)
   }
 
   ending_of(answer)
 }
 
 // One call is usually enough. Inlining this too would make that one pay for setting up the loop.
-fn Ring.call_device_again(
+fn Kernel.call_device_again<D: Devices>(
   edit self,
+  edit devices: D,
   is_write: Bool,
   descriptor: u32,
   operand: u64,
   edit moved: u32,
 ) -> Transfer {
-  @call_device(is_write, Call { descriptor, operand }, edit moved)
+  @call_device(edit devices, is_write, Call { descriptor, operand }, edit moved)
 }
 
-inline fn Ring.call_device(edit self, is_write: Bool, call: Call, edit moved: u32) -> Transfer {
+inline fn Kernel.call_device<D: Devices>(
+  edit self,
+  edit devices: D,
+  is_write: Bool,
+  call: Call,
+  edit moved: u32,
+) -> Transfer {
   start = Int(call.address())
   edit rest = @task_memory[start + moved..start + call.size()]
   answer = if is_write {
-    @devices.write(call.descriptor, rest)
+    devices.write(call.descriptor, rest)
   } else {
-    @devices.read(call.descriptor, edit rest)
+    devices.read(call.descriptor, edit rest)
   }
 
   if answer is :moved(count) {
@@ -213,7 +308,7 @@ inline fn ending_of(answer: Transfer) -> Status? {
 
 // Has a segment's request, which can't finish yet, wait for what it needs. If it isn't a read or a
 // write then it's a timer, which expires at its delay unless its timeout is shorter.
-inline fn Ring.park(edit self, slot: Slot) {
+inline fn Kernel.park(edit self, slot: Slot) {
   edit segment = @pool.segments[slot]
   descriptor = segment.call.descriptor
   if segment.kind.is_read() {
@@ -233,7 +328,7 @@ inline fn Ring.park(edit self, slot: Slot) {
 }
 
 // Takes a segment's request out of whatever it's waiting in.
-fn Ring.unpark(edit self, slot: Slot) {
+fn Kernel.unpark(edit self, slot: Slot) {
   segment = @pool.segments[slot]
   if line_of(segment.kind, segment.call) is some(line) { @blocked.remove(line, slot) }
   @deadlines.remove(edit @pool.segments[slot])
@@ -241,7 +336,7 @@ fn Ring.unpark(edit self, slot: Slot) {
 
 // Only looks at segments whose sequence is below the limit, so that a cancel can't hit itself or
 // its own chain.
-simd fn Ring.cancel_oldest(edit self, tag: u64, limit: Int) -> Bool {
+simd fn Kernel.cancel_oldest(edit self, tag: u64, limit: Int) -> Bool {
   var oldest: Slot? = none, sequence = limit
   @by_tag.visit_candidates(tag, slot => {
     segment = @pool.segments[slot]
@@ -263,7 +358,7 @@ simd fn Ring.cancel_oldest(edit self, tag: u64, limit: Int) -> Bool {
   true
 }
 
-fn Ring.cancel_followers(edit self, slot: Slot, from: Size) {
+fn Kernel.cancel_followers(edit self, slot: Slot, from: Size) {
   for position in from..max_followers {
     follower = @pool.segments[slot].followers[position]
     if follower.kind is :absent { continue }
@@ -276,90 +371,93 @@ fn Ring.cancel_followers(edit self, slot: Slot, from: Size) {
 
 // Does everything that can be done at this instant. Deadlines come last, so that a request whose
 // bytes are there doesn't time out.
-simd fn Ring.settle(edit self) {
+pub simd fn Kernel.settle<D: Devices>(edit self, edit devices: D) {
   var is_first = true
   loop {
-    @start_released()
-    if @devices.next_ready() is some(descriptor) {
-      @look_ahead(replace(edit is_first, false))
-      @resume(Line { descriptor, is_for_writes: false })
-      if @blocked.has_writers() { @resume_writers(descriptor) }
+    @start_released(edit devices)
+    if devices.next_ready() is some(descriptor) {
+      @look_ahead(devices, replace(edit is_first, false))
+      @resume(edit devices, Line { descriptor, is_for_writes: false })
+      if @blocked.has_writers() { @resume_writers(edit devices, descriptor) }
     } else if @deadlines.due() is some(slot) {
-      @expire(slot)
+      @expire(edit devices, slot)
     } else {
       break
     }
   }
-
-  @counters.completed = @counters.accepted - @pending()
 }
 
 // Retries the requests in one line, in order, until one of them blocks.
-inline fn Ring.resume(edit self, line: Line) {
+inline fn Kernel.resume<D: Devices>(edit self, edit devices: D, line: Line) {
   while @first_in(line) is some(slot) {
     Segment { call, kind, .. } = @pool.segments[slot]
     var moved = call.moved
-    ending = @transfer(line.is_for_writes, kind is :read, call, edit moved)
+    ending = @transfer(edit devices, line.is_for_writes, kind is :read, call, edit moved)
 
     edit segment = @pool.segments[slot]
     segment.call.moved = moved
     status = ending else return
     @deadlines.remove(edit segment)
     @blocked.remove(line, slot)
-    @run_chain(slot, status)
-    @start_released()
+    @run_chain(edit devices, slot, status)
+    @start_released(edit devices)
   }
 }
 
-fn Ring.resume_writers(edit self, descriptor: u32) {
-  @resume(Line { descriptor, is_for_writes: true })
+fn Kernel.resume_writers<D: Devices>(edit self, edit devices: D, descriptor: u32) {
+  @resume(edit devices, Line { descriptor, is_for_writes: true })
 }
 
-fn Ring.expire(edit self, slot: Slot) {
+fn Kernel.expire<D: Devices>(edit self, edit devices: D, slot: Slot) {
   @unpark(slot)
-  @run_chain(slot, if @pool.segments[slot].kind is :timer { :ok } else { :timed_out })
+  @run_chain(edit devices, slot, if @pool.segments[slot].kind is :timer { :ok } else { :timed_out })
 }
 
 // Starts the requests that barriers no longer hold back, oldest first.
-inline fn Ring.start_released(edit self) {
-  if @pool.oldest_held is not none { @release_held() }
+inline fn Kernel.start_released<D: Devices>(edit self, edit devices: D) {
+  if @pool.oldest_held is not none { @release_held(edit devices) }
 }
 
-fn Ring.release_held(edit self) {
+fn Kernel.release_held<D: Devices>(edit self, edit devices: D) {
   while @pool.release() is some(slot) {
-    if @pool.joint(slot).predecessor is none { @run_segments(slot) }
+    if @pool.joint(slot).predecessor is none { @run_segments(edit devices, slot) }
   }
 }
 
 // Starts a segment's request. Returns how it ended, or else parks it.
-fn Ring.start(edit self, slot: Slot) -> Status? {
+fn Kernel.start<D: Devices>(edit self, edit devices: D, slot: Slot) -> Status? {
   Segment { kind, call, sequence, .. } = @pool.segments[slot]
   var moved: u32 = 0
-  ending = @attempt(kind, call, edit moved, sequence)
+  ending = @attempt(edit devices, kind, call, edit moved, sequence)
   @pool.segments[slot].call.moved = moved
   if ending is none { @park(slot) }
   ending
 }
 
 // Completes a segment's request, and runs its chain until that ends or has to wait.
-inline fn Ring.run_chain(edit self, first: Slot, first_status: Status) {
+inline fn Kernel.run_chain<D: Devices>(
+  edit self,
+  edit devices: D,
+  first: Slot,
+  first_status: Status,
+) {
   if first_status is not :ok { return @fail_chain(first, first_status) }
-  if @run_segment(first) is some(next) { @run_segments(next) }
+  if @run_segment(edit devices, first) is some(next) { @run_segments(edit devices, next) }
 }
 
 // Starts a segment whose turn in its chain has come, unless a barrier holds it, and so on.
-fn Ring.run_segments(edit self, first: Slot) {
+fn Kernel.run_segments<D: Devices>(edit self, edit devices: D, first: Slot) {
   var slot = first
   while not @pool.joint(slot).is_held {
-    status = @start(slot) else return
+    status = @start(edit devices, slot) else return
     if status is not :ok { return @fail_chain(slot, status) }
-    slot = @run_segment(slot) else return
+    slot = @run_segment(edit devices, slot) else return
   }
 }
 
 // Completes a segment's request, which has succeeded, and runs its followers. If they all succeed
 // too, it returns the next segment of the chain.
-simd fn Ring.run_segment(edit self, slot: Slot) -> Slot? {
+simd fn Kernel.run_segment<D: Devices>(edit self, edit devices: D, slot: Slot) -> Slot? {
   Segment { call, sequence, .. } = @pool.segments[slot]
   @post_from_pool(call.tag, :ok, call.moved, sequence)
 
@@ -376,7 +474,7 @@ simd fn Ring.run_segment(edit self, slot: Slot) -> Slot? {
 
     // The segment's call is out of date meanwhile, but a cancel never looks at its own segment.
     var moved: u32 = 0
-    ending = @attempt(kind, follower.call(), edit moved, segment.sequence)
+    ending = @attempt(edit devices, kind, follower.call(), edit moved, segment.sequence)
     if ending is not some(:ok) {
       @stop_at(slot, position, kind, moved, ending)
       return none
@@ -390,14 +488,14 @@ simd fn Ring.run_segment(edit self, slot: Slot) -> Slot? {
 }
 
 // A follower that has failed or has to wait becomes its segment's request.
-fn Ring.stop_at(edit self, slot: Slot, position: Size, kind: Kind, moved: u32, ending: Status?) {
+fn Kernel.stop_at(edit self, slot: Slot, position: Size, kind: Kind, moved: u32, ending: Status?) {
   edit segment = @pool.segments[slot]
   (segment.kind, segment.call) = (kind, Call { ..segment.followers[position].call(), moved })
   if ending is some(status) { @fail_chain(slot, status) } else { @park(slot) }
 }
 
 // Completes a segment's request, which isn't parked, and cancels the rest of its chain.
-fn Ring.fail_chain(edit self, first: Slot, first_status: Status) {
+fn Kernel.fail_chain(edit self, first: Slot, first_status: Status) {
   var slot = first, status = first_status
   loop {
     Segment { call, sequence, .. } = @pool.segments[slot]
@@ -409,17 +507,17 @@ fn Ring.fail_chain(edit self, first: Slot, first_status: Status) {
 }
 
 // Returns the next segment of the chain.
-inline fn Ring.leave_pool(edit self, slot: Slot) -> Slot? {
+inline fn Kernel.leave_pool(edit self, slot: Slot) -> Slot? {
   @by_tag.remove(@pool.segments[slot].call.tag, slot, @pool.segments[slot].place)
   @pool.remove(slot)
 }
 
-inline fn Ring.post_from_pool(edit self, tag: u64, status: Status, moved: u32, sequence: Int) {
+inline fn Kernel.post_from_pool(edit self, tag: u64, status: Status, moved: u32, sequence: Int) {
   // It doesn't count as parked after all, if its own submission is still under way.
   if sequence >= @batch_start { @parked_in_batch -= 1 }
   @post(tag, status, moved)
 }
 
-inline fn Ring.post(edit self, tag: u64, status: Status, moved: u32) {
+inline fn Kernel.post(edit self, tag: u64, status: Status, moved: u32) {
   @completions.post(Completion { tag, status, moved })
 }

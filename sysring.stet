@@ -4,15 +4,9 @@
 
 pub module
 
-part lookahead, scheduler
-
-import ./engine/calls { Call, Kind, call_of, is_barrier, kind_of, links_next, no_expiry, tag_of }
-import ./engine/completions { CompletionQueue }
-import ./engine/deadlines { Deadlines }
-import ./engine/lines { Line, Lines }
-import ./engine/pool { Follower, Pool, Segment, Slot, inherited, max_followers }
-import ./engine/tags { Place, Tags, family_of, no_family, spilled }
+import ./engine/completions
 import ./engine/wire { request_size }
+import ./scheduler { Kernel }
 
 pub type Delay = wire.Delay
 pub type Io = wire.Io
@@ -88,87 +82,51 @@ pub data Counters {
 // Compares with making one system call for each request. It's negative if batching has cost more.
 pub fn Counters.crossings_saved(self) -> Int { @accepted - @crossings }
 
+fn Counters.note_pending(edit self, pending: Size) { @completed = @accepted - pending }
+
 // One task's connection to the kernel.
 pub type Ring<D: Devices + Owned> {
   pub readonly devices: D,
   pub readonly counters: Counters = Counters {},
-  task_memory: List<u8>,
-  completions: CompletionQueue,
-  pool: Pool,
-  blocked: Lines,
-  by_tag: Tags,  // Everything in the pool.
-  deadlines: Deadlines,
-
-  // Segments are numbered in the order that they enter the pool.
-  next_sequence: Int = 0,
-
-  // The first sequence number of the batch that's being submitted, or else of the next one.
-  batch_start: Int = 0,
-
-  // How many of that batch's requests are in the pool.
-  parked_in_batch: Int = 0,
+  kernel: Kernel,
 }
 
 // Sets aside all the memory that the ring will ever use.
 pub fn Ring.new(take devices: D, limits: Limits) -> Ring<D> {
-  Ring {
-    devices,
-    task_memory: List.filled(limits.memory, u8(0)),
-    completions: CompletionQueue.new(limits.completions),
-    pool: Pool.new(limits.pool),
-    blocked: Lines.new(limits.pool),
-    by_tag: Tags.new(limits.pool),
-    deadlines: Deadlines.new(limits.pool),
-  }
+  Ring { devices, kernel: Kernel.new(limits) }
 }
 
 // The task's memory. Leave a buffer alone from when it's submitted until its completion.
-pub fn Ring.memory(self) -> edit [u8] { @task_memory[..] }
+pub fn Ring.memory(self) -> edit [u8] { @kernel.memory() }
 
 // The simulated time since the ring was made.
-pub fn Ring.now(self) -> Duration { @deadlines.now * 1us }
+pub fn Ring.now(self) -> Duration { @kernel.now() * 1us }
 
 // The number of requests that have been accepted and haven't completed.
-pub fn Ring.pending(self) -> Size { @completions.reserved() }
+pub fn Ring.pending(self) -> Size { @kernel.pending() }
 
 // The number of requests in the largest batch that would be accepted now.
-pub fn Ring.room(self) -> Size { min(@pool_room(), @completions.room()) }
-
-// Each pending request counts as a slot, though several may share one.
-fn Ring.pool_room(self) -> Size { @pool.segments.size - @pending() }
+pub fn Ring.room(self) -> Size { @kernel.room() }
 
 // Crosses into the kernel with a batch, such as a Batch's `packed`, which is accepted or refused as
 // a whole. Any request might have to wait, so there has to be room for all of them in the pool.
 pub fn Ring.submit(edit self, packed: [u8]) fails Refusal {
   @counters.crossings += 1
-  @admit(packed) catch refusal {
+  @kernel.admit(packed) catch refusal {
     @counters.refused_batches += 1
     fail refusal
   }
 
-  @run_batch(packed)
-}
-
-// Checks a batch, and reserves a place for each of its completions.
-fn Ring.admit(edit self, packed: [u8]) fails Refusal {
-  claim succeeds
-    == (wire.is_well_formed(packed) and packed.size / request_size <= (old self).room())
-  claim if fails :malformed(position) { wire.is_first_malformed(packed, position) }
-  claim @completions.reserved()
-    == (old self).completions.reserved() + if succeeds { packed.size / request_size } else { 0 }
-
-  if wire.first_malformed(packed) is some(position) { fail :malformed(position) }
-
-  count = packed.size / request_size
-  if count > @pool_room() { fail :pool_full }
-  if not @completions.reserve(count) { fail :completions_full }
+  @counters.parked += @kernel.run_batch(edit @devices, packed)
+  @counters.accepted += packed.size / request_size
+  @counters.note_pending(@kernel.pending())
 }
 
 // Sleeps until `count` completions are ready to collect, or the clock reaches `until`, and returns
 // whether they're ready. It's a crossing unless they already were. The outside world does nothing
 // meanwhile, so make `until` the time of its next event.
 pub fn Ring.wait(edit self, count: Size, until: Duration) -> Bool {
-  if @completions.posted() >= count { return true }
+  if @kernel.posted() >= count { return true }
 
   @counters.crossings += 1
   @sleep(count, until)
@@ -182,9 +140,8 @@ pub fn Ring.submit_and_wait(edit self, packed: [u8], count: Size, until: Duratio
 }
 
 fn Ring.sleep(edit self, count: Size, until: Duration) -> Bool {
-  while @completions.posted() < count {
+  while @kernel.posted() < count {
     if until < @now() or not @advance(until) { return false }
-    @settle()
   }
 
   true
@@ -195,18 +152,20 @@ fn Ring.sleep(edit self, count: Size, until: Duration) -> Bool {
 // it can clear a ring that's full of requests that will never finish.
 pub fn Ring.cancel(edit self, tag: u64) -> Bool {
   @counters.crossings += 1
-  was_found = @cancel_oldest(tag, @next_sequence)
-  @settle()
+  was_found = @kernel.cancel(tag)
+  @kernel.settle(edit @devices)
+  @counters.note_pending(@kernel.pending())
   was_found
 }
 
 // Takes the oldest completion. The queue is shared with the task, so this isn't a crossing.
-pub fn Ring.next_completion(edit self) -> Completion? { @completions.pop() }
+pub fn Ring.next_completion(edit self) -> Completion? { @kernel.next_completion() }
 
 // Lets the outside world act on the devices, and then resumes the requests that this unblocked.
 pub fn Ring.interrupt<D: Devices + Owned, T: Owned>(edit self, event: fn(edit D) -> T) -> T {
   answer = event(edit @devices)
-  @settle()
+  @kernel.settle(edit @devices)
+  @counters.note_pending(@kernel.pending())
   answer
 }
 
@@ -215,9 +174,14 @@ pub fn Ring.interrupt<D: Devices + Owned, T: Owned>(edit self, event: fn(edit D)
 pub fn Ring.advance_to(edit self, time: Duration) {
   require time >= @now()
 
-  while @advance(time) { @settle() }
+  while @advance(time) {}
 }
 
-fn Ring.advance(edit self, limit: Duration) -> Bool {
-  @deadlines.advance(edit @pool.segments, limit.micros())
+// Moves the clock to the next deadline, does what's due and returns true, or else to the limit.
+inline fn Ring.advance(edit self, limit: Duration) -> Bool {
+  if not @kernel.advance(limit.micros()) { return false }
+
+  @kernel.settle(edit @devices)
+  @counters.note_pending(@kernel.pending())
+  true
 }
