@@ -14,19 +14,57 @@ pub type Lines {
   queues: Queues,
   queued: Int = 0,
   writers: Int = 0,  // Writes seldom wait, and while none does, they needn't look.
+
+  // The line that each slot is in.
+  pub readonly by_slot: ProofOnly<List<Line?>>,
+  is_queued: ProofOnly<List<Bool>>,
+} where cells.size >= 1
+  claim @by_slot.size == @is_queued.size == @queues.capacity()
+  claim @queued == @is_queued.count(is_queued => is_queued)
+  claim @writers == @by_slot.count(line => line?.is_for_writes == true)
+  claim every at, cell in @cells {
+    cell == 0
+      or (@by_slot.get(cell - 1) is some(some(line))
+        and cell_among(@cells.size, line) == at
+        and not @is_queued[cell - 1])
+  }
+  claim every slot, entry in @by_slot {
+    if @is_queued[slot] {
+      entry is some(line) and @queues.key_of(slot) == line.key()
+    } else {
+      @queues.key_of(slot) is none
+        and if entry is some(line) {
+          @cells.get(cell_among(@cells.size, line)) is some(cell) and cell == slot + 1
+        }
+    }
+  }
+
+spec fn cell_among(cells: Int, line: Line) -> Int {
+  opaque
+
+  (Int(line.descriptor) + if line.is_for_writes { cells / 2 } else { 0 }) & (cells - 1)
 }
 
 pub fn Lines.new(capacity: Size) -> Lines {
   require 1 <= capacity <= 1 << 32
 
+  claim result.by_slot.size == capacity and every line in result.by_slot { line is none }
+
   bits = Int(u64(capacity - 1).bit_width())
-  Lines { cells: List.filled(1 << bits, u32(0)), queues: Queues.new(capacity) }
+  Lines {
+    cells: List.filled(1 << bits, u32(0)),
+    queues: Queues.new(capacity),
+    by_slot: proof_only(List<Line?>.filled(capacity, none)),
+    is_queued: proof_only(List.filled(capacity, false)),
+  }
 }
 
 fn Line.key(self) -> u64 { (u64(@descriptor) << 1) | u64(Int(@is_for_writes)) }
 
 // Writers start from the middle of the table, so that readers are close together.
 inline fn Lines.cell_of(self, line: Line) -> Size {
+  claim result == cell_among(@cells.size, line) and result < @cells.size
+
   (Int(line.descriptor) + if line.is_for_writes { @cells.size / 2 } else { 0 }) & (@cells.size - 1)
 }
 
@@ -52,11 +90,15 @@ pub inline fn Lines.likely_reader(self, descriptor: u32) -> Slot? {
 }
 
 pub inline fn Lines.push(edit self, line: Line, slot: Slot) {
-  @writers += Int(line.is_for_writes)
+  proved require slot < @by_slot.size and @by_slot[slot] is none
+
+  claim @by_slot == (old @by_slot).with_item_at(slot, line)
 
   // A request in the table comes before any in the queue, so it mustn't pass them.
   at = @cell_of(line)
   can_lead = @queued == 0 or @queues.first(line.key()) is none
+  @writers += Int(line.is_for_writes)
+  @by_slot = proof_only(@by_slot.with_item_at(slot, line))
   if @cells[at] == 0 and can_lead and slot < u32.max_value() {
     @cells[at] = slot + 1
     return
@@ -64,19 +106,26 @@ pub inline fn Lines.push(edit self, line: Line, slot: Slot) {
 
   @queues.push(line.key(), slot)
   @queued += 1
+  @is_queued = proof_only(@is_queued.with_item_at(slot, true))
 }
 
 // Takes a slot out of its line, if it's in it.
 pub inline fn Lines.remove(edit self, line: Line, slot: Slot) {
+  proved require slot < @by_slot.size and (@by_slot[slot] else line) == line
+
+  claim @by_slot == (old @by_slot).with_item_at(slot, none)
+
   edit cell = @cells[@cell_of(line)]
   if Int(cell) == Int(slot) + 1 {
     cell = 0
   } else if @queued > 0 and @queues.has(slot) {
     @queues.remove(slot)
     @queued -= 1
+    @is_queued = proof_only(@is_queued.with_item_at(slot, false))
   } else {
     return
   }
 
   @writers -= Int(line.is_for_writes)
+  @by_slot = proof_only(@by_slot.with_item_at(slot, none))
 }
