@@ -77,6 +77,15 @@ pub data Joint {
   newer_held: Slot? = none,
 }
 
+// What the scheduler's proofs need to know about a slot.
+pub spec data View {
+  is_used: Bool = false,
+  has_joint: Bool = false,
+  predecessor: Slot? = none,
+  successor: Slot? = none,
+  is_held: Bool = false,
+}
+
 pub type Pool {
   pub segments: List<Segment>,
   joints: List<Joint>,
@@ -91,12 +100,95 @@ pub type Pool {
   newest_held: Slot? = none,
   held: Int = 0,
   is_barrier_running: Bool = false,
+
+  pub readonly views: ProofOnly<List<View>>,
+}
+  claim @views.size == @joints.size == @free.size and @free.size <= 1 << 32
+  claim @used == @views.count(view => view.is_used)
+
+  // A slot that's in use is never handed out again.
+  claim 0 <= @free_count <= @free.size - @used
+  claim every i in 0..@free_count {
+    @free[i] < @used + @free_count and not @views[@free[i]].is_used
+  }
+  claim every j in 0..@free_count, i in 0..j { @free[i] != @free[j] }
+  claim every slot in @used + @free_count..@views.size { not @views[slot].is_used }
+
+  // Chains and the list of held segments are linked both ways, and only among slots in use.
+  claim every slot, view in @views { has_view(@joints[slot], view) }
+  claim every slot in 0..@views.size { is_chained(@views, slot) }
+  claim (@oldest_held is none) == (@newest_held is none)
+  claim if @oldest_held is some(slot) { is_held(@views, slot) and @joints[slot].older_held is none }
+  claim if @newest_held is some(slot) { is_held(@views, slot) and @joints[slot].newer_held is none }
+  claim every slot, view in @views {
+    if view.is_held {
+      match @joints[slot].older_held {
+        some(older) => is_held(@views, older) and @joints[older].newer_held == slot
+        none => @oldest_held == slot
+      }
+        and match @joints[slot].newer_held {
+          some(newer) => is_held(@views, newer) and @joints[newer].older_held == slot
+          none => @newest_held == slot
+        }
+    }
+  }
+
+spec fn has_view(joint: Joint, view: View) -> Bool {
+  if not view.has_joint { return view == View { is_used: view.is_used } }
+
+  view.is_used
+    and view.predecessor == joint.predecessor
+    and view.successor == joint.successor
+    and view.is_held == joint.is_held
+}
+
+spec fn is_held(views: [View], slot: Int) -> Bool { views.get(slot)?.is_held == true }
+
+spec fn is_chained(views: [View], slot: Int) -> Bool {
+  view = views.get(slot) else return false
+  (if view.predecessor is some(other) { other != slot and views.get(other)?.successor == slot })
+    and if view.successor is some(other) { other != slot and views.get(other)?.predecessor == slot }
+}
+
+// Other modules write to a segment, so they have to show that its has_joint is still right.
+pub spec fn Pool.is_in_use(self, slot: Int) -> Bool {
+  @segments.size == @views.size
+    and 0 <= slot < @views.size
+    and @views[slot].is_used
+    and @segments[slot].has_joint == @views[slot].has_joint
+}
+
+pub spec fn with_joint(segments: [Segment], slot: Int) -> [Segment] {
+  segment = segments.get(slot) else return segments
+  segments.with_item_at(slot, Segment { ..segment, has_joint: true })
+}
+
+// Whether the views are as they were, with this slot freed and its neighbors unlinked from it.
+pub spec fn is_without(views: [View], before: [View], slot: Int) -> Bool {
+  views.size == before.size and every other, view in before {
+    views[other]
+      == if other == slot {
+        View {}
+      } else {
+        View {
+          ..view,
+          predecessor: if view.predecessor == slot { none } else { view.predecessor },
+          successor: if view.successor == slot { none } else { view.successor },
+        }
+      }
+  }
 }
 
 pub fn Pool.new(capacity: Size) -> Pool {
   require 1 <= capacity <= 1 << 32
 
+  claim result.segments.size == result.views.size == capacity and result.used == 0
+  claim every slot in 0..capacity {
+    result.views[slot] == View {} and result.segments[slot] == Segment {}
+  }
+
   Pool {
+    views: proof_only(range_list(0, capacity).map(_ => View {})),
     segments: List.filled(capacity, Segment {}),
     joints: List.filled(capacity, Joint {}),
     free: List.filled(capacity, Slot(0)),
@@ -106,6 +198,20 @@ pub fn Pool.new(capacity: Size) -> Pool {
 // Adds a segment with no followers, for the caller to fill in. The slot that was freed last is
 // likely to be in the cache.
 pub inline fn Pool.add(edit self, sequence: Int) -> Slot {
+  proved require @segments.size == @views.size
+
+  claim result < @views.size and (old @views)[result] == View {} and @used == old @used + 1
+  claim @views == (old @views).with_item_at(result, View { is_used: true })
+  claim @segments == (old @segments).with_item_at(result, @segments[result])
+  claim @segments[result] == Segment {
+    ..(old @segments)[result],
+    sequence,
+    has_joint: false,
+    followers: @segments[result].followers,
+  }
+
+  claim every follower in @segments[result].followers { follower.kind is :absent }
+
   slot = if @free_count == 0 {
     Slot(@used)
   } else {
@@ -117,6 +223,7 @@ pub inline fn Pool.add(edit self, sequence: Int) -> Slot {
   edit segment = @segments[slot]
   (segment.sequence, segment.has_joint) = (sequence, false)
   for edit follower in segment.followers { follower.kind = :absent }
+  @views = proof_only(@views.with_item_at(slot, View { is_used: true }))
   slot
 }
 
@@ -127,33 +234,79 @@ pub inline fn Pool.prefetch_free(self, ahead: Size) {
 
 // Frees a slot, and returns the next segment of its chain. Any before it carry on without it.
 pub inline fn Pool.remove(edit self, slot: Slot) -> Slot? {
+  proved require @is_in_use(slot)
+
+  claim result == (old @views)[slot].successor and is_without(@views, old @views, slot)
+  claim @used == old @used - 1
+
+  successor = if @segments[slot].has_joint { @detach(slot) } else { none }
   @free[@free_count] = slot
   @free_count += 1
   @used -= 1
-  if @segments[slot].has_joint { @detach(slot) } else { none }
+  @views = proof_only(@views.with_item_at(slot, View {}))
+  successor
 }
 
 fn Pool.detach(edit self, slot: Slot) -> Slot? {
+  proved require slot < @views.size and @views[slot].has_joint
+
+  claim result == (old @views)[slot].successor and @views.size == old @views.size
+  claim @views[slot] == View { is_used: true }
+  claim is_without(@views.with_item_at(slot, View {}), old @views, slot)
+
   joint = @joints[slot]
   if joint.is_held { @unhold(slot) } else if joint.is_barrier { @is_barrier_running = false }
-  if joint.predecessor is some(predecessor) { @joints[predecessor].successor = none }
-  if joint.successor is some(successor) { @joints[successor].predecessor = none }
+  if joint.predecessor is some(predecessor) {
+    @joints[predecessor].successor = none
+    @views =
+      proof_only(@views.with_item_at(predecessor, View { ..@views[predecessor], successor: none }))
+  }
+
+  if joint.successor is some(successor) {
+    @joints[successor].predecessor = none
+    @views =
+      proof_only(@views.with_item_at(successor, View { ..@views[successor], predecessor: none }))
+  }
+
+  @views = proof_only(@views.with_item_at(slot, View { is_used: true }))
   joint.successor
 }
 
 pub fn Pool.joint(self, slot: Slot) -> Joint {
+  proved require @is_in_use(slot)
+
+  claim result.predecessor == @views[slot].predecessor and result.is_held == @views[slot].is_held
+  claim result.successor == @views[slot].successor
+
   if @segments[slot].has_joint { @joints[slot] } else { Joint {} }
 }
 
 fn Pool.add_joint(edit self, slot: Slot) {
+  proved require @is_in_use(slot)
+
+  claim @segments == with_joint(old @segments, slot)
+  claim @views == (old @views).with_item_at(slot, View { ..(old @views)[slot], has_joint: true })
+
   if not replace(edit @segments[slot].has_joint, true) { @joints[slot] = Joint {} }
+  @views = proof_only(@views.with_item_at(slot, View { ..@views[slot], has_joint: true }))
 }
 
 pub fn Pool.link(edit self, predecessor: Slot, successor: Slot) {
+  proved require @is_in_use(predecessor) and @is_in_use(successor) and predecessor != successor
+  proved require @views[predecessor].successor is none and @views[successor].predecessor is none
+
+  claim @segments == with_joint(with_joint(old @segments, predecessor), successor)
+  claim @views
+    == (old @views)
+      .with_item_at(predecessor, View { ..(old @views)[predecessor], has_joint: true, successor })
+      .with_item_at(successor, View { ..(old @views)[successor], has_joint: true, predecessor })
+
   @add_joint(predecessor)
   @add_joint(successor)
   @joints[predecessor].successor = successor
   @joints[successor].predecessor = predecessor
+  @views = proof_only(@views.with_item_at(predecessor, View { ..@views[predecessor], successor }))
+  @views = proof_only(@views.with_item_at(successor, View { ..@views[successor], predecessor }))
 }
 
 // Whether a barrier stands in the way of a new request.
@@ -161,15 +314,37 @@ pub fn Pool.is_holding(self) -> Bool { @held > 0 or @is_barrier_running }
 
 // Holds back the newest segment.
 pub fn Pool.hold(edit self, slot: Slot, is_barrier: Bool) {
+  proved require @is_in_use(slot) and not @views[slot].is_held
+
+  claim @segments == with_joint(old @segments, slot)
+  claim @views == (old @views).with_item_at(slot, View {
+    ..(old @views)[slot],
+    has_joint: true,
+    is_held: true,
+  })
+
   @add_joint(slot)
-  @joints[slot] = Joint { ..@joints[slot], is_barrier, is_held: true, older_held: @newest_held }
+  @joints[slot] = Joint {
+    ..@joints[slot],
+    is_barrier,
+    is_held: true,
+    older_held: @newest_held,
+    newer_held: none,
+  }
+
   if @newest_held is some(newest) { @joints[newest].newer_held = slot } else { @oldest_held = slot }
   @newest_held = slot
   @held += 1
+  @views = proof_only(@views.with_item_at(slot, View { ..@views[slot], is_held: true }))
 }
 
 // Releases the oldest segment that's held, if barriers no longer stand in its way.
 pub fn Pool.release(edit self) -> Slot? {
+  claim match result {
+    some(slot) => is_released(@views, old @views, slot)
+    none => @views == old @views
+  }
+
   slot = try @oldest_held
   is_barrier = @joints[slot].is_barrier
   if @is_barrier_running or (is_barrier and @held < @used) { return none }
@@ -179,7 +354,16 @@ pub fn Pool.release(edit self) -> Slot? {
   slot
 }
 
+pub spec fn is_released(views: [View], before: [View], slot: Int) -> Bool {
+  is_held(before, slot)
+    and views == before.with_item_at(slot, View { ..before[slot], is_held: false })
+}
+
 fn Pool.unhold(edit self, slot: Slot) {
+  proved require is_held(@views, slot)
+
+  claim is_released(@views, old @views, slot)
+
   Joint { older_held, newer_held, .. } = @joints[slot]
   if older_held is some(older) {
     @joints[older].newer_held = newer_held
@@ -195,4 +379,5 @@ fn Pool.unhold(edit self, slot: Slot) {
 
   @joints[slot].is_held = false
   @held -= 1
+  @views = proof_only(@views.with_item_at(slot, View { ..@views[slot], is_held: false }))
 }
