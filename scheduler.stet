@@ -8,10 +8,11 @@ part lookahead
 
 import ./engine/calls { Call, Kind, call_of, is_barrier, kind_of, links_next, no_expiry, tag_of }
 import ./engine/completions { Completion, CompletionQueue, Status }
-import ./engine/deadlines { Deadlines, Micros }
+import ./engine/deadlines { Deadlines }
 import ./engine/lines { Line, Lines }
 import ./engine/pool { Follower, Pool, Segment, Slot, inherited, max_followers }
 import ./engine/tags { Place, Tags, family_of, no_family, spilled }
+import ./engine/wheel { Micros }
 import ./engine/wire { request_size }
 import ./sysring { Devices, Limits, Refusal, Transfer }
 

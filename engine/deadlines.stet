@@ -1,28 +1,18 @@
 // The clock, and the times at which parked requests are due, in a hierarchical timing wheel. Most
-// timeouts never fire, so adding and removing one take constant time. Times are in microseconds,
-// and are exact.
-//
-// Read a time as digits in base 64. A deadline's level is the highest digit in which it differs
-// from the clock, and its bucket in that level is the digit's value. When the clock reaches a
-// bucket, its deadlines move to lower levels, so each moves at most once for each digit.
+// timeouts never fire, so adding and removing one take constant time. wheel.stet says which bucket
+// a time belongs in.
 //
 // A bucket is a list of chunks, which hold slots in the order that they were added. Removing a
 // deadline only clears its bit, and touches no other request. The holes go when their bucket is
 // reached, or when chunks run short and every bucket is packed again.
 
 import ./pool { Segment, Slot }
+import ./wheel { Micros, bucket_count, buckets_per_level, levels }
 
-const digit_bits = 6
-const buckets_per_level = 1 << digit_bits
-const levels = 11
-const bucket_count = levels * buckets_per_level
 const chunk_size = 16
 
 // How many segments a cascade asks the cache for before it reads them.
 const gather_size = 64
-
-// Large enough for the longest delay, starting from the latest time.
-pub type Micros = Int where 0 <= it <= 1 << 61
 
 pub type Chunk = u32
 
@@ -105,8 +95,7 @@ pub fn Deadlines.advance(edit self, edit segments: [Segment], limit: Micros) -> 
 
   while @occupied.find_where(bits => bits != 0) is some(level) {
     digit = Int(@occupied[level].trailing_zeros())
-    shift = level * digit_bits
-    start = ((@now >> shift).round_down(buckets_per_level) + digit) << shift
+    start = wheel.first_time(level, digit, @now)
     if start > limit { break }
 
     @now = start
@@ -171,16 +160,8 @@ inline fn Deadlines.link_all(edit self, edit segments: [Segment], slots: [Slot])
   }
 }
 
-// The level of a deadline, by the highest bit in which it differs from the clock.
-const level_by_bit: List<u8> = List.filled_by(64, bit => u8(bit / digit_bits))
-
-inline fn Deadlines.bucket_of(self, at: Micros) -> Size {
-  level = Int(level_by_bit[63 - (u64(at ^ @now) | 1).leading_zeros()])
-  level * buckets_per_level + (at >> (level * digit_bits)) % buckets_per_level
-}
-
 inline fn Deadlines.link(edit self, edit segment: Segment, slot: Slot, at: Micros) {
-  bucket = @bucket_of(at)
+  bucket = wheel.bucket_of(at, @now)
   if @buckets[bucket].room == 0 { @add_chunk(bucket) }
 
   Bucket { last, room, .. } = @buckets[bucket]

@@ -76,7 +76,7 @@ test "there are enough chunks for one slot to leave a hole in every bucket, agai
   var deadlines = Deadlines.new(1), segments = [Segment {}]
   for _ in 0..3 * chunk_size {
     for bucket in 0..bucket_count - 62 {
-      at = (bucket % buckets_per_level) << (bucket / buckets_per_level * digit_bits)
+      at = (bucket % buckets_per_level) << (bucket / buckets_per_level * wheel.digit_bits)
       deadlines.add(edit segments, 0, at)
       deadlines.remove(edit segments[0])
     }
