@@ -23,7 +23,7 @@ test "the clock stops at each deadline that a search finds, oldest first" (seed:
       expect deadlines.advance(edit segments, time) == (next is not none)
       expect deadlines.now == (next else time)
     } else if model.any(deadline => deadline.slot == slot) or rng.chance(0.1) {
-      deadlines.remove(edit segments[slot])
+      deadlines.remove(edit segments[slot], proof_only(slot))
       model.retain(deadline => deadline.slot != slot)
     } else {
       deadlines.add(edit segments, slot, time)
@@ -32,7 +32,7 @@ test "the clock stops at each deadline that a search finds, oldest first" (seed:
 
     expect deadlines.due() == model.first_where(deadline => deadline.at == deadlines.now)?.slot
     if deadlines.due() is some(due) and rng.chance(0.8) {
-      deadlines.remove(edit segments[due])
+      deadlines.remove(edit segments[due], proof_only(due))
       model.retain(deadline => deadline.slot != due)
     }
   }
@@ -40,7 +40,7 @@ test "the clock stops at each deadline that a search finds, oldest first" (seed:
   for deadline in model.sorted_by(deadline => deadline.at) {
     expect deadlines.advance(edit segments, 1 << 61) and deadlines.now == deadline.at
     expect deadlines.due() == deadline.slot
-    deadlines.remove(edit segments[deadline.slot])
+    deadlines.remove(edit segments[deadline.slot], proof_only(deadline.slot))
   }
 
   expect not deadlines.advance(edit segments, 1 << 61)
@@ -53,7 +53,7 @@ test "deadlines keep their order though their holes are packed away many times" 
   times = List.filled_by(rng.between(1, 5), _ => rng.below(1 << rng.below(30)))
   for _ in 0..3000 {
     slot = u32(rng.below(count))
-    deadlines.remove(edit segments[slot])
+    deadlines.remove(edit segments[slot], proof_only(slot))
     if model.find_where(deadline => deadline.slot == slot) is some(at) { model.remove(at) }
 
     at = times[rng.below(times.size)] + rng.below(3)
@@ -65,7 +65,7 @@ test "deadlines keep their order though their holes are packed away many times" 
   for deadline in model.sorted_by(deadline => deadline.at) {
     expect deadlines.advance(edit segments, 1 << 61) and deadlines.now == deadline.at
     expect deadlines.due() == deadline.slot
-    deadlines.remove(edit segments[deadline.slot])
+    deadlines.remove(edit segments[deadline.slot], proof_only(deadline.slot))
   }
 
   expect not deadlines.advance(edit segments, 1 << 61)
@@ -78,7 +78,7 @@ test "there are enough chunks for one slot to leave a hole in every bucket, agai
     for bucket in 0..bucket_count - 62 {
       at = (bucket % buckets_per_level) << (bucket / buckets_per_level * wheel.digit_bits)
       deadlines.add(edit segments, 0, at)
-      deadlines.remove(edit segments[0])
+      deadlines.remove(edit segments[0], proof_only(0))
     }
   }
 
