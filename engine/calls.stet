@@ -61,7 +61,13 @@ pub spec fn has_io(call: Call, io: Io) -> Bool {
 
 // The rest of these read one packed request that has passed the format check.
 
-pub inline fn kind_of(request: [u8]) -> Kind { Kind.all[request.load_le16(0)] }
+pub inline fn kind_of(request: [u8]) -> Kind {
+  require request.load_le16(0) <= Int(Kind.cancel)
+
+  claim result is not :short_timer | :absent and Int(result) == request.load_le16(0)
+
+  Kind.all[request.load_le16(0)]
+}
 
 pub inline fn tag_of(request: [u8]) -> u64 { request.load_le64(8) }
 

@@ -30,12 +30,12 @@ pub inline fn Follower.can_hold(call: Call) -> Bool {
   call.operand < 1 << 48 and call.expiry <= i32.max_value()
 }
 
-pub inline fn Follower.hold(edit self, kind: Kind, call: Call) {
+pub inline fn Follower.hold(edit self, kind: Kind, call: Call, place: Place) {
   claim if call.moved == 0 { @call() == call }
-  claim @kind == kind and @place == old @place
+  claim @kind == kind and @tag == call.tag and @place == place
 
   (@kind, @tag, @descriptor, @expiry) = (kind, call.tag, call.descriptor, i32(call.expiry))
-  (@operand_low, @operand_high) = (call.address(), u16(call.size()))
+  (@operand_low, @operand_high, @place) = (call.address(), u16(call.size()), place)
 }
 
 pub inline fn Follower.call(self) -> Call {

@@ -34,7 +34,7 @@ test "a follower keeps a call exactly, or says that it can't" {
   expect Follower.can_hold(call) == (operand < 1 << 48 and expiry < 1 << 31)
   if Follower.can_hold(call) {
     var follower = Follower {}
-    follower.hold(:read, call)
+    follower.hold(:read, call, 0)
     expect follower.call() == call
   }
 }
