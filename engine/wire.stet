@@ -235,6 +235,25 @@ pub spec fn holds(batch: [u8], requests: [Request]) -> Bool {
     and every i, request in requests { unpack(batch[32 * i..32 * i + 32]) == request }
 }
 
+// The requests in a batch that's well formed.
+pub spec fn requests_in(batch: [u8]) -> List<Request> {
+  opaque
+
+  claim result.size == batch.size / 32
+  claim if is_well_formed(batch) { holds(batch, result) and result.last()?.links_next != true }
+
+  range_list(0, batch.size / 32).map(i => request_at(batch, i))
+}
+
+spec fn request_at(batch: [u8], position: Int) -> Request {
+  blank = Request { tag: 0, op: :nop }
+  if 0 <= position < batch.size / 32 {
+    unpack(batch[32 * position..32 * position + 32]) else blank
+  } else {
+    blank
+  }
+}
+
 // Packed requests, ready to submit. Clear it and fill it again to reuse its memory.
 pub type Batch { pub readonly packed: List<u8> }
 

@@ -1,0 +1,126 @@
+// The completion queue, with a record for the proofs of which request each completion answers.
+// Requests are numbered from 0 in the order that they're accepted. A build keeps only the queue.
+
+import ./completions { Completion, CompletionQueue, Status }
+import ./wire { Request }
+
+pub spec data Posting { id: Int, completion: Completion }
+
+// How a request ended, and how many had ended before it.
+pub spec data Outcome { status: Status, turn: Int }
+
+pub type Ledger {
+  queue: CompletionQueue,
+  pub readonly requests: ProofOnly<List<Request>> = proof_only([]),
+  pub readonly outcomes: ProofOnly<List<Outcome?>> = proof_only([]),  // By request.
+  pub readonly history: ProofOnly<List<Posting>> = proof_only([]),    // All that has been posted.
+}
+  claim @outcomes.size == @requests.size
+
+  // Each completion answers one request, and each request that has ended has one completion.
+  claim every turn, posting in @history {
+    @outcomes.get(posting.id) == some(some(Outcome { status: posting.completion.status, turn }))
+      and can_answer(posting.completion, @requests[posting.id])
+  }
+  claim every id, outcome in @outcomes {
+    if outcome is some(ended) { @history.get(ended.turn)?.id == id }
+  }
+
+  // Each other request has a place reserved.
+  claim @queue.reserved() == @outcomes.count(outcome => outcome is none)
+  claim @queue.reserved() == @requests.size - @history.size
+
+  // The queue holds the latest completions, in order.
+  claim @queue.posted() <= @history.size
+  claim every i in 0..@queue.posted() {
+    @queue.unread(i) == @history[@history.size - @queue.posted() + i].completion
+  }
+
+// A completion has its request's tag, and reports no more bytes than its buffer has.
+pub spec fn can_answer(completion: Completion, request: Request) -> Bool {
+  completion.tag == request.tag and completion.moved <= buffer_size(request)
+}
+
+pub spec fn buffer_size(request: Request) -> Int {
+  if request.op is :read(io) | :read_exact(io) | :write(io) { io.size } else { 0 }
+}
+
+pub spec fn Ledger.is_pending(self, id: Int) -> Bool {
+  0 <= id < @outcomes.size and @outcomes[id] is none
+}
+
+// How many completions the task has taken.
+pub spec fn Ledger.taken(self) -> Int { @history.size - @posted() }
+
+// Whether nothing has happened since then, except that completions were posted.
+pub spec fn Ledger.follows(self, before: Ledger) -> Bool {
+  @requests == before.requests
+    and before.history.is_prefix_of(@history)
+    and @taken() == before.taken()
+}
+
+pub fn Ledger.new(capacity: Size) -> Ledger {
+  require capacity > 0
+
+  claim result.requests.is_empty() and result.history.is_empty() and result.room() == capacity
+
+  Ledger { queue: CompletionQueue.new(capacity) }
+}
+
+pub fn Ledger.posted(self) -> Size { @queue.posted() }
+
+pub fn Ledger.reserved(self) -> Size { @queue.reserved() }
+
+pub fn Ledger.room(self) -> Size { @queue.room() }
+
+// Reserves a place for each of the requests, or else for none of them.
+pub inline fn Ledger.reserve(edit self, count: Size, requests: ProofOnly<List<Request>>) -> Bool {
+  proved require requests.size == count
+
+  claim result == (count <= (old self).room())
+  claim @requests == if result { old @requests + requests } else { old @requests }
+  claim (old @outcomes).is_prefix_of(@outcomes)
+  claim every id in old @requests.size..@requests.size { @is_pending(id) }
+  claim @history == old @history and @taken() == (old self).taken()
+
+  if not @queue.reserve(count) { return false }
+
+  @requests = proof_only(@requests + requests)
+  @outcomes = proof_only(@outcomes + List<Outcome?>.filled(count, none))
+  true
+}
+
+pub inline fn Ledger.post(edit self, id: ProofOnly<Int>, completion: Completion) {
+  proved require @is_pending(id) and can_answer(completion, @requests[id])
+
+  claim @follows(old self) and @history == old @history + [Posting { id, completion }]
+  claim @outcomes == (old @outcomes).with_item_at(id, Outcome {
+    status: completion.status,
+    turn: old @history.size,
+  })
+
+  @queue.post(completion)
+  @outcomes = proof_only(
+    @outcomes.with_item_at(id, Outcome { status: completion.status, turn: @history.size })
+  )
+  @history = proof_only(@history + [Posting { id, completion }])
+}
+
+pub inline fn Ledger.pop(edit self) -> Completion? {
+  claim result == @history.get((old self).taken())?.completion
+  claim @taken() == (old self).taken() + Int(result is not none)
+
+  @queue.pop()
+}
+
+// Counts what the type's claims say by position.
+pub proof fn answered_once(ledger: Ledger, id: Int) {
+  require 0 <= id < ledger.requests.size
+
+  claim ledger.history.count(posting => posting.id == id)
+    == if ledger.is_pending(id) { 0 } else { 1 }
+
+  if ledger.outcomes[id] is some(ended) {
+    count_differs_at(ledger.history, ended.turn, posting => posting.id == id, _ => false)
+  }
+}
