@@ -90,7 +90,7 @@ pub type Ring<D: Devices + Owned> {
   pub readonly counters: Counters = Counters {},
   kernel: Kernel,
 }
-  claim @kernel.is_at_rest()
+  claim @kernel.is_between_calls() and @counters.accepted == @kernel.ledger.requests.size
 
 // Sets aside all the memory that the ring will ever use.
 pub fn Ring.new(take devices: D, limits: Limits) -> Ring<D> {
