@@ -26,6 +26,13 @@ pub type Ledger {
     if outcome is some(ended) { @history.get(ended.turn)?.id == id }
   }
 
+  // A linked request ends as canceled, unless the one before it had already succeeded.
+  claim every id, outcome in @outcomes {
+    if outcome is some(ended) and ended.status is not :canceled and is_linked(@requests, id) {
+      @outcomes[id - 1] is some(earlier) and earlier.status is :ok and earlier.turn < ended.turn
+    }
+  }
+
   // Each other request has a place reserved.
   claim @queue.reserved() == @outcomes.count(outcome => outcome is none)
   claim @queue.reserved() == @requests.size - @history.size
@@ -47,6 +54,21 @@ pub spec fn buffer_size(request: Request) -> Int {
 
 pub spec fn Ledger.is_pending(self, id: Int) -> Bool {
   0 <= id < @outcomes.size and @outcomes[id] is none
+}
+
+// Whether the request before this one links to it.
+pub spec fn is_linked(requests: [Request], id: Int) -> Bool {
+  requests.get(id - 1)?.links_next == true
+}
+
+// How a request ended, if it has.
+pub spec fn Ledger.status(self, id: Int) -> Status? {
+  if @outcomes.get(id) is some(some(outcome)) { outcome.status } else { none }
+}
+
+// Whether its chain lets a request start.
+pub spec fn Ledger.may_start(self, id: Int) -> Bool {
+  not is_linked(@requests, id) or @status(id - 1) == :ok
 }
 
 // How many completions the task has taken.
@@ -92,6 +114,7 @@ pub inline fn Ledger.reserve(edit self, count: Size, requests: ProofOnly<List<Re
 
 pub inline fn Ledger.post(edit self, id: ProofOnly<Int>, completion: Completion) {
   proved require @is_pending(id) and can_answer(completion, @requests[id])
+  proved require completion.status is :canceled or @may_start(id)
 
   claim @follows(old self) and @history == old @history + [Posting { id, completion }]
   claim @outcomes == (old @outcomes).with_item_at(id, Outcome {
