@@ -43,7 +43,9 @@ pub type Kernel {
 }
 
 pub fn Kernel.new(limits: Limits) -> Kernel {
-  claim result.is_between_calls() and result.ledger.requests.is_empty()
+  claim result.is_between_calls()
+    and result.ledger.requests.is_empty()
+    and result.has_limits(limits)
 
   Kernel {
     task_memory: List.filled(limits.memory, u8(0)),
@@ -81,7 +83,7 @@ pub inline fn Kernel.next_completion(edit self) -> Completion? {
 pub fn Kernel.advance(edit self, limit: Micros) -> Bool {
   proved require @is_at_rest()
 
-  claim @is_at_rest()
+  claim @is_at_rest() and @spans.size == old @spans.size
 
   @deadlines.advance(edit @pool.segments, limit)
 }
@@ -113,6 +115,8 @@ pub fn Kernel.admit(edit self, packed: [u8]) fails Refusal {
     @is_between_calls() and @ledger.requests == old @ledger.requests
   }
 
+  claim @ledger.capacity() == (old self).ledger.capacity()
+  claim if fails { identical(self, old self) }
   claim @ledger.history == old @ledger.history and @ledger.taken() == (old self).ledger.taken()
 
   if wire.first_malformed(packed) is some(position) { fail :malformed(position) }
@@ -863,6 +867,7 @@ simd fn Kernel.run_segment<D: Devices>(edit self, edit devices: D, slot: Slot) -
       edit moved,
       @pool.segments[slot].sequence,
     )
+    prove @is_running_alone(slot) and @has_taken(slot, position, kind)
     if ending is not some(:ok) {
       @stop_at(slot, position, kind, moved, ending)
       return none
@@ -993,6 +998,7 @@ inline fn Kernel.post_head(
   proved require status is :canceled or @ledger.may_start(span.head)
 
   claim @is_sound(slot) and @follows(old self) and @ledger.status(span.head) == status
+  claim if status is :ok and (old self).is_running_alone(slot) { @is_running_alone(slot) }
   claim @spans
     == (old @spans).with_item_at(slot, Span { ..span, has_head: false, load: span.load - 1 })
 

@@ -4,7 +4,10 @@
 
 pub module
 
+part rules
+
 import ./engine/completions
+import ./engine/ledger
 import ./engine/wire { request_size }
 import ./scheduler { Kernel }
 
@@ -15,6 +18,7 @@ pub type Request = wire.Request
 pub type Batch = wire.Batch
 pub type Status = completions.Status
 pub type Completion = completions.Completion
+pub type Posting = ledger.Posting  // Only claims use this.
 
 // What came of asking a device to read or write.
 pub type Transfer =
@@ -89,12 +93,26 @@ pub type Ring<D: Devices + Owned> {
   pub readonly devices: D,
   pub readonly counters: Counters = Counters {},
   kernel: Kernel,
+  limits: ProofOnly<Limits>,
 }
-  claim @kernel.is_between_calls() and @counters.accepted == @kernel.ledger.requests.size
+  claim @kernel.is_between_calls() and @kernel.has_limits(@limits)
+  claim @counters.accepted == @kernel.ledger.requests.size
+  claim @counters.completed == @kernel.ledger.history.size
+
+  // A completion is never taken back, and stays in the queue until the task collects it.
+  claim every method except [memory] {
+    (old self).history().is_prefix_of(@history()) and @limits == old @limits
+  }
+  claim every method except [memory, next_completion] { @collected() == (old self).collected() }
+  claim every method except [memory, submit, submit_and_wait] {
+    @accepted() == (old self).accepted()
+  }
 
 // Sets aside all the memory that the ring will ever use.
 pub fn Ring.new(take devices: D, limits: Limits) -> Ring<D> {
-  Ring { devices, kernel: Kernel.new(limits) }
+  claim result.accepted().is_empty() and result.limits == limits
+
+  Ring { devices, kernel: Kernel.new(limits), limits: proof_only(limits) }
 }
 
 // The task's memory. Leave a buffer alone from when it's submitted until its completion.
@@ -112,6 +130,16 @@ pub fn Ring.room(self) -> Size { @kernel.room() }
 // Crosses into the kernel with a batch, such as a Batch's `packed`, which is accepted or refused as
 // a whole. Any request might have to wait, so there has to be room for all of them in the pool.
 pub fn Ring.submit(edit self, packed: [u8]) fails Refusal {
+  claim succeeds
+    == (wire.is_well_formed(packed) and packed.size / request_size <= (old self).room())
+  claim @accepted() == (old self).accepted() + if succeeds { wire.requests_in(packed) } else { [] }
+  claim if fails :malformed(position) { wire.is_first_malformed(packed, position) }
+
+  // A refused batch does nothing.
+  claim if fails {
+    identical(@kernel, old @kernel) and identical(@devices, old @devices)
+  }
+
   @counters.crossings += 1
   @kernel.admit(packed) catch refusal {
     @counters.refused_batches += 1
@@ -136,12 +164,18 @@ pub fn Ring.wait(edit self, count: Size, until: Duration) -> Bool {
 // Does a `submit` and then a `wait`, in one crossing. If the batch is refused, it doesn't wait.
 pub fn Ring.submit_and_wait(edit self, packed: [u8], count: Size, until: Duration) -> Bool
     fails Refusal {
+  claim succeeds
+    == (wire.is_well_formed(packed) and packed.size / request_size <= (old self).room())
+  claim @accepted() == (old self).accepted() + if succeeds { wire.requests_in(packed) } else { [] }
+
   @submit(packed)
   @sleep(count, until)
 }
 
 fn Ring.sleep(edit self, count: Size, until: Duration) -> Bool {
   while @kernel.posted() < count {
+    invariant @only_posted_since(old self)
+
     if until < @now() or not @advance(until) { return false }
   }
 
@@ -160,7 +194,12 @@ pub fn Ring.cancel(edit self, tag: u64) -> Bool {
 }
 
 // Takes the oldest completion. The queue is shared with the task, so this isn't a crossing.
-pub fn Ring.next_completion(edit self) -> Completion? { @kernel.next_completion() }
+pub fn Ring.next_completion(edit self) -> Completion? {
+  claim result == @history().get((old self).collected())?.completion
+  claim @collected() == (old self).collected() + Int(result is not none)
+
+  @kernel.next_completion()
+}
 
 // Lets the outside world act on the devices, and then resumes the requests that this unblocked.
 pub fn Ring.interrupt<D: Devices + Owned, T: Owned>(edit self, event: fn(edit D) -> T) -> T {
@@ -175,7 +214,11 @@ pub fn Ring.interrupt<D: Devices + Owned, T: Owned>(edit self, event: fn(edit D)
 pub fn Ring.advance_to(edit self, time: Duration) {
   require time >= @now()
 
-  while @advance(time) {}
+  loop {
+    invariant @only_posted_since(old self)
+
+    if not @advance(time) { break }
+  }
 }
 
 // Moves the clock to the next deadline, does what's due and returns true, or else to the limit.

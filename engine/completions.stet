@@ -29,6 +29,7 @@ pub type CompletionQueue {
 }
   claim @front < @entries.size
   claim @front <= @back <= @end <= @front + @entries.size
+  claim every method { @entries.size == old @entries.size }
 
 pub fn CompletionQueue.new(capacity: Size) -> CompletionQueue {
   require capacity > 0

@@ -74,11 +74,14 @@ pub spec fn Ledger.may_start(self, id: Int) -> Bool {
 // How many completions the task has taken.
 pub spec fn Ledger.taken(self) -> Int { @history.size - @posted() }
 
+pub spec fn Ledger.capacity(self) -> Int { @room() + @reserved() + @posted() }
+
 // Whether nothing has happened since then, except that completions were posted.
 pub spec fn Ledger.follows(self, before: Ledger) -> Bool {
   @requests == before.requests
     and before.history.is_prefix_of(@history)
     and @taken() == before.taken()
+    and @capacity() == before.capacity()
 }
 
 pub fn Ledger.new(capacity: Size) -> Ledger {
@@ -103,7 +106,9 @@ pub inline fn Ledger.reserve(edit self, count: Size, requests: ProofOnly<List<Re
   claim @requests == if result { old @requests + requests } else { old @requests }
   claim (old @outcomes).is_prefix_of(@outcomes)
   claim every id in old @requests.size..@requests.size { @is_pending(id) }
-  claim @history == old @history and @taken() == (old self).taken()
+  claim @history == old @history
+    and @taken() == (old self).taken()
+    and @capacity() == (old self).capacity()
 
   if not @queue.reserve(count) { return false }
 
@@ -132,6 +137,7 @@ pub inline fn Ledger.post(edit self, id: ProofOnly<Int>, completion: Completion)
 pub inline fn Ledger.pop(edit self) -> Completion? {
   claim result == @history.get((old self).taken())?.completion
   claim @taken() == (old self).taken() + Int(result is not none)
+    and @capacity() == (old self).capacity()
 
   @queue.pop()
 }

@@ -254,6 +254,18 @@ spec fn request_at(batch: [u8], position: Int) -> Request {
   }
 }
 
+// So what a Batch was given is what a ring accepts, unless its last request links to nothing.
+pub proof fn holds_its_requests(batch: [u8], requests: [Request]) {
+  require holds(batch, requests)
+
+  claim requests_in(batch) == requests
+  claim is_well_formed(batch) == (requests.last()?.links_next != true)
+
+  prove every i in 0..requests.size {
+    is_malformed(batch, i) == (i == requests.size - 1 and requests[i].links_next)
+  }
+}
+
 // Packed requests, ready to submit. Clear it and fill it again to reuse its memory.
 pub type Batch { pub readonly packed: List<u8> }
 
