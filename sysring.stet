@@ -4,6 +4,9 @@
 
 pub module
 
+// A task may submit any bytes.
+must only panic explicitly
+
 part rules
 
 import ./engine/completions
@@ -86,7 +89,15 @@ pub data Counters {
 // Compares with making one system call for each request. It's negative if batching has cost more.
 pub fn Counters.crossings_saved(self) -> Int { @accepted - @crossings }
 
-fn Counters.note_pending(edit self, pending: Size) { @completed = @accepted - pending }
+fn Counters.note_pending(edit self, pending: Size) {
+  proved require pending <= @accepted
+
+  @completed = @accepted - pending
+}
+
+fn plus(total: Size, count: Size) -> Size {
+  Size.of(total + count) else panic("a ring can count only 2^56 requests")
+}
 
 // One task's connection to the kernel.
 pub type Ring<D: Devices + Owned> {
@@ -146,8 +157,9 @@ pub fn Ring.submit(edit self, packed: [u8]) fails Refusal {
     fail refusal
   }
 
-  @counters.parked += @kernel.run_batch(edit @devices, packed)
-  @counters.accepted += packed.size / request_size
+  parked = @kernel.run_batch(edit @devices, packed)
+  @counters.parked = plus(@counters.parked, parked)
+  @counters.accepted = plus(@counters.accepted, packed.size / request_size)
   @counters.note_pending(@kernel.pending())
 }
 
@@ -215,7 +227,7 @@ pub fn Ring.advance_to(edit self, time: Duration) {
   require time >= @now()
 
   loop {
-    invariant @only_posted_since(old self)
+    invariant @only_posted_since(old self) and time >= @now()
 
     if not @advance(time) { break }
   }
@@ -223,6 +235,8 @@ pub fn Ring.advance_to(edit self, time: Duration) {
 
 // Moves the clock to the next deadline, does what's due and returns true, or else to the limit.
 inline fn Ring.advance(edit self, limit: Duration) -> Bool {
+  proved require limit >= @now()
+
   if not @kernel.advance(limit.micros()) { return false }
 
   @kernel.settle(edit @devices)

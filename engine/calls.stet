@@ -1,6 +1,6 @@
 // Requests in the form that the scheduler works on.
 
-import ./wire { Io, Request, barrier_flag, link_flag, timeout_flag }
+import ./wire { Io, Request, barrier_flag, link_flag, request_size, timeout_flag }
 
 // The first six are in the order of their opcodes.
 pub type Kind =
@@ -62,16 +62,24 @@ pub spec fn has_io(call: Call, io: Io) -> Bool {
 // The rest of these read one packed request that has passed the format check.
 
 pub inline fn kind_of(request: [u8]) -> Kind {
-  require request.load_le16(0) <= Int(Kind.cancel)
+  require request.size == request_size
+  proved require wire.is_valid(request)
 
-  claim result is not :short_timer | :absent and Int(result) == request.load_le16(0)
+  claim Int(result) == request.load_le16(0)
 
   Kind.all[request.load_le16(0)]
 }
 
-pub inline fn tag_of(request: [u8]) -> u64 { request.load_le64(8) }
+pub inline fn tag_of(request: [u8]) -> u64 {
+  require request.size == request_size
+
+  request.load_le64(8)
+}
 
 pub inline fn call_of(request: [u8]) -> Call {
+  require request.size == request_size
+  proved require wire.is_valid(request)
+
   has_timeout = (request.load_le16(2) & timeout_flag) != 0
   Call {
     tag: tag_of(request),
@@ -81,12 +89,20 @@ pub inline fn call_of(request: [u8]) -> Call {
   }
 }
 
-pub inline fn links_next(request: [u8]) -> Bool { (request.load_le16(2) & link_flag) != 0 }
+pub inline fn links_next(request: [u8]) -> Bool {
+  require request.size == request_size
 
-pub inline fn is_barrier(request: [u8]) -> Bool { (request.load_le16(2) & barrier_flag) != 0 }
+  (request.load_le16(2) & link_flag) != 0
+}
+
+pub inline fn is_barrier(request: [u8]) -> Bool {
+  require request.size == request_size
+
+  (request.load_le16(2) & barrier_flag) != 0
+}
 
 pub proof fn reads_as_unpacked(packed: [u8], request: Request) {
-  require packed.size == wire.request_size and wire.unpack(packed) == request
+  require packed.size == request_size and wire.unpack(packed) == request
 
   claim is_call_for(request, kind_of(packed), call_of(packed)) and tag_of(packed) == request.tag
   claim links_next(packed) == request.links_next and is_barrier(packed) == request.is_barrier

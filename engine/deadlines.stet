@@ -557,6 +557,8 @@ inline fn Deadlines.free_first_chunk(edit self, list: ProofOnly<Int>, chunk: Chu
 }
 
 inline fn Deadlines.is_occupied(self, bucket: Size) -> Bool {
+  require bucket < bucket_count
+
   claim result == has_bucket(@occupied, bucket)
 
   (@occupied[bucket / buckets_per_level] & bit_of(bucket)) != 0
@@ -568,6 +570,8 @@ inline fn Deadlines.empty_bucket(edit self, bucket: Size) {
 }
 
 inline fn set_bucket(edit occupied: [u64; levels], bucket: Size, is_occupied: Bool) {
+  require bucket < bucket_count
+
   claim every other in 0..bucket_count {
     has_bucket(occupied, other)
       == if other == bucket { is_occupied } else { has_bucket(old occupied, other) }

@@ -31,6 +31,8 @@ pub inline fn Follower.can_hold(call: Call) -> Bool {
 }
 
 pub inline fn Follower.hold(edit self, kind: Kind, call: Call, place: Place) {
+  require Follower.can_hold(call) and call.expiry >= calls.no_expiry
+
   claim if call.moved == 0 { @call() == call }
   claim @kind == kind and @tag == call.tag and @place == place
 
@@ -198,7 +200,7 @@ pub fn Pool.new(capacity: Size) -> Pool {
 // Adds a segment with no followers, for the caller to fill in. The slot that was freed last is
 // likely to be in the cache.
 pub inline fn Pool.add(edit self, sequence: Int) -> Slot {
-  proved require @segments.size == @views.size
+  proved require @segments.size == @views.size and @used < @views.size
 
   claim result < @views.size and (old @views)[result] == View {} and @used == old @used + 1
   claim @views == (old @views).with_item_at(result, View { is_used: true })

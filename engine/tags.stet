@@ -126,6 +126,8 @@ pub inline fn Tags.try_add(edit self, tag: u64, slot: Slot) -> Place? {
 
 // A slot can be spilled for one tag at a time, and the slots of a tag have to come oldest first.
 pub inline fn Tags.add(edit self, tag: u64, slot: Slot) -> Place {
+  proved require slot < @capacity() and not @is_spilled(slot)
+
   claim result <= spilled and @gained(old self, tag, slot, result)
   claim every other in 0..@capacity() {
     @is_spilled(other) == ((old self).is_spilled(other) or (other == slot and result == spilled))
@@ -139,6 +141,8 @@ pub inline fn Tags.add(edit self, tag: u64, slot: Slot) -> Place {
 }
 
 pub inline fn Tags.remove(edit self, tag: u64, slot: Slot, place: Place) {
+  proved require slot < @capacity()
+
   claim @rows() == (old self).rows() and @capacity() == (old self).capacity()
   claim every row in 0..@rows(), at in 0..row_size {
     @slot_at(row, at)

@@ -32,6 +32,7 @@ pub inline fn bucket_of(at: Micros, now: Micros) -> Size {
 // The first time in the bucket for this digit of this level.
 pub inline fn first_time(level: Size, digit: Size, now: Micros) -> Micros {
   require level < levels and digit < buckets_per_level
+  proved require start_of(level * buckets_per_level + digit, now) <= 1 << 61
 
   claim result == start_of(level * buckets_per_level + digit, now)
 

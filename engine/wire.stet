@@ -169,6 +169,19 @@ pub spec fn is_first_malformed(batch: [u8], position: Int) -> Bool {
     and every earlier in 0..position { not is_malformed(batch, earlier) }
 }
 
+pub proof fn rest_is_well_formed(batch: [u8]) {
+  require is_well_formed(batch) and batch.size >= 32
+
+  claim is_valid(batch[..32]) and is_well_formed(batch[32..])
+  claim if is_linked(batch[..32]) { batch.size >= 64 }
+
+  prove not is_malformed(batch, 0)
+  prove every i in 0..batch.size / 32 - 1 { not is_malformed(batch[32..], i) } by {
+    prove not is_malformed(batch, i + 1)
+    prove batch[32..][32 * i..32 * (i + 1)] == batch[32 * (i + 1)..32 * (i + 2)]
+  }
+}
+
 // Returns the position of the first request that's cut short, can't be unpacked, or links to a
 // request that isn't there.
 pub fn first_malformed(batch: [u8]) -> Size? {
