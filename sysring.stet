@@ -106,7 +106,7 @@ pub type Ring<D: Devices + Owned> {
   kernel: Kernel,
   limits: ProofOnly<Limits>,
 }
-  claim @kernel.is_between_calls() and @kernel.has_limits(@limits)
+  claim @kernel.is_between_calls() and @kernel.is_up_to_date() and @kernel.has_limits(@limits)
   claim @counters.accepted == @kernel.ledger.requests.size
   claim @counters.completed == @kernel.ledger.history.size
 
@@ -226,6 +226,8 @@ pub fn Ring.interrupt<D: Devices + Owned, T: Owned>(edit self, event: fn(edit D)
 pub fn Ring.advance_to(edit self, time: Duration) {
   require time >= @now()
 
+  claim @now() == time
+
   loop {
     invariant @only_posted_since(old self) and time >= @now()
 
@@ -236,6 +238,8 @@ pub fn Ring.advance_to(edit self, time: Duration) {
 // Moves the clock to the next deadline, does what's due and returns true, or else to the limit.
 inline fn Ring.advance(edit self, limit: Duration) -> Bool {
   proved require limit >= @now()
+
+  claim if result { (old self).now() < @now() <= limit } else { @now() == limit }
 
   if not @kernel.advance(limit.micros()) { return false }
 

@@ -100,13 +100,14 @@ pub type Pool {
   // The segments that are held back, because each is a barrier or is behind one.
   pub readonly oldest_held: Slot? = none,
   newest_held: Slot? = none,
-  held: Int = 0,
+  pub readonly held: Int = 0,
   is_barrier_running: Bool = false,
 
   pub readonly views: ProofOnly<List<View>>,
 }
   claim @views.size == @joints.size == @free.size and @free.size <= 1 << 32
   claim @used == @views.count(view => view.is_used)
+  claim @held == @views.count(view => view.is_held)
 
   // A slot that's in use is never handed out again.
   claim 0 <= @free_count <= @free.size - @used
@@ -239,7 +240,7 @@ pub inline fn Pool.remove(edit self, slot: Slot) -> Slot? {
   proved require @is_in_use(slot)
 
   claim result == (old @views)[slot].successor and is_without(@views, old @views, slot)
-  claim @used == old @used - 1
+  claim @used == old @used - 1 and @held <= old @held
 
   successor = if @segments[slot].has_joint { @detach(slot) } else { none }
   @free[@free_count] = slot
@@ -253,7 +254,7 @@ fn Pool.detach(edit self, slot: Slot) -> Slot? {
   proved require slot < @views.size and @views[slot].has_joint
 
   claim result == (old @views)[slot].successor and @views.size == old @views.size
-  claim @views[slot] == View { is_used: true }
+  claim @views[slot] == View { is_used: true } and @held <= old @held
   claim is_without(@views.with_item_at(slot, View {}), old @views, slot)
 
   joint = @joints[slot]
@@ -318,6 +319,7 @@ pub fn Pool.is_holding(self) -> Bool { @held > 0 or @is_barrier_running }
 pub fn Pool.hold(edit self, slot: Slot, is_barrier: Bool) {
   proved require @is_in_use(slot) and not @views[slot].is_held
 
+  claim @held == old @held + 1
   claim @segments == with_joint(old @segments, slot)
   claim @views == (old @views).with_item_at(slot, View {
     ..(old @views)[slot],
@@ -342,6 +344,7 @@ pub fn Pool.hold(edit self, slot: Slot, is_barrier: Bool) {
 
 // Releases the oldest segment that's held, if barriers no longer stand in its way.
 pub fn Pool.release(edit self) -> Slot? {
+  claim @held == old @held - Int(result is not none)
   claim match result {
     some(slot) => is_released(@views, old @views, slot)
     none => @views == old @views
@@ -364,7 +367,7 @@ pub spec fn is_released(views: [View], before: [View], slot: Int) -> Bool {
 fn Pool.unhold(edit self, slot: Slot) {
   proved require is_held(@views, slot)
 
-  claim is_released(@views, old @views, slot)
+  claim is_released(@views, old @views, slot) and @held == old @held - 1
 
   Joint { older_held, newer_held, .. } = @joints[slot]
   if older_held is some(older) {

@@ -178,6 +178,7 @@ pub inline fn Tags.visit_candidates(self, tag: u64, visit: fn(Slot)) {
   var taken = @taken[row]
   while taken != 0 {
     invariant (taken & ~@taken[row]) == 0
+    decreases taken
 
     prove @slot_at(row, taken.trailing_zeros())
       == @slots[taken.trailing_zeros() * @taken.size + row]
