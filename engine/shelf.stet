@@ -20,39 +20,117 @@ pub type Shelf {
   pub readonly buffer_count: Size,
   bytes: List<u8>,
   free: Buffer = 0,  // The next buffer to lend.
-  users: Size = 0,
+  pub readonly users: Size = 0,
+
+  pub readonly is_lent: ProofOnly<List<Bool>>,  // By buffer.
+  spares: ProofOnly<List<Buffer>>,              // The last is the next to lend.
+}
+  where capacity >= 1
+    and users <= buffer_count <= max_buffers
+    and bytes.size == buffer_count * (header_size + capacity)
+  claim @is_lent.size == @buffer_count
+
+  // There's a buffer to spare for each user that hasn't borrowed one.
+  claim @spares.size == @is_lent.count(is_lent => not is_lent) and @idle_users() >= 0
+  claim every spare in @spares { @is_lent.get(spare) == false }
+  claim every j in 0..@spares.size, i in 0..j { @spares[i] != @spares[j] }
+
+  // The headers list the spares, and keep the others' bytes within them.
+  claim (@spares.last() else @free) == @free
+  claim every i in 1..@spares.size {
+    @spares[i - 1] == (@spares[i] + 1 + header_at(@bytes, @capacity, @spares[i]).0) % max_buffers
+  }
+  claim every buffer, is_lent in @is_lent {
+    (front, more) = header_at(@bytes, @capacity, buffer)
+    if is_lent { front < @capacity and more < @capacity }
+  }
+
+pub spec fn Shelf.idle_users(self) -> Int { @users - (@buffer_count - @spares.size) }
+
+pub spec fn Shelf.has_lent(self, buffer: Buffer) -> Bool { @is_lent.get(buffer) == true }
+
+spec fn header_at(bytes: [u8], capacity: Int, buffer: Int) -> (u32, u32) {
+  opaque
+
+  start = buffer * (header_size + capacity)
+  if 0 <= start <= bytes.size - header_size {
+    (bytes.load_le32(start), bytes.load_le32(start + 4))
+  } else {
+    (0, 0)
+  }
+}
+
+// Writing to one buffer's space leaves the other headers alone.
+proof fn spaces_are_apart(bytes: [u8], before: [u8], capacity: Int, buffer: Int) {
+  spec start = buffer * (header_size + capacity)
+
+  require capacity >= 0 and buffer >= 0 and bytes.size == before.size
+  require every i in 0..bytes.size {
+    start <= i < start + header_size + capacity or bytes[i] == before[i]
+  }
+
+  claim every other in 0..max_buffers {
+    other == buffer or header_at(bytes, capacity, other) == header_at(before, capacity, other)
+  } by {
+    starts_are_apart(header_size + capacity, min(buffer, other), max(buffer, other))
+  }
+}
+
+proof fn starts_are_apart(stride: Int, lower: Int, higher: Int) {
+  claim if stride >= 0 and lower < higher { lower * stride + stride <= higher * stride }
 }
 
 // How many buffers it takes to fill this many bytes.
 pub fn buffers_in(size: Size, capacity: Count) -> Size {
+  claim result <= max_buffers and if size > 0 { result >= 1 }
+
   min(size.ceil_div(header_size + capacity), max_buffers)
 }
 
 pub fn Shelf.new(capacity: Count, buffer_count: Size) -> Shelf {
-  require buffer_count <= max_buffers
+  require capacity >= 1 and buffer_count <= max_buffers
+
+  claim result.users == 0 and result.buffer_count == buffer_count and result.idle_users() == 0
+  claim every is_lent in result.is_lent { not is_lent }
 
   Shelf {
     capacity,
     buffer_count,
     bytes: List.filled(buffer_count * (header_size + capacity), u8(0)),
+    is_lent: proof_only(List.filled(buffer_count, false)),
+    spares: proof_only(range_list(0, buffer_count).map(i => Buffer.wrap(buffer_count - 1 - i))),
   }
 }
 
-// Sets a buffer aside for one more user, and returns false if there's none left.
-pub fn Shelf.join(edit self) -> Bool {
-  if @users == @buffer_count { return false }
+pub fn Shelf.has_room(self) -> Bool { @users < @buffer_count }
+
+// Sets a buffer aside for one more user.
+pub fn Shelf.join(edit self) {
+  require @has_room()
+
+  claim @idle_users() == (old self).idle_users() + 1 and @is_lent == old @is_lent
+
   @users += 1
-  true
 }
 
 // The last user to leave frees the shelf's memory.
 pub fn Shelf.leave(edit self) {
+  proved require @idle_users() > 0
+
+  claim @idle_users() == (old self).idle_users() - 1
+  claim every buffer: Buffer { @has_lent(buffer) == (old self).has_lent(buffer) }
+
   @users -= 1
-  if @users == 0 { (@bytes, @buffer_count) = ([], 0) }
+  if @users == 0 {
+    (@bytes, @buffer_count) = ([], 0)
+    (@is_lent, @spares) = (proof_only([]), proof_only([]))
+  }
 }
 
 // A buffer's header and bytes.
 inline fn Shelf.space(self, buffer: Buffer) -> edit [u8] {
+  require buffer < @buffer_count
+
   start = Int(buffer) * (header_size + @capacity)
   @bytes[start..start + header_size + @capacity]
 }
@@ -69,6 +147,11 @@ inline fn set_header(edit space: [u8], front: Int, size: Int) {
 // Lends a buffer that holds these bytes.
 pub inline fn Shelf.lend(edit self, bytes: [u8]) -> Buffer {
   require 1 <= bytes.size <= @capacity
+  proved require @idle_users() > 0
+
+  claim (old @is_lent).get(result) == false
+    and @is_lent == (old @is_lent).with_item_at(result, true)
+  claim @idle_users() == (old self).idle_users() - 1
 
   buffer = @free
   edit space = @space(buffer)
@@ -76,11 +159,20 @@ pub inline fn Shelf.lend(edit self, bytes: [u8]) -> Buffer {
   set_header(edit space, 0, bytes.size)
   copy_bytes(edit space[header_size..header_size + bytes.size], bytes)
   @free = buffer +% 1 +% skip
+  (@is_lent, @spares) =
+    (proof_only(@is_lent.with_item_at(buffer, true)), proof_only(@spares[..@spares.size - 1]))
+  proof spaces_are_apart(@bytes, old @bytes, @capacity, buffer)
+  prove header_at(@bytes, @capacity, buffer) == (0, bytes.size - 1)
   buffer
 }
 
 // Adds as many of the bytes as fit, and returns how many that is, or none if the buffer is full.
 pub inline fn Shelf.push(edit self, buffer: Buffer, bytes: [u8]) -> Size? {
+  proved require @has_lent(buffer)
+
+  claim if result is some(count) { min(bytes.size, 1) <= count <= bytes.size }
+  claim @idle_users() == (old self).idle_users() and @is_lent == old @is_lent
+
   capacity = @capacity
   edit space = @space(buffer)
   (front, held) = (front_of(space), size_of(space))
@@ -95,6 +187,8 @@ pub inline fn Shelf.push(edit self, buffer: Buffer, bytes: [u8]) -> Size? {
     write_around(edit space[header_size..], back, bytes[..count])
   }
 
+  proof spaces_are_apart(@bytes, old @bytes, @capacity, buffer)
+  prove header_at(@bytes, @capacity, buffer) == (front, held + count - 1)
   count
 }
 
@@ -102,6 +196,12 @@ pub data Popped { count: Size, was_all: Bool }
 
 // Takes as many of the oldest bytes as fit. If that's all of them, the shelf takes the buffer back.
 pub inline fn Shelf.pop_into(edit self, buffer: Buffer, edit bytes: [u8]) -> Popped {
+  proved require @has_lent(buffer)
+
+  claim min(bytes.size, 1) <= result.count <= bytes.size
+  claim @is_lent == (old @is_lent).with_item_at(buffer, not result.was_all)
+  claim @idle_users() == (old self).idle_users() + Int(result.was_all)
+
   (capacity, skip) = (@capacity, @free -% buffer -% 1)
   edit space = @space(buffer)
   (front, held) = (front_of(space), size_of(space))
@@ -118,12 +218,18 @@ pub inline fn Shelf.pop_into(edit self, buffer: Buffer, edit bytes: [u8]) -> Pop
   } else {
     space.store_le32(0, skip)
     @free = buffer
+    (@is_lent, @spares) =
+      (proof_only(@is_lent.with_item_at(buffer, false)), proof_only(@spares + [buffer]))
+    prove header_at(@bytes, @capacity, buffer).0 == skip
   }
 
+  proof spaces_are_apart(@bytes, old @bytes, @capacity, buffer)
   Popped { count, was_all: count == held }
 }
 
 fn write_around(edit circle: [u8], back: Size, bytes: [u8]) {
+  require back < 2 * circle.size and bytes.size <= circle.size
+
   at = wrapped(back, circle.size)
   head = min(bytes.size, circle.size - at)
   circle[at..at + head].copy_from(bytes[..head])
@@ -131,6 +237,8 @@ fn write_around(edit circle: [u8], back: Size, bytes: [u8]) {
 }
 
 fn read_around(circle: [u8], front: Size, edit bytes: [u8]) {
+  require front <= circle.size and circle.size - front <= bytes.size <= circle.size
+
   head = circle.size - front
   bytes[..head].copy_from(circle[front..])
   bytes[head..].copy_from(circle[..bytes.size - head])
