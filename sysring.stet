@@ -4,9 +4,6 @@
 
 pub module
 
-// A task may submit any bytes.
-must only panic explicitly
-
 part rules
 
 import ./engine/completions
