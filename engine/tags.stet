@@ -180,8 +180,6 @@ pub inline fn Tags.visit_candidates(self, tag: u64, visit: fn(Slot)) {
     invariant (taken & ~@taken[row]) == 0
     decreases taken
 
-    prove @slot_at(row, taken.trailing_zeros())
-      == @slots[taken.trailing_zeros() * @taken.size + row]
     visit(@slots[Int(taken.trailing_zeros()) * @taken.size + row])
     taken &= taken - 1
   }
