@@ -107,3 +107,18 @@ test "pipes of many capacities each keep their own, on near shelves and far" {
 
   expect pipes.shelves.size > far and pipes.shelves.all(shelf => shelf.buffer_count == 0)
 }
+
+test "pipes whose capacities differ only in their high bits each keep their own" {
+  var pipes = Pipes.new()
+  bytes = List.filled(1 << 17, u8(1))
+  for capacity in [4, 4, 4 + (1 << 8), 4 + (1 << 16), 4] {
+    expect pipes.write(pipes.open(capacity), bytes) == :moved(capacity)
+  }
+}
+
+test "blocks grow to about 512 KB and no more, so that a few open pipes can't hold on to much" {
+  var pipes = Pipes.new()
+  for _ in 0..3000 { _ = pipes.open(1024) }
+  largest = pipes.shelves.map(shelf => shelf.buffer_count * 1024).max() else 0
+  expect 500 << 10 <= largest <= 520 << 10
+}

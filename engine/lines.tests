@@ -6,7 +6,7 @@ data Waiter { slot: Slot, line: Line }
 
 test "each line's first request is its oldest, though lines share cells" (seed: u32) {
   var lines = Lines.new(slot_count), model = List<Waiter>(), rng = random.new(seed)
-  all = [u32(0), 4, 8, u32.max_value()].flat_map(descriptor => {
+  all = [u32(0), 4, 8, 1 << 31, u32.max_value()].flat_map(descriptor => {
     [false, true].map(is_for_writes => Line { descriptor, is_for_writes })
   })
 

@@ -44,6 +44,7 @@ pub type Shelf {
     (front, more) = header_at(@bytes, @capacity, buffer)
     if is_lent { front < @capacity and more < @capacity }
   }
+  claim every pub method { @capacity == old @capacity }
 
 pub spec fn Shelf.idle_users(self) -> Int { @users - (@buffer_count - @spares.size) }
 
@@ -91,6 +92,7 @@ pub fn Shelf.new(capacity: Count, buffer_count: Size) -> Shelf {
   require capacity >= 1 and buffer_count <= max_buffers
 
   claim result.users == 0 and result.buffer_count == buffer_count and result.idle_users() == 0
+  claim result.capacity == capacity
   claim every is_lent in result.is_lent { not is_lent }
 
   Shelf {
