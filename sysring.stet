@@ -225,11 +225,7 @@ pub fn Ring.advance_to(edit self, time: Duration) {
 
   claim @now() == time
 
-  loop {
-    invariant @only_posted_since(old self) and time >= @now()
-
-    if not @advance(time) { break }
-  }
+  while @advance(time) {}
 }
 
 // Moves the clock to the next deadline, does what's due and returns true, or else to the limit.

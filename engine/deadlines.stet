@@ -207,7 +207,6 @@ pub fn Deadlines.advance(edit self, edit segments: [Segment], limit: Micros) -> 
 
   while @occupied.find_where(bits => bits != 0) is some(level) {
     invariant @is_valid() and agree(@marks, segments) and old @now <= @now <= limit
-    invariant have_same_times(@marks, old @marks) and have_same_requests(segments, old segments)
     decreases 2 * (limit - @now) + Int(@runs[@now % buckets_per_level].size > 0)
 
     digit = Int(@occupied[level].trailing_zeros())
@@ -220,10 +219,7 @@ pub fn Deadlines.advance(edit self, edit segments: [Segment], limit: Micros) -> 
     }
 
     before: ProofOnly<Micros> = proof_only(@now)
-    proof if level == 0 {
-      clock_can_move(@runs, @marks, @now, start, bucket)
-      wheel.lowest_level_is_exact(bucket, @now)
-    }
+    proof if level == 0 { clock_can_move(@runs, @marks, @now, start, bucket) }
 
     @now = start
     if level > 0 { @cascade(edit segments, bucket, limit, before) }
@@ -244,14 +240,10 @@ fn Deadlines.pack(edit self, edit segments: [Segment]) {
 
   for bucket in 0..bucket_count {
     invariant @is_valid() and agree(@marks, segments) and @now == old @now
-    invariant have_same_times(@marks, old @marks) and have_same_requests(segments, old segments)
     invariant have_same_lists(@marks, old @marks)
     invariant every packed in 0..bucket { @runs[packed].fill() <= count_in(old @marks, packed) }
 
-    if @is_occupied(bucket) {
-      @cascade(edit segments, bucket, @now, proof_only(@now))
-      proof same_lists_same_counts(@marks, old @marks, bucket)
-    }
+    if @is_occupied(bucket) { @cascade(edit segments, bucket, @now, proof_only(@now)) }
   }
 
   proof full_chunks_are_few(@runs, old @marks, bucket_count)

@@ -148,8 +148,4 @@ pub proof fn answered_once(ledger: Ledger, id: Int) {
 
   claim ledger.history.count(posting => posting.id == id)
     == if ledger.is_pending(id) { 0 } else { 1 }
-
-  if ledger.outcomes[id] is some(ended) {
-    count_differs_at(ledger.history, ended.turn, posting => posting.id == id, _ => false)
-  }
 }

@@ -27,14 +27,8 @@ pub fn ReadyQueue.grow(edit self) {
 
   claim @capacity() > (old self).capacity() and @items == old @items
 
-  spec size = u64(@slots.size)
-  prove size <= 1 << 31 and ((2 * size) & (2 * size - 1)) == 0 by bits
   var larger = List.filled(2 * @slots.size, u32(0))
-  for i in 0..@count {
-    invariant larger.size == 2 * @slots.size and every done in 0..i { larger[done] == @items[done] }
-
-    larger[i] = @slots[@position(i)]
-  }
+  for i in 0..@count { larger[i] = @slots[@position(i)] }
 
   (@slots, @front) = (larger, 0)
 }

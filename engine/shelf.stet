@@ -72,13 +72,7 @@ proof fn spaces_are_apart(bytes: [u8], before: [u8], capacity: Int, buffer: Int)
 
   claim every other in 0..max_buffers {
     other == buffer or header_at(bytes, capacity, other) == header_at(before, capacity, other)
-  } by {
-    starts_are_apart(header_size + capacity, min(buffer, other), max(buffer, other))
   }
-}
-
-proof fn starts_are_apart(stride: Int, lower: Int, higher: Int) {
-  claim if stride >= 0 and lower < higher { lower * stride + stride <= higher * stride }
 }
 
 // How many buffers it takes to fill this many bytes.
@@ -164,7 +158,6 @@ pub inline fn Shelf.lend(edit self, bytes: [u8]) -> Buffer {
   (@is_lent, @spares) =
     (proof_only(@is_lent.with_item_at(buffer, true)), proof_only(@spares[..@spares.size - 1]))
   proof spaces_are_apart(@bytes, old @bytes, @capacity, buffer)
-  prove header_at(@bytes, @capacity, buffer) == (0, bytes.size - 1)
   buffer
 }
 

@@ -22,9 +22,6 @@ pub inline fn bucket_of(at: Micros, now: Micros) -> Size {
   }
 
   level = Int(level_by_bit[63 - (u64(at ^ now) | 1).leading_zeros()])
-  prove 0 <= level < levels
-  prove (at >> (6 * level)) / 64 == (now >> (6 * level)) / 64 by { cases level }
-  prove level == 0 or (at >> (6 * level)) != (now >> (6 * level)) by { cases level }
   proof bucket_holds(at, now, level)
   level * buckets_per_level + (at >> (level * digit_bits)) % buckets_per_level
 }
@@ -37,9 +34,7 @@ pub inline fn first_time(level: Size, digit: Size, now: Micros) -> Micros {
   claim result == start_of(level * buckets_per_level + digit, now)
 
   shift = level * digit_bits
-  prove start_of(level * 64 + digit, now) == ((now >> shift).round_down(64) + digit) << shift by {
-    cases level
-  }
+  prove start_of(level * 64 + digit, now) == ((now >> shift).round_down(64) + digit) << shift
 
   ((now >> shift).round_down(buckets_per_level) + digit) << shift
 }
@@ -96,29 +91,22 @@ proof fn carries_are_in_order(lower: Int, higher: Int, now: Int) {
 
   if lower < higher {
     carries_are_in_order(lower, higher - 1, now)
-    prove next_carry(higher - 1, now) <= next_carry(higher, now) by { cases higher }
+    prove next_carry(higher - 1, now) <= next_carry(higher, now)
   }
 }
 
 proof fn lies_between_carries(bucket: Int, now: Int) {
   require is_ahead(bucket, now)
-  claim bucket < 64 or next_carry(bucket / 64, now) <= start_of(bucket, now) by {
-    cases bucket / 64
-  }
+  claim bucket < 64 or next_carry(bucket / 64, now) <= start_of(bucket, now)
 
-  claim start_of(bucket, now) + width_of(bucket) <= next_carry(bucket / 64 + 1, now) by {
-    cases bucket / 64
-  }
+  claim start_of(bucket, now) + width_of(bucket) <= next_carry(bucket / 64 + 1, now)
 }
 
 pub proof fn buckets_are_in_order(earlier: Int, later: Int, now: Int) {
   require is_ahead(earlier, now) and is_ahead(later, now) and earlier < later
   claim start_of(earlier, now) + width_of(earlier) <= start_of(later, now)
 
-  if earlier / 64 == later / 64 {
-    prove start_of(earlier, now) + width_of(earlier) <= start_of(later, now) by { cases later / 64 }
-  } else {
-    lies_between_carries(earlier, now)
+  if earlier / 64 < later / 64 {
     lies_between_carries(later, now)
     carries_are_in_order(earlier / 64 + 1, later / 64, now)
   }
@@ -127,7 +115,7 @@ pub proof fn buckets_are_in_order(earlier: Int, later: Int, now: Int) {
 // A bucket stands for the same times until the clock passes its start.
 pub proof fn start_stays(bucket: Int, now: Int, later: Int) {
   require is_ahead(bucket, now) and now <= later <= start_of(bucket, now) - Int(bucket >= 64)
-  claim start_of(bucket, later) == start_of(bucket, now) by { cases bucket / 64 }
+  claim start_of(bucket, later) == start_of(bucket, now)
 }
 
 pub proof fn lowest_level_is_exact(bucket: Int, now: Int) {
@@ -143,7 +131,7 @@ pub proof fn moves_down(bucket: Int, before: Int, now: Int, at: Int, target: Int
   require start_of(target, now) <= at
   claim target < bucket / 64 * 64
 
-  prove next_carry(bucket / 64, now) > at by { cases bucket / 64 }
+  prove next_carry(bucket / 64, now) > at
 
   lies_between_carries(target, now)
   if target / 64 >= bucket / 64 { carries_are_in_order(bucket / 64, target / 64, now) }

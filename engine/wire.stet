@@ -174,12 +174,6 @@ pub proof fn rest_is_well_formed(batch: [u8]) {
 
   claim is_valid(batch[..32]) and is_well_formed(batch[32..])
   claim if is_linked(batch[..32]) { batch.size >= 64 }
-
-  prove not is_malformed(batch, 0)
-  prove every i in 0..batch.size / 32 - 1 { not is_malformed(batch[32..], i) } by {
-    prove not is_malformed(batch, i + 1)
-    prove batch[32..][32 * i..32 * (i + 1)] == batch[32 * (i + 1)..32 * (i + 2)]
-  }
 }
 
 // Returns the position of the first request that's cut short, can't be unpacked, or links to a
@@ -227,8 +221,6 @@ fn plain_first_malformed(batch: [u8]) -> Size? {
 
   count = batch.size / request_size
   for position in 0..count {
-    invariant every earlier in 0..position { not is_malformed(batch, earlier) }
-
     request = unpack(packed_at(batch, position)) else return position
     if request.links_next and (position + 1) * request_size == batch.size { return position }
   }
@@ -273,10 +265,6 @@ pub proof fn holds_its_requests(batch: [u8], requests: [Request]) {
 
   claim requests_in(batch) == requests
   claim is_well_formed(batch) == (requests.last()?.links_next != true)
-
-  prove every i in 0..requests.size {
-    is_malformed(batch, i) == (i == requests.size - 1 and requests[i].links_next)
-  }
 }
 
 // Packed requests, ready to submit. Clear it and fill it again to reuse its memory.

@@ -189,15 +189,6 @@ proof fn reads_the_next(packed: [u8], requests: [Request], from: Int) {
   claim tag_of(request) == requests[from].tag and links_next(request) == requests[from].links_next
   claim is_rest(packed[request_size..], requests, from + 1)
   claim if links_next(request) { packed.size >= 2 * request_size }
-
-  prove wire.unpack(packed[32 * 0..32 * 0 + 32]) == requests[from..][0]
-  calls.reads_as_unpacked(request, requests[from])
-  prove every i in 0..requests.size - from - 1 {
-    wire.unpack(packed[32..][32 * i..32 * i + 32]) == requests[from + 1..][i]
-  } by {
-    prove packed[32..][32 * i..32 * i + 32] == packed[32 * (i + 1)..32 * (i + 1) + 32]
-    prove requests[from + 1..][i] == requests[from..][i + 1]
-  }
 }
 
 proof fn nothing_is_left(packed: [u8], requests: [Request], from: Int) {

@@ -304,6 +304,8 @@ proof fn clock_can_move(runs: [Run], marks: [Mark], now: Int, later: Int, lowest
     }
   } by {
     if list > lowest { wheel.buckets_are_in_order(lowest, list, now) }
+
+    // No bucket starts before the lowest, so the clock hasn't passed any of them.
     wheel.start_stays(list, now, later)
   }
 }
@@ -321,7 +323,6 @@ proof fn clock_can_enter(runs: [Run], marks: [Mark], move: Move, later: Int) {
     }
   } by {
     wheel.buckets_are_in_order(move.bucket, list, move.before)
-    wheel.start_stays(list, move.before, later)
   }
 }
 
@@ -330,8 +331,6 @@ proof fn due_are_in_one_bucket(runs: [Run], marks: [Mark], now: Int) {
 
   claim every mark in marks {
     if 0 <= mark.list < bucket_count and mark.at == now { mark.list == now % 64 }
-  } by {
-    if mark.list < 64 { wheel.lowest_level_is_exact(mark.list, now) }
   }
 }
 
@@ -342,11 +341,6 @@ proof fn lowest_occupied(buckets: [Bucket], occupied: [u64; levels], runs: [Run]
   spec digit = occupied[level].trailing_zeros()
 
   claim digit < 64 and runs[level * 64 + digit].size > 0 and are_empty(runs, level * 64 + digit)
-
-  prove digit < 64 and has_bit(occupied[level], digit) by bits
-  prove every lower in 0..64 { lower >= digit or not has_bit(occupied[level], lower) } by bits
-  prove has_bucket(occupied, level * 64 + digit)
-  prove every list in 0..level * 64 + digit { not has_bucket(occupied, list) }
 }
 
 proof fn none_occupied(buckets: [Bucket], occupied: [u64; levels], runs: [Run]) {
@@ -355,8 +349,6 @@ proof fn none_occupied(buckets: [Bucket], occupied: [u64; levels], runs: [Run]) 
     and occupied.all(bits => bits == 0)
 
   claim are_empty(runs, bucket_count)
-
-  prove every list in 0..bucket_count { not has_bucket(occupied, list) }
 }
 
 // Only the last chunk of each list isn't sealed.
@@ -382,15 +374,5 @@ proof fn full_chunks_are_few(runs: [Run], marks: [Mark], end: Int) {
   claim chunk_size * runs[..end].sum(run => run.sealed())
     <= marks.count(mark => 0 <= mark.list < end)
 
-  if end > 0 {
-    full_chunks_are_few(runs, marks, end - 1)
-    counts_add_up(marks, end - 1)
-  }
-}
-
-proof fn counts_add_up(marks: [Mark], list: Int) {
-  require list >= 0
-
-  claim marks.count(mark => 0 <= mark.list < list + 1)
-    == marks.count(mark => 0 <= mark.list < list) + count_in(marks, list)
+  if end > 0 { full_chunks_are_few(runs, marks, end - 1) }
 }
