@@ -92,12 +92,22 @@ These are nanoseconds per request, from `stet build bench/main.stet -o tmp/bench
 A ring sets aside 55 KB, and about 230 bytes for each request that its limits allow. In a large ring, most of that is never touched: a parked chain of up to three requests takes one slot of 96 bytes, and a few more in the indexes. An empty pipe takes 4 bytes, and borrows a buffer only while it holds something.
 
 ## What's proved, and what's tested
-Proved:
-- A batch is admitted exactly when the format check passes and it has no more requests than `room()`. A place is then reserved for each of its completions, and none is reserved otherwise.
-- The completion queue never overwrites a completion that hasn't been taken, and gives them out in the order they were posted.
-- A request unpacks as it was packed, and no bytes can make the format check panic. The scheduler reads a checked request with a quicker reader of its own, which is only tested.
-- With `Pipes`, submitting, waiting, canceling, passing time and collecting never allocate.
+These are proved for any batches, any order of calls and any answers from the devices, on the code that runs. rules.stet states the first three.
 
-Checked on every call: a completion is posted only into a reserved place, and a device's count of bytes fits its buffer. Either would panic otherwise.
+- **One completion each.** Between calls, each accepted request either has exactly one completion, or has none and is in the pool. There it's parked in its descriptor's line or the timing wheel, or is behind a link or a barrier. `pending()` is how many requests the pool's slots hold, so when it's 0 they've all completed. Every completion answers an accepted request, has its tag, and reports no more bytes than its buffer has. `next_completion` gives each out once, in order.
+- **Links.** A linked request starts only after the one before it has succeeded, and can otherwise end only as `:canceled`. By the time that a failure can be collected, the rest of its chain has been canceled.
+- **Room.** A batch is accepted exactly when it's well formed and has no more requests than `room()`, which is all that the two limits leave. So every completion has its place, and every request that has to wait finds a slot. A refused batch changes nothing but the counters.
+- **The format.** engine/wire.stet says which bytes are malformed, and `:malformed` names the first request that is. A `Batch` holds the requests that it was given, and each one starts with the operation, buffer and timeout that were packed. A device is given only the buffer of a request that's pending and whose turn in its chain has come.
+- **Deadlines.** A parked request is due at its delay or its timeout, whichever is first. It doesn't expire before then, and no call returns with a deadline that's due or past.
+- **No panics from a task's bytes.** No index, sum or conversion can fail in the ring or in `Pipes`, apart from 64-bit counters. So the wheel never runs out of chunks, a shelf always has a buffer to lend, and the ready queue has room for every pipe. A slot leaves every index when it leaves the pool.
+- **No allocation.** With `Pipes`, submitting, waiting, canceling, passing time and collecting never allocate.
 
-Only tested: which batches the format check refuses, that its quick pass agrees with its plain one, the count of free slots in the pool, that each accepted request completes exactly once, links, barriers, cancellation, timing, the counters, and that no byte is lost or reordered. The tests compare random histories with a plain kernel (tests/model.tests) and plain pipes (tests/plain_pipes.tests), check the rules directly on others (tests/rules.tests), fill a pool of a million requests (test/full_pool.stet), and check the server of 100,000 trucks against a checksum from before it was tuned (test/full_fleet.stet).
+Where the proofs stop:
+- They don't say that a parked request is woken when its bytes come, that a barrier lets go, or that a cancel finds its target. Nor do they say that a completion's status is the right one, beyond the rule for links. Those are only tested.
+- Every loop is proved to end except the one that asks the devices what's ready, which relies on their reporting each event once. `wait` and `advance_to` call that one, and each of their passes is proved to move the clock.
+- `stet add` counts about 130 guards and 14 loops as unproved, because it doesn't use the claims. The guards stay in the build, and proved.stet has `stet prove` show that they can't fail.
+- The first `stet release` of a program that uses a ring proves the scheduler again for its own devices, which takes about a minute.
+
+Checked on every call, with a panic otherwise: a device's count of bytes is at least 1 and fits what's left of the buffer, `advance_to` doesn't go backward, `counters.parked` doesn't fall, no more than 2^56 requests are accepted, and no more than 2^32 pipes are opened.
+
+Only tested, besides those above: barriers, the order in which requests are served, which request a cancel hits, the counters other than `accepted` and `completed`, and that no byte is lost or reordered. The tests compare random histories with a plain kernel (tests/model.tests) and plain pipes (tests/plain_pipes.tests), check the rules directly on others (tests/rules.tests), give impossible counts from a device (tests/devices.tests), fill a pool of a million requests (test/full_pool.stet), and check the server of 100,000 trucks against a checksum from before it was tuned (test/full_fleet.stet).
