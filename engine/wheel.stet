@@ -97,9 +97,17 @@ proof fn carries_are_in_order(lower: Int, higher: Int, now: Int) {
 
 proof fn lies_between_carries(bucket: Int, now: Int) {
   require is_ahead(bucket, now)
-  claim bucket < 64 or next_carry(bucket / 64, now) <= start_of(bucket, now)
 
-  claim start_of(bucket, now) + width_of(bucket) <= next_carry(bucket / 64 + 1, now)
+  spec (level, start, width) = (bucket / 64, start_of(bucket, now), width_of(bucket))
+
+  claim if level > 0 { next_carry(level, now) <= start }
+  claim start + width <= next_carry(level + 1, now)
+
+  // A user's release has no saved proofs, and can't find this one without these steps.
+  prove next_carry(level, now) == (now / width + 1) * width by { cases level }
+  prove start == (now / (64 * width) * 64 + bucket % 64) * width by { cases level }
+  prove if level > 0 { now / (64 * width) * 64 + bucket % 64 > now / width } by { cases level }
+  prove start + width <= next_carry(level + 1, now) by { cases level }
 }
 
 pub proof fn buckets_are_in_order(earlier: Int, later: Int, now: Int) {
