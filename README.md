@@ -105,8 +105,8 @@ These are proved for any batches, any order of calls and any answers from the de
 Where the proofs stop:
 - They don't say that a parked request is woken when its bytes come, that a barrier lets go, or that a cancel finds its target. Nor do they say that a completion's status is the right one, beyond the rule for links. Those are only tested.
 - Every loop is proved to end except the one that asks the devices what's ready, which relies on their reporting each event once. `wait` and `advance_to` call that one, and each of their passes is proved to move the clock.
-- `stet add` counts about 130 guards and 14 loops as unproved, because it doesn't use the claims. The guards stay in the build, and proved.stet has `stet prove` show that they can't fail.
-- The first `stet release` of a program that uses a ring proves the scheduler again for its own devices, which takes about a minute.
+- `stet add` counts about 125 guards and 14 loops as unproved, because it doesn't use the claims. The guards stay in the build, and proved.stet has `stet prove` show that they can't fail.
+- The first `stet release` of a program that uses a ring proves the scheduler again for its own devices, which takes about half a minute.
 
 Checked on every call, with a panic otherwise: a device's count of bytes is at least 1 and fits what's left of the buffer, `advance_to` doesn't go backward, `counters.parked` doesn't fall, no more than 2^56 requests are accepted, and no more than 2^32 pipes are opened.
 

@@ -105,8 +105,14 @@ proof fn lies_between_carries(bucket: Int, now: Int) {
 
   // A user's release has no saved proofs, and can't find this one without these steps.
   prove next_carry(level, now) == (now / width + 1) * width by { cases level }
+
+  // A bucket starts at a whole number of its widths.
   prove start == (now / (64 * width) * 64 + bucket % 64) * width by { cases level }
+
+  // That's more than the clock has passed, if the bucket is ahead.
   prove if level > 0 { now / (64 * width) * 64 + bucket % 64 > now / width } by { cases level }
+
+  // Its digit is at most 63, so it ends by the next level's carry.
   prove start + width <= next_carry(level + 1, now) by { cases level }
 }
 
