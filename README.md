@@ -97,14 +97,14 @@ These are proved for any batches, any order of calls and any answers from the de
 - **One completion each.** Between calls, each accepted request either has exactly one completion, or has none and is in the pool. There it's parked in its descriptor's line or the timing wheel, or is behind a link or a barrier. `pending()` is how many requests the pool's slots hold, so when it's 0 they've all completed. Every completion answers an accepted request, has its tag, and reports no more bytes than its buffer has. `next_completion` gives each out once, in order.
 - **Links.** A linked request starts only after the one before it has succeeded, and can otherwise end only as `:canceled`. By the time that a failure can be collected, the rest of its chain has been canceled.
 - **Room.** A batch is accepted exactly when it's well formed and has no more requests than `room()`, which is all that the two limits leave. So every completion has its place, and every request that has to wait finds a slot. A refused batch changes nothing but the counters.
-- **The format.** engine/wire.stet says which bytes are malformed, and `:malformed` names the first request that is. A `Batch` holds the requests that it was given, and each one starts with the operation, buffer and timeout that were packed. A device is given only the buffer of a request that's pending and whose turn in its chain has come.
-- **Deadlines.** A parked request is due at its delay or its timeout, whichever is first. It doesn't expire before then, and no call returns with a deadline that's due or past.
+- **The format.** engine/wire.stet says which bytes are malformed, and `:malformed` names the first request that is. A `Batch` holds the requests that it was given, and each one starts with the operation, buffer and timeout that were packed. The scheduler asks for a read or a write only on behalf of a request that's pending and whose turn in its chain has come. That it hands the device the right part of that buffer is only tested.
+- **Deadlines.** A request is parked with a deadline at its delay or its timeout, whichever is first. No deadline fires early, and no call returns with one that's due or past.
 - **No panics from a task's bytes.** No index, sum or conversion can fail in the ring or in `Pipes`, apart from 64-bit counters. So the wheel never runs out of chunks, a shelf always has a buffer to lend, and the ready queue has room for every pipe. A slot leaves every index when it leaves the pool.
 - **No allocation.** With `Pipes`, submitting, waiting, canceling, passing time and collecting never allocate.
 
 Where the proofs stop:
 - They don't say that a parked request is woken when its bytes come, that a barrier lets go, or that a cancel finds its target. Nor do they say that a completion's status is the right one, beyond the rule for links. Those are only tested.
-- Every loop is proved to end except the one that asks the devices what's ready, which relies on their reporting each event once. `wait` and `advance_to` call that one, and each of their passes is proved to move the clock.
+- Every loop is proved to end except the one that asks the devices what's ready, which relies on their reporting each event once. The loops of `submit`, `wait` and `advance_to` lead to that one, so what's proved of them is that each pass uses up a request or moves the clock.
 - `stet add` counts about 125 guards and 14 loops as unproved, because it doesn't use the claims. The guards stay in the build, and proved.stet has `stet prove` show that they can't fail.
 - The first `stet release` of a program that uses a ring proves the scheduler again for its own devices, which takes about half a minute.
 
