@@ -78,6 +78,29 @@ test "connections that come and go reuse the memory of those before them" {
   expect pipes.shelves.size <= 2 and pipes.shelves.sum(shelf => shelf.buffer_count) <= 3
 }
 
+test "so do connections of two pipes" {
+  var pipes = Pipes.new()
+  for _ in 0..1000 {
+    (uplink, downlink) = (pipes.open(64), pipes.open(64))
+    expect pipes.close(uplink) and pipes.close(downlink)
+  }
+
+  expect pipes.shelves.size == 2
+}
+
+test "a pipe that stays open doesn't stop the rest of its block from being reused" {
+  var pipes = Pipes.new()
+  for _ in 0..50 {
+    opened = List.filled_by(200, _ => pipes.open(4096))
+    for i, pipe in opened {
+      if i % 100 != 0 { expect pipes.close(pipe) }
+    }
+  }
+
+  // No more than 300 were ever open at once.
+  expect pipes.shelves.sum(shelf => shelf.buffer_count) < 2 * 300
+}
+
 test "every pipe can hold bytes and be ready at once" {
   count: u32 = 140_000  // Enough to fill a shelf of the largest size.
   var pipes = Pipes.new(), buffer = [u8(0); 4]
