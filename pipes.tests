@@ -1,3 +1,5 @@
+import random
+
 type Few = Int where 1 <= it <= 7
 type Step = write(Few) | read(Few)
 
@@ -99,6 +101,36 @@ test "a pipe that stays open doesn't stop the rest of its block from being reuse
 
   // No more than 300 were ever open at once.
   expect pipes.shelves.sum(shelf => shelf.buffer_count) < 2 * 300
+}
+
+// Whether a capacity's memory suits the most of its pipes that have been in use at once.
+fn Pipes.is_frugal(self, capacity: Int, peak: Int) -> Bool {
+  shelves =
+    @shelves.filter_map(shelf => if shelf.capacity == capacity { shelf.buffer_count } else { none })
+  most_shelves = u64(peak).bit_width() + peak * capacity / 500_000
+  shelves.sum() <= 2 * peak and shelves.size <= most_shelves
+}
+
+test "pipes take memory for how many were in use at once, however they come and go" (seed: u32) {
+  var rng = random.new(seed), pipes = Pipes.new(), buffer = [u8(0); 1]
+  capacities = [1, 64, 1 << 15]
+  var in_use = List.filled(capacities.size, List<u32>()), peaks = List.filled(capacities.size, 0)
+  for _ in 0..100 {
+    kind = rng.below(capacities.size)
+    edit open = in_use[kind]
+    for _ in 0..rng.below(1 << rng.below(7)) { open.push(pipes.open(capacities[kind])) }
+    peaks[kind] = max(peaks[kind], open.size)
+
+    // A pipe that's closed with bytes in it is in use until they've been read.
+    for _ in 0..rng.below(open.size + 1) {
+      pipe = open.swap_remove(rng.below(open.size))
+      if rng.chance(0.5) { expect pipes.write(pipe, "a") == :moved(1) }
+      expect pipes.close(pipe)
+      _ = pipes.read(pipe, edit buffer)
+    }
+
+    expect pipes.is_frugal(capacities[kind], peaks[kind])
+  }
 }
 
 test "every pipe can hold bytes and be ready at once" {
