@@ -28,4 +28,4 @@
 - The end of a stream is the failure `:closed`, so it stops a chain.
 - Moving the clock backward with `advance_to` is the caller's mistake, and panics. A `wait` whose limit has passed just returns.
 - A ring or a pipe sets its memory aside when it's made, but the system may provide the pages only as they're first used.
-- Pipes of one capacity share blocks of about 512 KB, or less while they're few. A block is freed once all of its pipes are closed and empty.
+- Pipes of one capacity share blocks of about 512 KB, or less while they're few. A pipe that's closed and empty leaves its place to the next one, and a block is freed once all of its pipes have left. So the blocks never have places for twice as many pipes as were in use at once.

@@ -108,7 +108,7 @@ fn Pipes.is_frugal(self, capacity: Int, peak: Int) -> Bool {
   shelves =
     @shelves.filter_map(shelf => if shelf.capacity == capacity { shelf.buffer_count } else { none })
   most_shelves = u64(peak).bit_width() + peak * capacity / 500_000
-  shelves.sum() <= 2 * peak and shelves.size <= most_shelves
+  shelves.sum() < max(2 * peak, 1) and shelves.size <= most_shelves
 }
 
 test "pipes take memory for how many were in use at once, however they come and go" (seed: u32) {
@@ -176,4 +176,11 @@ test "blocks grow to about 512 KB and no more, so that a few open pipes can't ho
   for _ in 0..3000 { _ = pipes.open(1024) }
   largest = pipes.shelves.map(shelf => shelf.buffer_count * 1024).max() else 0
   expect 500 << 10 <= largest <= 520 << 10
+}
+
+test "once a crowd has gone, the pipes that follow it use the small blocks" {
+  var pipes = Pipes.new()
+  for pipe in List.filled_by(3000, _ => pipes.open(1024)) { expect pipes.close(pipe) }
+  for _ in 0..3 { _ = pipes.open(1024) }
+  expect pipes.shelves.sum(shelf => shelf.buffer_count) == 3
 }

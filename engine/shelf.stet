@@ -17,17 +17,19 @@ const header_size = 8
 
 pub type Shelf {
   pub readonly capacity: Count,
-  pub readonly buffer_count: Size,
-  bytes: List<u8>,
+  pub readonly max_users: Size,
+  pub readonly buffer_count: Size = 0,  // It has none while it has no users.
+  bytes: List<u8> = [],
   free: Buffer = 0,  // The next buffer to lend.
   pub readonly users: Size = 0,
 
-  pub readonly is_lent: ProofOnly<List<Bool>>,  // By buffer.
-  spares: ProofOnly<List<Buffer>>,              // The last is the next to lend.
+  pub readonly is_lent: ProofOnly<List<Bool>> = proof_only([]),  // By buffer.
+  spares: ProofOnly<List<Buffer>> = proof_only([]),              // The last is the next to lend.
 }
   where capacity >= 1
     and users <= buffer_count <= max_buffers
     and bytes.size == buffer_count * (header_size + capacity)
+  claim 1 <= @max_users <= max_buffers and @buffer_count == if @users == 0 { 0 } else { @max_users }
   claim @is_lent.size == @buffer_count
 
   // There's a buffer to spare for each user that hasn't borrowed one.
@@ -44,7 +46,7 @@ pub type Shelf {
     (front, more) = header_at(@bytes, @capacity, buffer)
     if is_lent { front < @capacity and more < @capacity }
   }
-  claim every pub method { @capacity == old @capacity }
+  claim every pub method { @capacity == old @capacity and @max_users == old @max_users }
 
 pub spec fn Shelf.idle_users(self) -> Int { @users - (@buffer_count - @spares.size) }
 
@@ -82,38 +84,46 @@ pub fn buffers_in(size: Size, capacity: Count) -> Size {
   min(size.ceil_div(header_size + capacity), max_buffers)
 }
 
-pub fn Shelf.new(capacity: Count, buffer_count: Size) -> Shelf {
-  require capacity >= 1 and buffer_count <= max_buffers
+pub fn Shelf.new(capacity: Count, max_users: Size) -> Shelf {
+  require capacity >= 1 and 1 <= max_users <= max_buffers
 
-  claim result.users == 0 and result.buffer_count == buffer_count and result.idle_users() == 0
-  claim result.capacity == capacity
-  claim every is_lent in result.is_lent { not is_lent }
+  claim result.users == 0 and result.idle_users() == 0
+  claim result.capacity == capacity and result.max_users == max_users
 
-  Shelf {
-    capacity,
-    buffer_count,
-    bytes: List.filled(buffer_count * (header_size + capacity), u8(0)),
-    is_lent: proof_only(List.filled(buffer_count, false)),
-    spares: proof_only(range_list(0, buffer_count).map(i => Buffer.wrap(buffer_count - 1 - i))),
-  }
+  Shelf { capacity, max_users }
 }
 
-pub fn Shelf.has_room(self) -> Bool { @users < @buffer_count }
+pub fn Shelf.has_room(self) -> Bool { @users < @max_users }
 
-// Sets a buffer aside for one more user.
+// Sets a buffer aside for one more user. The shelf takes its memory when the first one joins.
 pub fn Shelf.join(edit self) {
   require @has_room()
 
-  claim @idle_users() == (old self).idle_users() + 1 and @is_lent == old @is_lent
+  claim @idle_users() == (old self).idle_users() + 1
+  claim every buffer: Buffer { @has_lent(buffer) == (old self).has_lent(buffer) }
 
-  @users += 1
+  if @users > 0 {
+    @users += 1
+    return
+  }
+
+  count = @max_users
+  self = Shelf {
+    capacity: @capacity,
+    max_users: count,
+    buffer_count: count,
+    bytes: List.filled(count * (header_size + @capacity), u8(0)),
+    users: 1,
+    is_lent: proof_only(List.filled(count, false)),
+    spares: proof_only(range_list(0, count).map(i => Buffer.wrap(count - 1 - i))),
+  }
 }
 
 // The last user to leave frees the shelf's memory.
 pub fn Shelf.leave(edit self) {
   proved require @idle_users() > 0
 
-  claim @idle_users() == (old self).idle_users() - 1
+  claim @idle_users() == (old self).idle_users() - 1 and @has_room()
   claim every buffer: Buffer { @has_lent(buffer) == (old self).has_lent(buffer) }
 
   @users -= 1
