@@ -1,3 +1,5 @@
+import sysring { Limits, Ring }
+import ../pipes { Pipes }
 import ./helpers {
   cancel, collect, deliver, done, linked, nop, read_exact, read_some, receive, small_ring, submit,
   timer, with_timeout, write,
@@ -75,4 +77,14 @@ test "a direct cancel clears a ring that's too full for a cancel request" {
   expect ring.cancel(1) and not ring.cancel(1)
   expect collect(edit ring) == [done(1, :canceled)]
   expect ring.room() == 1 and ring.counters.crossings == 4
+}
+
+// Multiples of a large Fibonacci number all have nearly the same Fibonacci hash.
+test "tags that hash alike don't slow a large ring down" {
+  count = 100_000
+  tags = List.filled_by(count, i => u64(i) * 2_971_215_073)
+  var ring = Ring.new(Pipes.new(), Limits { pool: count, completions: count, memory: 0 })
+  submit(edit ring, tags.map(tag => timer(tag, 1s)))
+  for tag in tags { expect ring.cancel(tag) }
+  expect collect(edit ring) == tags.map(tag => done(tag, :canceled))
 }
