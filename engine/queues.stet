@@ -118,10 +118,14 @@ pub fn Queues.first(self, key: u64) -> Slot? {
   claim terminates
 
   var slot = try @buckets[@bucket_of(key)]
+  spec var passed = 0
   while @nodes[slot].key != key {
+    // Whatever the keys are, a search passes no more queues than a key has bits.
+    invariant passed <= 64
     invariant @is_first(slot)
     decreases @number(slot)
 
+    spec passed += 1
     slot = try @nodes[slot].next_queue
   }
 
