@@ -89,7 +89,7 @@ These are nanoseconds per request, from `stet build bench/main.stet -o tmp/bench
 | Timers of random lengths | 80 | 240 |
 | Parked reads and their cancels | 35 | 95 |
 
-A ring sets aside 55 KB, and about 230 bytes for each request that its limits allow. In a large ring, most of that is never touched: a parked chain of up to three requests takes one slot of 96 bytes, and a few more in the indexes. An empty pipe takes 4 bytes, and borrows a buffer only while it holds something.
+A ring sets aside 55 KB, and about 240 bytes for each request that its limits allow. In a large ring, most of that is never touched: a parked chain of up to three requests takes one slot of 96 bytes, and a few more in the indexes. An empty pipe takes 4 bytes, and borrows a buffer only while it holds something.
 
 ## What's proved, and what's tested
 These are proved for any batches, any order of calls and any answers from the devices, on the code that runs. rules.stet states the first three.

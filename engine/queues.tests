@@ -1,4 +1,4 @@
-import random
+import random { Rng }
 
 const slot_count = 7
 
@@ -31,4 +31,37 @@ test "each key's first slot is the oldest that's still queued" (seed: u32) {
       expect queues.first(key) == model.first_where(entry => entry.0 == key).map(entry => entry.1)
     }
   }
+}
+
+// Returns keys that all have bucket 0. Their lowest bits are zeros, which makes a tree deep.
+fn colliding_keys(queues: Queues, count: Size, zeros: Size, edit rng: Rng) -> List<u64> {
+  var keys = List<u64>()
+  while keys.size < count {
+    key = rng.next() <<% zeros
+    if queues.bucket_of(key) == 0 { keys.push(key) }
+  }
+
+  keys
+}
+
+test "every queue is found as others come and go, in a tree of any shape" (seed: u32) {
+  capacity = 100
+  var queues = Queues.new(capacity), model = List<(u64, Slot)>(), rng = random.new(seed)
+  keys = colliding_keys(queues, rng.between(1, 150), rng.below(52), edit rng)
+  for _ in 0..400 {
+    (slot, key) = (u32(rng.below(capacity)), keys[rng.below(keys.size)])
+    queues.remove(slot)
+    model.retain(entry => entry.1 != slot)
+    expect queues.first(key) == model.first_where(entry => entry.0 == key)?.1
+
+    queues.push(key, slot)
+    model.push((key, slot))
+  }
+
+  for (key, slot) in model {
+    expect queues.first(key) == slot
+    queues.remove(slot)
+  }
+
+  expect keys.all(key => queues.first(key) is none)
 }
