@@ -142,6 +142,7 @@ pub fn Ring.submit(edit self, packed: [u8]) fails Refusal {
     == (wire.is_well_formed(packed) and packed.size / request_size <= (old self).room())
   claim @accepted() == (old self).accepted() + if succeeds { wire.requests_in(packed) } else { [] }
   claim if fails :malformed(position) { wire.is_first_malformed(packed, position) }
+  claim if fails :pool_full | :completions_full { wire.is_well_formed(packed) }
 
   // A refused batch does nothing.
   claim if fails {
@@ -164,6 +165,8 @@ pub fn Ring.submit(edit self, packed: [u8]) fails Refusal {
 // whether they're ready. It's a crossing unless they already were. The outside world does nothing
 // meanwhile, so make `until` the time of its next event.
 pub fn Ring.wait(edit self, count: Size, until: Duration) -> Bool {
+  claim @has_waited(result, count, max(until, (old self).now()))
+
   if @kernel.posted() >= count { return true }
 
   @counters.crossings += 1
@@ -176,14 +179,24 @@ pub fn Ring.submit_and_wait(edit self, packed: [u8], count: Size, until: Duratio
   claim succeeds
     == (wire.is_well_formed(packed) and packed.size / request_size <= (old self).room())
   claim @accepted() == (old self).accepted() + if succeeds { wire.requests_in(packed) } else { [] }
+  claim if fails :malformed(position) { wire.is_first_malformed(packed, position) }
+  claim if fails :pool_full | :completions_full { wire.is_well_formed(packed) }
+  claim if succeeds {
+    @has_waited(result, count, max(until, (old self).now()))
+  } else {
+    identical(@kernel, old @kernel) and identical(@devices, old @devices)
+  }
 
   @submit(packed)
   @sleep(count, until)
 }
 
 fn Ring.sleep(edit self, count: Size, until: Duration) -> Bool {
+  claim @has_waited(result, count, max(until, (old self).now()))
+
   while @kernel.posted() < count {
     invariant @only_posted_since(old self)
+    invariant (old self).now() <= @now() <= max(until, (old self).now())
 
     if until < @now() or not @advance(until) { return false }
   }
