@@ -133,7 +133,6 @@ proof fn take_the_same_way(key: u64, other: u64, count: Int) {
       and bit(key, position) == bit(other, position)
   } by {
     fewer_bits(key, other, count, position + 1)
-    one_more_bit(key, other, position)
   }
 }
 
@@ -164,7 +163,6 @@ proof fn is_the_end(queues: Queues, spot: Spot, other: Int) {
 
     if depth < spot.depth - 1 {
       fewer_bits(queues.key(parent), spot.key, spot.depth - 1, depth + 1)
-      one_more_bit(queues.key(parent), spot.key, depth)
     }
   }
 }
