@@ -2,9 +2,11 @@
 
 ## Open questions about the spec
 - **Is a batch that only partly fits accepted in part?** No. It's refused whole, so a chain is never cut in two and the caller has nothing to sort out.
-- **Does a short read count as success in a chain?** Yes for `read`, which takes what has arrived. A chain that needs the whole buffer uses `read_exact`.
-- **When does a timeout begin?** When its request starts, so time spent behind a link or a barrier doesn't count.
+- **Does a short read count as success in a chain?** Yes for `read`, which takes what has arrived. A chain that needs the whole buffer uses `read_exact`. Otherwise a linked write of that buffer sends whatever the rest of it held before. The alternative is io_uring's, where a short read cancels the chain.
+- **When does a timeout begin?** When its request starts, so time spent behind a link or a barrier doesn't count. One that's behind a read that never ends waits until it's canceled.
 - **May a cancel request pass a drain barrier?** No. A direct call cancels from outside the queue, and works even when the ring is full.
+- **Should a wait with no real limit move the clock if nothing can end it?** It does. The clock ends at 2^60 microseconds, so after such a wait no timer or timeout above zero can fire. The alternative is to return false and leave the clock at the last deadline.
+- **May a closed pipe's descriptor be used again?** No, so a leftover request can't reach a newer connection. The price is 4 to 8 bytes for each pipe that was ever opened, and a panic after 2^32 of them.
 
 ## Rules that must always hold
 1. Every request that's accepted gets exactly one completion, with my tag, even if my cancel races with its success.
@@ -24,7 +26,7 @@
 - Canceling a request in the middle of a chain cancels the rest, and leaves those before it running.
 - A cancel that ends as `:not_found` has failed, so it cancels the rest of its own chain.
 - A barrier waits for earlier requests however they end. One that's canceled no longer holds back later requests.
-- A read or a write of no bytes succeeds without looking at its descriptor.
+- A read or a write of no bytes succeeds without looking at its descriptor, unless its address is past the end of the task's memory.
 - The end of a stream is the failure `:closed`, so it stops a chain.
 - Moving the clock backward with `advance_to` is the caller's mistake, and panics. A `wait` whose limit has passed just returns.
 - A ring or a pipe sets its memory aside when it's made, but the system may provide the pages only as they're first used.

@@ -67,7 +67,7 @@ A completion has the `tag`, a `status`, and the bytes `moved`, which count even 
 | `room()`, `pending()`, `now()`, `counters` | The largest batch that would fit, the requests in the pool, the time, and the totals | 0 |
 | `interrupt(event)`, `advance_to(time)` | The outside world acts on the devices, or time passes | 0 |
 
-`counters.crossings_saved()` is the requests accepted, less the crossings made. To put your own sockets or disks behind the descriptors in place of `Pipes`, implement the three required methods of `sysring.Devices`. Its two optional ones are hints that let a large ring load its requests into the cache early.
+`counters.crossings_saved()` is the requests accepted, less the crossings made. To put your own sockets or disks behind the descriptors in place of `Pipes`, implement the three required methods of `sysring.Devices`. Its `next_ready` has to report each event once, or the ring's calls never return. Its two optional ones are hints that let a large ring load its requests into the cache early.
 
 ## Speed
 These times are from a shared, virtual Xeon, and vary by up to a half between runs.
@@ -89,7 +89,7 @@ These are nanoseconds per request, from `stet build bench/main.stet -o tmp/bench
 | Timers of random lengths | 80 | 240 |
 | Parked reads and their cancels | 35 | 95 |
 
-A ring sets aside 55 KB, and about 240 bytes for each request that its limits allow. In a large ring, most of that is never touched: a parked chain of up to three requests takes one slot of 96 bytes, and a few more in the indexes. An empty pipe takes 4 bytes, and borrows a buffer only while it holds something.
+A ring sets aside 55 KB, and about 240 bytes for each request that its limits allow. In a large ring, most of that is never touched: a parked chain of up to three requests takes one slot of 96 bytes, and a few more in the indexes. An empty pipe takes 4 bytes, and borrows a buffer only while it holds something. Descriptors are never reused, so a closed pipe keeps those 4 bytes, or 8 if the pipes have over 255 blocks of buffers.
 
 ## What's proved, and what's tested
 These are proved for any batches, any order of calls and any answers from the devices, on the code that runs. rules.stet states the first three.
@@ -97,15 +97,18 @@ These are proved for any batches, any order of calls and any answers from the de
 - **One completion each.** Between calls, each accepted request either has exactly one completion, or has none and is in the pool. There it's parked in its descriptor's line or the timing wheel, or is behind a link or a barrier. `pending()` is how many requests the pool's slots hold, so when it's 0 they've all completed. Every completion answers an accepted request, has its tag, and reports no more bytes than its buffer has. `next_completion` gives each out once, in order.
 - **Links.** A linked request starts only after the one before it has succeeded, and can otherwise end only as `:canceled`. By the time that a failure can be collected, the rest of its chain has been canceled.
 - **Room.** A batch is accepted exactly when it's well formed and has no more requests than `room()`, which is all that the two limits leave. So every completion has its place, and every request that has to wait finds a slot. A refused batch changes nothing but the counters.
-- **The format.** engine/wire.stet says which bytes are malformed, and `:malformed` names the first request that is. A `Batch` holds the requests that it was given, and each one starts with the operation, buffer and timeout that were packed. The scheduler asks for a read or a write only on behalf of a request that's pending and whose turn in its chain has come. That it hands the device the right part of that buffer is only tested.
-- **Deadlines.** A request is parked with a deadline at its delay or its timeout, whichever is first. No deadline fires early, and no call returns with one that's due or past.
+- **The format.** engine/wire.stet says which bytes are malformed, and `:malformed` names the first request that is. A `Batch` holds the requests that it was given, and each one starts with the operation, buffer and timeout that were packed. The scheduler asks for a read or a write only on behalf of a request that's pending and whose turn in its chain has come. That it hands the device that request's descriptor and the right part of its buffer is only tested.
+- **Deadlines.** A timer ends as it starts only if its delay is zero. A request is parked with a deadline at its delay or its timeout, whichever is first. No deadline fires early, and no call returns with one that's due or past. That a deadline isn't moved while its request waits is only tested.
+- **Waiting.** A wait returns true exactly when enough completions are ready, and doesn't give up before its limit or run past it. That it stops as soon as they're ready is only tested.
 - **No panics from a task's bytes.** No index, sum or conversion can fail in the ring or in `Pipes`, apart from 64-bit counters. So the wheel never runs out of chunks, a shelf always has a buffer to lend, and the ready queue has room for every pipe. A slot leaves every index when it leaves the pool.
+- **No tags make a search long.** However a task's tags or descriptors collide, a search of the hashed queues passes at most 64 others.
+- **Pipes reuse their memory.** A block of buffers is added only when every block of that capacity is full. How large the blocks are is only tested.
 - **No allocation.** With `Pipes`, submitting, waiting, canceling, passing time and collecting never allocate.
 
 Where the proofs stop:
-- They don't say that a parked request is woken when its bytes come, that a barrier lets go, or that a cancel finds its target. Nor do they say that a completion's status is the right one, beyond the rule for links. Those are only tested.
+- They don't say that a parked request is woken when its bytes come, that a barrier lets go, or that a cancel finds its target. Nor do they say that a completion's status is the right one, beyond the rule for links, or which limit a batch that doesn't fit is refused for. Those are only tested.
 - Every loop is proved to end except the one that asks the devices what's ready, which relies on their reporting each event once. The loops of `submit`, `wait` and `advance_to` lead to that one, so what's proved of them is that each pass uses up a request or moves the clock.
-- `stet add` counts about 125 guards and 14 loops as unproved, because it doesn't use the claims. The guards stay in the build, and proved.stet has `stet prove` show that they can't fail.
+- `stet add` counts about 135 guards and 13 loops as unproved, because it doesn't use the claims. The guards stay in the build, and proved.stet has `stet prove` show that they can't fail.
 - The first `stet release` of a program that uses a ring proves the scheduler again for its own devices, which takes about half a minute.
 
 Checked on every call, with a panic otherwise: a device's count of bytes is at least 1 and fits what's left of the buffer, `advance_to` doesn't go backward, `counters.parked` doesn't fall, no more than 2^56 requests are accepted, and no more than 2^32 pipes are opened.
