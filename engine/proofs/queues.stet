@@ -121,8 +121,15 @@ proof fn one_more_bit(key: u64, other: u64, position: Int) {
 
 proof fn fewer_bits(key: u64, other: u64, count: Int, fewer: Int) {
   require 0 <= fewer <= count <= key_bits and low_bits(key, count) == low_bits(other, count)
+  decreases count
 
   claim low_bits(key, fewer) == low_bits(other, fewer)
+
+  // A user's release can't find this proof unless it drops one bit at a time.
+  if fewer < count {
+    one_more_bit(key, other, count - 1)
+    fewer_bits(key, other, count - 1, fewer)
+  }
 }
 
 proof fn take_the_same_way(key: u64, other: u64, count: Int) {
