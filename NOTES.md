@@ -1,12 +1,7 @@
 # Notes
 
 ## Open questions about the spec
-- **Is a batch that only partly fits accepted in part?** No. It's refused whole, so a chain is never cut in two and the caller has nothing to sort out.
-- **Does a short read count as success in a chain?** Yes for `read`, which takes what has arrived. A chain that needs the whole buffer uses `read_exact`. Otherwise a linked write of that buffer sends whatever the rest of it held before. The alternative is io_uring's, where a short read cancels the chain.
-- **When does a timeout begin?** When its request starts, so time spent behind a link or a barrier doesn't count. One that's behind a read that never ends waits until it's canceled.
-- **May a cancel request pass a drain barrier?** No. A direct call cancels from outside the queue, and works even when the ring is full.
 - **Should a wait with no real limit move the clock if nothing can end it?** It does. The clock ends at 2^60 microseconds, so after such a wait no timer or timeout above zero can fire. The alternative is to return false and leave the clock at the last deadline.
-- **May a closed pipe's descriptor be used again?** No, so a leftover request can't reach a newer connection. The price is 4 to 8 bytes for each pipe that was ever opened, and a panic after 2^32 of them.
 
 ## Rules that must always hold
 1. Every request that's accepted gets exactly one completion, with my tag, even if my cancel races with its success.
@@ -16,18 +11,24 @@
 5. A completion tells the truth about my bytes: none is lost, repeated or reordered, and my buffer isn't touched afterward.
 6. A timer or a timeout fires at its time, never early or late.
 7. Parking a request takes no thread and no new memory.
+8. I can release a program that imports the package.
 
 ## Other rules that a user would notice
+- A batch that only partly fits is refused whole, so a chain is never cut in two and the caller has nothing to sort out.
 - A batch needs a free slot in the pool for each of its requests, even those that turn out to finish at once.
 - A chain ends within its batch. A batch whose last request links to the next is malformed.
+- A short `read` succeeds and its chain goes on, since a report of unknown length has to be acknowledged too.
 - A descriptor serves its reads in the order that they started, and its writes likewise, so one request's bytes are never mixed with another's. Other requests can come between two requests of a chain.
 - At one instant, requests that can start do so first, oldest first. Then descriptors that are ready are served, and last, deadlines fire in the order that their requests started.
+- A timeout begins when its request starts, so time spent behind a link or a barrier doesn't count. A request that's behind a read that never ends waits until it's canceled.
 - A timer whose timeout equals its delay succeeds. A timeout of zero still takes bytes that its own batch provides.
 - Canceling a request in the middle of a chain cancels the rest, and leaves those before it running.
 - A cancel that ends as `:not_found` has failed, so it cancels the rest of its own chain.
+- A cancel request doesn't pass a barrier. Only the direct `cancel` does.
 - A barrier waits for earlier requests however they end. One that's canceled no longer holds back later requests.
 - A read or a write of no bytes succeeds without looking at its descriptor, unless its address is past the end of the task's memory.
 - The end of a stream is the failure `:closed`, so it stops a chain.
+- Descriptors are never reused, so a leftover request can't reach a newer connection.
 - Moving the clock backward with `advance_to` is the caller's mistake, and panics. A `wait` whose limit has passed just returns.
 - A ring or a pipe sets its memory aside when it's made, but the system may provide the pages only as they're first used.
 - Pipes of one capacity share blocks of about 512 KB, or less while they're few. A pipe that's closed and empty leaves its place to the next one, and a block is freed once all of its pipes have left. So the blocks never have places for twice as many pipes as were in use at once.

@@ -48,6 +48,8 @@ demo/main.stet is a tracking server for 100 trucks, which makes 15,221 requests 
 | `:cancel(tag)` | It has canceled the oldest earlier request with that tag. If none is pending, it ends as `:not_found` |
 | `:nop` | It starts |
 
+**A short `read` succeeds, and its chain goes on.** A linked `write` then sends its whole buffer, including the old bytes that the read didn't replace. Use `read_exact` to avoid this.
+
 Any request can also have:
 - **`timeout`,** after which it ends as `:timed_out`.
 - **`links_next`,** so that the next request starts only after this one succeeds. If it fails, the rest of the chain ends as `:canceled`.
