@@ -1,6 +1,9 @@
 import sysring { Batch, Completion, Delay, Io, Limits, Request, Ring, Status }
 import ../pipes { Pipes }
 
+// The longest Duration, which is where the clock ends. As a wait's limit, it means no limit.
+pub const end = (1 << 60) * 1us
+
 // Returns a ring with 64 bytes of memory, and pipes 0, 1 and 2, which hold 8 bytes each.
 pub fn small_ring(pool: Int = 8, completions: Int = 16) -> Ring<Pipes> {
   var pipes = Pipes.new()
