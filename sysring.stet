@@ -8,6 +8,7 @@ part rules
 
 import ./engine/completions
 import ./engine/ledger
+import ./engine/wheel
 import ./engine/wire { request_size }
 import ./scheduler { Kernel }
 
@@ -96,6 +97,9 @@ fn plus(total: Size, count: Size) -> Size {
   Size.of(total + count) else panic("a ring can count only 2^56 requests")
 }
 
+// The longest Duration.
+const no_limit = wheel.end_of_time * 1us
+
 // One task's connection to the kernel.
 pub type Ring<D: Devices + Owned> {
   pub readonly devices: D,
@@ -165,7 +169,7 @@ pub fn Ring.submit(edit self, packed: [u8]) fails Refusal {
 // whether they're ready. It's a crossing unless they already were. The outside world does nothing
 // meanwhile, so make `until` the time of its next event.
 pub fn Ring.wait(edit self, count: Size, until: Duration) -> Bool {
-  claim @has_waited(result, count, max(until, (old self).now()))
+  claim @has_waited(result, count, (old self).now(), until)
 
   if @kernel.posted() >= count { return true }
 
@@ -182,7 +186,7 @@ pub fn Ring.submit_and_wait(edit self, packed: [u8], count: Size, until: Duratio
   claim if fails :malformed(position) { wire.is_first_malformed(packed, position) }
   claim if fails :pool_full | :completions_full { wire.is_well_formed(packed) }
   claim if succeeds {
-    @has_waited(result, count, max(until, (old self).now()))
+    @has_waited(result, count, (old self).now(), until)
   } else {
     identical(@kernel, old @kernel) and identical(@devices, old @devices)
   }
@@ -192,7 +196,7 @@ pub fn Ring.submit_and_wait(edit self, packed: [u8], count: Size, until: Duratio
 }
 
 fn Ring.sleep(edit self, count: Size, until: Duration) -> Bool {
-  claim @has_waited(result, count, max(until, (old self).now()))
+  claim @has_waited(result, count, (old self).now(), until)
 
   while @kernel.posted() < count {
     invariant @only_posted_since(old self)

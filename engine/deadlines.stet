@@ -52,6 +52,8 @@ pub spec fn Mark.time(self) -> Int? {
   if @list == no_list { none } else { @at }
 }
 
+pub spec fn Mark.can_fire(self) -> Bool { @time() is some(at) and at <= wheel.end_of_time }
+
 // Whether each segment knows where its deadline is. Other modules write to segments, so they have
 // to keep this true.
 pub spec fn agree(marks: [Mark], segments: [Segment]) -> Bool {

@@ -9,6 +9,9 @@ pub const buckets_per_level = 1 << digit_bits
 pub const levels = 11
 pub const bucket_count = levels * buckets_per_level
 
+// The clock goes no further than the longest Duration, so a later deadline never fires.
+pub const end_of_time = 1 << 60
+
 // Large enough for the longest delay, starting from the latest time.
 pub type Micros = Int where 0 <= it <= 1 << 61
 

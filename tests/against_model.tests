@@ -1,5 +1,6 @@
 import random { Rng }
 import sysring { Batch, Io, Limits, Op, Refusal, Request, Ring }
+import ./helpers { end }
 import ./model { Model, Streams }
 
 const memory_size = 32
@@ -52,7 +53,7 @@ fn interrupt(edit ring: Ring<Streams>, edit model: Model<Streams>, event: fn(edi
 
 fn take_step(edit ring: Ring<Streams>, edit model: Model<Streams>, edit rng: Rng) {
   descriptor = u32(rng.below(3))
-  match rng.below(100) {
+  match rng.below(105) {
     0..=34 => {
       requests = random_batch(edit rng)
       expect try_submit(edit ring, requests) == model.submit(requests)
@@ -67,9 +68,7 @@ fn take_step(edit ring: Ring<Streams>, edit model: Model<Streams>, edit rng: Rng
     }
     57..=61 => {
       (count, until) = (rng.below(5), model.now + rng.below(6) * 1us)
-      if model.completions.size < count { model.counters.crossings += 1 }
-      while model.completions.size < count and model.now < until { model.tick() }
-      expect ring.wait(count, until) == (model.completions.size >= count)
+      expect ring.wait(count, until) == model.wait(count, until)
     }
     62..=70 => {
       bytes = rng.bytes(1 + rng.below(3))
@@ -80,6 +79,10 @@ fn take_step(edit ring: Ring<Streams>, edit model: Model<Streams>, edit rng: Rng
       _ = streams.read(descriptor, edit buffer)
     })
     79 => interrupt(edit ring, edit model, (edit streams) => streams.close(descriptor))
+    80..=84 => {
+      count = model.completions.size + rng.below(5)
+      expect ring.wait(count, end) == model.wait(count, end)
+    }
     else => for _ in 0..rng.below(20) {
       expect ring.next_completion() == model.completions.first()
       if not model.completions.is_empty() { _ = model.completions.remove(0) }
@@ -87,12 +90,13 @@ fn take_step(edit ring: Ring<Streams>, edit model: Model<Streams>, edit rng: Rng
   }
 }
 
-test "the ring does just what the plain kernel does" (seed: u32) {
+fn compare_histories(seed: u32, start: Duration) {
   var rng = random.new(seed)
   limits = Limits { pool: rng.between(1, 24), completions: rng.between(1, 40), memory: memory_size }
   var ring = Ring.new(Streams {}, limits)
-  var model = Model { limits, memory: rng.bytes(memory_size), devices: Streams {} }
+  var model = Model { limits, memory: rng.bytes(memory_size), devices: Streams {}, now: start }
   ring.memory().copy_from(model.memory)
+  ring.advance_to(start)
 
   for _ in 0..150 {
     take_step(edit ring, edit model, edit rng)
@@ -103,4 +107,10 @@ test "the ring does just what the plain kernel does" (seed: u32) {
 
   for completion in model.completions { expect ring.next_completion() == completion }
   expect ring.next_completion() is none
+}
+
+test "the ring does just what the plain kernel does" (seed: u32) { compare_histories(seed, 0s) }
+
+test "it does so near the end of the clock too, where some deadlines can't fire" (seed: u32) {
+  compare_histories(seed, end - seed % 40 * 1us)
 }

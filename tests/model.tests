@@ -2,6 +2,7 @@
 // It shares only data types with the package.
 
 import sysring { Completion, Counters, Devices, Io, Limits, Refusal, Request, Status, Transfer }
+import ./helpers { end }
 
 // Streams that are as awkward as the Devices trait allows: they move at most three bytes in a call,
 // and raise false alarms. Stream 3 is broken. The log has every call that a kernel makes.
@@ -111,8 +112,8 @@ pub fn Model.cancel(edit self, tag: u64) -> Bool {
   was_found
 }
 
-fn Model.cancel_before(edit self, end: Int, tag: u64) -> Bool {
-  targets = @pending().filter(id => id < end and @jobs[id].request.tag == tag)
+fn Model.cancel_before(edit self, limit: Int, tag: u64) -> Bool {
+  targets = @pending().filter(id => id < limit and @jobs[id].request.tag == tag)
   @complete(targets.first() else return false, :canceled)
   true
 }
@@ -121,6 +122,24 @@ fn Model.cancel_before(edit self, end: Int, tag: u64) -> Bool {
 pub fn Model.tick(edit self, step: Duration = 1us) {
   @now += step
   @settle()
+}
+
+pub fn Model.wait(edit self, count: Int, until: Duration) -> Bool {
+  if @completions.size < count { @counters.crossings += 1 }
+  while @completions.size < count and @now < until {
+    if until == end and not @pending().any(id => @can_expire(id)) { break }
+    @tick()
+  }
+
+  @completions.size >= count
+}
+
+// Whether it has a timer or a timeout running that the clock can reach.
+fn Model.can_expire(self, id: Int) -> Bool {
+  request = @jobs[id].request
+  (start, _) = @jobs[id].started else return false
+  (request.op is :timer(delay) and delay <= end - start)
+    or (request.timeout is some(timeout) and timeout <= end - start)
 }
 
 // At one instant, requests start, then ready descriptors are served, and then deadlines pass.
@@ -146,8 +165,8 @@ fn Model.first_due(self) -> Int? {
 fn Model.expiry(self, id: Int) -> Status? {
   request = @jobs[id].request
   (start, _) = try @jobs[id].started
-  if request.op is :timer(delay) and @now == start + delay { return :ok }
-  if @now == start + try request.timeout { :timed_out } else { none }
+  if request.op is :timer(delay) and @now - start == delay { return :ok }
+  if @now - start == try request.timeout { :timed_out } else { none }
 }
 
 fn Model.start_all(edit self) {
