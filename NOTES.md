@@ -1,7 +1,7 @@
 # Notes
 
 ## Open questions about the spec
-- **Should a wait with no real limit move the clock if nothing can end it?** It does. The clock ends at 2^60 microseconds, so after such a wait no timer or timeout above zero can fire. The alternative is to return false and leave the clock at the last deadline.
+- **Should a deadline at exactly END (2^60 microseconds) fire in a wait with no limit?** It does, since only those beyond END are ruled out. So a delay or a timeout of END that starts at time 0 still takes such a wait to the end of the clock, after which no timer or timeout above zero can fire. The alternative is to treat it as "never".
 
 ## Rules that must always hold
 1. Every request that's accepted gets exactly one completion, with my tag, even if my cancel races with its success.
@@ -12,6 +12,8 @@
 6. A timer or a timeout fires at its time, never early or late.
 7. Parking a request takes no thread and no new memory.
 8. I can release a program that imports the package.
+9. A wait with no limit moves the clock only to deadlines that fire, so my later timers and timeouts still fire on time.
+10. Every wait returns true exactly when enough completions are ready, and one with a limit neither gives up before it nor runs past it.
 
 ## Other rules that a user would notice
 - A batch that only partly fits is refused whole, so a chain is never cut in two and the caller has nothing to sort out.

@@ -69,6 +69,10 @@ A completion has the `tag`, a `status`, and the bytes `moved`, which count even 
 | `room()`, `pending()`, `now()`, `counters` | The largest batch that would fit, the requests in the pool, the time, and the totals | 0 |
 | `interrupt(event)`, `advance_to(time)` | The outside world acts on the devices, or time passes | 0 |
 
+The clock ends at END, the longest `Duration`, which is `(1 << 60) * 1us`. **A deadline beyond END never fires.** One at exactly END does, so leave a `timeout` out if you want none.
+
+**For `wait` and `submit_and_wait`, a limit of END means no limit.** The wait fires deadlines in order, and returns true as soon as enough completions are ready. Once no running timer or timeout is left that can fire, it returns false. The clock is then at the last deadline that fired during the wait, or where it was if none did. A deadline whose request has already ended doesn't move the clock, and nor does one beyond END.
+
 `counters.crossings_saved()` is the requests accepted, less the crossings made. To put your own sockets or disks behind the descriptors in place of `Pipes`, implement the three required methods of `sysring.Devices`. Its `next_ready` has to report each event once, or the ring's calls never return. Its two optional ones are hints that let a large ring load its requests into the cache early.
 
 ## Speed
@@ -101,7 +105,7 @@ These are proved for any batches, any order of calls and any answers from the de
 - **Room.** A batch is accepted exactly when it's well formed and has no more requests than `room()`, which is all that the two limits leave. So every completion has its place, and every request that has to wait finds a slot. A refused batch changes nothing but the counters.
 - **The format.** engine/wire.stet says which bytes are malformed, and `:malformed` names the first request that is. A `Batch` holds the requests that it was given, and each one starts with the operation, buffer and timeout that were packed. The scheduler asks for a read or a write only on behalf of a request that's pending and whose turn in its chain has come. That it hands the device that request's descriptor and the right part of its buffer is only tested.
 - **Deadlines.** A timer ends as it starts only if its delay is zero. A request is parked with a deadline at its delay or its timeout, whichever is first. No deadline fires early, and no call returns with one that's due or past. That a deadline isn't moved while its request waits is only tested.
-- **Waiting.** A wait returns true exactly when enough completions are ready, and doesn't give up before its limit or run past it. That it stops as soon as they're ready is only tested.
+- **Waiting.** A wait returns true exactly when enough completions are ready. One with a limit doesn't give up before it or run past it. One with no limit gives up only when no deadline up to END is left, and leaves the clock where it was, or at the deadline of a request that was still running when the clock got there. That a wait stops as soon as the completions are ready, and that a request ends when its deadline is reached, are only tested.
 - **No panics from a task's bytes.** No index, sum or conversion can fail in the ring or in `Pipes`, apart from 64-bit counters. So the wheel never runs out of chunks, a shelf always has a buffer to lend, and the ready queue has room for every pipe. A slot leaves every index when it leaves the pool.
 - **No tags make a search long.** However a task's tags or descriptors collide, a search of the hashed queues passes at most 64 others.
 - **Pipes reuse their memory.** A block of buffers is added only when every block of that capacity is full. How large the blocks are is only tested.

@@ -94,12 +94,22 @@ pub inline fn Kernel.next_completion(edit self) -> Completion? {
   @ledger.pop()
 }
 
+// Whether a timer or a timeout is running that the clock can reach.
+pub fn Kernel.can_any_fire(self) -> Bool {
+  proved require @is_at_rest()
+
+  claim result == not @has_nothing_to_fire()
+
+  @deadlines.can_any_fire()
+}
+
 // Moves the clock to the next deadline and returns true, or else to the limit if that comes first.
 pub fn Kernel.advance(edit self, limit: Micros) -> Bool {
   proved require @is_at_rest() and @now() <= limit <= end_of_time
 
   claim terminates
   claim result == not @is_up_to_date() and (result or @now() == limit)
+  claim if limit == end_of_time and not (old self).has_nothing_to_fire() { result }
   claim @last_deadline == if result { @now() } else { old @last_deadline }
   claim if result and (old self).is_up_to_date() { @now() > (old self).now() }
   claim @is_at_rest() and (old self).now() <= @now() <= limit and @spans.size == old @spans.size

@@ -168,6 +168,9 @@ pub fn Ring.submit(edit self, packed: [u8]) fails Refusal {
 // Sleeps until `count` completions are ready to collect, or the clock reaches `until`, and returns
 // whether they're ready. It's a crossing unless they already were. The outside world does nothing
 // meanwhile, so make `until` the time of its next event.
+//
+// The longest Duration, 2^60 microseconds, means no limit. Such a wait returns false once no timer
+// or timeout is left that can fire, and moves the clock only to those that do.
 pub fn Ring.wait(edit self, count: Size, until: Duration) -> Bool {
   claim @has_waited(result, count, (old self).now(), until)
 
@@ -201,7 +204,9 @@ fn Ring.sleep(edit self, count: Size, until: Duration) -> Bool {
   while @kernel.posted() < count {
     invariant @only_posted_since(old self)
     invariant (old self).now() <= @now() <= max(until, (old self).now())
+    invariant @is_at_start_or_deadline((old self).now())
 
+    if until == no_limit and not @kernel.can_any_fire() { return false }
     if until < @now() or not @advance(until) { return false }
   }
 

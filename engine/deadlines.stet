@@ -11,7 +11,9 @@ part proofs/deadlines
 import ./bits { has_bit }
 import ./calls { Call }
 import ./pool { Segment, Slot }
-import ./wheel { Micros, bucket_count, buckets_per_level, is_ahead, is_within, levels, start_of }
+import ./wheel {
+  Micros, bucket_count, buckets_per_level, end_of_time, is_ahead, is_within, levels, start_of,
+}
 
 const chunk_size = 16
 
@@ -39,6 +41,10 @@ pub type Deadlines {
   // seals more chunks than it frees.
   seals_left: Size,
 
+  // How many deadlines can fire. The buckets don't tell, since one may hold only holes, or times
+  // that the clock never reaches.
+  reachable: Size = 0,
+
   pub readonly marks: ProofOnly<List<Mark>>,  // By slot.
   runs: ProofOnly<List<Run>>,                 // By bucket, and then the one that's being moved.
   links: ProofOnly<List<Link>>,               // By chunk.
@@ -52,7 +58,7 @@ pub spec fn Mark.time(self) -> Int? {
   if @list == no_list { none } else { @at }
 }
 
-pub spec fn Mark.can_fire(self) -> Bool { @time() is some(at) and at <= wheel.end_of_time }
+pub spec fn Mark.can_fire(self) -> Bool { @time() is some(at) and at <= end_of_time }
 
 // Whether each segment knows where its deadline is. Other modules write to segments, so they have
 // to keep this true.
@@ -87,7 +93,7 @@ pub spec fn have_same_times(marks: [Mark], others: [Mark]) -> Bool {
 pub spec fn Deadlines.is_valid(self) -> Bool {
   opaque
 
-  @is_sound() and is_timed(@runs, @marks, @now) and is_still(@runs, @marks)
+  @is_sound() and is_timed(@runs, @marks, @now) and is_still(@runs, @marks) and @is_counted()
 }
 
 // The clock never passes a deadline that hasn't been removed.
@@ -139,6 +145,7 @@ pub inline fn Deadlines.add(edit self, edit segments: [Segment], slot: Slot, at:
   }
 
   if @seals_left == 0 { @pack(edit segments) }
+  @reachable += Int(at <= end_of_time)
   segments[slot].call.expiry = at
   @link(edit segments[slot], slot, at)
 }
@@ -152,8 +159,17 @@ pub inline fn Deadlines.remove(edit self, edit segment: Segment, slot: ProofOnly
 
   @marks = proof_only(@marks.with_item_at(slot, Mark {}))
   if segment.position_in_chunk == 0 { return }
+  @reachable -= Int(segment.call.expiry <= end_of_time)
   @live[segment.chunk] ^= u16(1) << (segment.position_in_chunk - 1)
   segment.position_in_chunk = 0
+}
+
+pub inline fn Deadlines.can_any_fire(self) -> Bool {
+  proved require @is_valid()
+
+  claim result == any mark in @marks { mark.can_fire() }
+
+  @reachable > 0
 }
 
 pub inline fn Deadlines.prefetch(self, segment: Segment) { @live.prefetch(segment.chunk) }
@@ -264,6 +280,7 @@ simd fn Deadlines.cascade(
 
   proved require @is_sound() and is_still(@runs, @marks) and is_timed(@runs, @marks, before)
   proved require agree(@marks, segments) and bucket < bucket_count and @runs[bucket].size > 0
+  proved require @is_counted()
   proved require if is_packing {
     limit == @now
   } else {

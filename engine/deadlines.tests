@@ -30,6 +30,7 @@ test "the clock stops at each deadline that a search finds, oldest first" (seed:
       model.push(Deadline { slot, at: time })
     }
 
+    expect deadlines.reachable == model.count(deadline => deadline.at <= 1 << 60)
     expect deadlines.due() == model.first_where(deadline => deadline.at == deadlines.now)?.slot
     if deadlines.due() is some(due) and rng.chance(0.8) {
       deadlines.remove(edit segments[due], proof_only(due))

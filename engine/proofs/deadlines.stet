@@ -45,6 +45,8 @@ spec fn Deadlines.is_sound(self) -> Bool {
     and @next.size == @seals_left + @runs.sum(run => run.sealed()) + bucket_count + 1
 }
 
+spec fn Deadlines.is_counted(self) -> Bool { @reachable == @marks.count(mark => mark.can_fire()) }
+
 spec fn has_bucket(occupied: [u64; levels], bucket: Int) -> Bool {
   opaque
 
