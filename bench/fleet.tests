@@ -4,3 +4,7 @@ test "a small fleet gets the completions that it always has" {
   expect outcome.counters.accepted == 31_919
   expect outcome.checksum +% u64(outcome.counters.parked) == 17_804_988_617_654_967_028
 }
+
+test "one truck runs to the end, though its timers overlap" {
+  expect serve(1, 100_000, 0).counters.crossings == 100_000
+}
