@@ -8,3 +8,13 @@ test "a small fleet gets the completions that it always has" {
 test "one truck runs to the end, though its timers overlap" {
   expect serve(1, 100_000, 0).counters.crossings == 100_000
 }
+
+type SmallFleet = Int where 1 <= it <= 4
+
+test "a small fleet runs to the end, whatever it draws" (trucks: SmallFleet, seed: u32) {
+  expect serve(trucks, 20_000, seed).counters.crossings == 20_000
+}
+
+test "a fleet of any size runs until its first timeouts have passed" {
+  expect serve(each(1..=150), 600, 0).counters.crossings == 600
+}
