@@ -12,6 +12,11 @@ const tick = 10ms
 const report_size = 32
 const acknowledgement = "OKAY"
 const pipe_capacity = 64
+const longest_timer = 1s
+
+// These are averages for 100,000 trucks.
+const cancels_per_tick = 10
+const timers_per_tick = 50
 
 // A tag says which truck a request is for, and which step.
 type Step = receive | record | acknowledge | other
@@ -31,6 +36,14 @@ data Server {
   checksum: u64 = 0,
 }
 
+// Each truck has a chain of three requests, and a spare slot for the cancels and timers. A small
+// fleet can need more spares than that, since even one truck may draw a timer in every tick.
+fn pool_size(truck_count: Size) -> Int {
+  most_cancels = (cancels_per_tick * truck_count).ceil_div(100_000)
+  most_timers = (timers_per_tick * truck_count).ceil_div(100_000) * (longest_timer / tick)
+  3 * truck_count + max(truck_count, most_cancels + most_timers)
+}
+
 fn Server.new(truck_count: Size, seed: Int) -> Server {
   journal_size = truck_count.ceil_div(50) * report_size
   var pipes = Pipes.new()
@@ -41,7 +54,8 @@ fn Server.new(truck_count: Size, seed: Int) -> Server {
 
   // The task's memory has a buffer for each truck's report, and then the acknowledgement.
   memory = truck_count * report_size + acknowledgement.size
-  var ring = Ring.new(pipes, Limits { pool: 4 * truck_count, completions: 4 * truck_count, memory })
+  pool = pool_size(truck_count)
+  var ring = Ring.new(pipes, Limits { pool, completions: pool, memory })
   ring.memory()[truck_count * report_size..].copy_from(acknowledgement)
   journal_copy = List.filled(journal_size, u8(0))
   Server { ring, trucks, journal, journal_copy, rng: random.new(seed) }
@@ -120,14 +134,14 @@ fn Server.renew_chains(edit self) {
 }
 
 fn Server.add_cancels_and_timers(edit self) {
-  for _ in 0..@draw_count(10) {
+  for _ in 0..@draw_count(cancels_per_tick) {
     truck = @rng.below(@trucks.size)
     @batch.add(Request { tag: tag_of(truck, :other), op: :cancel(tag_of(truck, :receive)) })
   }
 
-  for _ in 0..@draw_count(50) {
+  for _ in 0..@draw_count(timers_per_tick) {
     tag = tag_of(@rng.below(@trucks.size), :other)
-    @batch.add(Request { tag, op: :timer(@rng.between(1000, 1_000_000) * 1us) })
+    @batch.add(Request { tag, op: :timer(@rng.between(1000, longest_timer.micros()) * 1us) })
   }
 }
 
