@@ -5,10 +5,12 @@ import sysring { Batch, Io, Limits, Request, Ring, Status }
 import ../pipes { Pipes }
 
 const size = 1 << 20
+const end = (1 << 60) * 1us
 
 type Shape = one_descriptor | one_chain | all_barriers | one_deadline
 
 data Failed { shape: Shape }
+data WrongWait { now: Duration }
 
 fn request_for(shape: Shape, i: Int) -> Request {
   Request {
@@ -45,6 +47,25 @@ fn run(shape: Shape) {
   if counts.any(count => count != 1) or ring.room() != size { fail Failed { shape } }
 }
 
+// Half of the timers fire, one to a wait. The rest are beyond the end of the clock, and each wait
+// after that has to give up without searching them.
+fn wait_with_no_limit() {
+  var ring = Ring.new(Pipes.new(), Limits { pool: size, completions: size, memory: 0 })
+  var batch = Batch.new()
+  for i in 0..size {
+    batch.add(Request { tag: u64(i), op: :timer(if i < size / 2 { i * 1ms } else { end }) })
+  }
+
+  ring.advance_to(1ms)
+  ring.submit(batch.packed)
+  for count in 1..=size {
+    if ring.wait(count, end) != (count <= size / 2) or ring.now() != min(count, size / 2) * 1ms {
+      fail WrongWait { now: ring.now() }
+    }
+  }
+}
+
 fn main() {
   for shape in Shape.all { run(shape) }
+  wait_with_no_limit()
 }
