@@ -1,7 +1,7 @@
 # Notes
 
 ## Open questions about the spec
-- **Should a deadline at exactly END (2^60 microseconds) fire in a wait with no limit?** It does, since only those beyond END are ruled out. So a delay or a timeout of END that starts at time 0 still takes such a wait to the end of the clock, after which no timer or timeout above zero can fire. The alternative is to treat it as "never".
+- **Should the ring stop a request whose own `Io` points into a shared buffer?** It doesn't, since old requests keep their behavior, and I may want to write from a buffer that I hold, or read into it. So rule 11 is about the buffers that the ring chooses, and it's my duty to aim no `read`, `read_exact` or `read_message` at one that's free or in use. The alternative is to end such a read as `:bad_address`.
 
 ## Rules that must always hold
 1. Every request that's accepted gets exactly one completion, with my tag, even if my cancel races with its success.
@@ -9,11 +9,14 @@
 3. My batch is refused before a completion could be lost for lack of space, and a refused batch does nothing.
 4. A drain barrier starts after everything before it has completed, and nothing after it starts until it has completed.
 5. A completion tells the truth about my bytes: none is lost, repeated or reordered, and my buffer isn't touched afterward.
-6. A timer or a timeout fires at its time, never early or late.
+6. A timer or a timeout fires at its time, never early or late. That includes a deadline at exactly END (2^60 microseconds), even in a wait with no limit.
 7. Parking a request takes no thread and no new memory.
 8. I can release a program that imports the package.
 9. A wait with no limit moves the clock only to deadlines that fire, so my later timers and timeouts still fire on time.
 10. Every wait returns true exactly when enough completions are ready, and one with a limit neither gives up before it nor runs past it.
+11. A shared buffer is never lost or lent twice, and no other read changes it while I hold it or a pending forward uses it.
+12. A forward sends the bytes that its read moved, and no others.
+13. A message read takes no byte of the next message, and succeeds only with the whole of its own.
 
 ## Other rules that a user would notice
 - A batch that only partly fits is refused whole, so a chain is never cut in two and the caller has nothing to sort out.
@@ -21,14 +24,18 @@
 - A chain ends within its batch. A batch whose last request links to the next is malformed.
 - A short `read` succeeds and its chain goes on, since a report of unknown length has to be acknowledged too.
 - A descriptor serves its reads in the order that they started, and its writes likewise, so one request's bytes are never mixed with another's. Other requests can come between two requests of a chain.
-- At one instant, requests that can start do so first, oldest first. Then descriptors that are ready are served, and last, deadlines fire in the order that their requests started.
+- At one instant, requests that can start do so first, oldest first. Then freed buffers are offered, then descriptors that are ready are served, and last, deadlines fire in the order that their requests started. Starts and offers come first even between two requests of one ready descriptor.
+- When a read that was waiting for a buffer ends, its descriptor counts as ready for the reads behind it, ahead of those that the devices report.
 - A timeout begins when its request starts, so time spent behind a link or a barrier doesn't count. A request that's behind a read that never ends waits until it's canceled.
 - A timer whose timeout equals its delay succeeds. A timeout of zero still takes bytes that its own batch provides.
 - Canceling a request in the middle of a chain cancels the rest, and leaves those before it running.
 - A cancel that ends as `:not_found` has failed, so it cancels the rest of its own chain.
 - A cancel request doesn't pass a barrier. Only the direct `cancel` does.
 - A barrier waits for earlier requests however they end. One that's canceled no longer holds back later requests.
-- A read or a write of no bytes succeeds without looking at its descriptor, unless its address is past the end of the task's memory.
+- A read or a write of no bytes succeeds without looking at its descriptor, unless its address is past the end of the task's memory. So does a forward of a read that moved none. A message read is the exception, since it has no room for a length.
+- The ring keeps its own copy of a message's length, so overwriting the buffer can't change where the message ends.
+- A shared read ends as `:too_long` at once, and takes no buffer, if the ring's shared buffers have 0 or 1 bytes.
+- A shared read needs a free buffer to try its descriptor at all, so without one it waits even if the descriptor is closed or unknown.
 - The end of a stream is the failure `:closed`, so it stops a chain.
 - Descriptors are never reused, so a leftover request can't reach a newer connection.
 - Moving the clock backward with `advance_to` is the caller's mistake, and panics. A `wait` whose limit has passed just returns.
