@@ -2,7 +2,7 @@
 
 import ./wire { Io, Request, barrier_flag, link_flag, request_size, timeout_flag }
 
-// The first six are in the order of their opcodes.
+// The first seven are in the order of their opcodes.
 pub type Kind =
   | nop
   | read
@@ -10,15 +10,22 @@ pub type Kind =
   | write
   | timer
   | cancel
+  | read_message
   | short_timer  // A parked timer whose timeout comes first.
   | absent       // No request at all.
 
 // This is arithmetic so that the kinds aren't told apart by a table of jumps, which is slower.
 pub inline fn Kind.is_read(self) -> Bool {
-  claim result == (self is :read | :read_exact)
+  claim result == (self is :read | :read_exact | :read_message)
 
-  u8(Int(self)) -% 1 < 2
+  ((0b100_0110 >> Int(self)) & 1) == 1
 }
+
+pub inline fn Kind.reads_a_message(self) -> Bool { self is :read_message }
+
+// Whether a request has state that's kept by slot. Then it has to be the first in a slot, even if
+// it can finish at once.
+pub inline fn Kind.needs_a_slot(self) -> Bool { self is :read_message }
 
 // An optional would make a call larger.
 pub const no_expiry = -1
@@ -37,6 +44,12 @@ pub fn Call.address(self) -> u32 { u32.wrap(@operand) }
 
 pub fn Call.size(self) -> u32 { u32(@operand >> 32) }
 
+pub fn Call.with_buffer(self, address: u32, size: u32) -> Call {
+  claim result.address() == address and result.size() == size
+
+  Call { ..self, operand: u64(address) | (u64(size) << 32) }
+}
+
 // Whether a kind and a call ask for just what the request does, and haven't done any of it.
 pub spec fn is_call_for(request: Request, kind: Kind, call: Call) -> Bool {
   has_op_of(request, kind, call)
@@ -52,6 +65,7 @@ pub spec fn has_op_of(request: Request, kind: Kind, call: Call) -> Bool {
     :write(io) => kind is :write and has_io(call, io)
     :timer(delay) => kind is :timer and call.operand == delay.micros()
     :cancel(tag) => kind is :cancel and call.operand == tag
+    :read_message(io) => kind is :read_message and has_io(call, io)
   }
 }
 

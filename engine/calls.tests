@@ -11,6 +11,7 @@ test "the scheduler reads a request as it was packed" (request: Request) {
     :write => :write(io)
     :timer => :timer(Int(call.operand) * 1us)
     :cancel => :cancel(call.operand)
+    :read_message => :read_message(io)
     :short_timer | :absent => panic("no opcode has this kind")
   }
 
@@ -19,6 +20,6 @@ test "the scheduler reads a request as it was packed" (request: Request) {
   expect links_next(packed) == request.links_next and is_barrier(packed) == request.is_barrier
 }
 
-test "only the two reads are reads" {
-  expect Kind.all.filter(kind => kind.is_read()) == [:read, :read_exact]
+test "only the reads are reads" {
+  expect Kind.all.filter(kind => kind.is_read()) == [:read, :read_exact, :read_message]
 }

@@ -49,7 +49,11 @@ pub spec fn can_answer(completion: Completion, request: Request) -> Bool {
 }
 
 pub spec fn buffer_size(request: Request) -> Int {
-  if request.op is :read(io) | :read_exact(io) | :write(io) { io.size } else { 0 }
+  if request.op is :read(io) | :read_exact(io) | :write(io) | :read_message(io) {
+    io.size
+  } else {
+    0
+  }
 }
 
 pub spec fn Ledger.is_pending(self, id: Int) -> Bool {

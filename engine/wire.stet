@@ -30,6 +30,10 @@ pub type Op =
   | timer(Delay)    // Succeeds this long after it starts.
   | cancel(u64)     // Cancels the oldest pending request with this tag, of those submitted earlier.
 
+  // Waits for a two-byte little-endian length and then that many bytes, and puts both in the
+  // buffer.
+  | read_message(Io)
+
 pub data Request {
   tag: u64,  // Comes back in the completion. It needn't be unique.
   op: Op,
@@ -52,6 +56,7 @@ const read_exact_code = 2
 const write_code = 3
 const timer_code = 4
 const cancel_code = 5
+const read_message_code = 6
 
 pub const link_flag: u16 = 1
 pub const timeout_flag: u16 = 2
@@ -87,6 +92,7 @@ fn fields_of(op: Op) -> (u16, u32, u64) {
     :write(io) => (write_code, io.descriptor, io.operand())
     :timer(delay) => (timer_code, 0, u64(delay.micros()))
     :cancel(tag) => (cancel_code, 0, tag)
+    :read_message(io) => (read_message_code, io.descriptor, io.operand())
   }
 }
 
@@ -124,6 +130,7 @@ pub inline fn unpack(packed: [u8]) -> Request? {
     wire.write_code => :write(io)
     wire.timer_code => :timer(try delay_of(packed.load_le64(16)))
     wire.cancel_code => :cancel(packed.load_le64(16))
+    wire.read_message_code => :read_message(io)
     else => return none
   }
 
@@ -143,7 +150,7 @@ pub proof fn unpacks_as_packed(request: Request) { claim unpack(pack(request)) =
 // These three give the format in numbers of their own, so that a slip in a constant is caught.
 pub spec fn is_valid(packed: [u8]) -> Bool {
   packed.size == 32
-    and packed.load_le16(0) <= 5
+    and packed.load_le16(0) <= 6
     and packed.load_le16(2) <= 7
     and (packed.load_le16(0) != 4 or packed.load_le64(16) <= 1 << 60)
     and ((packed.load_le16(2) & 2) == 0 or packed.load_le64(24) <= 1 << 60)
@@ -187,12 +194,12 @@ pub fn first_malformed(batch: [u8]) -> Size? {
 }
 
 // Adding this to the first four bytes of a request sets a bit of unknown_bits if the opcode is
-// past the last one.
+// past a cancel's.
 const opcode_bias = 7 - cancel_code
 const unknown_bits = ~((u32(known_flags) << 16) | 7)
 
-// Whether a batch is valid at a glance, with no branch for each request. One that has 2^60 or more
-// in a time, or in a field that might have been one, needs a closer look.
+// Whether a batch is valid at a glance, with no branch for each request. It needs a closer look
+// if it has a later opcode, or 2^60 or more in a time or in a field that might have been one.
 fn is_plainly_valid(batch: [u8]) -> Bool {
   claim if result { is_well_formed(batch) }
 

@@ -1,7 +1,7 @@
 import random { Rng }
 import sysring { Batch, Io, Limits, Op, Refusal, Request, Ring }
 import ./helpers { end }
-import ./model { Model, Streams }
+import ./model { Model, Streams, random_bytes }
 
 const memory_size = 32
 
@@ -21,6 +21,7 @@ fn random_request(edit rng: Rng) -> Request {
     :write(io),
     :timer(rng.below(4) * 1us),
     :cancel(u64(rng.below(6))),
+    :read_message(io),
   ]
 
   Request {
@@ -71,7 +72,7 @@ fn take_step(edit ring: Ring<Streams>, edit model: Model<Streams>, edit rng: Rng
       expect ring.wait(count, until) == model.wait(count, until)
     }
     62..=70 => {
-      bytes = rng.bytes(1 + rng.below(3))
+      bytes = random_bytes(edit rng, 1 + rng.below(3))
       interrupt(edit ring, edit model, (edit streams) => { _ = streams.write(descriptor, bytes) })
     }
     71..=78 => interrupt(edit ring, edit model, (edit streams) => {
@@ -94,7 +95,13 @@ fn compare_histories(seed: u32, start: Duration) {
   var rng = random.new(seed)
   limits = Limits { pool: rng.between(1, 24), completions: rng.between(1, 40), memory: memory_size }
   var ring = Ring.new(Streams {}, limits)
-  var model = Model { limits, memory: rng.bytes(memory_size), devices: Streams {}, now: start }
+  var model = Model {
+    limits,
+    memory: random_bytes(edit rng, memory_size),
+    devices: Streams {},
+    now: start,
+  }
+
   ring.memory().copy_from(model.memory)
   ring.advance_to(start)
 

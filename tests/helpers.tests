@@ -11,6 +11,22 @@ pub fn small_ring(pool: Int = 8, completions: Int = 16) -> Ring<Pipes> {
   Ring.new(pipes, Limits { pool, completions, memory: 64 })
 }
 
+// The pipes of `message_ring`. The last stands for a journal.
+pub const a: u32 = 0
+pub const b: u32 = 1
+pub const c: u32 = 2
+pub const j: u32 = 3
+
+// Returns a ring with 64 bytes of memory, and four pipes that hold 64 bytes each.
+pub fn message_ring() -> Ring<Pipes> {
+  var pipes = Pipes.new()
+  for _ in 0..4 { _ = pipes.open(64) }
+  Ring.new(pipes, Limits { pool: 16, completions: 32, memory: 64 })
+}
+
+// A length, and then some bytes, which needn't be that many.
+pub fn framed(length: u16, bytes: [u8] = "") -> List<u8> { concat([length.le_bytes(), bytes]) }
+
 pub fn nop(tag: u64) -> Request { Request { tag, op: :nop } }
 
 pub fn read_some(tag: u64, descriptor: u32, address: u32, size: u32) -> Request {
@@ -19,6 +35,10 @@ pub fn read_some(tag: u64, descriptor: u32, address: u32, size: u32) -> Request 
 
 pub fn read_exact(tag: u64, descriptor: u32, address: u32, size: u32) -> Request {
   Request { tag, op: :read_exact(Io { descriptor, address, size }) }
+}
+
+pub fn read_message(tag: u64, descriptor: u32, address: u32, size: u32) -> Request {
+  Request { tag, op: :read_message(Io { descriptor, address, size }) }
 }
 
 pub fn write(tag: u64, descriptor: u32, address: u32, size: u32) -> Request {
@@ -54,9 +74,14 @@ pub fn deliver(edit ring: Ring<Pipes>, descriptor: u32, bytes: [u8]) {
   expect ring.interrupt((edit pipes) => pipes.write(descriptor, bytes)) == :moved(bytes.size)
 }
 
-// The outside world empties a pipe.
-pub fn receive(edit ring: Ring<Pipes>, descriptor: u32) -> Text {
-  var buffer = [u8(0); 8]
+// The outside world takes up to this many bytes from a pipe.
+pub fn drain(edit ring: Ring<Pipes>, descriptor: u32, limit: Size = 64) -> List<u8> {
+  var buffer = List.filled(limit, u8(0))
   answer = ring.interrupt((edit pipes) => pipes.read(descriptor, edit buffer))
-  if answer is :moved(count) { buffer[..count].utf8_lossy() } else { "" }
+  if answer is :moved(count) { copy buffer[..count] } else { [] }
+}
+
+// The outside world empties a pipe of `small_ring`.
+pub fn receive(edit ring: Ring<Pipes>, descriptor: u32) -> Text {
+  drain(edit ring, descriptor, 8).utf8_lossy()
 }

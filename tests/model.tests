@@ -1,8 +1,14 @@
 // A slow, plain kernel, written from the rules. It keeps one list, and searches it for everything.
 // It shares only data types with the package.
 
+import random { Rng }
 import sysring { Completion, Counters, Devices, Io, Limits, Refusal, Request, Status, Transfer }
 import ./helpers { end }
+
+// Half are zeros and many are small, so that two of them often make a length that fits a buffer.
+pub fn random_bytes(edit rng: Rng, count: Size) -> List<u8> {
+  List.filled_by(count, _ => u8(rng.below([1, 1, 1, 4, 6, 256][rng.below(6)])))
+}
 
 // Streams that are as awkward as the Devices trait allows: they move at most three bytes in a call,
 // and raise false alarms. Stream 3 is broken. The log has every call that a kernel makes.
@@ -62,6 +68,7 @@ pub data Job {
   started: (Duration, Int)? = none,  // When it started, and how many had started before it.
   is_done: Bool = false,
   moved: u32 = 0,
+  heard: List<u8> = [],  // What its device has given it.
 }
 
 pub data Model<D: Devices + Owned> {
@@ -179,7 +186,7 @@ fn Model.start_all(edit self) {
         was_found = @cancel_before(id, tag)
         @complete(id, if was_found { :ok } else { :not_found })
       }
-      :read(io) | :read_exact(io) => @start_io(id, io, false)
+      :read(io) | :read_exact(io) | :read_message(io) => @start_io(id, io, false)
       :write(io) => @start_io(id, io, true)
     }
   }
@@ -196,6 +203,8 @@ fn Model.may_start(self, id: Int) -> Bool {
 fn Model.start_io(edit self, id: Int, io: Io, is_write: Bool) {
   if Int(io.address) + io.size > @memory.size {
     @complete(id, :bad_address)
+  } else if io.size < 2 and is_message(@jobs[id].request.op) {
+    @complete(id, :too_long)
   } else if io.size == 0 {
     @complete(id, :ok)
   } else if @first_in_line(io.descriptor, is_write) == id {
@@ -226,14 +235,23 @@ fn Model.first_in_line(self, descriptor: u32, is_write: Bool) -> Int? {
 }
 
 pub fn io_of(op: sysring.Op) -> Io? {
-  if op is :read(io) | :read_exact(io) | :write(io) { io } else { none }
+  if op is :read(io) | :read_exact(io) | :write(io) | :read_message(io) { io } else { none }
+}
+
+fn is_message(op: sysring.Op) -> Bool { op is :read_message(_) }
+
+// How many bytes it's after, as far as it knows.
+fn Job.goal(self, io: Io) -> Int {
+  if is_message(@request.op) { 2 + Int(@heard.le16(0) else 0) } else { io.size }
 }
 
 fn Model.move_bytes(edit self, id: Int) {
   op = @jobs[id].request.op
   io = io_of(op) else panic("only reads and writes stand in line")
-  while @jobs[id].moved < io.size {
-    (from, to) = (io.address + @jobs[id].moved, io.address + io.size)
+  while @jobs[id].moved < @jobs[id].goal(io) {
+    if @jobs[id].goal(io) > io.size { return @complete(id, :too_long) }
+
+    (from, to) = (io.address + @jobs[id].moved, io.address + @jobs[id].goal(io))
     answer = if op is :write(_) {
       @devices.write(io.descriptor, @memory[from..to])
     } else {
@@ -241,7 +259,10 @@ fn Model.move_bytes(edit self, id: Int) {
     }
 
     match answer {
-      :moved(count) => @jobs[id].moved += u32(count)
+      :moved(count) => {
+        @jobs[id].moved += u32(count)
+        @jobs[id].heard.extend(@memory[from..from + count])
+      }
       :would_block => return
       :closed => return @complete(id, :closed)
       :bad_descriptor => return @complete(id, :bad_descriptor)
