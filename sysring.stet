@@ -62,7 +62,8 @@ pub data Limits {
 
 // Why a batch was refused. None of it has run, and none of it will get a completion.
 pub type Refusal =
-  | malformed(Size)  // The request at this position is cut short, invalid, or linked to nothing.
+  // The request at this position is cut short, invalid, linked to nothing, or a forward of no read.
+  | malformed(Size)
   | pool_full
   | completions_full
 

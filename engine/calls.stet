@@ -2,7 +2,7 @@
 
 import ./wire { Io, Request, barrier_flag, link_flag, request_size, timeout_flag }
 
-// The first seven are in the order of their opcodes.
+// The first eight are in the order of their opcodes.
 pub type Kind =
   | nop
   | read
@@ -11,6 +11,7 @@ pub type Kind =
   | timer
   | cancel
   | read_message
+  | forward
   | short_timer  // A parked timer whose timeout comes first.
   | absent       // No request at all.
 
@@ -21,18 +22,24 @@ pub inline fn Kind.is_read(self) -> Bool {
   ((0b100_0110 >> Int(self)) & 1) == 1
 }
 
+pub inline fn Kind.is_write(self) -> Bool {
+  claim result == (self is :write | :forward)
+
+  (Int(self) & 3) == 3
+}
+
 pub inline fn Kind.reads_a_message(self) -> Bool { self is :read_message }
 
 // Whether a request has state that's kept by slot. Then it has to be the first in a slot, even if
 // it can finish at once.
-pub inline fn Kind.needs_a_slot(self) -> Bool { self is :read_message }
+pub inline fn Kind.needs_a_slot(self) -> Bool { self is :read_message | :forward }
 
 // An optional would make a call larger.
 pub const no_expiry = -1
 
 pub data Call {
   tag: u64 = 0,
-  operand: u64 = 0,  // As it's packed.
+  operand: u64 = 0,  // As it's packed, unless the kernel chooses the buffer.
   descriptor: u32 = 0,
   moved: u32 = 0,  // The bytes that have been read or written so far.
 
@@ -44,10 +51,13 @@ pub fn Call.address(self) -> u32 { u32.wrap(@operand) }
 
 pub fn Call.size(self) -> u32 { u32(@operand >> 32) }
 
-pub fn Call.with_buffer(self, address: u32, size: u32) -> Call {
-  claim result.address() == address and result.size() == size
+// The operand for the start of its buffer, up to this size.
+pub fn Call.first_bytes(self, size: u32) -> u64 { operand_of(@address(), size) }
 
-  Call { ..self, operand: u64(address) | (u64(size) << 32) }
+pub fn operand_of(address: u32, size: u32) -> u64 {
+  claim u32.wrap(result) == address and (result >> 32) == size
+
+  u64(address) | (u64(size) << 32)
 }
 
 // Whether a kind and a call ask for just what the request does, and haven't done any of it.
@@ -66,6 +76,7 @@ pub spec fn has_op_of(request: Request, kind: Kind, call: Call) -> Bool {
     :timer(delay) => kind is :timer and call.operand == delay.micros()
     :cancel(tag) => kind is :cancel and call.operand == tag
     :read_message(io) => kind is :read_message and has_io(call, io)
+    :forward(descriptor) => kind is :forward and call.descriptor == descriptor
   }
 }
 

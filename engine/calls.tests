@@ -12,6 +12,7 @@ test "the scheduler reads a request as it was packed" (request: Request) {
     :timer => :timer(Int(call.operand) * 1us)
     :cancel => :cancel(call.operand)
     :read_message => :read_message(io)
+    :forward => :forward(call.descriptor)
     :short_timer | :absent => panic("no opcode has this kind")
   }
 
@@ -20,6 +21,7 @@ test "the scheduler reads a request as it was packed" (request: Request) {
   expect links_next(packed) == request.links_next and is_barrier(packed) == request.is_barrier
 }
 
-test "only the reads are reads" {
+test "only the reads are reads, and only the writes are writes" {
   expect Kind.all.filter(kind => kind.is_read()) == [:read, :read_exact, :read_message]
+  expect Kind.all.filter(kind => kind.is_write()) == [:write, :forward]
 }

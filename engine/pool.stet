@@ -68,6 +68,10 @@ pub inline fn Segment.find_follower(self, tag: u64) -> Size? {
   @followers.find_where(follower => follower.tag == tag and follower.kind is not :absent)
 }
 
+pub fn Segment.is_followed_by_a_read(self) -> Bool {
+  @followers.any(follower => follower.kind.is_read())
+}
+
 pub data Joint {
   // The segments of its chain that it waits for, and that waits for it.
   predecessor: Slot? = none,

@@ -34,6 +34,11 @@ pub type Op =
   // buffer.
   | read_message(Io)
 
+  // Writes to this descriptor just the bytes that the nearest earlier read of its chain moved.
+  | forward(u32)
+
+pub fn is_read(op: Op) -> Bool { op is :read(_) | :read_exact(_) | :read_message(_) }
+
 pub data Request {
   tag: u64,  // Comes back in the completion. It needn't be unique.
   op: Op,
@@ -57,6 +62,7 @@ const write_code = 3
 const timer_code = 4
 const cancel_code = 5
 const read_message_code = 6
+const forward_code = 7
 
 pub const link_flag: u16 = 1
 pub const timeout_flag: u16 = 2
@@ -93,6 +99,7 @@ fn fields_of(op: Op) -> (u16, u32, u64) {
     :timer(delay) => (timer_code, 0, u64(delay.micros()))
     :cancel(tag) => (cancel_code, 0, tag)
     :read_message(io) => (read_message_code, io.descriptor, io.operand())
+    :forward(descriptor) => (forward_code, descriptor, 0)
   }
 }
 
@@ -131,6 +138,7 @@ pub inline fn unpack(packed: [u8]) -> Request? {
     wire.timer_code => :timer(try delay_of(packed.load_le64(16)))
     wire.cancel_code => :cancel(packed.load_le64(16))
     wire.read_message_code => :read_message(io)
+    wire.forward_code => :forward(io.descriptor)
     else => return none
   }
 
@@ -147,10 +155,10 @@ fn delay_of(micros: u64) -> Delay? { try Duration.checked_from_micros(try Int.of
 
 pub proof fn unpacks_as_packed(request: Request) { claim unpack(pack(request)) == request }
 
-// These three give the format in numbers of their own, so that a slip in a constant is caught.
+// These give the format in numbers of their own, so that a slip in a constant is caught.
 pub spec fn is_valid(packed: [u8]) -> Bool {
   packed.size == 32
-    and packed.load_le16(0) <= 6
+    and packed.load_le16(0) <= 7
     and packed.load_le16(2) <= 7
     and (packed.load_le16(0) != 4 or packed.load_le64(16) <= 1 << 60)
     and ((packed.load_le16(2) & 2) == 0 or packed.load_le64(24) <= 1 << 60)
@@ -159,11 +167,32 @@ pub spec fn is_valid(packed: [u8]) -> Bool {
 pub spec fn is_linked(packed: [u8]) -> Bool { packed.size == 32 and (packed.load_le16(2) & 1) != 0 }
 
 // Whether a request is cut short, isn't valid, or links to one that isn't there.
-pub spec fn is_malformed(batch: [u8], position: Int) -> Bool {
+pub spec fn is_unreadable(batch: [u8], position: Int) -> Bool {
   (start, end) = (32 * position, 32 * (position + 1))
   if not 0 <= start < batch.size { return false }
   if end > batch.size { return true }
   not is_valid(batch[start..end]) or (end == batch.size and is_linked(batch[start..end]))
+}
+
+pub spec fn is_readable(batch: [u8]) -> Bool {
+  batch.size % 32 == 0
+    and every position in 0..batch.size / 32 { not is_unreadable(batch, position) }
+}
+
+pub spec fn opcode_at(batch: [u8], position: Int) -> Int? {
+  if 0 <= position < batch.size / 32 { Int(batch.load_le16(32 * position)) } else { none }
+}
+
+// Whether links lead to this position from a read.
+pub spec fn follows_a_read(batch: [u8], position: Int) -> Bool {
+  0 < position <= batch.size / 32
+    and is_linked(batch[32 * position - 32..32 * position])
+    and (opcode_at(batch, position - 1) is some(1 | 2 | 6) or follows_a_read(batch, position - 1))
+}
+
+pub spec fn is_malformed(batch: [u8], position: Int) -> Bool {
+  is_unreadable(batch, position)
+    or (opcode_at(batch, position) == 7 and not follows_a_read(batch, position))
 }
 
 pub spec fn is_well_formed(batch: [u8]) -> Bool {
@@ -176,15 +205,15 @@ pub spec fn is_first_malformed(batch: [u8], position: Int) -> Bool {
     and every earlier in 0..position { not is_malformed(batch, earlier) }
 }
 
-pub proof fn rest_is_well_formed(batch: [u8]) {
-  require is_well_formed(batch) and batch.size >= 32
+pub proof fn rest_is_readable(batch: [u8]) {
+  require is_readable(batch) and batch.size >= 32
 
-  claim is_valid(batch[..32]) and is_well_formed(batch[32..])
+  claim is_valid(batch[..32]) and is_readable(batch[32..])
   claim if is_linked(batch[..32]) { batch.size >= 64 }
 }
 
-// Returns the position of the first request that's cut short, can't be unpacked, or links to a
-// request that isn't there.
+// Returns the position of the first request that's cut short, can't be unpacked, links to a
+// request that isn't there, or is a forward with no read before it in its chain.
 pub fn first_malformed(batch: [u8]) -> Size? {
   claim same as plain_first_malformed
   claim (result is none) == is_well_formed(batch)
@@ -208,7 +237,9 @@ fn is_plainly_valid(batch: [u8]) -> Bool {
   var codes: u32 = 0, times: u64 = 0, last: u32 = 0
   for position in 0..batch.size / request_size {
     invariant if (codes & unknown_bits) == 0 and times < 1 << 60 {
-      every earlier in 0..position { is_valid(packed_at(batch, earlier)) }
+      every earlier in 0..position {
+        is_valid(packed_at(batch, earlier)) and opcode_at(batch, earlier) != 7
+      }
     }
 
     invariant if position > 0 { last == packed_at(batch, position - 1).load_le32(0) }
@@ -227,9 +258,15 @@ fn plain_first_malformed(batch: [u8]) -> Size? {
   claim if result is some(position) { is_first_malformed(batch, position) }
 
   count = batch.size / request_size
+  var chain_has_read = false
   for position in 0..count {
+    invariant chain_has_read == follows_a_read(batch, position)
+    invariant every earlier in 0..position { not is_malformed(batch, earlier) }
+
     request = unpack(packed_at(batch, position)) else return position
     if request.links_next and (position + 1) * request_size == batch.size { return position }
+    if request.op is :forward(_) and not chain_has_read { return position }
+    chain_has_read = request.links_next and (chain_has_read or is_read(request.op))
   }
 
   if batch.size % request_size != 0 { count } else { none }
@@ -266,12 +303,41 @@ spec fn request_at(batch: [u8], position: Int) -> Request {
   }
 }
 
-// So what a Batch was given is what a ring accepts, unless its last request links to nothing.
+// The nearest read from which links lead to this position.
+pub spec fn read_before(requests: [Request], position: Int) -> Int? {
+  previous = try requests.get(position - 1)
+  if not previous.links_next { return none }
+  if is_read(previous.op) { position - 1 } else { read_before(requests, position - 1) }
+}
+
+pub spec fn forwards_have_reads(requests: [Request]) -> Bool {
+  every position, request in requests {
+    if request.op is :forward(_) { read_before(requests, position) is not none }
+  }
+}
+
+proof fn finds_the_same_reads(batch: [u8], requests: [Request], position: Int) {
+  require holds(batch, requests)
+
+  claim follows_a_read(batch, position) == (read_before(requests, position) is not none)
+
+  if position > 0 { finds_the_same_reads(batch, requests, position - 1) }
+}
+
+// So what a Batch was given is what a ring accepts, unless its last request links to nothing or a
+// forward has no read.
 pub proof fn holds_its_requests(batch: [u8], requests: [Request]) {
   require holds(batch, requests)
 
   claim requests_in(batch) == requests
-  claim is_well_formed(batch) == (requests.last()?.links_next != true)
+  claim is_well_formed(batch)
+    == (requests.last()?.links_next != true and forwards_have_reads(requests))
+
+  prove every position in 0..requests.size {
+    follows_a_read(batch, position) == (read_before(requests, position) is not none)
+  } by {
+    finds_the_same_reads(batch, requests, position)
+  }
 }
 
 // Packed requests, ready to submit. Clear it and fill it again to reuse its memory.

@@ -18,6 +18,7 @@ test "a request is laid out as documented" {
   expect hex_of(Request { tag: 0, op: :timer(255us) })[..34] == "04" + "00".repeat(15) + "ff"
   expect hex_of(Request { tag: 0, op: :cancel(254) })[..34] == "05" + "00".repeat(15) + "fe"
   expect hex_of(Request { tag: 0, op: :read_message(io) }).starts_with("060000000d0c0b0a")
+  expect hex_of(Request { tag: 0, op: :forward(0x0a0b_0c0d) }).starts_with("070000000d0c0b0a")
 }
 
 test "an unknown opcode or flag isn't unpacked" {

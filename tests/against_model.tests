@@ -1,7 +1,7 @@
 import random { Rng }
 import sysring { Batch, Io, Limits, Op, Refusal, Request, Ring }
 import ./helpers { end }
-import ./model { Model, Streams, random_bytes }
+import ./model { Model, Streams, drop_stray_forwards, random_bytes }
 
 const memory_size = 32
 
@@ -22,6 +22,8 @@ fn random_request(edit rng: Rng) -> Request {
     :timer(rng.below(4) * 1us),
     :cancel(u64(rng.below(6))),
     :read_message(io),
+    :forward(io.descriptor),
+    :forward(io.descriptor),
   ]
 
   Request {
@@ -37,6 +39,7 @@ fn random_batch(edit rng: Rng) -> List<Request> {
   var requests = List<Request>()
   for _ in 0..rng.below(7) { requests.push(random_request(edit rng)) }
   if not requests.is_empty() and rng.chance(0.9) { requests[requests.size - 1].links_next = false }
+  if rng.chance(0.9) { drop_stray_forwards(edit requests) }
   requests
 }
 

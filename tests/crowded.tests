@@ -5,7 +5,7 @@ import random { Rng }
 import sysring { Batch, Io, Limits, Op, Request, Ring }
 import ../pipes { Pipes }
 import ./helpers { collect }
-import ./model { Model, random_bytes }
+import ./model { Model, drop_stray_forwards, random_bytes }
 import ./plain_pipes { PlainPipes }
 
 const memory_size = 64
@@ -48,6 +48,8 @@ fn Style.request(self, edit rng: Rng, is_last: Bool) -> Request {
     :timer(rng.below(8) * @time_step),
     :cancel(@tag(edit rng)),
     :read_message(io),
+    :forward(io.descriptor),
+    :forward(io.descriptor),
   ]
 
   Request {
@@ -94,7 +96,8 @@ fn Pair.take_step(edit self, style: Style, edit rng: Rng) {
   match rng.below(10) {
     0..=2 => {
       count = min(rng.below(24), @ring.room())
-      requests = List.filled_by(count, i => style.request(edit rng, i == count - 1))
+      var requests = List.filled_by(count, i => style.request(edit rng, i == count - 1))
+      drop_stray_forwards(edit requests)
       @ring.submit(Batch.of(requests).packed)
       expect @model.submit(requests) is none
     }

@@ -45,6 +45,8 @@ pub fn write(tag: u64, descriptor: u32, address: u32, size: u32) -> Request {
   Request { tag, op: :write(Io { descriptor, address, size }) }
 }
 
+pub fn forward(tag: u64, descriptor: u32) -> Request { Request { tag, op: :forward(descriptor) } }
+
 pub fn timer(tag: u64, delay: Delay) -> Request { Request { tag, op: :timer(delay) } }
 
 pub fn cancel(tag: u64, target: u64) -> Request { Request { tag, op: :cancel(target) } }

@@ -10,6 +10,15 @@ pub fn random_bytes(edit rng: Rng, count: Size) -> List<u8> {
   List.filled_by(count, _ => u8(rng.below([1, 1, 1, 4, 6, 256][rng.below(6)])))
 }
 
+// Makes each forward that has no read before it into a nop.
+pub fn drop_stray_forwards(edit requests: [Request]) {
+  for i in 0..requests.size {
+    if requests[i].op is :forward(_) and nearest_read(requests[..i]) is none {
+      requests[i].op = :nop
+    }
+  }
+}
+
 // Streams that are as awkward as the Devices trait allows: they move at most three bytes in a call,
 // and raise false alarms. Stream 3 is broken. The log has every call that a kernel makes.
 pub data Streams {
@@ -67,6 +76,7 @@ pub data Job {
   chain: Int,
   started: (Duration, Int)? = none,  // When it started, and how many had started before it.
   is_done: Bool = false,
+  io: Io? = none,  // What it reads or writes, once it has started.
   moved: u32 = 0,
   heard: List<u8> = [],  // What its device has given it.
 }
@@ -107,9 +117,25 @@ pub fn Model.submit(edit self, requests: [Request]) -> Refusal? {
 
 fn Model.refusal(self, requests: [Request]) -> Refusal? {
   pending = @pending().size + requests.size
+  for position, request in requests {
+    if request.op is :forward(_) and nearest_read(requests[..position]) is none {
+      return :malformed(position)
+    }
+  }
+
   if requests.last() is some(last) and last.links_next { return :malformed(requests.size - 1) }
   if pending > @limits.pool { return :pool_full }
   if pending + @completions.size > @limits.completions { :completions_full } else { none }
+}
+
+// The position of the last read in the chain that would lead to a request after these.
+pub fn nearest_read(earlier: [Request]) -> Int? {
+  for position, request in reverse earlier {
+    if not request.links_next { return none }
+    if is_read(request.op) { return position }
+  }
+
+  none
 }
 
 pub fn Model.cancel(edit self, tag: u64) -> Bool {
@@ -186,8 +212,11 @@ fn Model.start_all(edit self) {
         was_found = @cancel_before(id, tag)
         @complete(id, if was_found { :ok } else { :not_found })
       }
-      :read(io) | :read_exact(io) | :read_message(io) => @start_io(id, io, false)
-      :write(io) => @start_io(id, io, true)
+      :read(io) | :read_exact(io) | :write(io) | :read_message(io) => @start_io(id, io)
+      :forward(descriptor) => {
+        source = @jobs[@source_of(id)]
+        @start_io(id, Io { descriptor, address: source.buffer().address, size: source.moved })
+      }
     }
   }
 }
@@ -200,7 +229,15 @@ fn Model.may_start(self, id: Int) -> Bool {
   })
 }
 
-fn Model.start_io(edit self, id: Int, io: Io, is_write: Bool) {
+fn Model.source_of(self, forward: Int) -> Int {
+  first = @jobs[forward].chain
+  earlier = @jobs[first..forward].map(job => job.request)
+  first + (nearest_read(earlier) else panic("it would have been refused"))
+}
+
+fn Model.start_io(edit self, id: Int, io: Io) {
+  @jobs[id].io = io
+  is_write = not is_read(@jobs[id].request.op)
   if Int(io.address) + io.size > @memory.size {
     @complete(id, :bad_address)
   } else if io.size < 2 and is_message(@jobs[id].request.op) {
@@ -224,7 +261,7 @@ fn Model.first_in_line(self, descriptor: u32, is_write: Bool) -> Int? {
   line = @pending().filter_map(id => {
     op = @jobs[id].request.op
     (_, turn) = try @jobs[id].started
-    if (try io_of(op)).descriptor == descriptor and (op is :write(_)) == is_write {
+    if (try @jobs[id].io).descriptor == descriptor and is_read(op) != is_write {
       some((turn, id))
     } else {
       none
@@ -234,9 +271,11 @@ fn Model.first_in_line(self, descriptor: u32, is_write: Bool) -> Int? {
   (try line.min()).1
 }
 
-pub fn io_of(op: sysring.Op) -> Io? {
-  if op is :read(io) | :read_exact(io) | :write(io) | :read_message(io) { io } else { none }
+fn Job.buffer(self) -> Io {
+  @io else panic("it isn't a read or a write that has started")
 }
+
+fn is_read(op: sysring.Op) -> Bool { op is :read(_) | :read_exact(_) or is_message(op) }
 
 fn is_message(op: sysring.Op) -> Bool { op is :read_message(_) }
 
@@ -247,12 +286,12 @@ fn Job.goal(self, io: Io) -> Int {
 
 fn Model.move_bytes(edit self, id: Int) {
   op = @jobs[id].request.op
-  io = io_of(op) else panic("only reads and writes stand in line")
+  io = @jobs[id].buffer()
   while @jobs[id].moved < @jobs[id].goal(io) {
     if @jobs[id].goal(io) > io.size { return @complete(id, :too_long) }
 
     (from, to) = (io.address + @jobs[id].moved, io.address + @jobs[id].goal(io))
-    answer = if op is :write(_) {
+    answer = if not is_read(op) {
       @devices.write(io.descriptor, @memory[from..to])
     } else {
       @devices.read(io.descriptor, edit @memory[from..to])
