@@ -54,10 +54,16 @@ pub trait Devices {
 pub type Capacity = Int where 1 <= it <= 1 << 32
 pub type MemorySize = Int where 0 <= it <= 1 << 32
 
+pub type BufferCount = Int where 0 <= it <= 65_535
+
 pub data Limits {
   pool: Capacity,         // The most requests that can be pending at once.
   completions: Capacity,  // The most that can be pending, or completed and not yet collected.
   memory: MemorySize,     // The bytes of task memory, which holds every buffer.
+
+  // The buffers that shared reads take. Buffer k is at address k * shared_size.
+  shared_buffers: BufferCount = 0,
+  shared_size: MemorySize = 0,
 }
 
 // Why a batch was refused. None of it has run, and none of it will get a completion.
@@ -121,9 +127,14 @@ pub type Ring<D: Devices + Owned> {
     @accepted() == (old self).accepted()
   }
 
-// Sets aside all the memory that the ring will ever use.
+// Sets aside all the memory that the ring will ever use. Panics unless the shared buffers fit in
+// the task's.
 pub fn Ring.new(take devices: D, limits: Limits) -> Ring<D> {
   claim result.accepted().is_empty() and result.limits == limits
+
+  if limits.shared_buffers * limits.shared_size > limits.memory {
+    panic("the shared buffers don't fit in Limits.memory")
+  }
 
   Ring { devices, kernel: Kernel.new(limits), limits: proof_only(limits) }
 }
@@ -231,6 +242,21 @@ pub fn Ring.next_completion(edit self) -> Completion? {
   claim @collected() == (old self).collected() + Int(result is not none)
 
   @kernel.next_completion()
+}
+
+// Gives back the shared buffer of a completion that has been collected. Returns false, and does
+// nothing, if the task doesn't hold it. It's a crossing only if that frees the buffer while a read
+// is waiting for one, and then that read goes on.
+pub fn Ring.give_back(edit self, number: Int) -> Bool {
+  if not @kernel.give_back(number) { return false }
+
+  if @kernel.next_offer() is not none {
+    @counters.crossings += 1
+    @kernel.settle(edit @devices)
+    @counters.note_pending(@kernel.pending())
+  }
+
+  true
 }
 
 // Lets the outside world act on the devices, and then resumes the requests that this unblocked.

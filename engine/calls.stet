@@ -2,7 +2,7 @@
 
 import ./wire { Io, Request, barrier_flag, link_flag, request_size, timeout_flag }
 
-// The first eight are in the order of their opcodes.
+// The first nine are in the order of their opcodes.
 pub type Kind =
   | nop
   | read
@@ -12,14 +12,15 @@ pub type Kind =
   | cancel
   | read_message
   | forward
+  | read_shared
   | short_timer  // A parked timer whose timeout comes first.
   | absent       // No request at all.
 
 // This is arithmetic so that the kinds aren't told apart by a table of jumps, which is slower.
 pub inline fn Kind.is_read(self) -> Bool {
-  claim result == (self is :read | :read_exact | :read_message)
+  claim result == (self is :read | :read_exact | :read_message | :read_shared)
 
-  ((0b100_0110 >> Int(self)) & 1) == 1
+  ((0b1_0100_0110 >> Int(self)) & 1) == 1
 }
 
 pub inline fn Kind.is_write(self) -> Bool {
@@ -28,11 +29,11 @@ pub inline fn Kind.is_write(self) -> Bool {
   (Int(self) & 3) == 3
 }
 
-pub inline fn Kind.reads_a_message(self) -> Bool { self is :read_message }
+pub inline fn Kind.reads_a_message(self) -> Bool { self is :read_message | :read_shared }
 
 // Whether a request has state that's kept by slot. Then it has to be the first in a slot, even if
 // it can finish at once.
-pub inline fn Kind.needs_a_slot(self) -> Bool { self is :read_message | :forward }
+pub inline fn Kind.needs_a_slot(self) -> Bool { self is :read_message | :forward | :read_shared }
 
 // An optional would make a call larger.
 pub const no_expiry = -1
@@ -77,6 +78,7 @@ pub spec fn has_op_of(request: Request, kind: Kind, call: Call) -> Bool {
     :cancel(tag) => kind is :cancel and call.operand == tag
     :read_message(io) => kind is :read_message and has_io(call, io)
     :forward(descriptor) => kind is :forward and call.descriptor == descriptor
+    :read_shared(descriptor) => kind is :read_shared and call.descriptor == descriptor
   }
 }
 

@@ -13,6 +13,7 @@ test "the scheduler reads a request as it was packed" (request: Request) {
     :cancel => :cancel(call.operand)
     :read_message => :read_message(io)
     :forward => :forward(call.descriptor)
+    :read_shared => :read_shared(call.descriptor)
     :short_timer | :absent => panic("no opcode has this kind")
   }
 
@@ -22,6 +23,7 @@ test "the scheduler reads a request as it was packed" (request: Request) {
 }
 
 test "only the reads are reads, and only the writes are writes" {
-  expect Kind.all.filter(kind => kind.is_read()) == [:read, :read_exact, :read_message]
+  expect Kind.all.filter(kind => kind.is_read())
+    == [:read, :read_exact, :read_message, :read_shared]
   expect Kind.all.filter(kind => kind.is_write()) == [:write, :forward]
 }

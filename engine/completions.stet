@@ -18,6 +18,9 @@ pub data Completion {
 
   // How many bytes were read or written. A request that failed partway has moved some too.
   moved: u32 = 0,
+
+  // The shared buffer that a read took, however it ended. The task holds it until it gives it back.
+  buffer: u16? = none,
 }
 
 // Positions run on past the end of the entries, and are all moved back when the front gets there.

@@ -1,5 +1,6 @@
 // The completion queue, with a record for the proofs of which request each completion answers.
-// Requests are numbered from 0 in the order that they're accepted. A build keeps only the queue.
+// Requests are numbered from 0 in the order that they're accepted. A build keeps only the queue,
+// and how many there have been.
 
 import ./completions { Completion, CompletionQueue, Status }
 import ./wire { Request }
@@ -11,11 +12,12 @@ pub spec data Outcome { status: Status, turn: Int }
 
 pub type Ledger {
   queue: CompletionQueue,
+  accepted: Int = 0,
   pub readonly requests: ProofOnly<List<Request>> = proof_only([]),
   pub readonly outcomes: ProofOnly<List<Outcome?>> = proof_only([]),  // By request.
   pub readonly history: ProofOnly<List<Posting>> = proof_only([]),    // All that has been posted.
 }
-  claim @outcomes.size == @requests.size
+  claim @outcomes.size == @requests.size == @accepted
 
   // Each completion answers one request, and each request that has ended has one completion.
   claim every turn, posting in @history {
@@ -102,9 +104,22 @@ pub fn Ledger.reserved(self) -> Size { @queue.reserved() }
 
 pub fn Ledger.room(self) -> Size { @queue.room() }
 
+// How many completions have ever been posted.
+pub fn Ledger.completed(self) -> Int {
+  claim result == @history.size
+
+  @accepted - @reserved()
+}
+
+pub fn Ledger.collected(self) -> Int {
+  claim result == @taken()
+
+  @completed() - @posted()
+}
+
 // Reserves a place for each of the requests, or else for none of them.
 pub inline fn Ledger.reserve(edit self, count: Size, requests: ProofOnly<List<Request>>) -> Bool {
-  proved require requests.size == count
+  proved require requests.size == count and @requests.size <= 1 << 56
 
   claim result == (count <= (old self).room())
   claim @requests == if result { old @requests + requests } else { old @requests }
@@ -116,6 +131,7 @@ pub inline fn Ledger.reserve(edit self, count: Size, requests: ProofOnly<List<Re
 
   if not @queue.reserve(count) { return false }
 
+  @accepted += count
   @requests = proof_only(@requests + requests)
   @outcomes = proof_only(@outcomes + List<Outcome?>.filled(count, none))
   true

@@ -37,7 +37,12 @@ pub type Op =
   // Writes to this descriptor just the bytes that the nearest earlier read of its chain moved.
   | forward(u32)
 
-pub fn is_read(op: Op) -> Bool { op is :read(_) | :read_exact(_) | :read_message(_) }
+  // Reads a message from this descriptor into a shared buffer, which it takes with its first byte.
+  | read_shared(u32)
+
+pub fn is_read(op: Op) -> Bool {
+  op is :read(_) | :read_exact(_) | :read_message(_) | :read_shared(_)
+}
 
 pub data Request {
   tag: u64,  // Comes back in the completion. It needn't be unique.
@@ -63,6 +68,7 @@ const timer_code = 4
 const cancel_code = 5
 const read_message_code = 6
 const forward_code = 7
+const read_shared_code = 8
 
 pub const link_flag: u16 = 1
 pub const timeout_flag: u16 = 2
@@ -100,6 +106,7 @@ fn fields_of(op: Op) -> (u16, u32, u64) {
     :cancel(tag) => (cancel_code, 0, tag)
     :read_message(io) => (read_message_code, io.descriptor, io.operand())
     :forward(descriptor) => (forward_code, descriptor, 0)
+    :read_shared(descriptor) => (read_shared_code, descriptor, 0)
   }
 }
 
@@ -139,6 +146,7 @@ pub inline fn unpack(packed: [u8]) -> Request? {
     wire.cancel_code => :cancel(packed.load_le64(16))
     wire.read_message_code => :read_message(io)
     wire.forward_code => :forward(io.descriptor)
+    wire.read_shared_code => :read_shared(io.descriptor)
     else => return none
   }
 
@@ -158,7 +166,7 @@ pub proof fn unpacks_as_packed(request: Request) { claim unpack(pack(request)) =
 // These give the format in numbers of their own, so that a slip in a constant is caught.
 pub spec fn is_valid(packed: [u8]) -> Bool {
   packed.size == 32
-    and packed.load_le16(0) <= 7
+    and packed.load_le16(0) <= 8
     and packed.load_le16(2) <= 7
     and (packed.load_le16(0) != 4 or packed.load_le64(16) <= 1 << 60)
     and ((packed.load_le16(2) & 2) == 0 or packed.load_le64(24) <= 1 << 60)
@@ -187,7 +195,8 @@ pub spec fn opcode_at(batch: [u8], position: Int) -> Int? {
 pub spec fn follows_a_read(batch: [u8], position: Int) -> Bool {
   0 < position <= batch.size / 32
     and is_linked(batch[32 * position - 32..32 * position])
-    and (opcode_at(batch, position - 1) is some(1 | 2 | 6) or follows_a_read(batch, position - 1))
+    and (opcode_at(batch, position - 1) is some(1 | 2 | 6 | 8)
+      or follows_a_read(batch, position - 1))
 }
 
 pub spec fn is_malformed(batch: [u8], position: Int) -> Bool {

@@ -19,12 +19,19 @@ test "a request is laid out as documented" {
   expect hex_of(Request { tag: 0, op: :cancel(254) })[..34] == "05" + "00".repeat(15) + "fe"
   expect hex_of(Request { tag: 0, op: :read_message(io) }).starts_with("060000000d0c0b0a")
   expect hex_of(Request { tag: 0, op: :forward(0x0a0b_0c0d) }).starts_with("070000000d0c0b0a")
+  expect hex_of(Request { tag: 0, op: :read_shared(0x0a0b_0c0d) }).starts_with("080000000d0c0b0a")
 }
 
 test "an unknown opcode or flag isn't unpacked" {
   var packed = pack(Request { tag: 1, op: :nop })
   packed[each(0..4)] = 0x80
   expect unpack(packed) is none
+}
+
+test "opcodes from 9 aren't unpacked" {
+  var packed = pack(Request { tag: 1, op: :nop })
+  packed.store_le16(0, each(9, 10, 16, 256, 65_535))
+  expect unpack(packed) is none and first_malformed(packed) == 0
 }
 
 test "a time has to fit in a Duration" {
@@ -52,7 +59,7 @@ test "the quick format check agrees with the plain one, whichever byte is change
   expect is_plainly_valid(valid)
   for at in 0..valid.size {
     expect first_malformed(valid[..at]) == plain_first_malformed(valid[..at])
-    for byte in [u8(0), 1, 2, 3, 4, 5, 6, 7, 8, 0x0f, 0x10, 0x11, 0x80, 0xfe, 0xff] {
+    for byte in [u8(0), 1, 2, 3, 4, 5, 6, 7, 8, 9, 0x0f, 0x10, 0x11, 0x80, 0xfe, 0xff] {
       var batch = copy valid
       batch[at] = byte
       expect first_malformed(batch) == plain_first_malformed(batch)

@@ -17,11 +17,15 @@ pub const b: u32 = 1
 pub const c: u32 = 2
 pub const j: u32 = 3
 
-// Returns a ring with 64 bytes of memory, and four pipes that hold 64 bytes each.
-pub fn message_ring() -> Ring<Pipes> {
+// Returns a ring with 64 bytes of memory, and those four pipes.
+pub fn message_ring(
+  shared_buffers: Int = 2,
+  shared_size: Int = 8,
+  journal_size: Int = 64,
+) -> Ring<Pipes> {
   var pipes = Pipes.new()
-  for _ in 0..4 { _ = pipes.open(64) }
-  Ring.new(pipes, Limits { pool: 16, completions: 32, memory: 64 })
+  for capacity in [64, 64, 64, journal_size] { _ = pipes.open(capacity) }
+  Ring.new(pipes, Limits { pool: 16, completions: 32, memory: 64, shared_buffers, shared_size })
 }
 
 // A length, and then some bytes, which needn't be that many.
@@ -47,6 +51,10 @@ pub fn write(tag: u64, descriptor: u32, address: u32, size: u32) -> Request {
 
 pub fn forward(tag: u64, descriptor: u32) -> Request { Request { tag, op: :forward(descriptor) } }
 
+pub fn read_shared(tag: u64, descriptor: u32) -> Request {
+  Request { tag, op: :read_shared(descriptor) }
+}
+
 pub fn timer(tag: u64, delay: Delay) -> Request { Request { tag, op: :timer(delay) } }
 
 pub fn cancel(tag: u64, target: u64) -> Request { Request { tag, op: :cancel(target) } }
@@ -57,8 +65,8 @@ pub fn linked(request: Request) -> Request { Request { ..request, links_next: tr
 
 pub fn barrier(request: Request) -> Request { Request { ..request, is_barrier: true } }
 
-pub fn done(tag: u64, status: Status, moved: u32 = 0) -> Completion {
-  Completion { tag, status, moved }
+pub fn done(tag: u64, status: Status, moved: u32 = 0, buffer: u16? = none) -> Completion {
+  Completion { tag, status, moved, buffer }
 }
 
 pub fn submit(edit ring: Ring<Pipes>, requests: [Request]) {

@@ -213,6 +213,7 @@ fn Model.start_all(edit self) {
         @complete(id, if was_found { :ok } else { :not_found })
       }
       :read(io) | :read_exact(io) | :write(io) | :read_message(io) => @start_io(id, io)
+      :read_shared(_) => panic("no history draws one yet")
       :forward(descriptor) => {
         source = @jobs[@source_of(id)]
         @start_io(id, Io { descriptor, address: source.buffer().address, size: source.moved })
