@@ -22,6 +22,8 @@ fn random_request(edit rng: Rng) -> Request {
     :timer(rng.below(4) * 1us),
     :cancel(u64(rng.below(6))),
     :read_message(io),
+    :read_shared(io.descriptor),
+    :read_shared(io.descriptor),
     :forward(io.descriptor),
     :forward(io.descriptor),
   ]
@@ -57,7 +59,7 @@ fn interrupt(edit ring: Ring<Streams>, edit model: Model<Streams>, event: fn(edi
 
 fn take_step(edit ring: Ring<Streams>, edit model: Model<Streams>, edit rng: Rng) {
   descriptor = u32(rng.below(3))
-  match rng.below(105) {
+  match rng.below(120) {
     0..=34 => {
       requests = random_batch(edit rng)
       expect try_submit(edit ring, requests) == model.submit(requests)
@@ -87,16 +89,24 @@ fn take_step(edit ring: Ring<Streams>, edit model: Model<Streams>, edit rng: Rng
       count = model.completions.size + rng.below(5)
       expect ring.wait(count, end) == model.wait(count, end)
     }
-    else => for _ in 0..rng.below(20) {
-      expect ring.next_completion() == model.completions.first()
-      if not model.completions.is_empty() { _ = model.completions.remove(0) }
+    85..=99 => {
+      number = rng.below(model.limits.shared_buffers + 1)
+      expect ring.give_back(number) == model.give_back(number)
     }
+    else => for _ in 0..rng.below(20) { expect ring.next_completion() == model.next_completion() }
   }
 }
 
 fn compare_histories(seed: u32, start: Duration) {
   var rng = random.new(seed)
-  limits = Limits { pool: rng.between(1, 24), completions: rng.between(1, 40), memory: memory_size }
+  limits = Limits {
+    pool: rng.between(1, 24),
+    completions: rng.between(1, 40),
+    memory: memory_size,
+    shared_buffers: rng.below(4),
+    shared_size: rng.below(9),
+  }
+
   var ring = Ring.new(Streams {}, limits)
   var model = Model {
     limits,

@@ -48,6 +48,8 @@ fn Style.request(self, edit rng: Rng, is_last: Bool) -> Request {
     :timer(rng.below(8) * @time_step),
     :cancel(@tag(edit rng)),
     :read_message(io),
+    :read_shared(io.descriptor),
+    :read_shared(io.descriptor),
     :forward(io.descriptor),
     :forward(io.descriptor),
   ]
@@ -63,11 +65,11 @@ fn Style.request(self, edit rng: Rng, is_last: Bool) -> Request {
 
 data Pair { ring: Ring<Pipes>, model: Model<PlainPipes> }
 
-fn Pair.new(pool: Int, memory: List<u8>) -> Pair {
+fn Pair.new(pool: Int, shared_buffers: Int, memory: List<u8>) -> Pair {
   var pipes = Pipes.new(), plain = PlainPipes {}
   for _ in 0..pipe_count { expect pipes.open(16) == plain.open(16) }
 
-  limits = Limits { pool, completions: pool, memory: memory.size }
+  limits = Limits { pool, completions: pool, memory: memory.size, shared_buffers, shared_size: 12 }
   var ring = Ring.new(pipes, limits)
   ring.memory().copy_from(memory)
   Pair { ring, model: Model { limits, memory, devices: plain } }
@@ -115,11 +117,16 @@ fn Pair.take_step(edit self, style: Style, edit rng: Rng) {
 
 test "a crowded ring does just what the plain kernel does" (seed: u32) {
   var rng = random.new(seed)
-  var pair = Pair.new(rng.between(20, 64), random_bytes(edit rng, memory_size))
+  var pair = Pair.new(rng.between(20, 64), rng.between(1, 5), random_bytes(edit rng, memory_size))
   style = random_style(edit rng)
   for _ in 0..60 {
     pair.take_step(style, edit rng)
-    expect collect(edit pair.ring) == pair.model.completions.take()
+    if rng.choice(pair.model.held) is some(buffer) {
+      expect pair.ring.give_back(buffer) and pair.model.give_back(buffer)
+    }
+
+    for completion in collect(edit pair.ring) { expect pair.model.next_completion() == completion }
+    expect pair.model.completions == []
     expect pair.ring.counters == pair.model.counters and pair.ring.memory() == pair.model.memory
     expect pair.ring.room() == pair.model.limits.pool - pair.model.pending().size
   }

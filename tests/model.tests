@@ -78,6 +78,7 @@ pub data Job {
   is_done: Bool = false,
   io: Io? = none,  // What it reads or writes, once it has started.
   moved: u32 = 0,
+  shared: u16? = none,   // The shared buffer that it took.
   heard: List<u8> = [],  // What its device has given it.
 }
 
@@ -89,6 +90,11 @@ pub data Model<D: Devices + Owned> {
   completions: List<Completion> = [],
   now: Duration = 0s,
   counters: Counters = Counters {},
+  held: List<u16> = [],        // The shared buffers that the task has collected and not given back.
+  given_back: List<u16> = [],  // Those that it has given back, until they're free.
+  freed: List<u16> = [],
+  waiting: List<Int> = [],    // The reads that are waiting for a buffer.
+  unblocked: List<Int> = [],  // Those that were behind such a read when it ended.
 }
 
 pub fn Model.pending(self) -> List<Int> {
@@ -151,6 +157,45 @@ fn Model.cancel_before(edit self, limit: Int, tag: u64) -> Bool {
   true
 }
 
+pub fn Model.next_completion(edit self) -> Completion? {
+  if @completions.is_empty() { return none }
+
+  completion = @completions.remove(0)
+  if completion.buffer is some(buffer) { @held.push(buffer) }
+  completion
+}
+
+pub fn Model.give_back(edit self, number: Int) -> Bool {
+  at = @held.find_where(buffer => buffer == number) else return false
+  @given_back.push(@held.remove(at))
+  if @free_unused() and not @waiting.is_empty() {
+    @counters.crossings += 1
+    @settle()
+  }
+
+  true
+}
+
+// Returns whether it freed a buffer.
+fn Model.free_unused(edit self) -> Bool {
+  at = @given_back.find_where(buffer => not @is_being_forwarded(buffer)) else return false
+  @freed.push(@given_back.remove(at))
+  true
+}
+
+fn Model.is_being_forwarded(self, buffer: u16) -> Bool {
+  @pending()
+    .any(id => @jobs[id].request.op is :forward(_) and @jobs[@source_of(id)].shared == buffer)
+}
+
+// The one that was freed last, or else the lowest that has never been used.
+fn Model.free_buffer(self) -> u16? {
+  unused = List
+    .filled_by(@limits.shared_buffers, number => u16(number))
+    .filter(number => not @jobs.any(job => job.shared == number))
+  if @freed.is_empty() { try unused.first() } else { try @freed.last() }
+}
+
 // Every delay and timeout has to be a multiple of the step.
 pub fn Model.tick(edit self, step: Duration = 1us) {
   @now += step
@@ -175,11 +220,14 @@ fn Model.can_expire(self, id: Int) -> Bool {
     or (request.timeout is some(timeout) and timeout <= end - start)
 }
 
-// At one instant, requests start, then ready descriptors are served, and then deadlines pass.
+// At one instant, requests start, then free buffers are offered, then ready descriptors are served,
+// and then deadlines pass.
 pub fn Model.settle(edit self) {
   loop {
-    @start_all()
-    if @devices.next_ready() is some(descriptor) {
+    @start_and_offer()
+    if not @unblocked.is_empty() {
+      @serve(@jobs[@unblocked.remove(0)].buffer().descriptor, false)
+    } else if @devices.next_ready() is some(descriptor) {
       @serve(descriptor, false)
       @serve(descriptor, true)
     } else if @first_due() is some(id) {
@@ -202,6 +250,15 @@ fn Model.expiry(self, id: Int) -> Status? {
   if @now - start == try request.timeout { :timed_out } else { none }
 }
 
+fn Model.start_and_offer(edit self) {
+  @start_all()
+  while @free_buffer() is not none and @waiting.first() is some(id) {
+    @move_bytes(id)
+    @waiting.retain(other => other != id)
+    @start_all()
+  }
+}
+
 fn Model.start_all(edit self) {
   while @pending().filter(id => @may_start(id)).first() is some(id) {
     @jobs[id].started = (@now, @jobs.count(job => job.started is not none))
@@ -213,7 +270,11 @@ fn Model.start_all(edit self) {
         @complete(id, if was_found { :ok } else { :not_found })
       }
       :read(io) | :read_exact(io) | :write(io) | :read_message(io) => @start_io(id, io)
-      :read_shared(_) => panic("no history draws one yet")
+      :read_shared(descriptor) => if @limits.shared_buffers == 0 {
+        @complete(id, :bad_address)
+      } else {
+        @start_io(id, Io { descriptor, address: 0, size: u32(@limits.shared_size) })
+      }
       :forward(descriptor) => {
         source = @jobs[@source_of(id)]
         @start_io(id, Io { descriptor, address: source.buffer().address, size: source.moved })
@@ -246,17 +307,29 @@ fn Model.start_io(edit self, id: Int, io: Io) {
   } else if io.size == 0 {
     @complete(id, :ok)
   } else if @first_in_line(io.descriptor, is_write) == id {
-    @move_bytes(id)
+    @try_descriptor(id)
   }
 }
 
 fn Model.serve(edit self, descriptor: u32, is_write: Bool) {
   while @first_in_line(descriptor, is_write) is some(id) {
-    @move_bytes(id)
+    if @waiting.has(id) or @unblocked.has(id) { return }
+
+    @try_descriptor(id)
     if not @jobs[id].is_done { return }
-    @start_all()
+    @start_and_offer()
   }
 }
+
+fn Model.try_descriptor(edit self, id: Int) {
+  if @jobs[id].wants_a_buffer() and (@free_buffer() is none or not @waiting.is_empty()) {
+    @waiting.push(id)
+  } else {
+    @move_bytes(id)
+  }
+}
+
+fn Job.wants_a_buffer(self) -> Bool { @request.op is :read_shared(_) and @moved == 0 }
 
 fn Model.first_in_line(self, descriptor: u32, is_write: Bool) -> Int? {
   line = @pending().filter_map(id => {
@@ -278,7 +351,7 @@ fn Job.buffer(self) -> Io {
 
 fn is_read(op: sysring.Op) -> Bool { op is :read(_) | :read_exact(_) or is_message(op) }
 
-fn is_message(op: sysring.Op) -> Bool { op is :read_message(_) }
+fn is_message(op: sysring.Op) -> Bool { op is :read_message(_) | :read_shared(_) }
 
 // How many bytes it's after, as far as it knows.
 fn Job.goal(self, io: Io) -> Int {
@@ -287,6 +360,11 @@ fn Job.goal(self, io: Io) -> Int {
 
 fn Model.move_bytes(edit self, id: Int) {
   op = @jobs[id].request.op
+  offered = if @jobs[id].wants_a_buffer() { @free_buffer() } else { none }
+  if offered is some(number) {
+    @jobs[id].io = Io { ..@jobs[id].buffer(), address: u32(number * @limits.shared_size) }
+  }
+
   io = @jobs[id].buffer()
   while @jobs[id].moved < @jobs[id].goal(io) {
     if @jobs[id].goal(io) > io.size { return @complete(id, :too_long) }
@@ -300,6 +378,11 @@ fn Model.move_bytes(edit self, id: Int) {
 
     match answer {
       :moved(count) => {
+        if @jobs[id].wants_a_buffer() {
+          @jobs[id].shared = offered
+          _ = @freed.pop()
+        }
+
         @jobs[id].moved += u32(count)
         @jobs[id].heard.extend(@memory[from..from + count])
       }
@@ -318,8 +401,21 @@ fn Model.move_bytes(edit self, id: Int) {
 fn Model.complete(edit self, id: Int, status: Status) {
   @jobs[id].is_done = true
   job = @jobs[id]
-  @completions.push(Completion { tag: job.request.tag, status, moved: job.moved })
+  @completions.push(Completion {
+    tag: job.request.tag,
+    status,
+    moved: job.moved,
+    buffer: job.shared,
+  })
+
   @counters.completed += 1
+  _ = @free_unused()
+  if @waiting.has(id) or @unblocked.has(id) {
+    @waiting.retain(other => other != id)
+    @unblocked.retain(other => other != id)
+    if @first_in_line(job.buffer().descriptor, false) is some(next) { @unblocked.push(next) }
+  }
+
   if status is not :ok and @jobs.get(id + 1) is some(next) and next.chain == job.chain {
     if not next.is_done { @complete(id + 1, :canceled) }
   }
