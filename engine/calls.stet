@@ -16,11 +16,17 @@ pub type Kind =
   | short_timer  // A parked timer whose timeout comes first.
   | absent       // No request at all.
 
-// This is arithmetic so that the kinds aren't told apart by a table of jumps, which is slower.
+// These are arithmetic so that the kinds aren't told apart by a table of jumps, which is slower.
 pub inline fn Kind.is_read(self) -> Bool {
   claim result == (self is :read | :read_exact | :read_message | :read_shared)
 
   ((0b1_0100_0110 >> Int(self)) & 1) == 1
+}
+
+pub inline fn Kind.is_plain_read(self) -> Bool {
+  claim result == (self is :read | :read_exact)
+
+  u8(Int(self)) -% 1 < 2
 }
 
 pub inline fn Kind.is_write(self) -> Bool {
@@ -33,7 +39,11 @@ pub inline fn Kind.reads_a_message(self) -> Bool { self is :read_message | :read
 
 // Whether a request has state that's kept by slot. Then it has to be the first in a slot, even if
 // it can finish at once.
-pub inline fn Kind.needs_a_slot(self) -> Bool { self is :read_message | :forward | :read_shared }
+pub inline fn Kind.needs_a_slot(self) -> Bool {
+  claim result == (self is :read_message | :forward | :read_shared)
+
+  u8(Int(self)) -% 6 < 3
+}
 
 // An optional would make a call larger.
 pub const no_expiry = -1
