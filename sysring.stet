@@ -123,6 +123,9 @@ pub type Ring<D: Devices + Owned> {
     (old self).history().is_prefix_of(@history()) and @limits == old @limits
   }
   claim every method except [memory, next_completion] { @collected() == (old self).collected() }
+
+  // The task holds a shared buffer from when it collects it until it gives it back.
+  claim every method except [memory, next_completion, give_back] { @held() == (old self).held() }
   claim every method except [memory, submit, submit_and_wait] {
     @accepted() == (old self).accepted()
   }
@@ -131,6 +134,7 @@ pub type Ring<D: Devices + Owned> {
 // the task's.
 pub fn Ring.new(take devices: D, limits: Limits) -> Ring<D> {
   claim result.accepted().is_empty() and result.limits == limits
+  claim not result.held().has(true)
 
   if limits.shared_buffers * limits.shared_size > limits.memory {
     panic("the shared buffers don't fit in Limits.memory")
@@ -241,6 +245,9 @@ pub fn Ring.next_completion(edit self) -> Completion? {
   claim result == @history().get((old self).collected())?.completion
   claim @collected() == (old self).collected() + Int(result is not none)
 
+  // No buffer is lent twice: the task doesn't already hold the one that it's given.
+  claim @kernel.takes_its_buffer(old @kernel, result)
+
   @kernel.next_completion()
 }
 
@@ -248,6 +255,13 @@ pub fn Ring.next_completion(edit self) -> Completion? {
 // nothing, if the task doesn't hold it. It's a crossing only if that frees the buffer while a read
 // is waiting for one, and then that read goes on.
 pub fn Ring.give_back(edit self, number: Int) -> Bool {
+  claim result == ((old self).held().get(number) == true)
+  claim if result {
+    @held() == (old self).held().with_item_at(number, false)
+  } else {
+    identical(self, old self)
+  }
+
   if not @kernel.give_back(number) { return false }
 
   if @kernel.next_offer() is not none {

@@ -50,11 +50,13 @@ pub spec fn can_answer(completion: Completion, request: Request) -> Bool {
   completion.tag == request.tag and completion.moved <= buffer_size(request)
 }
 
+// A request that doesn't name its buffer is given the largest that it could have.
 pub spec fn buffer_size(request: Request) -> Int {
-  if request.op is :read(io) | :read_exact(io) | :write(io) | :read_message(io) {
-    io.size
-  } else {
-    0
+  match request.op {
+    :read(io) | :read_exact(io) | :write(io) | :read_message(io) => io.size
+    :read_shared(_) => 2 + 65_535
+    :forward(_) => u32.max_value()
+    :nop | :timer(_) | :cancel(_) => 0
   }
 }
 

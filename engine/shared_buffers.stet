@@ -1,6 +1,7 @@
 // Who has each of the shared buffers. One is free, then filled by a read, then lent to the task by
 // that read's completion. It's free again once it has been given back and its forwards have ended.
 
+import ./message { longest_message }
 import ./pool { Slot }
 
 pub type Buffer = u16
@@ -15,8 +16,10 @@ pub type Stage =
 pub type Use = nothing | fills(Buffer) | forwards(Buffer)
 
 pub type SharedBuffers {
-  pub readonly stages: List<Stage>,  // By buffer.
-  forwards: List<Int>,               // By buffer.
+  pub readonly size: Int,               // Of each buffer.
+  pub readonly extent: ProofOnly<Int>,  // Of them all.
+  pub readonly stages: List<Stage>,     // By buffer.
+  forwards: List<Int>,                  // By buffer.
   pub readonly by_slot: List<Use>,
 
   // A stack. The buffers that have never been used are at the bottom, with the lowest on top.
@@ -24,6 +27,13 @@ pub type SharedBuffers {
   free_count: Size,
 }
   claim @stages.size == @forwards.size == @free.size and @stages.size <= 65_535
+  claim 0 <= @size <= 1 << 32 and @extent == @stages.size * @size and @extent <= 1 << 32
+  claim every method {
+    @size == old @size
+      and @extent == old @extent
+      and @stages.size == old @stages.size
+      and @by_slot.size == old @by_slot.size
+  }
   claim every use in @by_slot {
     if use is :fills(buffer) | :forwards(buffer) { buffer < @stages.size }
   }
@@ -32,7 +42,7 @@ pub type SharedBuffers {
   claim @free_count == @stages.count(stage => stage is :free)
   claim every buffer in @free[..@free_count] { buffer < @stages.size }
   claim every buffer, stage in @stages {
-    @free[..@free_count].count(other => other == buffer) == Int(stage is :free)
+    times_in(@free[..@free_count], buffer) == Int(stage is :free)
       and fills_of(@by_slot, buffer) == Int(stage is :filling)
       and forwards_of(@by_slot, buffer) == @forwards[buffer]
       and match stage {
@@ -42,34 +52,100 @@ pub type SharedBuffers {
       }
   }
 
-pub spec fn fills_of(uses: [Use], buffer: Int) -> Int {
+spec fn times_in(buffers: [Buffer], buffer: Int) -> Int { buffers.count(other => other == buffer) }
+
+proof fn counting_down(buffers: [Buffer], top: Int, buffer: Int) {
+  require every i, other in buffers { other == top - 1 - i }
+
+  claim times_in(buffers, buffer) == Int(top - buffers.size <= buffer < top)
+
+  if buffers.size > 0 { counting_down(buffers[..buffers.size - 1], top, buffer) }
+}
+
+spec fn fills_of(uses: [Use], buffer: Int) -> Int {
   uses.count(use => use is :fills(other) and other == buffer)
 }
 
-pub spec fn forwards_of(uses: [Use], buffer: Int) -> Int {
+spec fn forwards_of(uses: [Use], buffer: Int) -> Int {
   uses.count(use => use is :forwards(other) and other == buffer)
 }
 
-pub fn SharedBuffers.new(count: Size, slots: Size) -> SharedBuffers {
-  require count <= 65_535
+// Whether a slot's read may put bytes here. They have to be inside one buffer, which neither the
+// task, a forward nor another read has.
+pub spec fn SharedBuffers.may_fill(self, slot: Int, address: Int, size: Int) -> Bool {
+  opaque
+
+  size <= @size and any buffer in 0..@stages.size {
+    address == buffer * @size and @stages[buffer] is not :lent(_) and every other, use in @by_slot {
+      if use is :fills(used) | :forwards(used) and used == buffer {
+        other == slot and use is :fills(_)
+      }
+    }
+  }
+}
+
+// The turn of the completion that lent a buffer, until it's given back.
+pub spec fn loan_of(stages: [Stage], buffer: Int) -> Int? {
+  if stages.get(buffer) is some(:lent(turn)) { turn } else { none }
+}
+
+pub spec fn have_same_loans(stages: [Stage], others: [Stage], except: Int) -> Bool {
+  stages.size == others.size and every buffer in 0..stages.size {
+    buffer == except or loan_of(stages, buffer) == loan_of(others, buffer)
+  }
+}
+
+pub fn SharedBuffers.new(count: Size, size: Size, slots: Size) -> SharedBuffers {
+  require count <= 65_535 and size <= 1 << 32 and count * size <= 1 << 32
+
+  claim result.stages.size == count and result.size == size and result.extent == count * size
+  claim result.by_slot.size == slots and every use in result.by_slot { use is :nothing }
+  claim every stage in result.stages { stage is :free }
+
+  free = List.filled_by(count, i => Buffer(count - 1 - i))
+  prove every buffer in 0..count { times_in(free, buffer) == 1 } by {
+    counting_down(free, count, buffer)
+  }
 
   SharedBuffers {
+    size,
+    extent: proof_only(count * size),
     stages: List.filled(count, Stage.free),
     forwards: List.filled(count, 0),
     by_slot: List.filled(slots, Use.nothing),
-    free: List.filled_by(count, i => Buffer(count - 1 - i)),
+    free,
     free_count: count,
   }
 }
 
-pub fn SharedBuffers.has_free(self) -> Bool { @free_count > 0 }
+pub fn SharedBuffers.has_free(self) -> Bool {
+  claim result == @stages.any(stage => stage is :free)
 
-// The buffer that a slot's read is filling, or else the one that it would take.
-pub fn SharedBuffers.buffer_for(self, slot: Slot) -> Buffer {
-  if @by_slot[slot] is :fills(buffer) { buffer } else { @free[@free_count - 1] }
+  @free_count > 0
+}
+
+// How much of a buffer a message could fill.
+pub fn SharedBuffers.capacity(self) -> u32 { u32(min(@size, longest_message)) }
+
+// The address of the buffer that a slot's read is filling, or else of the one that it would take.
+pub fn SharedBuffers.address_for(self, slot: Slot) -> u32 {
+  proved require slot < @by_slot.size and @size > 0 and (@by_slot[slot] is :fills(_) or @has_free())
+
+  claim result + @size <= @extent
+  claim every size in 0..=@size { @may_fill(slot, result, size) }
+
+  buffer = if @by_slot[slot] is :fills(taken) { taken } else { @free[@free_count - 1] }
+  u32(buffer * @size)
 }
 
 pub fn SharedBuffers.take_for(edit self, slot: Slot) {
+  proved require @by_slot.get(slot) is some(:nothing) and @has_free()
+
+  claim @by_slot[slot] is :fills(_)
+    and @by_slot == (old @by_slot).with_item_at(slot, @by_slot[slot])
+  claim if @size > 0 { @address_for(slot) == (old self).address_for(slot) }
+  claim have_same_loans(@stages, old @stages, -1)
+
   @free_count -= 1
   buffer = @free[@free_count]
   @stages[buffer] = :filling
@@ -78,12 +154,29 @@ pub fn SharedBuffers.take_for(edit self, slot: Slot) {
 
 // Keeps a buffer that has just been lent from being freed before a slot's forward has ended.
 pub fn SharedBuffers.keep_for(edit self, slot: Slot, buffer: Buffer) {
+  proved require slot < @by_slot.size and loan_of(@stages, buffer) is not none
+
+  claim @by_slot == (old @by_slot).with_item_at(slot, :forwards(buffer))
+
+  if @by_slot[slot] is not :nothing { panic("a forward is only ever given one read's buffer") }
   @forwards[buffer] += 1
   @by_slot[slot] = :forwards(buffer)
 }
 
 // Ends a slot's request, whose completion has this turn. Returns the buffer that it lends, if any.
 pub fn SharedBuffers.finish(edit self, slot: Slot, turn: Int) -> Buffer? {
+  proved require slot < @by_slot.size
+
+  claim @by_slot == (old @by_slot).with_item_at(slot, :nothing)
+  claim if (old @by_slot)[slot] is :fills(buffer) {
+    result == buffer
+      and loan_of(old @stages, buffer) is none
+      and loan_of(@stages, buffer) == turn
+      and have_same_loans(@stages, old @stages, buffer)
+  } else {
+    result is none and have_same_loans(@stages, old @stages, -1)
+  }
+
   match replace(edit @by_slot[slot], :nothing) {
     :nothing => none
     :fills(buffer) => {
@@ -103,6 +196,13 @@ pub fn SharedBuffers.finish(edit self, slot: Slot, turn: Int) -> Buffer? {
 
 // Returns false unless the buffer was lent by one of the completions that have been collected.
 pub fn SharedBuffers.give_back(edit self, number: Int, collected: Int) -> Bool {
+  claim result == (loan_of(old @stages, number) is some(turn) and turn < collected)
+  claim if result {
+    loan_of(@stages, number) is none and have_same_loans(@stages, old @stages, number)
+  } else {
+    identical(self, old self)
+  }
+
   if not (@stages.get(number) is some(:lent(turn)) and turn < collected) { return false }
 
   if @forwards[number] == 0 {

@@ -1,13 +1,13 @@
 // Has slot 0 read into a buffer and complete, in this turn.
 fn SharedBuffers.lend(edit self, turn: Int) -> Buffer {
-  buffer = @buffer_for(0)
+  buffer = Buffer(@address_for(0) / 8)
   @take_for(0)
-  expect @buffer_for(0) == buffer and @finish(0, turn) == buffer
+  expect @address_for(0) == 8 * buffer and @finish(0, turn) == buffer
   buffer
 }
 
 test "the buffer that was freed last is used first, and then the lowest that's new" {
-  var shared = SharedBuffers.new(4, 1)
+  var shared = SharedBuffers.new(4, 8, 1)
   for turn in 0..3 { expect shared.lend(turn) == turn }
 
   expect shared.give_back(0, 3) and shared.give_back(2, 3)
@@ -16,7 +16,7 @@ test "the buffer that was freed last is used first, and then the lowest that's n
 }
 
 test "a buffer can be given back once, after its completion has been collected" {
-  var shared = SharedBuffers.new(2, 1)
+  var shared = SharedBuffers.new(2, 8, 1)
   shared.take_for(0)
   expect not shared.give_back(each(-1, 0, 1, 2, 65_536), 9)
   expect shared.finish(0, 5) == 0 and not shared.give_back(0, 5)
@@ -24,7 +24,7 @@ test "a buffer can be given back once, after its completion has been collected" 
 }
 
 test "a buffer is free once it's given back and its forwards have ended, in any order" {
-  var shared = SharedBuffers.new(1, 3)
+  var shared = SharedBuffers.new(1, 8, 3)
   buffer = shared.lend(0)
   shared.keep_for(1, buffer)
   shared.keep_for(2, buffer)

@@ -10,27 +10,58 @@ pub type Stall =
 pub type Stalls {
   queues: Queues,
   pub readonly count: Int = 0,  // While there are none, no other request needs to look.
+  pub readonly by_slot: ProofOnly<List<Stall?>>,
 }
+  claim @by_slot.size == @queues.capacity() and @count == @by_slot.count(stall => stall is not none)
+  claim every slot, entry in @by_slot {
+    if entry is some(stall) {
+      @queues.key_of(slot) == stall.key()
+    } else {
+      @queues.key_of(slot) is none
+    }
+  }
+
+fn Stall.key(self) -> u64 { u64(Int(self)) }
 
 pub fn Stalls.new(capacity: Size) -> Stalls {
   require 1 <= capacity <= 1 << 32
 
-  Stalls { queues: Queues.new(capacity) }
+  claim result.by_slot.size == capacity and every stall in result.by_slot { stall is none }
+
+  Stalls { queues: Queues.new(capacity), by_slot: proof_only(List<Stall?>.filled(capacity, none)) }
 }
 
-pub inline fn Stalls.has(self, slot: Slot) -> Bool { @count > 0 and @queues.has(slot) }
+pub inline fn Stalls.has(self, slot: Slot) -> Bool {
+  proved require slot < @by_slot.size
+
+  claim result == (@by_slot[slot] is not none)
+
+  @count > 0 and @queues.has(slot)
+}
 
 // The read that has had this stall for longest.
 pub inline fn Stalls.first(self, stall: Stall) -> Slot? {
-  if @count == 0 { none } else { @queues.first(u64(Int(stall))) }
+  claim if result is some(slot) { @by_slot.get(slot) == some(some(stall)) }
+
+  if @count == 0 { none } else { @queues.first(stall.key()) }
 }
 
 pub fn Stalls.push(edit self, stall: Stall, slot: Slot) {
-  @queues.push(u64(Int(stall)), slot)
+  proved require slot < @by_slot.size and @by_slot[slot] is none
+
+  claim @by_slot == (old @by_slot).with_item_at(slot, stall)
+
+  @queues.push(stall.key(), slot)
   @count += 1
+  @by_slot = proof_only(@by_slot.with_item_at(slot, stall))
 }
 
 pub fn Stalls.remove(edit self, slot: Slot) {
+  proved require slot < @by_slot.size and @by_slot[slot] is not none
+
+  claim @by_slot == (old @by_slot).with_item_at(slot, none) and 0 <= @count == old @count - 1
+
   @queues.remove(slot)
   @count -= 1
+  @by_slot = proof_only(@by_slot.with_item_at(slot, none))
 }
