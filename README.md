@@ -43,19 +43,101 @@ demo/main.stet is a tracking server for 100 trucks, which makes 15,221 requests 
 |-|-|
 | `:read(io)` | Any bytes have been read |
 | `:read_exact(io)` | The buffer is full |
+| `:read_message(io)` | A whole message has been read |
+| `:read_shared(descriptor)` | A whole message has been read into a shared buffer |
 | `:write(io)` | The whole buffer has been written |
+| `:forward(descriptor)` | The bytes that its chain last read have been written |
 | `:timer(delay)` | The delay has passed |
 | `:cancel(tag)` | It has canceled the oldest earlier request with that tag. If none is pending, it ends as `:not_found` |
 | `:nop` | It starts |
 
-**A short `read` succeeds, and its chain goes on.** A linked `write` then sends its whole buffer, including the old bytes that the read didn't replace. Use `read_exact` to avoid this.
+**A short `read` succeeds, and its chain goes on.** A linked `write` then sends its whole buffer, including the old bytes that the read didn't replace. Use `forward` or `read_exact` to avoid this.
 
 Any request can also have:
 - **`timeout`,** after which it ends as `:timed_out`.
 - **`links_next`,** so that the next request starts only after this one succeeds. If it fails, the rest of the chain ends as `:canceled`.
 - **`is_barrier`,** so that it starts after all earlier requests have completed, and later ones wait for it.
 
-A completion has the `tag`, a `status`, and the bytes `moved`, which count even if the request then timed out or was canceled. A `Batch` packs each request into 32 bytes, whose layout is in engine/wire.stet.
+A completion has the `tag`, a `status`, the bytes `moved`, which count even if the request then timed out or was canceled, and any shared `buffer` that it took. A `Batch` packs each request into 32 bytes, whose layout is in engine/wire.stet.
+
+## Messages, forwards and shared buffers
+One chain can read, journal and acknowledge a report of any length, and hold a buffer only once bytes come. Here two trucks share one buffer.
+
+```stet
+import local/sysring { Batch, Io, Limits, Request, Ring }
+import local/sysring/pipes { Pipes }
+
+fn main() {
+  var pipes = Pipes.new(), batch = Batch.new()
+  journal = pipes.open(64)
+  uplinks = [pipes.open(64), pipes.open(64)]
+  downlinks = [pipes.open(64), pipes.open(64)]
+
+  // The shared buffer is at address 0, and the acknowledgement comes after it.
+  limits = Limits { pool: 8, completions: 8, memory: 18, shared_buffers: 1, shared_size: 16 }
+  var ring = Ring.new(pipes, limits)
+  ring.memory()[16..].copy_from("OK")
+
+  for truck in 0..2 {
+    tag = u64(10 * truck)
+    reply = Io { descriptor: downlinks[truck], address: 16, size: 2 }
+    batch.add(Request { tag: tag + 1, op: :read_shared(uplinks[truck]), links_next: true })
+    batch.add(Request { tag: tag + 2, op: :forward(journal), links_next: true })
+    batch.add(Request { tag: tag + 3, op: :write(reply) })
+  }
+
+  ring.submit(batch.packed)
+  _ = ring.interrupt((edit devices) => devices.write(uplinks[1], concat([[5, 0], "north"])))
+  _ = ring.interrupt((edit devices) => devices.write(uplinks[0], concat([[4, 0], "east"])))
+
+  while ring.next_completion() is some(done) {
+    Console.print("{done.tag}: {done.status}, {done.moved} bytes")
+    if done.buffer is some(number) {
+      start = number * limits.shared_size
+      if done.status is :ok {
+        report = ring.memory()[start + 2..start + done.moved]
+        Console.print("  buffer {number} has {report.utf8_lossy()}")
+      }
+
+      _ = ring.give_back(number)  // Even after a failure. This lets the other truck's read go on.
+    }
+  }
+
+  Console.print("crossings: {ring.counters.crossings}")
+}
+```
+```text
+11: ok, 7 bytes
+  buffer 0 has north
+12: ok, 7 bytes
+13: ok, 2 bytes
+1: ok, 6 bytes
+  buffer 0 has east
+2: ok, 6 bytes
+3: ok, 2 bytes
+crossings: 2
+```
+
+These three requests work with links, barriers, timeouts and cancels, and take turns with their descriptor's other reads or writes.
+
+**`read_message(io)`,** opcode 6, reads a two-byte little-endian length, and then exactly that many bytes, perhaps none. The length goes in the buffer too, and counts in `moved`. It fails as `read_exact` does, or else as `:too_long`:
+- having moved only the length, if the message won't fit;
+- at once, if the buffer's address is good but its size is 0 or 1.
+
+After a failure in the middle of a message, the rest of it is still to be read from the descriptor, and the next message read would take that for a length.
+
+**`forward(descriptor)`,** opcode 7, writes just the bytes that the nearest earlier read of its chain moved, from that read's buffer. Any kind of read counts, and other requests may come between. With no such read, the forward is `:malformed`. As with a write, leave the buffer alone until the forward completes.
+
+**`read_shared(descriptor)`,** opcode 8, is a `read_message` into a shared buffer. The limits `shared_buffers`, at most 65,535, and `shared_size` are both 0 by default. Buffer k is at address k × `shared_size`, and `Ring.new` panics unless they all fit in `memory`. If the ring has none, the read ends as `:bad_address`.
+- With its first byte, it takes a buffer: the free one that was freed last, or else the lowest never used.
+- Its completion's `buffer` gives that number, however it ended. Completions that took no buffer give none.
+- `give_back(number)` returns true if you've collected that completion and haven't since given the buffer back. Otherwise it returns false and does nothing.
+- A buffer is free again once you've given it back and no pending forward uses it.
+- If a shared read would try its descriptor for a first byte while no buffer is free, or others are waiting for one, it waits for one instead. Its timeout keeps running. Reads behind it on its descriptor wait until it ends, and then go on.
+- Freed buffers are offered to such reads in the order that they began waiting, after requests that can start and before ready descriptors. One that finds no bytes takes nothing, and waits for bytes again.
+- `give_back` is a crossing only if it frees a buffer while a read is waiting for one. That read goes on within the call.
+
+**Keep your own reads' buffers clear of the shared ones.** The ring doesn't stop an `Io` from pointing into them.
 
 ## The ring
 | Call | What it does | Crossings |
@@ -65,6 +147,7 @@ A completion has the `tag`, a `status`, and the bytes `moved`, which count even 
 | `submit_and_wait(packed, count, until)` | Both of those | 1 |
 | `cancel(tag)` | Cancels a request, even if the ring is full or a barrier is waiting | 1 |
 | `next_completion()` | Takes the oldest completion, which frees its space | 0 |
+| `give_back(number)` | Gives back a shared buffer | 1 if a waiting read is offered it, or else 0 |
 | `memory()` | The task's memory, which an `Io`'s address points into | 0 |
 | `room()`, `pending()`, `now()`, `counters` | The largest batch that would fit, the requests in the pool, the time, and the totals | 0 |
 | `interrupt(event)`, `advance_to(time)` | The outside world acts on the devices, or time passes | 0 |
@@ -122,4 +205,4 @@ Checked on every call, with a panic otherwise: a device's count of bytes is at l
 Only tested, besides those above: barriers, the order in which requests are served, which request a cancel hits, the counters other than `accepted` and `completed`, and that no byte is lost or reordered. The tests compare random histories with a plain kernel (tests/model.tests) and plain pipes (tests/plain_pipes.tests), check the rules directly on others (tests/rules.tests), give impossible counts from a device (tests/devices.tests), fill a pool of a million requests (test/full_pool.stet), run the benchmark with 1 to 150 trucks (test/fleet_command.sh), and check the server of 100,000 trucks against a checksum from before it was tuned (test/full_fleet.stet).
 
 ## Changing the package
-Run `stet prove --thorough`, `stet test --thorough --scripts` and then **`slow/release.sh`**. A user's release has to find the proofs again, without proofs/found, so it can fail where the first two pass. The script adds the package to three new programs, releases each with `stet release --fresh`, and checks what it prints. One is the example above, and the two in slow/users make every call of a ring, with `Pipes` and with devices of their own. It takes about three minutes, which is why it isn't among the scripts in test/.
+Run `stet prove --thorough`, `stet test --thorough --scripts` and then **`slow/release.sh`**. A user's release has to find the proofs again, without proofs/found, so it can fail where the first two pass. The script adds the package to four new programs, releases each with `stet release --fresh`, and checks what it prints. Two are the examples above, and the two in slow/users make every call of a ring, with `Pipes` and with devices of their own. It takes about three minutes, which is why it isn't among the scripts in test/.

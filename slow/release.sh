@@ -22,9 +22,10 @@ release_and_expect() {
   diff "$1" "$work/printed"
 }
 
-# Prints README.md's first block in this language.
+# Prints README.md's block with this language and number.
 readme_block() {
-  awk -v fence='```'"$1" 'inside && /^```/ { exit } inside; $0 == fence { inside = 1 }' \
+  awk -v fence='```'"$1" -v number="$2" \
+    'inside && /^```/ { exit } inside; $0 == fence && ++seen == number { inside = 1 }' \
     "$package/README.md"
 }
 
@@ -34,10 +35,12 @@ as_user() {
     "$package/slow/users/$1.stet"
 }
 
-start_program readme_example
-readme_block stet >src/main.stet
-readme_block text >"$work/shown"
-release_and_expect "$work/shown"
+for number in 1 2; do
+  start_program "readme_example_$number"
+  readme_block stet "$number" >src/main.stet
+  readme_block text "$number" >"$work/shown"
+  release_and_expect "$work/shown"
+done
 
 for program in with_pipes with_own_devices; do
   start_program "$program"
@@ -46,4 +49,4 @@ for program in with_pipes with_own_devices; do
   release_and_expect "$package/slow/users/every_call.txt"
 done
 
-echo "All three programs were released, and printed what they should."
+echo "All four programs were released, and printed what they should."

@@ -5,7 +5,8 @@ import sysring { Batch, Devices, Io, Request, Ring }
 
 const no_limit = (1 << 60) * 1us
 
-// Descriptor 0 has to be empty, and to give back what's written to it.
+// Descriptor 0 has to be empty, and to give back what's written to it. The ring needs a shared
+// buffer of four bytes.
 pub fn make_every_call<D: Devices + Owned>(edit ring: Ring<D>) {
   buffer = Io { descriptor: 0, address: 0, size: 4 }
   var batch = Batch.new()
@@ -23,6 +24,15 @@ pub fn make_every_call<D: Devices + Owned>(edit ring: Ring<D>) {
 
   while ring.next_completion() is some(done) { Console.print("{done.tag}: {done.status}") }
   Console.print("read {ring.memory().utf8_lossy()} by {ring.now()}")
+
+  batch.clear()
+  batch.add(Request { tag: 4, op: :read_shared(0), links_next: true })
+  batch.add(Request { tag: 5, op: :forward(0), links_next: true })
+  batch.add(Request { tag: 6, op: :read_message(buffer) })
+  ring.submit(batch.packed)
+  _ = ring.interrupt((edit devices) => devices.write(0, [1, 0, 'a']))
+  while ring.next_completion() is some(done) { Console.print("{done.tag}: {done.moved} bytes") }
+  Console.print("gave back: {ring.give_back(0)}")
   Console.print("{ring.pending()} pending, room for {ring.room()}")
   Console.print("crossings saved: {ring.counters.crossings_saved()}")
 }

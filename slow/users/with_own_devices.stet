@@ -31,6 +31,9 @@ pub Loopback is Devices {
 }
 
 fn main() {
-  var ring = Ring.new(Loopback {}, Limits { pool: 8, completions: 16, memory: 4 })
+  var ring = Ring.new(
+    Loopback {},
+    Limits { pool: 8, completions: 16, memory: 4, shared_buffers: 1, shared_size: 4 },
+  )
   make_every_call(edit ring)
 }
