@@ -155,3 +155,40 @@ test "a freed buffer is offered after requests that can start, and before a desc
   expect drain(edit ring, j) == "full"
   expect collect(edit ring) == [done(2, :ok, 2), done(3, :ok), done(6, :ok, 2, 0), done(5, :ok, 2)]
 }
+
+test "a new read doesn't pass those that are waiting, though a buffer has just been freed" {
+  var ring = message_ring(shared_buffers: 1)
+  for pipe in [a, b, c] { deliver(edit ring, pipe, framed(0)) }
+  submit(edit ring, [
+    linked(read_shared(1, a)),
+    linked(timer(2, 1s)),
+    forward(3, j),
+    read_shared(4, b),
+  ])
+  expect collect(edit ring) == [done(1, :ok, 2, 0)] and ring.give_back(0)
+
+  submit(edit ring, [cancel(5, 3), read_shared(6, c)])
+  expect collect(edit ring) == [done(3, :canceled), done(5, :ok), done(4, :ok, 2, 0)]
+  expect ring.give_back(0) and collect(edit ring) == [done(6, :ok, 2, 0)]
+}
+
+test "the reads behind one that waited for a buffer go on once it has had its message" {
+  var ring = message_ring(shared_buffers: 1)
+  deliver(edit ring, a, framed(0) + framed(1, "a") + "xy")
+  submit(edit ring, [read_shared(1, a), read_shared(2, a), read_some(3, a, 16, 8)])
+  expect collect(edit ring) == [done(1, :ok, 2, 0)] and ring.give_back(0)
+  expect collect(edit ring) == [done(2, :ok, 3, 0), done(3, :ok, 2)]
+}
+
+test "a forward of a later read doesn't keep a shared buffer" {
+  var ring = message_ring(shared_buffers: 1)
+  deliver(edit ring, a, framed(0) + framed(0))
+  between = List.filled(each(0..4), linked(nop(0)))
+  submit(
+    edit ring,
+    [linked(read_shared(1, a))] + between + [linked(read_some(2, b, 16, 8)), forward(3, j)],
+  )
+  submit(edit ring, [read_shared(4, a)])
+  expect collect(edit ring).first() == done(1, :ok, 2, 0) and ring.give_back(0)
+  expect collect(edit ring) == [done(4, :ok, 2, 0)]
+}

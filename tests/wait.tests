@@ -99,3 +99,9 @@ test "any other limit moves an idle clock, and so does advancing to the end" {
   ring.advance_to(end)
   expect ring.now() == end
 }
+
+test "a timeout of the whole clock fires, if it starts at time 0" {
+  var ring = small_ring()
+  submit(edit ring, [with_timeout(read_some(1, 0, 0, 1), end)])
+  expect ring.wait(1, end) and ring.now() == end and collect(edit ring) == [done(1, :timed_out)]
+}
