@@ -68,5 +68,8 @@ pub fn use_any_ring(
   ring.interrupt((edit devices) => devices = copy changed)
   _ = ring.next_completion()
   _ = ring.give_back(count)
-  if ring.memory().size == packed.size { ring.memory().copy_from(packed) }
+}
+
+pub fn overwrite_memory(edit ring: Ring<AnyDevices>, bytes: [u8]) {
+  if ring.memory().size == bytes.size { ring.memory().copy_from(bytes) }
 }

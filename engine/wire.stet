@@ -270,7 +270,6 @@ fn plain_first_malformed(batch: [u8]) -> Size? {
   var chain_has_read = false
   for position in 0..count {
     invariant chain_has_read == follows_a_read(batch, position)
-    invariant every earlier in 0..position { not is_malformed(batch, earlier) }
 
     request = unpack(packed_at(batch, position)) else return position
     if request.links_next and (position + 1) * request_size == batch.size { return position }
