@@ -15,6 +15,11 @@ pub type Stage =
 // What a slot's request does with a buffer.
 pub type Use = nothing | fills(Buffer) | forwards(Buffer)
 
+// Buffers are searched in groups of this many neighbors, so there are at most as many groups.
+const group_size = 256
+
+const no_loan = Int.max_value()
+
 pub type SharedBuffers {
   pub readonly size: Int,               // Of each buffer.
   pub readonly extent: ProofOnly<Int>,  // Of them all.
@@ -25,6 +30,9 @@ pub type SharedBuffers {
   // A stack. The buffers that have never been used are at the bottom, with the lowest on top.
   free: List<Buffer>,
   free_count: Size,
+
+  // By group, a turn that none of its loans is before. Only `give_back_all` ever raises one.
+  earliest_loans: List<Int>,
 }
   claim @stages.size == @forwards.size == @free.size and @stages.size <= 65_535
   claim 0 <= @size <= 1 << 32 and @extent == @stages.size * @size and @extent <= 1 << 32
@@ -50,6 +58,11 @@ pub type SharedBuffers {
         :lent(_) => true
         :given_back => @forwards[buffer] > 0
       }
+  }
+
+  claim @earliest_loans.size == @stages.size.ceil_div(group_size)
+  claim every buffer, stage in @stages {
+    if stage is :lent(turn) { @earliest_loans[buffer / group_size] <= turn }
   }
 
 spec fn times_in(buffers: [Buffer], buffer: Int) -> Int { buffers.count(other => other == buffer) }
@@ -115,6 +128,7 @@ pub fn SharedBuffers.new(count: Size, size: Size, slots: Size) -> SharedBuffers 
     by_slot: List.filled(slots, Use.nothing),
     free,
     free_count: count,
+    earliest_loans: List.filled(count.ceil_div(group_size), no_loan),
   }
 }
 
@@ -181,6 +195,8 @@ pub fn SharedBuffers.finish(edit self, slot: Slot, turn: Int) -> Buffer? {
     :nothing => none
     :fills(buffer) => {
       @stages[buffer] = :lent(turn)
+      edit earliest = @earliest_loans[buffer / group_size]
+      earliest = min(earliest, turn)
       buffer
     }
     :forwards(buffer) => {
@@ -212,6 +228,30 @@ pub fn SharedBuffers.give_back(edit self, number: Int, collected: Int) -> Bool {
   }
 
   true
+}
+
+// Gives back each buffer that `give_back` would take, from the highest down, and returns how many.
+pub fn SharedBuffers.give_back_all(edit self, collected: Int) -> Size {
+  var count = 0
+  for group in reverse 0..@earliest_loans.size {
+    if @earliest_loans[group] < collected { count += @give_back_group(group, collected) }
+  }
+
+  count
+}
+
+fn SharedBuffers.give_back_group(edit self, group: Size, collected: Int) -> Size {
+  proved require group < @earliest_loans.size
+
+  first = group * group_size
+  var count = 0, earliest = no_loan
+  for number in reverse first..min(first + group_size, @stages.size) {
+    :lent(turn) = @stages[number] else continue
+    if @give_back(number, collected) { count += 1 } else { earliest = min(earliest, turn) }
+  }
+
+  @earliest_loans[group] = earliest
+  count
 }
 
 inline fn set_free(edit stages: [Stage], edit free: [Buffer], edit count: Size, buffer: Buffer) {

@@ -1,3 +1,5 @@
+import random
+
 // Has slot 0 read into a buffer and complete, in this turn.
 fn SharedBuffers.lend(edit self, turn: Int) -> Buffer {
   buffer = Buffer(@address_for(0) / 8)
@@ -34,4 +36,28 @@ test "a buffer is free once it's given back and its forwards have ended, in any 
   }
 
   expect shared.lend(3) == buffer and not shared.has_free()
+}
+
+test "giving back all is giving back each, from the highest down, in any group" (seed: u32) {
+  var rng = random.new(seed)
+  count = [1, 255, 256, 257, 512, 700][rng.below(6)]
+  var shared = SharedBuffers.new(count, 8, 1), plain = SharedBuffers.new(count, 8, 1)
+  var turn = 0, collected = 0
+  for _ in 0..12 {
+    for _ in 0..min(rng.below(2 * count), shared.free_count) {
+      expect shared.lend(turn) == plain.lend(turn)
+      turn += 1
+    }
+
+    collected = min(turn, collected + rng.below(if rng.chance(0.5) { 3 } else { 2 * count }))
+    for _ in 0..rng.below(20) {
+      number = rng.below(count)
+      expect shared.give_back(number, collected) == plain.give_back(number, collected)
+    }
+
+    var expected = 0
+    for number in reverse 0..count { expected += Int(plain.give_back(number, collected)) }
+    expect shared.give_back_all(collected) == expected
+    expect shared.stages == plain.stages and shared.free == plain.free
+  }
 }
