@@ -125,7 +125,9 @@ pub type Ring<D: Devices + Owned> {
   claim every method except [memory, next_completion] { @collected() == (old self).collected() }
 
   // The task holds a shared buffer from when it collects it until it gives it back.
-  claim every method except [memory, next_completion, give_back] { @held() == (old self).held() }
+  claim every method except [memory, next_completion, give_back, give_back_all] {
+    @held() == (old self).held()
+  }
   claim every method except [memory, submit, submit_and_wait] {
     @accepted() == (old self).accepted()
   }
@@ -264,13 +266,25 @@ pub fn Ring.give_back(edit self, number: Int) -> Bool {
 
   if not @kernel.give_back(number) { return false }
 
+  @offer_freed_buffers()
+  true
+}
+
+// Gives back every shared buffer that the task holds, from the highest number down, and returns how
+// many. That leaves out those whose completions haven't been collected. It's one crossing if that
+// frees a buffer while a read is waiting for one, and then the waiting reads are offered them.
+pub fn Ring.give_back_all(edit self) -> Size {
+  count = @kernel.give_back_all()
+  if count > 0 { @offer_freed_buffers() }
+  count
+}
+
+inline fn Ring.offer_freed_buffers(edit self) {
   if @kernel.next_offer() is not none {
     @counters.crossings += 1
     @kernel.settle(edit @devices)
     @counters.note_pending(@kernel.pending())
   }
-
-  true
 }
 
 // Lets the outside world act on the devices, and then resumes the requests that this unblocked.

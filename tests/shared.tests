@@ -192,3 +192,10 @@ test "a forward of a later read doesn't keep a shared buffer" {
   expect collect(edit ring).first() == done(1, :ok, 2, 0) and ring.give_back(0)
   expect collect(edit ring) == [done(4, :ok, 2, 0)]
 }
+
+test "a request's own buffer may point into the shared ones" {
+  var ring = message_ring(shared_buffers: 1)
+  deliver(edit ring, a, framed(1, "a") + "xyz")
+  submit(edit ring, [read_shared(1, a), read_some(2, a, 0, 8)])
+  expect collect(edit ring) == [done(1, :ok, 3, 0), done(2, :ok, 3)] and ring.memory()[..3] == "xyz"
+}

@@ -1,0 +1,112 @@
+import ./helpers {
+  a, b, c, collect, deliver, done, drain, forward, framed, j, linked, message_ring, read_shared,
+  read_some, submit, with_timeout,
+}
+
+const d = j  // The fourth pipe, where it isn't a journal.
+
+test "each buffer is given back once, with no crossing if no read is waiting" {
+  var ring = message_ring(shared_buffers: 3)
+  submit(edit ring, [read_shared(1, a), read_shared(2, b), read_shared(3, c)])
+  deliver(edit ring, a, framed(1, "a"))
+  deliver(edit ring, b, framed(1, "b"))
+  deliver(edit ring, c, framed(1, "c"))
+  expect collect(edit ring) == [done(1, :ok, 3, 0), done(2, :ok, 3, 1), done(3, :ok, 3, 2)]
+
+  expect ring.give_back_all() == 3
+  expect ring.give_back_all() == 0
+  expect not ring.give_back(1) and ring.counters.crossings == 1
+}
+
+test "waiting reads take the buffers, lowest first, in one crossing" {
+  var ring = message_ring()
+  submit(edit ring, [read_shared(1, a), read_shared(2, b), read_shared(3, c), read_shared(4, d)])
+  deliver(edit ring, a, framed(1, "a"))
+  deliver(edit ring, b, framed(1, "b"))
+  deliver(edit ring, c, framed(1, "c"))
+  deliver(edit ring, d, framed(1, "d"))
+  expect collect(edit ring) == [done(1, :ok, 3, 0), done(2, :ok, 3, 1)]
+
+  expect ring.give_back_all() == 2
+  expect collect(edit ring) == [done(3, :ok, 3, 0), done(4, :ok, 3, 1)]
+  expect ring.memory()[..3] == framed(1, "c") and ring.memory()[8..11] == framed(1, "d")
+  expect ring.give_back_all() == 2 and ring.counters.crossings == 2
+}
+
+test "failed reads' buffers are counted, and one that was already given back isn't" {
+  var ring = message_ring(shared_buffers: 3)
+  submit(edit ring, [read_shared(1, a), with_timeout(read_shared(2, b), 1ms), read_shared(3, c)])
+  deliver(edit ring, a, framed(1, "a"))
+  deliver(edit ring, b, framed(4, "ab"))
+  deliver(edit ring, c, framed(7))
+  ring.advance_to(1ms)
+  expect collect(edit ring)
+    == [done(1, :ok, 3, 0), done(3, :too_long, 2, 2), done(2, :timed_out, 4, 1)]
+
+  expect ring.give_back(0) and ring.give_back_all() == 2
+  deliver(edit ring, d, framed(0) + framed(0) + framed(0))
+  submit(edit ring, [read_shared(4, d), read_shared(5, d), read_shared(6, d)])
+  expect collect(edit ring) == [done(4, :ok, 2, 1), done(5, :ok, 2, 2), done(6, :ok, 2, 0)]
+}
+
+test "a read that's partway through its message keeps its buffer" {
+  var ring = message_ring(shared_buffers: 1)
+  submit(edit ring, [read_shared(1, a), read_shared(2, b)])
+  deliver(edit ring, a, framed(4, "ab"))
+  deliver(edit ring, b, framed(1, "b"))
+  expect ring.give_back_all() == 0 and ring.counters.crossings == 1
+
+  deliver(edit ring, a, "cd")
+  expect collect(edit ring) == [done(1, :ok, 6, 0)] and ring.memory()[..6] == framed(4, "abcd")
+  expect ring.give_back_all() == 1 and collect(edit ring) == [done(2, :ok, 3, 0)]
+  expect ring.counters.crossings == 2
+}
+
+test "a ring with no shared buffers has nothing to give back" {
+  var ring = message_ring(shared_buffers: 0)
+  expect ring.give_back_all() == 0 and ring.counters.crossings == 0
+}
+
+test "a completion that hasn't been collected keeps its buffer, and its report" {
+  var ring = message_ring()
+  deliver(edit ring, a, framed(1, "a") + framed(1, "b") + framed(1, "c") + framed(1, "d"))
+  submit(edit ring, [read_shared(1, a), read_shared(2, a), read_shared(3, a), read_shared(4, a)])
+  expect ring.give_back_all() == 0 and ring.counters.crossings == 1
+
+  expect ring.next_completion() == done(1, :ok, 3, 0) and ring.give_back_all() == 1
+  expect ring.give_back_all() == 0 and ring.counters.crossings == 2
+  expect collect(edit ring) == [done(2, :ok, 3, 1), done(3, :ok, 3, 0)]
+  expect ring.memory()[8..11] == framed(1, "b") and ring.memory()[..3] == framed(1, "c")
+  expect ring.give_back_all() == 2 and collect(edit ring) == [done(4, :ok, 3, 0)]
+}
+
+test "a buffer that a pending forward uses is counted, but isn't free until that has ended" {
+  var ring = message_ring(shared_buffers: 1, journal_size: 2)
+  submit(edit ring, [linked(read_shared(1, a)), forward(2, j), read_shared(3, b)])
+  deliver(edit ring, a, framed(2, "ab"))
+  deliver(edit ring, b, framed(2, "yz"))
+  expect collect(edit ring) == [done(1, :ok, 4, 0)] and ring.give_back_all() == 1
+  expect ring.give_back_all() == 0 and not ring.give_back(0)
+  expect collect(edit ring) == [] and ring.counters.crossings == 1
+
+  expect drain(edit ring, j) == framed(2)
+  expect collect(edit ring) == [done(2, :ok, 4), done(3, :ok, 4, 0)]
+  expect drain(edit ring, j) == "ab"
+}
+
+test "the offers pass a read that finds no bytes, and the reads behind one that ends go on" {
+  var ring = message_ring(shared_buffers: 1)
+  deliver(edit ring, a, framed(0))
+  deliver(edit ring, c, framed(1, "c") + "xy")
+  submit(edit ring, [
+    read_shared(1, a),
+    read_shared(2, b),
+    read_shared(3, c),
+    read_some(4, c, 16, 8),
+  ])
+  expect collect(edit ring) == [done(1, :ok, 2, 0)] and ring.give_back_all() == 1
+  expect collect(edit ring) == [done(3, :ok, 3, 0), done(4, :ok, 2)]
+
+  // The read that's left is waiting for bytes, and not for a buffer.
+  expect ring.give_back_all() == 1 and ring.counters.crossings == 2 and ring.pending() == 1
+}
