@@ -59,7 +59,7 @@ fn interrupt(edit ring: Ring<Streams>, edit model: Model<Streams>, event: fn(edi
 
 fn take_step(edit ring: Ring<Streams>, edit model: Model<Streams>, edit rng: Rng) {
   descriptor = u32(rng.below(3))
-  match rng.below(120) {
+  match rng.below(126) {
     0..=34 => {
       requests = random_batch(edit rng)
       expect try_submit(edit ring, requests) == model.submit(requests)
@@ -93,6 +93,7 @@ fn take_step(edit ring: Ring<Streams>, edit model: Model<Streams>, edit rng: Rng
       number = rng.below(model.limits.shared_buffers + 1)
       expect ring.give_back(number) == model.give_back(number)
     }
+    100..=105 => expect ring.give_back_all() == model.give_back_all()
     else => for _ in 0..rng.below(20) { expect ring.next_completion() == model.next_completion() }
   }
 }

@@ -125,6 +125,10 @@ test "a crowded ring does just what the plain kernel does" (seed: u32) {
       expect pair.ring.give_back(buffer) and pair.model.give_back(buffer)
     }
 
+    if rng.chance(0.3) {
+      expect pair.ring.give_back_all() == pair.model.give_back_all()
+    }
+
     for completion in collect(edit pair.ring) { expect pair.model.next_completion() == completion }
     expect pair.model.completions == []
     expect pair.ring.counters == pair.model.counters and pair.ring.memory() == pair.model.memory

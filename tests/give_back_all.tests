@@ -1,3 +1,4 @@
+import random
 import ./helpers {
   a, b, c, collect, deliver, done, drain, forward, framed, j, linked, message_ring, read_shared,
   read_some, submit, with_timeout,
@@ -109,4 +110,30 @@ test "the offers pass a read that finds no bytes, and the reads behind one that 
 
   // The read that's left is waiting for bytes, and not for a buffer.
   expect ring.give_back_all() == 1 and ring.counters.crossings == 2 and ring.pending() == 1
+}
+
+test "no read is left waiting while a buffer is free, and it's one crossing at most" (seed: u32) {
+  var rng = random.new(seed)
+  buffers = 1 + rng.below(8)
+  var ring = message_ring(shared_buffers: buffers), uncollected = 0
+  for _ in 0..16 {
+    // The last pipe is silent, so its reads only get in the way of the offers.
+    pipe = u32(rng.below(4))
+    submit(edit ring, [read_shared(0, pipe)])
+    if pipe != d {
+      deliver(edit ring, pipe, framed(0))
+      uncollected += 1
+    }
+  }
+
+  silent = 16 - uncollected
+  while uncollected > 0 {
+    count = rng.below(min(uncollected, buffers) + 1)
+    for _ in 0..count { expect ring.next_completion()?.status == :ok }
+    uncollected -= count
+
+    crossings = ring.counters.crossings
+    expect ring.give_back_all() == count and ring.counters.crossings <= crossings + 1
+    expect ring.pending() == silent + max(uncollected - buffers, 0)
+  }
 }

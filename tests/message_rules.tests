@@ -117,6 +117,17 @@ fn Server.give_back(edit self, buffer: Int) {
   expect @ring.give_back(buffer) == (@held[buffer].take() is not none)
 }
 
+fn Server.give_back_all(edit self) {
+  for buffer, held in @held {
+    if held is some(bytes) { expect @buffer(buffer) == bytes }
+  }
+
+  crossings = @ring.counters.crossings
+  expect @ring.give_back_all() == @held.count(bytes => bytes is not none)
+  expect @ring.counters.crossings <= crossings + 1
+  @held = List.filled(shared_buffers, none)
+}
+
 fn Server.take_step(edit self, edit rng: Rng) {
   number = rng.below(truck_count)
   if @trucks[number].pending == 0 and not @trucks[number].is_cut_off {
@@ -124,12 +135,13 @@ fn Server.take_step(edit self, edit rng: Rng) {
   }
 
   edit truck = @trucks[number]
-  match rng.below(20) {
+  match rng.below(21) {
     0..=3 => truck.send(edit @ring, edit rng)
     4..=9 => truck.journaled.extend(drain(edit @ring, truck.journal))
     10 => _ = @ring.cancel(u64(rng.below(truck_count * chain_size)))
     11..=12 => @ring.advance_to(@ring.now() + 1ms)
     13..=15 => @collect()
+    16 => @give_back_all()
     else => @give_back(rng.below(shared_buffers))
   }
 }

@@ -176,6 +176,22 @@ pub fn Model.give_back(edit self, number: Int) -> Bool {
   true
 }
 
+pub fn Model.give_back_all(edit self) -> Int {
+  buffers = replace(edit @held, []).sorted()
+  var has_freed = false
+  for buffer in reverse buffers {
+    @given_back.push(buffer)
+    if @free_unused() { has_freed = true }
+  }
+
+  if has_freed and not @waiting.is_empty() {
+    @counters.crossings += 1
+    @settle()
+  }
+
+  buffers.size
+}
+
 // Returns whether it freed a buffer.
 fn Model.free_unused(edit self) -> Bool {
   at = @given_back.find_where(buffer => not @is_being_forwarded(buffer)) else return false
