@@ -88,6 +88,45 @@ fn journal_reports() {
   }
 }
 
+// Ten trucks send for each buffer, and every tick ends with one call.
+fn give_back_by_ticks() {
+  (senders, buffer_size) = (10_000, 256)
+  var pipes = Pipes.new(), batch = Batch.new(), rng = random.new(2)
+  journal = pipes.open(senders * buffer_size)
+  var uplinks = List.filled_by(truck_count, _ => pipes.open(buffer_size))
+  var ring = Ring.new(pipes, Limits {
+    pool: 2 * truck_count,
+    completions: 2 * truck_count,
+    memory: shared_buffers * buffer_size,
+    shared_buffers,
+    shared_size: buffer_size,
+  })
+
+  for number, uplink in uplinks {
+    batch.add(Request { tag: u64(2 * number), op: :read_shared(uplink), links_next: true })
+    batch.add(Request { tag: u64(2 * number + 1), op: :forward(journal) })
+  }
+
+  ring.submit(batch.packed)
+  rng.shuffle(edit uplinks)
+  lengths = [0, 254] + List.filled_by(senders - 2, _ => rng.below(255))
+  messages = lengths.map(length => concat([u16(length).le_bytes(), rng.bytes(length)]))
+  ring.interrupt((edit devices) => {
+    for i, message in messages { _ = devices.write(uplinks[i], message) }
+  })
+
+  for tick in 0..11 {
+    while ring.next_completion() is some(done) { check("all succeed", done.status is :ok) }
+    check("a tick gives back all", ring.give_back_all() == if tick < 10 { 1000 } else { 0 })
+  }
+
+  check(
+    "the journal has just those messages",
+    drain(edit ring, journal, senders * buffer_size) == messages.flat_map(message => copy message),
+  )
+  check("a tick is at most one crossing", ring.counters.crossings == 10)
+}
+
 // One read is forwarded a million times. Half of the forwards are canceled, from the last back.
 fn forward_many_times() {
   var pipes = Pipes.new(), batch = Batch.new()
@@ -115,9 +154,9 @@ fn forward_many_times() {
   check("half succeed", collect_and_give_back(edit ring) == size / 2 and ring.pending() == 0)
 }
 
-// A million reads, on as many pipes or on one, take turns with the most buffers that a ring can
-// have.
-fn wait_in_turn(pipe_count: Int) {
+// A million reads, on as many pipes or on one, have to take turns with the most buffers that a ring
+// can have.
+fn crowded_ring(pipe_count: Int) -> Ring<Pipes> {
   var pipes = Pipes.new(), batch = Batch.new()
   messages = List.filled(2 * size / pipe_count, u8(0))
   for _ in 0..pipe_count { _ = pipes.write(pipes.open(messages.size), messages) }
@@ -135,12 +174,35 @@ fn wait_in_turn(pipe_count: Int) {
 
   ring.submit(batch.packed)
   check("every buffer is taken", ring.pending() == size - 65_535)
+  ring
+}
+
+fn wait_in_turn(pipe_count: Int) {
+  var ring = crowded_ring(pipe_count)
   check("every read gets one", collect_and_give_back(edit ring) == size)
+}
+
+// Collects this many completions before each call. The rest of the buffers stay lent meanwhile.
+fn give_back_all_every(count: Int) {
+  var ring = crowded_ring(size)
+  for collected in 0..size by count {
+    held = min(count, size - collected)
+    for _ in 0..held {
+      check("every read gets one", ring.next_completion()?.status == :ok)
+    }
+
+    check("just those are given back", ring.give_back_all() == held)
+  }
+
+  check("a call is one crossing", ring.counters.crossings == 1 + (size - 65_535).ceil_div(count))
 }
 
 fn main() {
   journal_reports()
+  give_back_by_ticks()
   forward_many_times()
   wait_in_turn(size)
   wait_in_turn(1)
+  give_back_all_every(1)
+  give_back_all_every(65_535)
 }
