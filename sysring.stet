@@ -274,6 +274,12 @@ pub fn Ring.give_back(edit self, number: Int) -> Bool {
 // many. That leaves out those whose completions haven't been collected. It's one crossing if that
 // frees a buffer while a read is waiting for one, and then the waiting reads are offered them.
 pub fn Ring.give_back_all(edit self) -> Size {
+  claim result == (old self).held().count(is_held => is_held) and not @held().has(true)
+  claim @counters.crossings <= old @counters.crossings + 1
+  claim if result == 0 {
+    @counters == old @counters and @history() == (old self).history()
+  }
+
   count = @kernel.give_back_all()
   if count > 0 { @offer_freed_buffers() }
   count

@@ -108,6 +108,32 @@ pub spec fn have_same_loans(stages: [Stage], others: [Stage], except: Int) -> Bo
   }
 }
 
+// Whether the completion that lent a buffer is one of those that have been collected.
+pub spec fn is_held(stage: Stage, collected: Int) -> Bool {
+  stage is :lent(turn) and turn < collected
+}
+
+// Whether the buffers in this range that were held have been given back, and no other has changed.
+pub spec fn are_given_back(
+  stages: [Stage],
+  before: [Stage],
+  from: Int,
+  to: Int,
+  collected: Int,
+) -> Bool {
+  stages.size == before.size and every buffer in 0..stages.size {
+    if from <= buffer < to and is_held(before[buffer], collected) {
+      stages[buffer] is :free | :given_back
+    } else {
+      stages[buffer] == before[buffer]
+    }
+  }
+}
+
+pub spec fn held_among(stages: [Stage], collected: Int) -> Int {
+  stages.count(stage => is_held(stage, collected))
+}
+
 pub fn SharedBuffers.new(count: Size, size: Size, slots: Size) -> SharedBuffers {
   require count <= 65_535 and size <= 1 << 32 and count * size <= 1 << 32
 
@@ -219,6 +245,8 @@ pub fn SharedBuffers.give_back(edit self, number: Int, collected: Int) -> Bool {
     identical(self, old self)
   }
 
+  claim are_given_back(@stages, old @stages, number, number + 1, collected)
+
   if not (@stages.get(number) is some(:lent(turn)) and turn < collected) { return false }
 
   if @forwards[number] == 0 {
@@ -232,8 +260,14 @@ pub fn SharedBuffers.give_back(edit self, number: Int, collected: Int) -> Bool {
 
 // Gives back each buffer that `give_back` would take, from the highest down, and returns how many.
 pub fn SharedBuffers.give_back_all(edit self, collected: Int) -> Size {
+  claim result == held_among(old @stages, collected)
+  claim are_given_back(@stages, old @stages, 0, @stages.size, collected)
+
   var count = 0
   for group in reverse 0..@earliest_loans.size {
+    invariant count == held_among((old @stages)[min(group * group_size, @stages.size)..], collected)
+    invariant are_given_back(@stages, old @stages, group * group_size, @stages.size, collected)
+
     if @earliest_loans[group] < collected { count += @give_back_group(group, collected) }
   }
 
@@ -243,9 +277,21 @@ pub fn SharedBuffers.give_back_all(edit self, collected: Int) -> Size {
 fn SharedBuffers.give_back_group(edit self, group: Size, collected: Int) -> Size {
   proved require group < @earliest_loans.size
 
+  spec from = group * group_size
+  spec to = min(from + group_size, old @stages.size)
+
+  claim result == held_among((old @stages)[from..to], collected)
+  claim are_given_back(@stages, old @stages, from, to, collected)
+
   first = group * group_size
   var count = 0, earliest = no_loan
   for number in reverse first..min(first + group_size, @stages.size) {
+    invariant count == held_among((old @stages)[number..to], collected)
+    invariant are_given_back(@stages, old @stages, number, to, collected)
+    invariant every buffer in number..to {
+      if @stages[buffer] is :lent(turn) { earliest <= turn }
+    }
+
     :lent(turn) = @stages[number] else continue
     if @give_back(number, collected) { count += 1 } else { earliest = min(earliest, turn) }
   }

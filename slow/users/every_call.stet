@@ -33,6 +33,11 @@ pub fn make_every_call<D: Devices + Owned>(edit ring: Ring<D>) {
   _ = ring.interrupt((edit devices) => devices.write(0, [1, 0, 'a']))
   while ring.next_completion() is some(done) { Console.print("{done.tag}: {done.moved} bytes") }
   Console.print("gave back: {ring.give_back(0)}")
+
+  ring.submit(Batch.of([Request { tag: 7, op: :read_shared(0) }]).packed)
+  _ = ring.interrupt((edit devices) => devices.write(0, [0, 0]))
+  _ = ring.next_completion()
+  Console.print("gave back all: {ring.give_back_all()}")
   Console.print("{ring.pending()} pending, room for {ring.room()}")
   Console.print("crossings saved: {ring.counters.crossings_saved()}")
 }

@@ -6,5 +6,6 @@ read ping by 15ms
 5: 3 bytes
 6: 3 bytes
 gave back: true
+gave back all: 1
 0 pending, room for 8
 crossings saved: 1
