@@ -137,6 +137,12 @@ After a failure in the middle of a message, the rest of it is still to be read f
 - Freed buffers are offered to such reads in the order that they began waiting, after requests that can start and before ready descriptors. One that finds no bytes takes nothing, and waits for bytes again.
 - `give_back` is a crossing only if it frees a buffer while a read is waiting for one. That read goes on within the call.
 
+**`give_back_all()`** gives back every buffer that you hold, however its read ended, and returns how many. So a tick can collect its completions, use their bytes, and end with this one call.
+- **It leaves out a buffer whose completion you haven't collected,** so no report is overwritten before you've seen it. A read that's partway through its message keeps its buffer too, as does one that takes a buffer during the call.
+- A buffer that you've already given back isn't counted again, and afterward `give_back` is false for those that were counted. One that a pending forward uses is counted, and is free once its forwards have ended.
+- Buffers are freed from the highest number to the lowest, so the lowest is the next one taken. Only then are they offered to waiting reads, within the call. When it returns, no read is waiting for a buffer while one is free.
+- It's one crossing if it frees a buffer while a read is waiting for one, and otherwise none. With nothing to give back, it returns 0 and does nothing.
+
 **Keep your own reads' buffers clear of the shared ones.** The ring doesn't stop an `Io` from pointing into them.
 
 ## The ring
@@ -148,6 +154,7 @@ After a failure in the middle of a message, the rest of it is still to be read f
 | `cancel(tag)` | Cancels a request, even if the ring is full or a barrier is waiting | 1 |
 | `next_completion()` | Takes the oldest completion, which frees its space | 0 |
 | `give_back(number)` | Gives back a shared buffer | 1 if a waiting read is offered it, or else 0 |
+| `give_back_all()` | Gives back all the shared buffers that you hold, and returns how many | 1 if any waiting read is offered one, or else 0 |
 | `memory()` | The task's memory, which an `Io`'s address points into | 0 |
 | `room()`, `pending()`, `now()`, `counters` | The largest batch that would fit, the requests in the pool, the time, and the totals | 0 |
 | `interrupt(event)`, `advance_to(time)` | The outside world acts on the devices, or time passes | 0 |
@@ -189,6 +196,7 @@ These are proved for any batches, any order of calls and any answers from the de
 - **The format.** engine/wire.stet says which bytes are malformed, and `:malformed` names the first request that is. A `Batch` holds the requests that it was given, and each one starts with the operation, buffer and timeout that were packed. The scheduler asks for a read or a write only on behalf of a request that's pending and whose turn in its chain has come. That it hands the device that request's descriptor and the right part of its buffer is only tested.
 - **Messages.** A message read never takes a byte past the end of its own message, whatever happens to its buffer meanwhile. Each try of its descriptor ends in success exactly when it has the whole message, and in `:too_long` exactly when the message won't fit, with only the length moved.
 - **Shared buffers.** Each one is free, or is with one pending read, or with a completion that you haven't given back, or is kept for a pending forward. So none is lost. No completion gives you one that you already hold, and `give_back` returns true exactly when you hold it, and otherwise changes nothing. A shared read asks for bytes only into a buffer that isn't lent, kept for a forward or being filled by another read. That every forward of a buffer gets it kept, and that a completion's `buffer` is the one that has its bytes, are only tested.
+- **Giving back all.** `give_back_all` returns how many buffers you held, leaves you with none, and is at most one crossing. It frees no buffer that's being filled, is kept for a forward, or has a completion that you haven't collected. The order in which it frees them, which calls are a crossing, and that it leaves no read waiting while a buffer is free are only tested.
 - **Deadlines.** A timer ends as it starts only if its delay is zero. A request is parked with a deadline at its delay or its timeout, whichever is first. No deadline fires early, and no call returns with one that's due or past. That a deadline isn't moved while its request waits is only tested.
 - **Waiting.** A wait returns true exactly when enough completions are ready. One with a limit doesn't give up before it or run past it. One with no limit gives up only when no deadline up to END is left, and leaves the clock where it was, or at the deadline of a request that was still running when the clock got there. That a wait stops as soon as the completions are ready, and that a request ends when its deadline is reached, are only tested.
 - **No panics from a task's bytes.** No index, sum or conversion can fail in the ring or in `Pipes`, apart from 64-bit counters. So the wheel never runs out of chunks, a shelf always has a buffer to lend, and the ready queue has room for every pipe. A slot leaves every index when it leaves the pool.
@@ -205,7 +213,7 @@ Where the proofs stop:
 
 Checked on every call, with a panic otherwise: a device's count of bytes is at least 1 and fits what's left of the buffer, the shared buffers fit in the memory, no forward is given two shared buffers, `advance_to` doesn't go backward, `counters.parked` doesn't fall, no more than 2^56 requests are accepted, and no more than 2^32 pipes are opened.
 
-Only tested, besides those above: barriers, the order in which requests are served, which request a cancel hits, the counters other than `accepted` and `completed`, and that no byte is lost or reordered. The tests compare random histories with a plain kernel (tests/model.tests) and plain pipes (tests/plain_pipes.tests), check the rules directly on others (tests/rules.tests, tests/message_rules.tests), give impossible counts from a device (tests/devices.tests), fill a pool of a million requests (test/full_pool.stet), run 100,000 trucks on 1,000 shared buffers (test/shared_fleet.stet), run the benchmark with 1 to 150 trucks (test/fleet_command.sh), and check the server of 100,000 trucks against a checksum from before it was tuned (test/full_fleet.stet).
+Only tested, besides those above: barriers, the order in which requests are served, which request a cancel hits, the counters other than `accepted` and `completed`, and that no byte is lost or reordered. The tests compare random histories with a plain kernel (tests/model.tests) and plain pipes (tests/plain_pipes.tests), check the rules directly on others (tests/rules.tests, tests/message_rules.tests, tests/give_back_all.tests), give impossible counts from a device (tests/devices.tests), fill a pool of a million requests (test/full_pool.stet), run 100,000 trucks on 1,000 shared buffers (test/shared_fleet.stet), run the benchmark with 1 to 150 trucks (test/fleet_command.sh), and check the server of 100,000 trucks against a checksum from before it was tuned (test/full_fleet.stet).
 
 ## Changing the package
 Run `stet prove --thorough`, `stet test --thorough --scripts` and then **`slow/release.sh`**. A user's release has to find the proofs again, without proofs/found, so it can fail where the first two pass. The script adds the package to four new programs, releases each with `stet release --fresh`, and checks what it prints. Two are the examples above, and the two in slow/users make every call of a ring, with `Pipes` and with devices of their own. It takes about five minutes, which is why it isn't among the scripts in test/.
