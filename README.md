@@ -208,7 +208,7 @@ Where the proofs stop:
 - They don't say that a parked request is woken when its bytes come, that a barrier lets go, or that a cancel finds its target. Nor do they say that a completion's status is the right one, beyond the rule for links, or which limit a batch that doesn't fit is refused for. Those are only tested.
 - They don't say that a forward sends just the bytes that its read moved, or that a read that's waiting for a buffer is offered one, or in what order. Those are only tested too.
 - Every loop is proved to end except the one that asks the devices what's ready, which relies on their reporting each event once. The loops of `submit`, `wait` and `advance_to` lead to that one, so what's proved of them is that each pass uses up a request or moves the clock.
-- `stet add` counts about 180 guards and 16 loops as unproved, because it doesn't use the claims. The guards stay in the build, and proved.stet has `stet prove` show that they can't fail.
+- `stet add` counts about 185 guards and 16 loops as unproved, because it doesn't use the claims. The guards stay in the build, and proved.stet has `stet prove` show that they can't fail.
 - The first `stet release` of a program that uses a ring proves the scheduler again for its own devices, which takes about 40 seconds.
 
 Checked on every call, with a panic otherwise: a device's count of bytes is at least 1 and fits what's left of the buffer, the shared buffers fit in the memory, no forward is given two shared buffers, `advance_to` doesn't go backward, `counters.parked` doesn't fall, no more than 2^56 requests are accepted, and no more than 2^32 pipes are opened.
@@ -216,4 +216,4 @@ Checked on every call, with a panic otherwise: a device's count of bytes is at l
 Only tested, besides those above: barriers, the order in which requests are served, which request a cancel hits, the counters other than `accepted` and `completed`, and that no byte is lost or reordered. The tests compare random histories with a plain kernel (tests/model.tests) and plain pipes (tests/plain_pipes.tests), check the rules directly on others (tests/rules.tests, tests/message_rules.tests, tests/give_back_all.tests), give impossible counts from a device (tests/devices.tests), fill a pool of a million requests (test/full_pool.stet), run 100,000 trucks on 1,000 shared buffers (test/shared_fleet.stet), run the benchmark with 1 to 150 trucks (test/fleet_command.sh), and check the server of 100,000 trucks against a checksum from before it was tuned (test/full_fleet.stet).
 
 ## Changing the package
-Run `stet prove --thorough`, `stet test --thorough --scripts` and then **`slow/release.sh`**. A user's release has to find the proofs again, without proofs/found, so it can fail where the first two pass. The script adds the package to four new programs, releases each with `stet release --fresh`, and checks what it prints. Two are the examples above, and the two in slow/users make every call of a ring, with `Pipes` and with devices of their own. It takes about five minutes, which is why it isn't among the scripts in test/.
+Run `stet prove --thorough`, `stet test --thorough --scripts` and then **`slow/release.sh`**. A user's release has to find the proofs again, without proofs/found, so it can fail where the first two pass. The script adds the package to four new programs, releases each with `stet release --fresh`, and checks what it prints. Two are the examples above, and the two in slow/users make every call of a ring, with `Pipes` and with devices of their own. It takes five to eight minutes, which is why it isn't among the scripts in test/.
