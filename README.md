@@ -188,32 +188,43 @@ These are nanoseconds per request, from `stet build bench/main.stet -o tmp/bench
 A ring sets aside 55 KB, and about 280 bytes for each request that its limits allow. In a large ring, most of that is never touched: a parked chain of up to three requests takes one slot of 96 bytes, and a few more in the indexes. A `read_message`, a `read_shared` or a `forward` begins a new slot. An empty pipe takes 4 bytes, and borrows a buffer only while it holds something. Descriptors are never reused, so a closed pipe keeps those 4 bytes, or 8 if the pipes have over 255 blocks of buffers.
 
 ## What's proved, and what's tested
-These are proved for any batches, any order of calls and any answers from the devices, on the code that runs. rules.stet states the first three.
+These are proved of the code that runs, for any batches, any order of calls and any answers from the devices. rules.stet states the first three.
 
-- **One completion each.** Between calls, each accepted request either has exactly one completion, or has none and is in the pool. There it's parked in its descriptor's line or the timing wheel, or is behind a link or a barrier. `pending()` is how many requests the pool's slots hold, so when it's 0 they've all completed. Every completion answers an accepted request, has its tag, and, if the request names a buffer, reports no more bytes than that has. `next_completion` gives each out once, in order.
-- **Links.** A linked request starts only after the one before it has succeeded, and can otherwise end only as `:canceled`. By the time that a failure can be collected, the rest of its chain has been canceled.
-- **Room.** A batch is accepted exactly when it's well formed and has no more requests than `room()`, which is all that the two limits leave. So every completion has its place, and every request that has to wait finds a slot. A refused batch changes nothing but the counters.
-- **The format.** engine/wire.stet says which bytes are malformed, and `:malformed` names the first request that is. A `Batch` holds the requests that it was given, and each one starts with the operation, buffer and timeout that were packed. The scheduler asks for a read or a write only on behalf of a request that's pending and whose turn in its chain has come. That it hands the device that request's descriptor and the right part of its buffer is only tested.
-- **Messages.** A message read never takes a byte past the end of its own message, whatever happens to its buffer meanwhile. Each try of its descriptor ends in success exactly when it has the whole message, and in `:too_long` exactly when the message won't fit, with only the length moved.
-- **Shared buffers.** Each one is free, or is with one pending read, or with a completion that you haven't given back, or is kept for a pending forward. So none is lost. No completion gives you one that you already hold, and `give_back` returns true exactly when you hold it, and otherwise changes nothing. A shared read asks for bytes only into a buffer that isn't lent, kept for a forward or being filled by another read. That every forward of a buffer gets it kept, and that a completion's `buffer` is the one that has its bytes, are only tested.
-- **Giving back all.** `give_back_all` returns how many buffers you held, leaves you with none, and is at most one crossing. It frees no buffer that's being filled, is kept for a forward, or has a completion that you haven't collected. The order in which it frees them, which calls are a crossing, and that it leaves no read waiting while a buffer is free are only tested.
-- **Deadlines.** A timer ends as it starts only if its delay is zero. A request is parked with a deadline at its delay or its timeout, whichever is first. No deadline fires early, and no call returns with one that's due or past. That a deadline isn't moved while its request waits is only tested.
-- **Waiting.** A wait returns true exactly when enough completions are ready. One with a limit doesn't give up before it or run past it. One with no limit gives up only when no deadline up to END is left, and leaves the clock where it was, or at the deadline of a request that was still running when the clock got there. That a wait stops as soon as the completions are ready, and that a request ends when its deadline is reached, are only tested.
-- **No panics from a task's bytes.** No index, sum or conversion can fail in the ring or in `Pipes`, apart from 64-bit counters. So the wheel never runs out of chunks, a shelf always has a buffer to lend, and the ready queue has room for every pipe. A slot leaves every index when it leaves the pool.
-- **No tags make a search long.** However a task's tags or descriptors collide, a search of the hashed queues passes at most 64 others.
+- **One completion each.** Between calls, each accepted request has exactly one completion or is still pending. `pending()` counts those, so when it's 0 they've all completed. Every completion answers an accepted request and has its tag. If the request names a buffer, `moved` is no more than its size. `next_completion` gives each out once, in order.
+- **Links.** A linked request starts only after the one before it has succeeded. Otherwise it can only end as `:canceled`. By the time that you can collect a failure, the rest of its chain has been canceled.
+- **Room.** A batch is accepted exactly when it's well formed and has no more requests than `room()`, which is all the room that your `pool` and `completions` limits leave. Neither ever overflows. A refused batch changes nothing but the counters.
+- **Batches.** A `Batch` holds the requests that you gave it, and each starts with the operation, buffer and timeout that you gave. `:malformed` names the first request that breaks the format in engine/wire.stet. A device is asked to read or write only for a pending request whose turn in its chain has come.
+- **Messages.** A message read keeps its own copy of the length, and takes no more bytes than that gives. Once it's reading, it succeeds exactly when it has them all, and is `:too_long` exactly when they won't fit, with only the length moved. That its copy is the length that was sent, and that a shared read can use all of `shared_size`, are only tested.
+- **Shared buffers.** None is lost: each is free, being filled by one read, lent to you by a completion, or kept for a pending forward. A shared read fills only its own buffer or a free one. No completion gives you one that you already hold. `give_back` returns true exactly when you hold the buffer, and otherwise changes nothing. That a buffer is kept for *every* forward of it, and that a completion's `buffer` is the one that has its bytes, are only tested.
+- **Giving back all.** `give_back_all` returns how many buffers you held, leaves you with none, and is at most one crossing. It frees no buffer that's being filled, is kept for a forward, or has a completion that you haven't collected. That it leaves no read waiting while a buffer is free is only tested.
+- **Deadlines.** A request that has to wait gets a deadline at its delay or its timeout, whichever is first. No deadline fires early, and no call returns with one overdue. A timer ends as it starts only if its delay is zero. That a deadline stays where it was set, and that its request ends when it fires, are only tested.
+- **Waiting.** A wait returns true exactly when enough completions are ready. One with a limit doesn't give up before it or run past it. One with no limit gives up only when no deadline up to END is left, and leaves the clock where it was or at a deadline that fired. That a wait stops as soon as the completions are ready is only tested.
+- **No bad index or overflow.** Whatever bytes you submit, no index, sum or conversion can fail in the ring or in `Pipes`, apart from 64-bit counters. The checks that can still panic are listed below.
+- **No long searches.** However your tags or descriptors collide, looking one up passes at most 64 others in a hash table.
 - **Pipes reuse their memory.** A block of buffers is added only when every block of that capacity is full. How large the blocks are is only tested.
 - **No allocation.** With `Pipes`, submitting, waiting, canceling, passing time, collecting and giving back never allocate.
 
-Where the proofs stop:
-- They don't say that a parked request is woken when its bytes come, that a barrier lets go, or that a cancel finds its target. Nor do they say that a completion's status is the right one, beyond the rule for links, or which limit a batch that doesn't fit is refused for. Those are only tested.
-- They don't say that a forward sends just the bytes that its read moved, or that a read that's waiting for a buffer is offered one, or in what order. Those are only tested too.
-- Every loop is proved to end except the one that asks the devices what's ready, which relies on their reporting each event once. The loops of `submit`, `wait` and `advance_to` lead to that one, so what's proved of them is that each pass uses up a request or moves the clock.
-- `stet add` counts about 185 guards and 16 loops as unproved, because it doesn't use the claims. The guards stay in the build, and proved.stet has `stet prove` show that they can't fail.
-- The first `stet release` of a program that uses a ring proves the scheduler again for its own devices, which takes about 40 seconds.
+**These are only tested too:**
+- **That the right bytes move.** The rules above rely on the ring handing a device the request's descriptor and the right part of its buffer. That isn't proved. Nor is it proved that no byte is lost or reordered, or that a forward sends just the bytes that its read moved.
+- **That a pending request goes on when it should:** when its bytes come, a shared buffer is freed for it, or a barrier lets it go.
+- **Barriers and cancels:** that a barrier holds requests back, and that a cancel finds the right one.
+- **Order:** of serving requests, and of freeing and offering shared buffers.
+- **What's reported:** a completion's status, beyond the rules above; which limit a batch is refused for; and the counters other than `accepted` and `completed`, including which calls are a crossing.
 
-Checked on every call, with a panic otherwise: a device's count of bytes is at least 1 and fits what's left of the buffer, the shared buffers fit in the memory, no forward is given two shared buffers, `advance_to` doesn't go backward, `counters.parked` doesn't fall, no more than 2^56 requests are accepted, and no more than 2^32 pipes are opened.
+**These are checked as the ring runs, with a panic otherwise:**
+- Your part: the shared buffers fit in the memory, `advance_to` doesn't go backward, and a device's count of bytes is at least 1 and fits what's left of the buffer.
+- Limits: no more than 2^56 requests are accepted, and no more than 2^32 pipes are opened.
+- The ring's own part: no forward is given two shared buffers, and `counters.parked` doesn't fall.
 
-Only tested, besides those above: barriers, the order in which requests are served, which request a cancel hits, the counters other than `accepted` and `completed`, and that no byte is lost or reordered. The tests compare random histories with a plain kernel (tests/model.tests) and plain pipes (tests/plain_pipes.tests), check the rules directly on others (tests/rules.tests, tests/message_rules.tests, tests/give_back_all.tests), give impossible counts from a device (tests/devices.tests), fill a pool of a million requests (test/full_pool.stet), run 100,000 trucks on 1,000 shared buffers (test/shared_fleet.stet), run the benchmark with 1 to 150 trucks (test/fleet_command.sh), and check the server of 100,000 trucks against a checksum from before it was tuned (test/full_fleet.stet).
+**A call returns only if your devices' calls do, and they report each event once.** The loop that asks them what's ready relies on that. Each pass of the loops in `submit`, `wait` and `advance_to` is proved to use up a request or move the clock, and every other loop is proved to end.
+
+`stet add` counts about 185 guards and 16 loops as unproved, because it doesn't use the claims. The guards stay in the build, though proved.stet shows that they can't fail. The first `stet release` of a program that uses a ring proves the scheduler again for its own devices, which takes up to about two minutes.
+
+The tests compare random histories with a plain kernel (tests/model.tests) and plain pipes (tests/plain_pipes.tests), and check the rules directly on others (tests/rules.tests, tests/message_rules.tests, tests/give_back_all.tests). They also:
+- give impossible counts from a device (tests/devices.tests);
+- fill a pool of a million requests (test/full_pool.stet);
+- run 100,000 trucks on 1,000 shared buffers (test/shared_fleet.stet);
+- run the benchmark with 1 to 150 trucks (test/fleet_command.sh), and check it with 100,000 against a checksum from before it was tuned (test/full_fleet.stet).
 
 ## Changing the package
 Run `stet prove --thorough`, `stet test --thorough --scripts` and then **`slow/release.sh`**. A user's release has to find the proofs again, without proofs/found, so it can fail where the first two pass. The script adds the package to four new programs, releases each with `stet release --fresh`, and checks what it prints. Two are the examples above, and the two in slow/users make every call of a ring, with `Pipes` and with devices of their own. It takes five to eight minutes, which is why it isn't among the scripts in test/.
