@@ -1,9 +1,7 @@
 # Notes
 
 ## Open questions about the spec
-- **Should `give_back_all` really free the buffer of *every* read that has completed?** It doesn't in two cases, where that would break a rule below. To free those too, I'd have to give up these rules.
-  - I haven't collected the read's completion. Another read could overwrite the report before I'd seen it, and two completions would lend me one buffer (rules 5 and 11). So it isn't given back or counted until a call after I've collected it.
-  - A pending forward uses the buffer, and could end up sending another read's bytes (rules 11 and 12). So it's given back and counted, but is free only once its forwards have ended, as with `give_back`.
+None.
 
 ## Rules that must always hold
 1. Every request that's accepted gets exactly one completion, with my tag, even if my cancel races with its success.
@@ -22,6 +20,7 @@
 14. The ring doesn't stop a request's own buffer from pointing into the shared ones, and keeping my reads clear of them is my duty. So rule 11 is about the buffers that the ring chooses.
 15. A call of `give_back_all` is at most one crossing, however many buffers it gives back and however many reads go on.
 16. When `give_back_all` returns, no read is waiting for a buffer while one is free.
+17. `give_back_all` neither gives back nor counts the buffer of a completion that I haven't collected. It counts one that a pending forward uses, but that's free only once its forwards have ended.
 
 ## Other rules that a user would notice
 - A batch that only partly fits is refused whole, so a chain is never cut in two and the caller has nothing to sort out.
