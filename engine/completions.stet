@@ -10,7 +10,7 @@ pub type Status =
   | bad_address  // The buffer isn't inside the task's memory.
   | bad_descriptor
   | io_error
-  | too_long  // A message doesn't fit in the buffer.
+  | too_long     // A message doesn't fit in the buffer.
   | out_of_step  // Another request failed partway through this stream, and hasn't been collected.
 
 pub data Completion {

@@ -3,6 +3,7 @@
 // and how many there have been.
 
 import ./completions { Completion, CompletionQueue, Status }
+import ./lines { Line }
 import ./wire { Request }
 
 pub spec data Posting { id: Int, completion: Completion }
@@ -81,6 +82,38 @@ pub spec fn Ledger.may_start(self, id: Int) -> Bool {
 
 // How many completions the task has taken.
 pub spec fn Ledger.taken(self) -> Int { @history.size - @posted() }
+
+// Whether a request has failed partway on this descriptor, in this direction, and the task hasn't
+// taken its completion.
+pub spec fn Ledger.has_cut(self, line: Line) -> Bool {
+  is_cut_since(@requests, @history, @taken(), line)
+}
+
+spec fn is_cut_since(requests: [Request], history: [Posting], taken: Int, line: Line) -> Bool {
+  opaque
+
+  any turn in taken..history.size { cut_at(requests, history, turn) == line }
+}
+
+// The line of the request that ended at this turn, if it failed partway.
+spec fn cut_at(requests: [Request], history: [Posting], turn: Int) -> Line? {
+  Posting { id, completion } = try history.get(turn)
+  if completion.moved == 0 or completion.status is :ok | :closed { return none }
+  line_for(try requests.get(id))
+}
+
+pub spec fn line_for(request: Request) -> Line? {
+  match request.op {
+    :read(io) | :read_exact(io) | :read_message(io) => Line {
+      descriptor: io.descriptor,
+      is_for_writes: false,
+    }
+    :read_shared(descriptor) => Line { descriptor, is_for_writes: false }
+    :write(io) => Line { descriptor: io.descriptor, is_for_writes: true }
+    :forward(descriptor) => Line { descriptor, is_for_writes: true }
+    :nop | :timer(_) | :cancel(_) => none
+  }
+}
 
 pub spec fn Ledger.capacity(self) -> Int { @room() + @reserved() + @posted() }
 

@@ -76,6 +76,7 @@ pub data Job {
   chain: Int,
   started: (Duration, Int)? = none,  // When it started, and how many had started before it.
   is_done: Bool = false,
+  has_failed_partway: Bool = false,
   io: Io? = none,  // What it reads or writes, once it has started.
   moved: u32 = 0,
   shared: u16? = none,   // The shared buffer that it took.
@@ -93,8 +94,9 @@ pub data Model<D: Devices + Owned> {
   held: List<u16> = [],        // The shared buffers that the task has collected and not given back.
   given_back: List<u16> = [],  // Those that it has given back, until they're free.
   freed: List<u16> = [],
-  waiting: List<Int> = [],    // The reads that are waiting for a buffer.
-  unblocked: List<Int> = [],  // Those that were behind such a read when it ended.
+  waiting: List<Int> = [],      // The reads that are waiting for a buffer.
+  unblocked: List<Int> = [],    // Those that were next when it ended, or when any failed partway.
+  uncollected: List<Int> = [],  // The job that each of the completions is for.
 }
 
 pub fn Model.pending(self) -> List<Int> {
@@ -160,6 +162,7 @@ fn Model.cancel_before(edit self, limit: Int, tag: u64) -> Bool {
 pub fn Model.next_completion(edit self) -> Completion? {
   if @completions.is_empty() { return none }
 
+  @uncollected.remove(0)
   completion = @completions.remove(0)
   if completion.buffer is some(buffer) { @held.push(buffer) }
   completion
@@ -242,7 +245,8 @@ pub fn Model.settle(edit self) {
   loop {
     @start_and_offer()
     if not @unblocked.is_empty() {
-      @serve(@jobs[@unblocked.remove(0)].buffer().descriptor, false)
+      job = @jobs[@unblocked.remove(0)]
+      @serve(job.buffer().descriptor, job.is_write())
     } else if @devices.next_ready() is some(descriptor) {
       @serve(descriptor, false)
       @serve(descriptor, true)
@@ -338,12 +342,25 @@ fn Model.serve(edit self, descriptor: u32, is_write: Bool) {
 }
 
 fn Model.try_descriptor(edit self, id: Int) {
-  if @jobs[id].wants_a_buffer() and (@free_buffer() is none or not @waiting.is_empty()) {
+  if @is_out_of_step(@jobs[id]) {
+    @complete(id, :out_of_step)
+  } else if @jobs[id].wants_a_buffer() and (@free_buffer() is none or not @waiting.is_empty()) {
     @waiting.push(id)
   } else {
     @move_bytes(id)
   }
 }
+
+fn Model.is_out_of_step(self, job: Job) -> Bool {
+  @uncollected.any(id => {
+    other = @jobs[id]
+    other.has_failed_partway
+      and other.buffer().descriptor == job.buffer().descriptor
+      and other.is_write() == job.is_write()
+  })
+}
+
+fn Job.is_write(self) -> Bool { @request.op is :write(_) | :forward(_) }
 
 fn Job.wants_a_buffer(self) -> Bool { @request.op is :read_shared(_) and @moved == 0 }
 
@@ -416,6 +433,8 @@ fn Model.move_bytes(edit self, id: Int) {
 
 fn Model.complete(edit self, id: Int, status: Status) {
   @jobs[id].is_done = true
+  @jobs[id].has_failed_partway = @jobs[id].moved > 0 and status is not :ok | :closed
+  @uncollected.push(id)
   job = @jobs[id]
   @completions.push(Completion {
     tag: job.request.tag,
@@ -426,10 +445,12 @@ fn Model.complete(edit self, id: Int, status: Status) {
 
   @counters.completed += 1
   _ = @free_unused()
-  if @waiting.has(id) or @unblocked.has(id) {
+  if @waiting.has(id) or @unblocked.has(id) or job.has_failed_partway {
     @waiting.retain(other => other != id)
     @unblocked.retain(other => other != id)
-    if @first_in_line(job.buffer().descriptor, false) is some(next) { @unblocked.push(next) }
+    if @first_in_line(job.buffer().descriptor, job.is_write()) is some(next) {
+      @unblocked.push(next)
+    }
   }
 
   if status is not :ok and @jobs.get(id + 1) is some(next) and next.chain == job.chain {
