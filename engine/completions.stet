@@ -24,6 +24,11 @@ pub data Completion {
   buffer: u16? = none,
 }
 
+// Whether the request left its stream in the middle of what it was reading or writing.
+pub inline fn failed_partway(completion: Completion) -> Bool {
+  completion.status is not :ok | :closed and completion.moved > 0
+}
+
 // Positions run on past the end of the entries, and are all moved back when the front gets there.
 // So a post or a pop changes only one of them.
 pub type CompletionQueue {
@@ -98,6 +103,21 @@ pub inline fn CompletionQueue.pop(edit self) -> Completion? {
   }
 
   completion
+}
+
+// Where the completion that has this many others ahead of it is kept.
+pub inline fn CompletionQueue.place_of(self, ahead: Size) -> Size {
+  proved require ahead < @entries.size
+
+  if ahead < @entries.size - @front { @front + ahead } else { ahead - (@entries.size - @front) }
+}
+
+// Where the completion that has just been popped was kept.
+pub fn CompletionQueue.last_popped(self) -> Size { @place_of(@entries.size - 1) }
+
+// How many places come before this one, counting from the oldest completion's.
+pub spec fn CompletionQueue.ahead_of(self, place: Int) -> Int {
+  if place >= @front { place - @front } else { place - @front + @entries.size }
 }
 
 // The completion that has i others ahead of it.

@@ -1,8 +1,10 @@
 // The completion queue, with a record for the proofs of which request each completion answers.
 // Requests are numbered from 0 in the order that they're accepted. A build keeps only the queue,
-// and how many there have been.
+// the lines that its failures have cut, and how many requests there have been.
 
-import ./completions { Completion, CompletionQueue, Status }
+import hint
+import ./completions { Completion, CompletionQueue, Status, failed_partway }
+import ./cuts { Cuts }
 import ./lines { Line }
 import ./wire { Request }
 
@@ -13,6 +15,7 @@ pub spec data Outcome { status: Status, turn: Int }
 
 pub type Ledger {
   queue: CompletionQueue,
+  cuts: Cuts,
   accepted: Int = 0,
   pub readonly requests: ProofOnly<List<Request>> = proof_only([]),
   pub readonly outcomes: ProofOnly<List<Outcome?>> = proof_only([]),  // By request.
@@ -45,6 +48,23 @@ pub type Ledger {
   claim every i in 0..@queue.posted() {
     @queue.unread(i) == @history[@history.size - @queue.posted() + i].completion
   }
+
+  // A line is cut for just as long as the failure that cut it is in the queue.
+  claim @cuts.by_place.size == @queue.room() + @queue.reserved() + @queue.posted()
+  claim are_the_cuts(@cuts.by_place, @queue, @requests, @history)
+
+spec fn are_the_cuts(
+  by_place: [Line?],
+  queue: CompletionQueue,
+  requests: [Request],
+  history: [Posting],
+) -> Bool {
+  opaque
+
+  every place, cut in by_place {
+    cut == cut_at(requests, history, history.size - queue.posted() + queue.ahead_of(place))
+  }
+}
 
 // A completion has its request's tag, and reports no more bytes than its buffer has.
 pub spec fn can_answer(completion: Completion, request: Request) -> Bool {
@@ -126,11 +146,11 @@ pub spec fn Ledger.follows(self, before: Ledger) -> Bool {
 }
 
 pub fn Ledger.new(capacity: Size) -> Ledger {
-  require capacity > 0
+  require 1 <= capacity <= 1 << 32
 
   claim result.requests.is_empty() and result.history.is_empty() and result.room() == capacity
 
-  Ledger { queue: CompletionQueue.new(capacity) }
+  Ledger { queue: CompletionQueue.new(capacity), cuts: Cuts.new(capacity) }
 }
 
 pub fn Ledger.posted(self) -> Size { @queue.posted() }
@@ -150,6 +170,16 @@ pub fn Ledger.collected(self) -> Int {
   claim result == @taken()
 
   @completed() - @posted()
+}
+
+pub inline fn Ledger.is_cut(self, line: Line) -> Bool {
+  claim result == @has_cut(line)
+
+  prove every turn in @taken()..@history.size {
+    @cuts.by_place[@queue.place_of(turn - @taken())] == cut_at(@requests, @history, turn)
+  }
+
+  @cuts.has(line)
 }
 
 // Reserves a place for each of the requests, or else for none of them.
@@ -172,15 +202,27 @@ pub inline fn Ledger.reserve(edit self, count: Size, requests: ProofOnly<List<Re
   true
 }
 
-pub inline fn Ledger.post(edit self, id: ProofOnly<Int>, completion: Completion) {
+// The request's line is only needed if it may have failed partway.
+pub inline fn Ledger.post(
+  edit self,
+  id: ProofOnly<Int>,
+  completion: Completion,
+  line: Line? = none,
+) {
   proved require @is_pending(id) and can_answer(completion, @requests[id])
   proved require completion.status is :canceled or @may_start(id)
+  proved require if failed_partway(completion) { line == line_for(@requests[id]) }
 
   claim @follows(old self) and @history == old @history + [Posting { id, completion }]
   claim @outcomes == (old @outcomes).with_item_at(id, Outcome {
     status: completion.status,
     turn: old @history.size,
   })
+
+  if failed_partway(completion) and line is some(cut) {
+    hint.cold_path()
+    @cuts.add(@queue.place_of(@queue.posted()), cut)
+  }
 
   @queue.post(completion)
   @outcomes = proof_only(
@@ -194,7 +236,13 @@ pub inline fn Ledger.pop(edit self) -> Completion? {
   claim @taken() == (old self).taken() + Int(result is not none)
     and @capacity() == (old self).capacity()
 
-  @queue.pop()
+  completion = try @queue.pop()
+  if failed_partway(completion) {
+    hint.cold_path()
+    @cuts.remove(@queue.last_popped())
+  }
+
+  completion
 }
 
 // Counts what the type's claims say by position.

@@ -59,7 +59,7 @@ pub fn Lines.new(capacity: Size) -> Lines {
   }
 }
 
-fn Line.key(self) -> u64 { (u64(@descriptor) << 1) | u64(Int(@is_for_writes)) }
+pub fn Line.key(self) -> u64 { (u64(@descriptor) << 1) | u64(Int(@is_for_writes)) }
 
 // Writers start from the middle of the table, so that readers are close together.
 inline fn Lines.cell_of(self, line: Line) -> Size {

@@ -57,12 +57,19 @@ pub spec fn Queues.key_of(self, slot: Int) -> u64? {
   if 0 <= slot < @nodes.size and @nodes[slot].role is not :absent { @nodes[slot].key } else { none }
 }
 
-pub fn Queues.new(capacity: Size) -> Queues {
-  require 1 <= capacity <= 1 << 32
+// Whether no queue has more than one slot.
+pub spec fn Queues.are_single(self) -> Bool {
+  every node in @nodes { node.role is not :follower }
+}
+
+// With fewer bits of hash, there are fewer buckets, and their trees are deeper.
+pub fn Queues.new(capacity: Size, max_hash_bits: Size = key_bits) -> Queues {
+  require 1 <= capacity <= 1 << 32 and max_hash_bits >= 1
 
   claim result.capacity() == capacity and every slot in 0..capacity { result.key_of(slot) is none }
+  claim result.are_single()
 
-  bits = Int(u64(capacity).bit_width())
+  bits = min(Int(u64(capacity).bit_width()), max_hash_bits)
   Queues {
     nodes: List.filled(capacity, Node {}),
     buckets: List<Slot?>.filled(1 << bits, none),
@@ -128,6 +135,10 @@ inline fn fill(edit nodes: [Node], edit buckets: [Slot?], spot: Spot, first: Slo
 
 pub fn Queues.first(self, key: u64) -> Slot? {
   claim if result is some(slot) { @key_of(slot) == key and @is_first(slot) }
+  claim if result is none and @are_single() {
+    every slot in 0..@capacity() { @key_of(slot) != key }
+  }
+
   claim terminates
 
   @search(key).first
@@ -148,6 +159,8 @@ pub fn Queues.push(edit self, key: u64, slot: Slot) {
   claim every other in 0..@capacity() {
     other == slot or @key_of(other) == (old self).key_of(other)
   }
+
+  claim if (old self).are_single() and not (old self).has_queue(key) { @are_single() }
 
   spot = @search(key)
   if spot.first is some(first) {
@@ -176,6 +189,7 @@ pub fn Queues.remove(edit self, slot: Slot) {
     other == slot or @key_of(other) == (old self).key_of(other)
   }
 
+  claim if (old self).are_single() { @are_single() }
   claim terminates
 
   node = @nodes[slot]

@@ -1,11 +1,11 @@
-// The reads that are first in their lines, but that no ready descriptor is going to wake.
+// The requests that are first in their lines, but that no ready descriptor is going to wake.
 
 import ./pool { Slot }
 import ./queues { Queues }
 
 pub type Stall =
   | needs_a_buffer
-  | is_untried  // The read ahead of it was stalled, and has ended.
+  | is_untried  // The request ahead of it has failed partway, or was stalled and has ended.
 
 pub type Stalls {
   queues: Queues,
@@ -28,7 +28,10 @@ pub fn Stalls.new(capacity: Size) -> Stalls {
 
   claim result.by_slot.size == capacity and every stall in result.by_slot { stall is none }
 
-  Stalls { queues: Queues.new(capacity), by_slot: proof_only(List<Stall?>.filled(capacity, none)) }
+  Stalls {
+    queues: Queues.new(capacity, max_hash_bits: 1),
+    by_slot: proof_only(List<Stall?>.filled(capacity, none)),
+  }
 }
 
 pub inline fn Stalls.has(self, slot: Slot) -> Bool {
@@ -39,7 +42,7 @@ pub inline fn Stalls.has(self, slot: Slot) -> Bool {
   @count > 0 and @queues.has(slot)
 }
 
-// The read that has had this stall for longest.
+// The request that has had this stall for longest.
 pub inline fn Stalls.first(self, stall: Stall) -> Slot? {
   claim if result is some(slot) { @by_slot.get(slot) == some(some(stall)) }
 

@@ -445,7 +445,10 @@ fn Model.complete(edit self, id: Int, status: Status) {
 
   @counters.completed += 1
   _ = @free_unused()
-  if @waiting.has(id) or @unblocked.has(id) or job.has_failed_partway {
+
+  // After any other failure partway, its descriptor is being served already.
+  was_interrupted = job.has_failed_partway and status is :timed_out | :canceled
+  if @waiting.has(id) or @unblocked.has(id) or was_interrupted {
     @waiting.retain(other => other != id)
     @unblocked.retain(other => other != id)
     if @first_in_line(job.buffer().descriptor, job.is_write()) is some(next) {

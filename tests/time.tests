@@ -30,10 +30,11 @@ test "a timeout reports the bytes so far, cancels the chain, and leaves later by
   ])
   deliver(edit ring, 0, "ab")
   ring.advance_to(5ms)
-  expect collect(edit ring) == [done(1, :timed_out, 2), done(2, :canceled)]
+  expect collect(edit ring) == [done(1, :timed_out, 2), done(2, :canceled), done(3, :out_of_step)]
 
+  submit(edit ring, [read_some(4, 0, 8, 4)])
   deliver(edit ring, 0, "cd")
-  expect collect(edit ring) == [done(3, :ok, 2)]
+  expect collect(edit ring) == [done(4, :ok, 2)]
   expect ring.memory()[..4] == "ab\0\0" and ring.memory()[8..10] == "cd"
 }
 
