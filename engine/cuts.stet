@@ -18,7 +18,8 @@ pub type Cuts {
 
   pub readonly by_place: ProofOnly<List<Line?>>,
 }
-  claim @by_place.size == @queues.capacity() and @count == @by_place.count(line => line is not none)
+  claim @by_place.size == @queues.capacity() <= 1 << 32
+  claim @count == @by_place.count(line => line is not none)
   claim are_indexed(@by_place, @queues, @is_suspect)
 
 spec fn are_indexed(by_place: [Line?], queues: Queues, is_suspect: [Bool; 256]) -> Bool {
@@ -62,6 +63,7 @@ pub fn Cuts.add(edit self, place: Size, line: Line) {
     panic("only the first request in a line can have moved bytes")
   }
 
+  prove every other in 0..@by_place.size { @queues.key_of(other) != line.key() }
   @queues.push(line.key(), u32(place))
   @count += 1
   @is_suspect[u8.wrap(line.descriptor)] = true

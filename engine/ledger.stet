@@ -109,6 +109,13 @@ pub spec fn Ledger.has_cut(self, line: Line) -> Bool {
   is_cut_since(@requests, @history, @taken(), line)
 }
 
+// A request ends as :out_of_step only if its own line is cut.
+pub spec fn Ledger.may_end_as(self, id: Int, status: Status?) -> Bool {
+  if status == :out_of_step {
+    @requests.get(id) is some(request) and line_for(request) is some(line) and @has_cut(line)
+  }
+}
+
 spec fn is_cut_since(requests: [Request], history: [Posting], taken: Int, line: Line) -> Bool {
   opaque
 
@@ -211,6 +218,7 @@ pub inline fn Ledger.post(
 ) {
   proved require @is_pending(id) and can_answer(completion, @requests[id])
   proved require completion.status is :canceled or @may_start(id)
+  proved require @may_end_as(id, completion.status)
   proved require if failed_partway(completion) { line == line_for(@requests[id]) }
 
   claim @follows(old self) and @history == old @history + [Posting { id, completion }]
