@@ -46,6 +46,22 @@ test "a descriptor that was never opened is refused" {
   expect not pipes.close(0)
 }
 
+test "a read or a write of no bytes moves none, unless the stream has ended or never began" {
+  var pipes = Pipes.new(), buffer = [u8(0); 1]
+  pipe = pipes.open(1)
+  expect pipes.read(pipe, edit buffer[..0]) == :moved(0) and pipes.write(pipe, "") == :moved(0)
+  expect pipes.write(pipe, [1]) == :moved(1)
+  expect pipes.read(pipe, edit buffer[..0]) == :moved(0) and pipes.write(pipe, "") == :moved(0)
+
+  expect pipes.close(pipe)
+  expect pipes.write(pipe, "") == :closed and pipes.read(pipe, edit buffer[..0]) == :moved(0)
+  expect pipes.read(pipe, edit buffer) == :moved(1) and buffer == [1]
+  expect pipes.read(pipe, edit buffer[..0]) == :closed
+
+  expect pipes.read(pipe + 1, edit buffer[..0]) == :bad_descriptor
+  expect pipes.write(pipe + 1, "") == :bad_descriptor
+}
+
 test "a pipe is reported once, and only after a call has blocked on it" {
   var pipes = Pipes.new(), buffer = [u8(0); 4]
   quiet = pipes.open(4)
