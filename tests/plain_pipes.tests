@@ -36,9 +36,9 @@ fn PlainPipes.note_change(edit self, descriptor: u32) {
 pub PlainPipes is Devices {
   fn read(edit self, descriptor: u32, edit buffer: [u8]) -> Transfer {
     edit pipe = @pipes.get(descriptor) else return :bad_descriptor
-    if pipe.held.is_empty() {
-      return if pipe.is_closed { :closed } else { @block(descriptor) }
-    }
+    if pipe.held.is_empty() and pipe.is_closed { return :closed }
+    if buffer.is_empty() { return :moved(0) }
+    if pipe.held.is_empty() { return @block(descriptor) }
 
     count = min(buffer.size, pipe.held.size)
     buffer[..count].copy_from(pipe.held[..count])
@@ -50,6 +50,7 @@ pub PlainPipes is Devices {
   fn write(edit self, descriptor: u32, buffer: [u8]) -> Transfer {
     edit pipe = @pipes.get(descriptor) else return :bad_descriptor
     if pipe.is_closed { return :closed }
+    if buffer.is_empty() { return :moved(0) }
     if pipe.held.size == pipe.capacity { return @block(descriptor) }
 
     count = min(buffer.size, pipe.capacity - pipe.held.size)
