@@ -23,7 +23,7 @@ pub type Posting = ledger.Posting  // Only claims use this.
 
 // What came of asking a device to read or write.
 pub type Transfer =
-  | moved(Size)  // At least one byte, and no more than the buffer has.
+  | moved(Size)  // No more bytes than the buffer has, and at least one unless it's empty.
   | would_block
   | closed
   | bad_descriptor
