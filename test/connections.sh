@@ -22,7 +22,16 @@ expect_under() {
   fi
 }
 
-expect_under 50000 idle 100000 65536 65536
-expect_under 50000 idle 100000 4096 4096
+# Pipes that have never held a byte take little, whether they have one capacity or many.
+for capacity in 1 64 1000 4096 10000 65536 300000 1048576; do
+  for spread in 0 7 100 "$capacity"; do
+    expect_under 50000 idle 100000 "$capacity" $((capacity + spread))
+  done
+
+  expect_under 50000 idle 100000 1 "$capacity"
+  expect_under 50000 idle 3000 1 "$capacity"
+done
+
+expect_under 50000 idle 2000000 64 64
 
 exit $status
