@@ -165,7 +165,11 @@ test "every pipe can hold bytes and be ready at once" {
 
 test "pipes of many capacities each keep their own, on near shelves and far" {
   var pipes = Pipes.new(), buffer = [u8(0); 700]
-  capacities = List.filled_by(1200, i => if i % 2 == 0 { 1 + i / 2 } else { 1 + i % 7 })
+
+  // It takes this many to fill the near shelves, with exact capacities and then rounded ones.
+  capacities = List.filled_by(8 << 13, i => 17 + i % 8)
+    + List.filled_by(11 << 13, i => min(1 << (i % 11), 600))
+    + List.filled_by(1200, i => if i % 2 == 0 { 1 + i / 2 } else { 1 + i % 7 })
   for capacity in capacities {
     pipe = pipes.open(capacity)
     expect pipes.write(pipe, [u8.wrap(pipe); 700]) == :moved(capacity)

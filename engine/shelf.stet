@@ -171,9 +171,9 @@ pub inline fn Shelf.lend(edit self, bytes: [u8]) -> Buffer {
   buffer
 }
 
-// Adds as many of the bytes as fit, and returns how many that is, or none if the buffer is full.
-pub inline fn Shelf.push(edit self, buffer: Buffer, bytes: [u8]) -> Size? {
-  proved require @has_lent(buffer)
+// Adds bytes until the buffer holds its limit, and returns how many, or none if it already did.
+pub inline fn Shelf.push(edit self, buffer: Buffer, bytes: [u8], limit: Int) -> Size? {
+  proved require @has_lent(buffer) and limit <= @capacity
 
   claim if result is some(count) { min(bytes.size, 1) <= count <= bytes.size }
   claim @idle_users() == (old self).idle_users() and @is_lent == old @is_lent
@@ -181,9 +181,9 @@ pub inline fn Shelf.push(edit self, buffer: Buffer, bytes: [u8]) -> Size? {
   capacity = @capacity
   edit space = @space(buffer)
   (front, held) = (front_of(space), size_of(space))
-  if held >= capacity { return none }
+  if held >= limit { return none }
 
-  count = min(bytes.size, capacity - held)
+  count = min(bytes.size, limit - held)
   set_header(edit space, front, held + count)
   back = front + held
   if back + count <= capacity {

@@ -67,6 +67,10 @@ pub PlainPipes is Devices {
 test "pipes do just what plain ones do" (seed: u32) {
   var rng = random.new(seed), pipes = Pipes.new(), plain = PlainPipes {}
   capacities = List.filled_by(3, _ => [1, 5, 64, 100, 4096, 70_000][rng.below(6)])
+
+  // After enough other capacities, these have buffers that are larger than they may use.
+  for capacity in 9..9 + rng.below(12) { expect pipes.open(capacity) == plain.open(capacity) }
+
   for _ in 0..500 {
     descriptor = u32(rng.below(plain.pipes.size + 1))
     size = rng.below([4, 40, 150, 5000][rng.below(4)])
