@@ -34,4 +34,8 @@ done
 
 expect_under 50000 idle 2000000 64 64
 
+# These take about 30 ms.
+expect_under 1000 reconnect 8191 64
+expect_under 1000 reconnect 15473 64
+
 exit $status
