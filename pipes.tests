@@ -149,6 +149,42 @@ test "pipes take memory for how many were in use at once, however they come and 
   }
 }
 
+fn Pipes.places(self) -> Int { @shelves.sum(shelf => shelf.buffer_count) }
+
+// Opens these pipes and closes them again. Returns whether that made or freed any block.
+fn Pipes.reconnect(edit self, capacities: [Int]) -> Bool {
+  before = @places()
+  opened = capacities.map(capacity => @open(capacity))
+  during = @places()
+  for pipe in opened { expect @close(pipe) }
+  during != before or @places() != before
+}
+
+test "a pipe that comes back needs no new block, however many are open" {
+  (capacity, most) = each((64, 16_000), (4096, 1000), (65_536, 600), (1 << 20, 70))
+  var pipes = Pipes.new()
+  for _ in 0..most {
+    _ = pipes.reconnect([capacity])
+    expect not pipes.reconnect([capacity])
+    _ = pipes.open(capacity)
+  }
+}
+
+test "nor does a connection of several, whichever others have come and gone" (seed: u32) {
+  var rng = random.new(seed), pipes = Pipes.new(), open = List<u32>()
+  capacities = [64, 30_000, 65_536]
+  for _ in 0..60 {
+    for _ in 0..rng.below(8) { open.push(pipes.open(capacities[rng.below(3)])) }
+    for _ in 0..min(rng.below(5), open.size) {
+      expect pipes.close(open.swap_remove(rng.below(open.size)))
+    }
+
+    connection = List.filled_by(rng.between(1, 4), _ => capacities[rng.below(3)])
+    _ = pipes.reconnect(connection)
+    expect not pipes.reconnect(connection)
+  }
+}
+
 test "every pipe can hold bytes and be ready at once" {
   count: u32 = 140_000  // Enough to fill a shelf of the largest size.
   var pipes = Pipes.new(), buffer = [u8(0); 4]
