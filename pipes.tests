@@ -27,7 +27,7 @@ test "bytes come out of a pipe as they went in" (capacity: Few, steps: List<Step
   }
 }
 
-test "a closed pipe gives up what it holds, and then its memory" {
+test "a closed pipe gives up what it holds, and then its place" {
   var pipes = Pipes.new(), buffer = [u8(0); 4]
   pipe = pipes.open(4)
   expect pipes.write(pipe, "ab") == :moved(2)
@@ -35,8 +35,8 @@ test "a closed pipe gives up what it holds, and then its memory" {
   expect pipes.write(pipe, "c") == :closed
   expect pipes.read(pipe, edit buffer) == :moved(2) and buffer[..2] == "ab"
   expect pipes.read(pipe, edit buffer) == :closed
-  expect pipes.shelves[pipes.pipes[pipe].shelf].buffer_count == 0
-  expect pipes.open(4) != pipe
+  expect pipes.shelves[pipes.pipes[pipe].shelf].users == 0
+  expect pipes.open(4) != pipe and pipes.places() == 1
 }
 
 test "a descriptor that was never opened is refused" {
@@ -93,7 +93,7 @@ test "connections that come and go reuse the memory of those before them" {
   var pipes = Pipes.new()
   if each(true, false) { _ = pipes.open(64) }
   for _ in 0..1000 { expect pipes.close(pipes.open(64)) }
-  expect pipes.shelves.size <= 2 and pipes.shelves.sum(shelf => shelf.buffer_count) <= 3
+  expect pipes.shelves.size <= 2 and pipes.places() <= 3
 }
 
 test "so do connections of two pipes" {
@@ -116,7 +116,7 @@ test "a pipe that stays open doesn't stop the rest of its block from being reuse
   }
 
   // No more than 300 were ever open at once.
-  expect pipes.shelves.sum(shelf => shelf.buffer_count) < 2 * 300
+  expect pipes.places() < 2 * 300
 }
 
 // Whether a capacity's memory suits the most of its pipes that have been in use at once.
@@ -216,7 +216,7 @@ test "pipes of many capacities each keep their own, on near shelves and far" {
     expect buffer[..capacity].all(byte => byte == u8.wrap(pipe))
   }
 
-  expect pipes.shelves.size > far and pipes.shelves.all(shelf => shelf.buffer_count == 0)
+  expect pipes.shelves.size > far and pipes.shelves.all(shelf => shelf.users == 0)
 }
 
 test "pipes whose capacities differ only in their high bits each keep their own" {
@@ -234,9 +234,14 @@ test "blocks grow to about 512 KB and no more, so that a few open pipes can't ho
   expect 500 << 10 <= largest <= 520 << 10
 }
 
-test "once a crowd has gone, the pipes that follow it use the small blocks" {
+test "once a crowd has gone, about 1 MB is kept, and the pipes that follow use the small blocks" {
   var pipes = Pipes.new()
-  for pipe in List.filled_by(3000, _ => pipes.open(1024)) { expect pipes.close(pipe) }
+  var crowd = List.filled_by(each(3000, 40_000), _ => pipes.open(1024)), rng = random.new(1)
+  if each(true, false) { crowd.reverse() }
+  if each(true, false) { rng.shuffle(edit crowd) }
+  for pipe in crowd { expect pipes.close(pipe) }
+  expect pipes.places() * 1024 <= 1 << 20
+
   for _ in 0..3 { _ = pipes.open(1024) }
-  expect pipes.shelves.sum(shelf => shelf.buffer_count) == 3
+  expect pipes.shelves.sum(shelf => if shelf.users > 0 { shelf.buffer_count } else { 0 }) == 3
 }

@@ -18,7 +18,7 @@ const header_size = 8
 pub type Shelf {
   pub readonly capacity: Count,
   pub readonly max_users: Size,
-  pub readonly buffer_count: Size = 0,  // It has none while it has no users.
+  pub readonly buffer_count: Size = 0,  // It has none while it has no memory.
   bytes: List<u8> = [],
   free: Buffer = 0,  // The next buffer to lend.
   pub readonly users: Size = 0,
@@ -29,7 +29,7 @@ pub type Shelf {
   where capacity >= 1
     and users <= buffer_count <= max_buffers
     and bytes.size == buffer_count * (header_size + capacity)
-  claim 1 <= @max_users <= max_buffers and @buffer_count == if @users == 0 { 0 } else { @max_users }
+  claim 1 <= @max_users <= max_buffers and (@buffer_count == 0 or @buffer_count == @max_users)
   claim @is_lent.size == @buffer_count
 
   // There's a buffer to spare for each user that hasn't borrowed one.
@@ -51,6 +51,11 @@ pub type Shelf {
 pub spec fn Shelf.idle_users(self) -> Int { @users - (@buffer_count - @spares.size) }
 
 pub spec fn Shelf.has_lent(self, buffer: Buffer) -> Bool { @is_lent.get(buffer) == true }
+
+pub spec fn Shelf.has_the_loans_of(self, other: Shelf) -> Bool {
+  @capacity == other.capacity
+    and every buffer: Buffer { @has_lent(buffer) == other.has_lent(buffer) }
+}
 
 spec fn header_at(bytes: [u8], capacity: Int, buffer: Int) -> (u32, u32) {
   opaque
@@ -95,14 +100,14 @@ pub fn Shelf.new(capacity: Count, max_users: Size) -> Shelf {
 
 pub fn Shelf.has_room(self) -> Bool { @users < @max_users }
 
-// Sets a buffer aside for one more user. The shelf takes its memory when the first one joins.
+// Sets a buffer aside for one more user. The shelf takes its memory now, if it has none.
 pub fn Shelf.join(edit self) {
   require @has_room()
 
   claim @idle_users() == (old self).idle_users() + 1
   claim every buffer: Buffer { @has_lent(buffer) == (old self).has_lent(buffer) }
 
-  if @users > 0 {
+  if @buffer_count > 0 {
     @users += 1
     return
   }
@@ -119,7 +124,6 @@ pub fn Shelf.join(edit self) {
   }
 }
 
-// The last user to leave frees the shelf's memory.
 pub fn Shelf.leave(edit self) {
   proved require @idle_users() > 0
 
@@ -127,10 +131,15 @@ pub fn Shelf.leave(edit self) {
   claim every buffer: Buffer { @has_lent(buffer) == (old self).has_lent(buffer) }
 
   @users -= 1
-  if @users == 0 {
-    (@bytes, @buffer_count) = ([], 0)
-    (@is_lent, @spares) = (proof_only([]), proof_only([]))
-  }
+}
+
+pub fn Shelf.free_memory(edit self) {
+  proved require @users == 0
+
+  claim @idle_users() == (old self).idle_users() and @has_the_loans_of(old self)
+
+  (@bytes, @buffer_count) = ([], 0)
+  (@is_lent, @spares) = (proof_only([]), proof_only([]))
 }
 
 // A buffer's header and bytes.
