@@ -25,6 +25,10 @@ type Node {
 
 type Role = absent | first | follower
 
+// A list of zeros takes no pages until it's used. A node that's built in place may have stray bytes
+// between its fields, and then the whole list is written.
+const blank_node = Node {}
+
 pub type Queues {
   nodes: List<Node>,
   buckets: List<Slot?>,  // The root of each tree.
@@ -71,7 +75,7 @@ pub fn Queues.new(capacity: Size, max_hash_bits: Size = key_bits) -> Queues {
 
   bits = min(Int(u64(capacity).bit_width()), max_hash_bits)
   Queues {
-    nodes: List.filled(capacity, Node {}),
+    nodes: List.filled(capacity, blank_node),
     buckets: List<Slot?>.filled(1 << bits, none),
     hash_shift: 64 - bits,
     depths: proof_only(range_list(0, capacity)),
