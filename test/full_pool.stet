@@ -11,6 +11,7 @@ type Shape = one_descriptor | one_chain | all_barriers | one_deadline
 
 data Failed { shape: Shape }
 data WrongWait { now: Duration }
+data WrongStatus { tag: Int }
 
 fn request_for(shape: Shape, i: Int) -> Request {
   Request {
@@ -65,7 +66,33 @@ fn wait_with_no_limit() {
   }
 }
 
+fn expect_next(edit ring: Ring<Pipes>, tag: Int, status: Status) {
+  completion = ring.next_completion() else fail WrongStatus { tag }
+  if completion.tag != u64(tag) or completion.status != status { fail WrongStatus { tag } }
+}
+
+// Each pipe's first read times out partway, and the others are waiting behind those.
+fn fail_partway(pipe_count: Int) {
+  var pipes = Pipes.new(), batch = Batch.new()
+  for _ in 0..pipe_count { _ = pipes.write(pipes.open(1), "a") }
+  var ring = Ring.new(pipes, Limits { pool: size, completions: size, memory: 2 })
+  for i in 0..size {
+    io = Io { descriptor: u32(i / (size / pipe_count)), address: 0, size: 2 }
+    batch.add(Request { tag: u64(i), op: :read_exact(io), timeout: 1ms })
+  }
+
+  _ = ring.submit_and_wait(batch.packed, size, end)
+  for i in 0..size {
+    expect_next(edit ring, i, if i % (size / pipe_count) == 0 { :timed_out } else { :out_of_step })
+  }
+
+  // Now that they've been collected, the same reads wait as usual.
+  _ = ring.submit_and_wait(batch.packed, size, end)
+  for i in 0..size { expect_next(edit ring, i, :timed_out) }
+}
+
 fn main() {
   for shape in Shape.all { run(shape) }
   wait_with_no_limit()
+  for pipe_count in [1, size / 2, size] { fail_partway(pipe_count) }
 }
