@@ -16,11 +16,13 @@ None.
 10. Every wait returns true exactly when enough completions are ready, and one with a limit neither gives up before it nor runs past it.
 11. A shared buffer is never lost or lent twice, and no other read changes it while I hold it or a pending forward uses it.
 12. A forward sends the bytes that its read moved, and no others.
-13. A message read takes no byte of the next message, and succeeds only with the whole of its own.
+13. A message read takes no byte of the next message, and succeeds only with the whole of its own. But once I've collected a read that failed partway, it's my duty to skip the rest of that message or close the descriptor, or the next read will take the rest for a message.
 14. The ring doesn't stop a request's own buffer from pointing into the shared ones, and keeping my reads clear of them is my duty. So rule 11 is about the buffers that the ring chooses.
 15. A call of `give_back_all` is at most one crossing, however many buffers it gives back and however many reads go on.
 16. When `give_back_all` returns, no read is waiting for a buffer while one is free.
 17. `give_back_all` neither gives back nor counts the buffer of a completion that I haven't collected. It counts one that a pending forward uses, but that's free only once its forwards have ended.
+18. After a request fails partway, no other moves a byte on its descriptor in its direction until I've collected its completion. It fails partway if it has moved some bytes, and ends as anything but `:ok` or `:closed`.
+19. A request ends as `:out_of_step` only for that reason.
 
 ## Other rules that a user would notice
 - A batch that only partly fits is refused whole, so a chain is never cut in two and the caller has nothing to sort out.
@@ -29,7 +31,8 @@ None.
 - A short `read` succeeds and its chain goes on, since a report of unknown length has to be acknowledged too.
 - A descriptor serves its reads in the order that they started, and its writes likewise, so one request's bytes are never mixed with another's. Other requests can come between two requests of a chain.
 - At one instant, requests that can start do so first, oldest first. Then freed buffers are offered, then descriptors that are ready are served, and last, deadlines fire in the order that their requests started. Starts and offers come first even between two requests of one ready descriptor.
-- When a read that was waiting for a buffer ends, its descriptor counts as ready for the reads behind it, ahead of those that the devices report.
+- When a read that was waiting for a buffer ends, its descriptor counts as ready for the reads behind it, ahead of those that the devices report. So it does for the reads or writes behind a request that times out or is canceled partway. If a request fails partway while its descriptor is being served, those behind it are simply next.
+- A request that ends without trying its descriptor, such as one with a bad address, ends the same way while the descriptor is out of step.
 - A timeout begins when its request starts, so time spent behind a link or a barrier doesn't count. A request that's behind a read that never ends waits until it's canceled.
 - A timer whose timeout equals its delay succeeds. A timeout of zero still takes bytes that its own batch provides.
 - Canceling a request in the middle of a chain cancels the rest, and leaves those before it running.
@@ -44,4 +47,4 @@ None.
 - Descriptors are never reused, so a leftover request can't reach a newer connection.
 - Moving the clock backward with `advance_to` is the caller's mistake, and panics. A `wait` whose limit has passed just returns.
 - A ring or a pipe sets its memory aside when it's made, but the system may provide the pages only as they're first used.
-- Pipes of one capacity share blocks of about 512 KB, or less while they're few. A pipe that's closed and empty leaves its place to the next one, and a block is freed once all of its pipes have left. So the blocks never have places for twice as many pipes as were in use at once.
+- Pipes with one size of buffer share blocks, each twice as large as the last. They stop at about 512 KB until there are 64 blocks in all, and then go on to 1 GB or 65,536 buffers. A pipe that's closed and empty leaves its place to the next one. So the blocks never have places for twice as many pipes as were in use at once.

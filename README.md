@@ -124,7 +124,7 @@ These three requests work with links, barriers, timeouts and cancels, and take t
 - having moved only the length, if the message won't fit;
 - at once, if the buffer's address is good but its size is 0 or 1.
 
-After a failure in the middle of a message, the rest of it is still to be read from the descriptor, and the next message read would take that for a length.
+After a failure in the middle of a message, the rest of it is still to be read. See [When a request fails partway](#when-a-request-fails-partway).
 
 **`forward(descriptor)`,** opcode 7, writes just the bytes that the nearest earlier read of its chain moved, from that read's buffer. Any kind of read counts, and other requests may come between. With no such read, the forward is `:malformed`. As with a write, leave the buffer alone until the forward completes.
 
@@ -144,6 +144,55 @@ After a failure in the middle of a message, the rest of it is still to be read f
 - It's one crossing if it frees a buffer while a read is waiting for one, and otherwise none. With nothing to give back, it returns 0 and does nothing.
 
 **Keep your own reads' buffers clear of the shared ones.** The ring doesn't stop an `Io` from pointing into them.
+
+## When a request fails partway
+A read or a write of any kind *fails partway* if it has moved some bytes, and ends as anything but `:ok` or `:closed`.
+
+Until you collect that completion, every other request on the same descriptor in the same direction ends as **`:out_of_step`** when it would try the descriptor. It moves nothing, and neither takes nor waits for a shared buffer. Those that are already waiting end within the same call, in order. A read or a write of no bytes doesn't try its descriptor, so it still succeeds.
+
+**The protection ends as soon as you collect the completion.** The descriptor then works as before, though it's still in the middle of a message. A message read would take the rest for a new message, and a write would put its bytes inside the unfinished one. That includes a request submitted earlier, if a link or a barrier has held it back until then. So do one of these first, before you submit anything else, give a buffer back, cancel, or let time or the outside world go on:
+- **Skip the rest of a message that you were reading,** with a `read_exact` of 2 + its length − `moved` bytes. If `moved` is 1, read the length's other byte first.
+- **Finish what you were writing,** with a `write` of the rest, which starts `moved` bytes into the buffer. For a forward, that's its read's buffer. So if you want this choice, don't give a shared buffer back until its forward, or this write, has succeeded.
+- **Close the descriptor,** as with `ring.interrupt((edit devices) => devices.close(descriptor))`. A closed pipe still gives up what it holds, so empty it in that same interrupt if any read of it may follow.
+
+Here a report that's too long is skipped.
+
+```stet
+import local/sysring { Batch, Io, Limits, Request, Ring }
+import local/sysring/pipes { Pipes }
+
+fn main() {
+  var pipes = Pipes.new()
+  uplink = pipes.open(64)
+  var ring = Ring.new(pipes, Limits { pool: 8, completions: 8, memory: 8 + 65_535 })
+  report = Io { descriptor: uplink, address: 0, size: 8 }
+  receive = Request { tag: 1, op: :read_message(report) }
+
+  ring.submit(Batch.of([receive, receive]).packed)
+  sent = concat([[9, 0], "northeast", [4, 0], "west"])
+  _ = ring.interrupt((edit devices) => devices.write(uplink, sent))
+
+  while ring.next_completion() is some(done) {
+    Console.print("{done.tag}: {done.status}, {done.moved} bytes")
+    if done.status is :too_long {
+      // Read the rest of the message into scratch memory, and only then the next one.
+      left = 2 + u32(ring.memory().load_le16(report.address)) - done.moved
+      rest = Io { descriptor: uplink, address: 8, size: left }
+      skip = Request { tag: 2, op: :read_exact(rest), links_next: true }
+      ring.submit(Batch.of([skip, receive]).packed)
+    }
+  }
+
+  Console.print("the last report was {ring.memory()[2..6].utf8_lossy()}")
+}
+```
+```text
+1: too_long, 2 bytes
+1: out_of_step, 0 bytes
+2: ok, 9 bytes
+1: ok, 6 bytes
+the last report was west
+```
 
 ## The ring
 | Call | What it does | Crossings |
@@ -165,6 +214,19 @@ The clock ends at END, the longest `Duration`, which is `(1 << 60) * 1us`. **A d
 
 `counters.crossings_saved()` is the requests accepted, less the crossings made. To put your own sockets or disks behind the descriptors in place of `Pipes`, implement the three required methods of `sysring.Devices`. Its `next_ready` has to report each event once, or the ring's calls never return. Its two optional ones are hints that let a large ring load its requests into the cache early.
 
+## Pipes
+When the outside world reads or writes no bytes, the answer is `:moved(0)`, even from an empty pipe or a full one, and nothing changes. It's `:closed` or `:bad_descriptor` where a longer call would be. A ring never makes such a call, and panics if a device answers it with `:moved(0)`.
+
+An empty pipe takes 4 bytes, and borrows a buffer only while it holds something. Descriptors are never reused, so a closed pipe keeps those bytes. Add 4 if the pipes have over 255 blocks of buffers, and 4 if they have over eight capacities. Opening a pipe sets its buffer aside, so that reading and writing never allocate, but the buffer takes resident memory only once it's used. So 100,000 new pipes of 65,536 bytes take 1 MB, or 4 MB with every capacity up to that. Opening and closing one takes about 30 ns, however many are open. bench/connections.stet measures both.
+
+**These limits remain.** The figures are from Linux, and depend on Stet's allocator.
+- Every open pipe takes address space for its whole buffer, so the system has to allow overcommitting. Don't copy a large `Pipes`, as by using it after `Ring.new`, since the copy is all resident.
+- Only the first eight capacities that you use get buffers of their exact size. Later ones are rounded up to a power of two, though a pipe still holds just its own capacity.
+- Blocks under 128 KB are always resident, which comes to about 256 KB for each size of buffer. Once a program has some 450 larger blocks of any kind, new ones of up to 32 MB are resident too, and so are those that the allocator has reused. That can cost about 100 MB for each size.
+- Pipes of under 512 bytes never have blocks over 32 MB. Beyond about three million of them, each new one may take its whole capacity.
+- A page that has been used stays resident until its block is freed, which is when all of the block's pipes are closed and empty. A block can be as large as all the earlier ones of its size, up to 1 GB.
+- Each size keeps its small blocks and one other for later pipes. Once all of its pipes have gone, that's about 1 MB, or one buffer if that's larger.
+
 ## Speed
 These times are from a shared, virtual Xeon, and vary by up to a half between runs.
 
@@ -173,7 +235,7 @@ bench/fleet.stet is a tracking server in which every truck has a chain of three 
 | Load | Command | Time | Peak memory |
 |-|-|-:|-:|
 | 100,000 trucks | `tmp/fleet 100000 6000` | 1.2 s | 32 MB, or about 42 MB if Linux merges its pages into huge ones |
-| 1,000 trucks | `tmp/fleet 1000 6000 100` | 0.8 s | 1.4 MB |
+| 1,000 trucks | `tmp/fleet 1000 6000 100` | 0.8 s | 1.7 MB |
 
 These are nanoseconds per request, from `stet build bench/main.stet -o tmp/bench && tmp/bench`. The larger pool is slower because it doesn't fit in the cache.
 
@@ -185,7 +247,7 @@ These are nanoseconds per request, from `stet build bench/main.stet -o tmp/bench
 | Timers of random lengths | 80 | 240 |
 | Parked reads and their cancels | 35 | 95 |
 
-A ring sets aside 55 KB, and about 280 bytes for each request that its limits allow. In a large ring, most of that is never touched: a parked chain of up to three requests takes one slot of 96 bytes, and a few more in the indexes. A `read_message`, a `read_shared` or a `forward` begins a new slot. An empty pipe takes 4 bytes, and borrows a buffer only while it holds something. Descriptors are never reused, so a closed pipe keeps those 4 bytes, or 8 if the pipes have over 255 blocks of buffers.
+A ring sets aside 60 KB, and about 305 bytes for each request that its limits allow. In a large ring, most of that is never touched: a parked chain of up to three requests takes one slot of 96 bytes, and a few more in the indexes. A `read_message`, a `read_shared` or a `forward` begins a new slot.
 
 ## What's proved, and what's tested
 These are proved of the code that runs, for any batches, any order of calls and any answers from the devices. rules.stet states the first three.
@@ -195,13 +257,15 @@ These are proved of the code that runs, for any batches, any order of calls and 
 - **Room.** A batch is accepted exactly when it's well formed and has no more requests than `room()`, which is all the room that your `pool` and `completions` limits leave. Neither ever overflows. A refused batch changes nothing but the counters.
 - **Batches.** A `Batch` holds the requests that you gave it, and each starts with the operation, buffer and timeout that you gave. `:malformed` names the first request that breaks the format in engine/wire.stet. A device is asked to read or write only for a pending request whose turn in its chain has come.
 - **Messages.** A message read keeps its own copy of the length, and takes no more bytes than that gives. Once it's reading, it succeeds exactly when it has them all, and is `:too_long` exactly when they won't fit, with only the length moved. That its copy is the length that was sent, and that a shared read can use all of `shared_size`, are only tested.
+- **Failing partway.** From when a request fails partway until you collect its completion, no device is asked to move a byte on that descriptor in that direction. A request ends as `:out_of_step` only during that time, and only if that's its own descriptor and direction. That it then reports no bytes and no buffer, and that those already waiting end within the call, are only tested.
 - **Shared buffers.** None is lost: each is free, being filled by one read, lent to you by a completion, or kept for a pending forward. A shared read fills only its own buffer or a free one. No completion gives you one that you already hold. `give_back` returns true exactly when you hold the buffer, and otherwise changes nothing. That a buffer is kept for *every* forward of it, and that a completion's `buffer` is the one that has its bytes, are only tested.
 - **Giving back all.** `give_back_all` returns how many buffers you held, leaves you with none, and is at most one crossing. It frees no buffer that's being filled, is kept for a forward, or has a completion that you haven't collected. That it leaves no read waiting while a buffer is free is only tested.
 - **Deadlines.** A request that has to wait gets a deadline at its delay or its timeout, whichever is first. No deadline fires early, and no call returns with one overdue. A timer ends as it starts only if its delay is zero. That a deadline stays where it was set, and that its request ends when it fires, are only tested.
 - **Waiting.** A wait returns true exactly when enough completions are ready. One with a limit doesn't give up before it or run past it. One with no limit gives up only when no deadline up to END is left, and leaves the clock where it was or at a deadline that fired. That a wait stops as soon as the completions are ready is only tested.
 - **No bad index or overflow.** Whatever bytes you submit, no index, sum or conversion can fail in the ring or in `Pipes`, apart from 64-bit counters. The checks that can still panic are listed below.
 - **No long searches.** However your tags or descriptors collide, looking one up passes at most 64 others in a hash table.
-- **Pipes reuse their memory.** A block of buffers is added only when every block of that capacity is full. How large the blocks are is only tested.
+- **Pipes reuse their memory.** A block of buffers is added only when every block with that size of buffer is full. How large the blocks are, when they're freed and how much is resident are only tested.
+- **No bytes.** A pipe's read or write of no bytes never blocks, and changes nothing.
 - **No allocation.** With `Pipes`, submitting, waiting, canceling, passing time, collecting and giving back never allocate.
 
 **These are only tested too:**
@@ -214,17 +278,18 @@ These are proved of the code that runs, for any batches, any order of calls and 
 **These are checked as the ring runs, with a panic otherwise:**
 - Your part: the shared buffers fit in the memory, `advance_to` doesn't go backward, and a device's count of bytes is at least 1 and fits what's left of the buffer.
 - Limits: no more than 2^56 requests are accepted, and no more than 2^32 pipes are opened.
-- The ring's own part: no forward is given two shared buffers, and `counters.parked` doesn't fall.
+- The ring's own part: no forward is given two shared buffers, no two uncollected requests have failed partway on one descriptor in one direction, and `counters.parked` doesn't fall.
 
 **A call returns only if your devices' calls do, and they report each event once.** The loop that asks them what's ready relies on that. Each pass of the loops in `submit`, `wait` and `advance_to` is proved to use up a request or move the clock, and every other loop is proved to end.
 
 `stet add` counts about 185 guards and 16 loops as unproved, because it doesn't use the claims. The guards stay in the build, though proved.stet shows that they can't fail. The first `stet release` of a program that uses a ring proves the scheduler again for its own devices, which takes up to about two minutes.
 
-The tests compare random histories with a plain kernel (tests/model.tests) and plain pipes (tests/plain_pipes.tests), and check the rules directly on others (tests/rules.tests, tests/message_rules.tests, tests/give_back_all.tests). They also:
+The tests compare random histories with a plain kernel (tests/model.tests) and plain pipes (tests/plain_pipes.tests), and check the rules directly on others (tests/rules.tests, tests/message_rules.tests, tests/give_back_all.tests, tests/out_of_step_rules.tests). They also:
 - give impossible counts from a device (tests/devices.tests);
 - fill a pool of a million requests (test/full_pool.stet);
+- measure the memory of idle pipes, and the time to reconnect (test/connections.sh);
 - run 100,000 trucks on 1,000 shared buffers (test/shared_fleet.stet);
 - run the benchmark with 1 to 150 trucks (test/fleet_command.sh), and check it with 100,000 against a checksum from before it was tuned (test/full_fleet.stet).
 
 ## Changing the package
-Run `stet prove --thorough`, `stet test --thorough --scripts` and then **`slow/release.sh`**. A user's release has to find the proofs again, without proofs/found, so it can fail where the first two pass. The script adds the package to four new programs, releases each with `stet release --fresh`, and checks what it prints. Two are the examples above, and the two in slow/users make every call of a ring, with `Pipes` and with devices of their own. It takes five to eight minutes, which is why it isn't among the scripts in test/.
+Run `stet prove --thorough`, `stet test --thorough --scripts` and then **`slow/release.sh`**. A user's release has to find the proofs again, without proofs/found, so it can fail where the first two pass. The script adds the package to five new programs, releases each with `stet release --fresh`, and checks what it prints. Three are the examples above, and the two in slow/users make every call of a ring, with `Pipes` and with devices of their own. It takes five to eight minutes, which is why it isn't among the scripts in test/.

@@ -35,7 +35,7 @@ as_user() {
     "$package/slow/users/$1.stet"
 }
 
-for number in 1 2; do
+for number in 1 2 3; do
   start_program "readme_example_$number"
   readme_block stet "$number" >src/main.stet
   readme_block text "$number" >"$work/shown"
@@ -49,4 +49,4 @@ for program in with_pipes with_own_devices; do
   release_and_expect "$package/slow/users/every_call.txt"
 done
 
-echo "All four programs were released, and printed what they should."
+echo "All five programs were released, and printed what they should."
