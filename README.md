@@ -282,7 +282,7 @@ These are proved of the code that runs, for any batches, any order of calls and 
 
 **A call returns only if your devices' calls do, and they report each event once.** The loop that asks them what's ready relies on that. Each pass of the loops in `submit`, `wait` and `advance_to` is proved to use up a request or move the clock, and every other loop is proved to end.
 
-`stet add` counts about 185 guards and 16 loops as unproved, because it doesn't use the claims. The guards stay in the build, though proved.stet shows that they can't fail. The first `stet release` of a program that uses a ring proves the scheduler again for its own devices, which takes up to about two minutes.
+`stet add` counts about 200 guards and 16 loops as unproved, because it doesn't use the claims. The guards stay in the build, though proved.stet shows that they can't fail. The first `stet release` of a program that uses a ring proves the scheduler again for its own devices, which takes up to about two minutes.
 
 The tests compare random histories with a plain kernel (tests/model.tests) and plain pipes (tests/plain_pipes.tests), and check the rules directly on others (tests/rules.tests, tests/message_rules.tests, tests/give_back_all.tests, tests/out_of_step_rules.tests). They also:
 - give impossible counts from a device (tests/devices.tests);
@@ -292,4 +292,4 @@ The tests compare random histories with a plain kernel (tests/model.tests) and p
 - run the benchmark with 1 to 150 trucks (test/fleet_command.sh), and check it with 100,000 against a checksum from before it was tuned (test/full_fleet.stet).
 
 ## Changing the package
-Run `stet prove --thorough`, `stet test --thorough --scripts` and then **`slow/release.sh`**. A user's release has to find the proofs again, without proofs/found, so it can fail where the first two pass. The script adds the package to five new programs, releases each with `stet release --fresh`, and checks what it prints. Three are the examples above, and the two in slow/users make every call of a ring, with `Pipes` and with devices of their own. It takes five to eight minutes, which is why it isn't among the scripts in test/.
+Run `stet prove --thorough`, `stet test --thorough --scripts` and then **`slow/release.sh`**. A user's release has to find the proofs again, without proofs/found, so it can fail where the first two pass. The script adds the package to five new programs, releases each with `stet release --fresh`, and checks what it prints. Three are the examples above, and the two in slow/users make every call of a ring, with `Pipes` and with devices of their own. It takes about ten minutes, which is why it isn't among the scripts in test/.
