@@ -1,7 +1,6 @@
 // The lines that are cut: a request has failed partway on each, and its completion is still in the
 // queue. A cut is kept under that completion's place, so there's always room for it.
 
-import hint
 import ./lines { Line }
 import ./queues { Queues }
 
@@ -48,10 +47,7 @@ pub fn Cuts.new(capacity: Size) -> Cuts {
 pub inline fn Cuts.has(self, line: Line) -> Bool {
   claim result == any cut in @by_place { cut == line }
 
-  if not @is_suspect[u8.wrap(line.descriptor)] { return false }
-
-  hint.cold_path()
-  @queues.first(line.key()) is not none
+  @is_suspect[u8.wrap(line.descriptor)] and @queues.first(line.key()) is not none
 }
 
 pub fn Cuts.add(edit self, place: Size, line: Line) {

@@ -2,7 +2,6 @@
 // Requests are numbered from 0 in the order that they're accepted. A build keeps only the queue,
 // the lines that its failures have cut, and how many requests there have been.
 
-import hint
 import ./completions { Completion, CompletionQueue, Status, failed_partway }
 import ./cuts { Cuts }
 import ./lines { Line }
@@ -228,7 +227,6 @@ pub inline fn Ledger.post(
   })
 
   if failed_partway(completion) and line is some(cut) {
-    hint.cold_path()
     @cuts.add(@queue.place_of(@queue.posted()), cut)
   }
 
@@ -245,11 +243,7 @@ pub inline fn Ledger.pop(edit self) -> Completion? {
     and @capacity() == (old self).capacity()
 
   completion = try @queue.pop()
-  if failed_partway(completion) {
-    hint.cold_path()
-    @cuts.remove(@queue.last_popped())
-  }
-
+  if failed_partway(completion) { @cuts.remove(@queue.last_popped()) }
   completion
 }
 
