@@ -7,7 +7,14 @@
 // The words that the claims use are defined in proofs/. `stet doc scheduler.stet --code` prints
 // this file without them.
 
-part forwards, lookahead, message_reads, proofs/buffers, proofs/requests, proofs/scheduler
+part scheduler/forwards
+part scheduler/lending
+part scheduler/lookahead
+part scheduler/message_reads
+part scheduler/stalling
+part proofs/buffers
+part proofs/requests
+part proofs/scheduler
 
 import ./engine/calls {
   Call, Kind, call_of, is_barrier, is_call_for, kind_of, links_next, no_expiry, operand_of, tag_of,

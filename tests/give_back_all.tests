@@ -1,7 +1,7 @@
 import random
 import ./helpers {
-  a, b, c, collect, deliver, done, drain, forward, framed, j, linked, message_ring, read_shared,
-  read_some, submit, with_timeout,
+  a, b, barrier, c, collect, deliver, done, drain, end, forward, framed, j, linked, message_ring,
+  read_shared, read_some, submit, with_timeout, write,
 }
 
 const d = j  // The fourth pipe, where it isn't a journal.
@@ -136,4 +136,31 @@ test "no read is left waiting while a buffer is free, and it's one crossing at m
     expect ring.give_back_all() == count and ring.counters.crossings <= crossings + 1
     expect ring.pending() == silent + max(uncollected - buffers, 0)
   }
+}
+
+test "the task's own write doesn't keep a buffer, and so may send the next report" {
+  var ring = message_ring(shared_buffers: 1, journal_size: 3)
+  deliver(edit ring, j, [0xff, 0xff, 0xff])
+  submit(edit ring, [read_shared(1, a), read_shared(2, b)])
+  deliver(edit ring, a, framed(1, "A"))
+  deliver(edit ring, b, framed(1, "B"))
+  expect collect(edit ring) == [done(1, :ok, 3, 0)]
+
+  submit(edit ring, [write(3, j, 0, 3)])
+  expect ring.give_back_all() == 1
+  expect drain(edit ring, j) == [0xff, 0xff, 0xff] and drain(edit ring, j) == framed(1, "B")
+  expect collect(edit ring) == [done(2, :ok, 3, 0), done(3, :ok, 3)]
+}
+
+test "a forward that's a barrier keeps the buffer that an earlier read is waiting for" {
+  var ring = message_ring(shared_buffers: 1)
+  submit(edit ring, [read_shared(1, a), linked(read_shared(2, b)), barrier(forward(3, j))])
+  deliver(edit ring, b, framed(1, "B"))
+  deliver(edit ring, a, framed(1, "A"))
+  expect collect(edit ring) == [done(2, :ok, 3, 0)] and ring.give_back_all() == 1
+  expect not ring.wait(1, end)
+
+  expect ring.cancel(1)
+  expect collect(edit ring) == [done(1, :canceled), done(3, :ok, 3)]
+  expect drain(edit ring, j) == framed(1, "B")
 }

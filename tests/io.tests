@@ -1,4 +1,5 @@
-import sysring { Counters }
+import sysring { Counters, Limits, Ring }
+import ../pipes { Pipes }
 import ./helpers {
   collect, deliver, done, nop, read_exact, read_some, receive, small_ring, submit, write,
 }
@@ -71,4 +72,15 @@ test "a bad buffer or descriptor fails only its own request" {
     done(4, :ok, 4),
     done(5, :ok),
   ]
+}
+
+test "a pipe that's opened in an interrupt can be read" {
+  var pipes = Pipes.new()
+  _ = pipes.open(64)
+  var ring = Ring.new(pipes, Limits { pool: 8, completions: 8, memory: 64 })
+  expect ring.interrupt((edit devices) => devices.open(64)) == 1
+
+  submit(edit ring, [read_some(1, 1, 0, 8)])
+  deliver(edit ring, 1, "ping")
+  expect collect(edit ring) == [done(1, :ok, 4)] and ring.memory().starts_with("ping")
 }

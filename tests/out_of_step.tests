@@ -1,7 +1,7 @@
 import sysring { Delay, Request }
 import ./helpers {
   a, b, c, cancel, collect, deliver, done, drain, forward, j, linked, message_ring, read_exact,
-  read_shared, read_some, submit, with_timeout, write,
+  read_message, read_shared, read_some, submit, timer, with_timeout, write,
 }
 
 // A shared read with this tag, and its forward to the journal with the next.
@@ -97,4 +97,43 @@ test "neither a failure that moved nothing nor the end of the stream stops the n
   deliver(edit ring, a, [1, 2])
   expect ring.interrupt((edit pipes) => pipes.close(a))
   expect collect(edit ring) == [done(1, :timed_out), done(2, :closed, 2), done(3, :closed)]
+}
+
+test "only a request that would try the same descriptor is out of step" {
+  var ring = message_ring(shared_buffers: 1)
+  submit(edit ring, [read_exact(1, a, 32, 4)])
+  deliver(edit ring, a, [1, 2])
+  expect ring.cancel(1)
+
+  submit(edit ring, [
+    read_some(2, a, 62, 4),
+    read_message(3, a, 40, 1),
+    read_shared(4, a),
+    with_timeout(read_some(5, b, 40, 4), 0s),
+  ])
+  expect collect(edit ring) == [
+    done(1, :canceled, 2),
+    done(2, :bad_address),
+    done(3, :too_long),
+    done(4, :out_of_step),
+    done(5, :timed_out),
+  ]
+}
+
+test "the reads behind one that fails while it's being served end before a write goes on" {
+  var ring = message_ring(shared_buffers: 1, journal_size: 4)
+  deliver(edit ring, j, [9])
+  submit(edit ring, [read_message(1, j, 16, 8), read_some(2, j, 24, 4), write(3, j, 32, 5)])
+  expect collect(edit ring) == [done(1, :too_long, 2), done(2, :out_of_step), done(3, :ok, 5)]
+  expect drain(edit ring, j) == [0, 0, 0, 0]
+}
+
+test "a read that starts after the failure was collected isn't stopped, though submitted before" {
+  var ring = message_ring(shared_buffers: 1)
+  submit(edit ring, [read_message(1, a, 16, 4), linked(timer(2, 1ms)), read_message(3, a, 24, 8)])
+  deliver(edit ring, a, [3, 0, 1, 0, 7])
+  expect collect(edit ring) == [done(1, :too_long, 2)]
+
+  ring.advance_to(1ms)
+  expect collect(edit ring) == [done(2, :ok), done(3, :ok, 3)]
 }

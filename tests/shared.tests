@@ -199,3 +199,15 @@ test "a request's own buffer may point into the shared ones" {
   submit(edit ring, [read_shared(1, a), read_some(2, a, 0, 8)])
   expect collect(edit ring) == [done(1, :ok, 3, 0), done(2, :ok, 3)] and ring.memory()[..3] == "xyz"
 }
+
+test "a truck that goes silent within a message keeps its buffer until its read ends" {
+  var ring = message_ring(shared_buffers: 1)
+  submit(edit ring, [read_shared(1, a), with_timeout(read_shared(2, b), 1s)])
+  deliver(edit ring, a, [4])
+  deliver(edit ring, b, framed(1, "B"))
+  ring.advance_to(1s)
+  expect collect(edit ring) == [done(2, :timed_out)] and ring.give_back_all() == 0
+
+  expect ring.cancel(1) and collect(edit ring) == [done(1, :canceled, 1, 0)]
+  expect drain(edit ring, b) == framed(1, "B")
+}
