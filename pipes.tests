@@ -4,24 +4,24 @@ type Few = Int where 1 <= it <= 7
 type Step = write(Few) | read(Few)
 
 test "bytes come out of a pipe as they went in" (capacity: Few, steps: List<Step>) {
-  var pipes = Pipes.new(), held = List<u8>(), written = 0
+  var pipes = Pipes.new(), contents = List<u8>(), written = 0
   pipe = pipes.open(capacity)
   for step in steps {
     match step {
       :write(size) => {
         bytes = List.filled_by(size, i => u8.wrap(written + i))
-        fits = min(size, capacity - held.size)
+        fits = min(size, capacity - contents.size)
         expect pipes.write(pipe, bytes) == if fits == 0 { :would_block } else { :moved(fits) }
-        held.extend(bytes[..fits])
+        contents.extend(bytes[..fits])
         written += fits
       }
       :read(size) => {
         var buffer = List.filled(size, u8(0))
-        found = min(size, held.size)
+        found = min(size, contents.size)
         expect pipes.read(pipe, edit buffer)
           == if found == 0 { :would_block } else { :moved(found) }
-        expect buffer[..found] == held[..found]
-        held.remove_range(0, found)
+        expect buffer[..found] == contents[..found]
+        contents.remove_range(0, found)
       }
     }
   }

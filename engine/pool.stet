@@ -26,12 +26,12 @@ pub data Follower {
   place: Place = 0,
 }
 
-pub inline fn Follower.can_hold(call: Call) -> Bool {
+pub inline fn Follower.can_store(call: Call) -> Bool {
   call.operand < 1 << 48 and call.expiry <= i32.max_value()
 }
 
-pub inline fn Follower.hold(edit self, kind: Kind, call: Call, place: Place) {
-  require Follower.can_hold(call) and call.expiry >= calls.no_expiry
+pub inline fn Follower.store(edit self, kind: Kind, call: Call, place: Place) {
+  require Follower.can_store(call) and call.expiry >= calls.no_expiry
 
   claim if call.moved == 0 { @call() == call }
   claim @kind == kind and @tag == call.tag and @place == place
@@ -78,9 +78,9 @@ pub data Joint {
   successor: Slot? = none,
 
   is_barrier: Bool = false,  // A barrier has a segment to itself.
-  is_held: Bool = false,
-  older_held: Slot? = none,
-  newer_held: Slot? = none,
+  is_deferred: Bool = false,
+  older_deferred: Slot? = none,
+  newer_deferred: Slot? = none,
 }
 
 // What the scheduler's proofs need to know about a slot.
@@ -89,7 +89,7 @@ pub spec data View {
   has_joint: Bool = false,
   predecessor: Slot? = none,
   successor: Slot? = none,
-  is_held: Bool = false,
+  is_deferred: Bool = false,
 }
 
 pub type Pool {
@@ -101,17 +101,17 @@ pub type Pool {
   free: List<Slot>,
   free_count: Int = 0,
 
-  // The segments that are held back, because each is a barrier or is behind one.
-  pub readonly oldest_held: Slot? = none,
-  newest_held: Slot? = none,
-  pub readonly held: Int = 0,
+  // The segments that may not start yet, usually because each is a barrier or is behind one.
+  pub readonly oldest_deferred: Slot? = none,
+  newest_deferred: Slot? = none,
+  pub readonly deferred: Int = 0,
   is_barrier_running: Bool = false,
 
   pub readonly views: ProofOnly<List<View>>,
 }
   claim @views.size == @joints.size == @free.size and @free.size <= 1 << 32
   claim @used == @views.count(view => view.is_used)
-  claim @held == @views.count(view => view.is_held)
+  claim @deferred == @views.count(view => view.is_deferred)
 
   // A slot that's in use is never handed out again.
   claim 0 <= @free_count <= @free.size - @used
@@ -121,21 +121,25 @@ pub type Pool {
   claim every j in 0..@free_count, i in 0..j { @free[i] != @free[j] }
   claim every slot in @used + @free_count..@views.size { not @views[slot].is_used }
 
-  // Chains and the list of held segments are linked both ways, and only among slots in use.
+  // Chains and the list of deferred segments are linked both ways, and only among slots in use.
   claim every slot, view in @views { has_view(@joints[slot], view) }
   claim every slot in 0..@views.size { is_chained(@views, slot) }
-  claim (@oldest_held is none) == (@newest_held is none)
-  claim if @oldest_held is some(slot) { is_held(@views, slot) and @joints[slot].older_held is none }
-  claim if @newest_held is some(slot) { is_held(@views, slot) and @joints[slot].newer_held is none }
+  claim (@oldest_deferred is none) == (@newest_deferred is none)
+  claim if @oldest_deferred is some(slot) {
+    is_deferred(@views, slot) and @joints[slot].older_deferred is none
+  }
+  claim if @newest_deferred is some(slot) {
+    is_deferred(@views, slot) and @joints[slot].newer_deferred is none
+  }
   claim every slot, view in @views {
-    if view.is_held {
-      match @joints[slot].older_held {
-        some(older) => is_held(@views, older) and @joints[older].newer_held == slot
-        none => @oldest_held == slot
+    if view.is_deferred {
+      match @joints[slot].older_deferred {
+        some(older) => is_deferred(@views, older) and @joints[older].newer_deferred == slot
+        none => @oldest_deferred == slot
       }
-        and match @joints[slot].newer_held {
-          some(newer) => is_held(@views, newer) and @joints[newer].older_held == slot
-          none => @newest_held == slot
+        and match @joints[slot].newer_deferred {
+          some(newer) => is_deferred(@views, newer) and @joints[newer].older_deferred == slot
+          none => @newest_deferred == slot
         }
     }
   }
@@ -146,10 +150,10 @@ spec fn has_view(joint: Joint, view: View) -> Bool {
   view.is_used
     and view.predecessor == joint.predecessor
     and view.successor == joint.successor
-    and view.is_held == joint.is_held
+    and view.is_deferred == joint.is_deferred
 }
 
-spec fn is_held(views: [View], slot: Int) -> Bool { views.get(slot)?.is_held == true }
+spec fn is_deferred(views: [View], slot: Int) -> Bool { views.get(slot)?.is_deferred == true }
 
 spec fn is_chained(views: [View], slot: Int) -> Bool {
   view = views.get(slot) else return false
@@ -244,7 +248,7 @@ pub inline fn Pool.remove(edit self, slot: Slot) -> Slot? {
   proved require @is_in_use(slot)
 
   claim result == (old @views)[slot].successor and is_without(@views, old @views, slot)
-  claim @used == old @used - 1 and @held <= old @held
+  claim @used == old @used - 1 and @deferred <= old @deferred
 
   successor = if @segments[slot].has_joint { @detach(slot) } else { none }
   @free[@free_count] = slot
@@ -258,11 +262,16 @@ fn Pool.detach(edit self, slot: Slot) -> Slot? {
   proved require slot < @views.size and @views[slot].has_joint
 
   claim result == (old @views)[slot].successor and @views.size == old @views.size
-  claim @views[slot] == View { is_used: true } and @held <= old @held
+  claim @views[slot] == View { is_used: true } and @deferred <= old @deferred
   claim is_without(@views.with_item_at(slot, View {}), old @views, slot)
 
   joint = @joints[slot]
-  if joint.is_held { @unhold(slot) } else if joint.is_barrier { @is_barrier_running = false }
+  if joint.is_deferred {
+    @stop_deferring(slot)
+  } else if joint.is_barrier {
+    @is_barrier_running = false
+  }
+
   if joint.predecessor is some(predecessor) {
     @joints[predecessor].successor = none
     @views =
@@ -282,7 +291,8 @@ fn Pool.detach(edit self, slot: Slot) -> Slot? {
 pub fn Pool.joint(self, slot: Slot) -> Joint {
   proved require @is_in_use(slot)
 
-  claim result.predecessor == @views[slot].predecessor and result.is_held == @views[slot].is_held
+  claim result.predecessor == @views[slot].predecessor
+    and result.is_deferred == @views[slot].is_deferred
   claim result.successor == @views[slot].successor
 
   if @segments[slot].has_joint { @joints[slot] } else { Joint {} }
@@ -317,76 +327,81 @@ pub fn Pool.link(edit self, predecessor: Slot, successor: Slot) {
 }
 
 // Whether a barrier stands in the way of a new request.
-pub fn Pool.is_holding(self) -> Bool { @held > 0 or @is_barrier_running }
+pub fn Pool.is_deferring(self) -> Bool { @deferred > 0 or @is_barrier_running }
 
-// Holds back the newest segment.
-pub fn Pool.hold(edit self, slot: Slot, is_barrier: Bool) {
-  proved require @is_in_use(slot) and not @views[slot].is_held
+// Defers the newest segment.
+pub fn Pool.defer(edit self, slot: Slot, is_barrier: Bool) {
+  proved require @is_in_use(slot) and not @views[slot].is_deferred
 
-  claim @held == old @held + 1
+  claim @deferred == old @deferred + 1
   claim @segments == with_joint(old @segments, slot)
   claim @views == (old @views).with_item_at(slot, View {
     ..(old @views)[slot],
     has_joint: true,
-    is_held: true,
+    is_deferred: true,
   })
 
   @add_joint(slot)
   @joints[slot] = Joint {
     ..@joints[slot],
     is_barrier,
-    is_held: true,
-    older_held: @newest_held,
-    newer_held: none,
+    is_deferred: true,
+    older_deferred: @newest_deferred,
+    newer_deferred: none,
   }
 
-  if @newest_held is some(newest) { @joints[newest].newer_held = slot } else { @oldest_held = slot }
-  @newest_held = slot
-  @held += 1
-  @views = proof_only(@views.with_item_at(slot, View { ..@views[slot], is_held: true }))
+  if @newest_deferred is some(newest) {
+    @joints[newest].newer_deferred = slot
+  } else {
+    @oldest_deferred = slot
+  }
+
+  @newest_deferred = slot
+  @deferred += 1
+  @views = proof_only(@views.with_item_at(slot, View { ..@views[slot], is_deferred: true }))
 }
 
-// Releases the oldest segment that's held, if barriers no longer stand in its way.
+// Releases the oldest segment that's deferred, if barriers no longer stand in its way.
 pub fn Pool.release(edit self) -> Slot? {
-  claim @held == old @held - Int(result is not none)
+  claim @deferred == old @deferred - Int(result is not none)
   claim match result {
     some(slot) => is_released(@views, old @views, slot)
     none => @views == old @views
   }
 
-  slot = try @oldest_held
+  slot = try @oldest_deferred
   is_barrier = @joints[slot].is_barrier
-  if @is_barrier_running or (is_barrier and @held < @used) { return none }
+  if @is_barrier_running or (is_barrier and @deferred < @used) { return none }
 
-  @unhold(slot)
+  @stop_deferring(slot)
   @is_barrier_running = is_barrier
   slot
 }
 
 pub spec fn is_released(views: [View], before: [View], slot: Int) -> Bool {
-  is_held(before, slot)
-    and views == before.with_item_at(slot, View { ..before[slot], is_held: false })
+  is_deferred(before, slot)
+    and views == before.with_item_at(slot, View { ..before[slot], is_deferred: false })
 }
 
-fn Pool.unhold(edit self, slot: Slot) {
-  proved require is_held(@views, slot)
+fn Pool.stop_deferring(edit self, slot: Slot) {
+  proved require is_deferred(@views, slot)
 
-  claim is_released(@views, old @views, slot) and @held == old @held - 1
+  claim is_released(@views, old @views, slot) and @deferred == old @deferred - 1
 
-  Joint { older_held, newer_held, .. } = @joints[slot]
-  if older_held is some(older) {
-    @joints[older].newer_held = newer_held
+  Joint { older_deferred, newer_deferred, .. } = @joints[slot]
+  if older_deferred is some(older) {
+    @joints[older].newer_deferred = newer_deferred
   } else {
-    @oldest_held = newer_held
+    @oldest_deferred = newer_deferred
   }
 
-  if newer_held is some(newer) {
-    @joints[newer].older_held = older_held
+  if newer_deferred is some(newer) {
+    @joints[newer].older_deferred = older_deferred
   } else {
-    @newest_held = older_held
+    @newest_deferred = older_deferred
   }
 
-  @joints[slot].is_held = false
-  @held -= 1
-  @views = proof_only(@views.with_item_at(slot, View { ..@views[slot], is_held: false }))
+  @joints[slot].is_deferred = false
+  @deferred -= 1
+  @views = proof_only(@views.with_item_at(slot, View { ..@views[slot], is_deferred: false }))
 }

@@ -189,12 +189,12 @@ pub inline fn Shelf.push(edit self, buffer: Buffer, bytes: [u8], limit: Int) -> 
 
   capacity = @capacity
   edit space = @space(buffer)
-  (front, held) = (front_of(space), size_of(space))
-  if held >= limit { return none }
+  (front, size) = (front_of(space), size_of(space))
+  if size >= limit { return none }
 
-  count = min(bytes.size, limit - held)
-  set_header(edit space, front, held + count)
-  back = front + held
+  count = min(bytes.size, limit - size)
+  set_header(edit space, front, size + count)
+  back = front + size
   if back + count <= capacity {
     copy_bytes(edit space[header_size + back..header_size + back + count], bytes[..count])
   } else {
@@ -202,7 +202,7 @@ pub inline fn Shelf.push(edit self, buffer: Buffer, bytes: [u8], limit: Int) -> 
   }
 
   proof spaces_are_apart(@bytes, old @bytes, @capacity, buffer)
-  prove header_at(@bytes, @capacity, buffer) == (front, held + count - 1)
+  prove header_at(@bytes, @capacity, buffer) == (front, size + count - 1)
   count
 }
 
@@ -218,8 +218,8 @@ pub inline fn Shelf.pop_into(edit self, buffer: Buffer, edit bytes: [u8]) -> Pop
 
   (capacity, skip) = (@capacity, @free -% buffer -% 1)
   edit space = @space(buffer)
-  (front, held) = (front_of(space), size_of(space))
-  count = min(bytes.size, held)
+  (front, size) = (front_of(space), size_of(space))
+  count = min(bytes.size, size)
   end = front + count
   if end <= capacity {
     copy_bytes(edit bytes[..count], space[header_size + front..header_size + end])
@@ -227,8 +227,8 @@ pub inline fn Shelf.pop_into(edit self, buffer: Buffer, edit bytes: [u8]) -> Pop
     read_around(space[header_size..], front, edit bytes[..count])
   }
 
-  if count < held {
-    set_header(edit space, wrapped(end, capacity), held - count)
+  if count < size {
+    set_header(edit space, wrapped(end, capacity), size - count)
   } else {
     space.store_le32(0, skip)
     @free = buffer
@@ -238,7 +238,7 @@ pub inline fn Shelf.pop_into(edit self, buffer: Buffer, edit bytes: [u8]) -> Pop
   }
 
   proof spaces_are_apart(@bytes, old @bytes, @capacity, buffer)
-  Popped { count, was_all: count == held }
+  Popped { count, was_all: count == size }
 }
 
 fn write_around(edit circle: [u8], back: Size, bytes: [u8]) {

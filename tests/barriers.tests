@@ -18,7 +18,7 @@ test "a barrier waits for earlier batches, and later batches wait for it" {
   expect collect(edit ring) == [done(2, :ok), done(3, :ok), done(4, :ok)]
 }
 
-test "a running barrier holds back a batch that comes after it started" {
+test "a running barrier defers a batch that comes after it started" {
   var ring = small_ring()
   submit(edit ring, [barrier(timer(1, 5ms))])
   submit(edit ring, [nop(2)])
@@ -55,7 +55,7 @@ test "a cancel request waits behind a barrier, and a direct cancel doesn't" {
   expect collect(edit ring) == [done(1, :canceled), done(2, :ok), done(3, :not_found)]
 }
 
-test "a canceled barrier holds nothing back, but the next one still does" {
+test "a canceled barrier defers nothing, but the next one still does" {
   var ring = small_ring()
   submit(edit ring, [timer(1, 5ms), barrier(nop(2)), nop(3), barrier(nop(4)), nop(5)])
   expect ring.cancel(2)

@@ -22,7 +22,7 @@ pub fn drop_stray_forwards(edit requests: [Request]) {
 // Streams that are as awkward as the Devices trait allows: they move at most three bytes in a call,
 // and raise false alarms. Stream 3 is broken. The log has every call that a kernel makes.
 pub data Streams {
-  held: List<List<u8>> = [[], [], []],
+  contents: List<List<u8>> = [[], [], []],
   closed: List<u32> = [],
   ready: List<u32> = [],
   log: List<(Text, u32, Int)> = [],
@@ -44,12 +44,12 @@ pub Streams is Devices {
     @log.push(("read", descriptor, buffer.size))
     if @fault(descriptor) is some(fault) { return fault }
 
-    count = min(min(buffer.size, 3), @held[descriptor].size)
+    count = min(min(buffer.size, 3), @contents[descriptor].size)
     if count == 0 {
       return if @closed.has(descriptor) { :closed } else { :would_block }
     }
 
-    for i in 0..count { buffer[i] = @held[descriptor].remove(0) }
+    for i in 0..count { buffer[i] = @contents[descriptor].remove(0) }
     @ready.push(descriptor)
     :moved(count)
   }
@@ -59,9 +59,9 @@ pub Streams is Devices {
     if @fault(descriptor) is some(fault) { return fault }
     if @closed.has(descriptor) { return :closed }
 
-    count = min(min(buffer.size, 3), stream_capacity - @held[descriptor].size)
+    count = min(min(buffer.size, 3), stream_capacity - @contents[descriptor].size)
     if count == 0 { return :would_block }
-    @held[descriptor].extend(buffer[..count])
+    @contents[descriptor].extend(buffer[..count])
     @ready.push(descriptor)
     :moved(count)
   }

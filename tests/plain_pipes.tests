@@ -4,7 +4,7 @@ import random { Rng }
 import sysring { Devices, Transfer }
 import ../pipes { Pipes }
 
-pub data PlainPipe { capacity: Int, held: List<u8> = [], is_closed: Bool = false }
+pub data PlainPipe { capacity: Int, contents: List<u8> = [], is_closed: Bool = false }
 
 pub data PlainPipes {
   pipes: List<PlainPipe> = [],
@@ -36,13 +36,13 @@ fn PlainPipes.note_change(edit self, descriptor: u32) {
 pub PlainPipes is Devices {
   fn read(edit self, descriptor: u32, edit buffer: [u8]) -> Transfer {
     edit pipe = @pipes.get(descriptor) else return :bad_descriptor
-    if pipe.held.is_empty() and pipe.is_closed { return :closed }
+    if pipe.contents.is_empty() and pipe.is_closed { return :closed }
     if buffer.is_empty() { return :moved(0) }
-    if pipe.held.is_empty() { return @block(descriptor) }
+    if pipe.contents.is_empty() { return @block(descriptor) }
 
-    count = min(buffer.size, pipe.held.size)
-    buffer[..count].copy_from(pipe.held[..count])
-    pipe.held.remove_range(0, count)
+    count = min(buffer.size, pipe.contents.size)
+    buffer[..count].copy_from(pipe.contents[..count])
+    pipe.contents.remove_range(0, count)
     @note_change(descriptor)
     :moved(count)
   }
@@ -51,10 +51,10 @@ pub PlainPipes is Devices {
     edit pipe = @pipes.get(descriptor) else return :bad_descriptor
     if pipe.is_closed { return :closed }
     if buffer.is_empty() { return :moved(0) }
-    if pipe.held.size == pipe.capacity { return @block(descriptor) }
+    if pipe.contents.size == pipe.capacity { return @block(descriptor) }
 
-    count = min(buffer.size, pipe.capacity - pipe.held.size)
-    pipe.held.extend(buffer[..count])
+    count = min(buffer.size, pipe.capacity - pipe.contents.size)
+    pipe.contents.extend(buffer[..count])
     @note_change(descriptor)
     :moved(count)
   }

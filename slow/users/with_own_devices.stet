@@ -4,23 +4,23 @@ import sysring { Devices, Limits, Ring, Transfer }
 import ./every_call { make_every_call }
 
 // Descriptor 0 gives back what's written to it. Unlike Pipes, it allocates, and gives no hints.
-type Loopback { held: List<u8> = [], is_ready: Bool = false }
+type Loopback { contents: List<u8> = [], is_ready: Bool = false }
 
 pub Loopback is Devices {
   fn read(edit self, descriptor: u32, edit buffer: [u8]) -> Transfer {
     if descriptor != 0 { return :bad_descriptor }
-    if @held.is_empty() { return :would_block }
+    if @contents.is_empty() { return :would_block }
 
-    count = min(buffer.size, @held.size)
-    buffer[..count].copy_from(@held[..count])
-    @held.remove_range(0, count)
+    count = min(buffer.size, @contents.size)
+    buffer[..count].copy_from(@contents[..count])
+    @contents.remove_range(0, count)
     :moved(count)
   }
 
   fn write(edit self, descriptor: u32, buffer: [u8]) -> Transfer {
     if descriptor != 0 { return :bad_descriptor }
 
-    @held.extend(buffer)
+    @contents.extend(buffer)
     @is_ready = true
     :moved(buffer.size)
   }
