@@ -1,9 +1,9 @@
 // The completion queue, with a record for the proofs of which request each completion answers.
 // Requests are numbered from 0 in the order that they're accepted. A build keeps only the queue,
-// the lines that its failures have cut, and how many requests there have been.
+// the lines that are out of step, and how many requests there have been.
 
 import ./completions { Completion, CompletionQueue, Status, failed_partway }
-import ./cuts { Cuts }
+import ./partway_failures { PartwayFailures }
 import ./lines { Line }
 import ./wire { Request }
 
@@ -14,7 +14,7 @@ pub spec data Outcome { status: Status, turn: Int }
 
 pub type Ledger {
   queue: CompletionQueue,
-  cuts: Cuts,
+  failures: PartwayFailures,
   accepted: Int = 0,
   pub readonly requests: ProofOnly<List<Request>> = proof_only([]),
   pub readonly outcomes: ProofOnly<List<Outcome?>> = proof_only([]),  // By request.
@@ -48,11 +48,11 @@ pub type Ledger {
     @queue.unread(i) == @history[@history.size - @queue.posted() + i].completion
   }
 
-  // A line is cut for just as long as the failure that cut it is in the queue.
-  claim @cuts.by_place.size == @queue.room() + @queue.reserved() + @queue.posted()
-  claim are_the_cuts(@cuts.by_place, @queue, @requests, @history)
+  // A line is out of step for just as long as its failure is in the queue.
+  claim @failures.by_place.size == @queue.room() + @queue.reserved() + @queue.posted()
+  claim are_the_failures(@failures.by_place, @queue, @requests, @history)
 
-spec fn are_the_cuts(
+spec fn are_the_failures(
   by_place: [Line?],
   queue: CompletionQueue,
   requests: [Request],
@@ -60,8 +60,8 @@ spec fn are_the_cuts(
 ) -> Bool {
   opaque
 
-  every place, cut in by_place {
-    cut == cut_at(requests, history, history.size - queue.posted() + queue.ahead_of(place))
+  every place, line in by_place {
+    line == failed_line_at(requests, history, history.size - queue.posted() + queue.ahead_of(place))
   }
 }
 
@@ -104,25 +104,27 @@ pub spec fn Ledger.taken(self) -> Int { @history.size - @posted() }
 
 // Whether a request has failed partway on this descriptor, in this direction, and the task hasn't
 // taken its completion.
-pub spec fn Ledger.has_cut(self, line: Line) -> Bool {
-  is_cut_since(@requests, @history, @taken(), line)
+pub spec fn Ledger.has_partway_failure(self, line: Line) -> Bool {
+  has_failed_since(@requests, @history, @taken(), line)
 }
 
-// A request ends as :out_of_step only if its own line is cut.
+// A request ends as :out_of_step only if its own line is out of step.
 pub spec fn Ledger.may_end_as(self, id: Int, status: Status?) -> Bool {
   if status == :out_of_step {
-    @requests.get(id) is some(request) and line_for(request) is some(line) and @has_cut(line)
+    @requests.get(id) is some(request)
+      and line_for(request) is some(line)
+      and @has_partway_failure(line)
   }
 }
 
-spec fn is_cut_since(requests: [Request], history: [Posting], taken: Int, line: Line) -> Bool {
+spec fn has_failed_since(requests: [Request], history: [Posting], taken: Int, line: Line) -> Bool {
   opaque
 
-  any turn in taken..history.size { cut_at(requests, history, turn) == line }
+  any turn in taken..history.size { failed_line_at(requests, history, turn) == line }
 }
 
 // The line of the request that ended at this turn, if it failed partway.
-spec fn cut_at(requests: [Request], history: [Posting], turn: Int) -> Line? {
+spec fn failed_line_at(requests: [Request], history: [Posting], turn: Int) -> Line? {
   Posting { id, completion } = try history.get(turn)
   if completion.moved == 0 or completion.status is :ok | :closed { return none }
   line_for(try requests.get(id))
@@ -156,7 +158,7 @@ pub fn Ledger.new(capacity: Size) -> Ledger {
 
   claim result.requests.is_empty() and result.history.is_empty() and result.room() == capacity
 
-  Ledger { queue: CompletionQueue.new(capacity), cuts: Cuts.new(capacity) }
+  Ledger { queue: CompletionQueue.new(capacity), failures: PartwayFailures.new(capacity) }
 }
 
 pub fn Ledger.posted(self) -> Size { @queue.posted() }
@@ -178,14 +180,15 @@ pub fn Ledger.collected(self) -> Int {
   @completed() - @posted()
 }
 
-pub inline fn Ledger.is_cut(self, line: Line) -> Bool {
-  claim result == @has_cut(line)
+pub inline fn Ledger.is_out_of_step(self, line: Line) -> Bool {
+  claim result == @has_partway_failure(line)
 
   prove every turn in @taken()..@history.size {
-    @cuts.by_place[@queue.place_of(turn - @taken())] == cut_at(@requests, @history, turn)
+    @failures.by_place[@queue.place_of(turn - @taken())]
+      == failed_line_at(@requests, @history, turn)
   }
 
-  @cuts.has(line)
+  @failures.has(line)
 }
 
 // Reserves a place for each of the requests, or else for none of them.
@@ -226,8 +229,8 @@ pub inline fn Ledger.post(
     turn: old @history.size,
   })
 
-  if failed_partway(completion) and line is some(cut) {
-    @cuts.add(@queue.place_of(@queue.posted()), cut)
+  if failed_partway(completion) and line is some(failed) {
+    @failures.add(@queue.place_of(@queue.posted()), failed)
   }
 
   @queue.post(completion)
@@ -243,7 +246,7 @@ pub inline fn Ledger.pop(edit self) -> Completion? {
     and @capacity() == (old self).capacity()
 
   completion = try @queue.pop()
-  if failed_partway(completion) { @cuts.remove(@queue.last_popped()) }
+  if failed_partway(completion) { @failures.remove(@queue.last_popped()) }
   completion
 }
 

@@ -1,17 +1,18 @@
-// The lines that are cut: a request has failed partway on each, and its completion is still in the
-// queue. A cut is kept under that completion's place, so there's always room for it.
+// The requests that have failed partway, and whose completions are still in the queue. Each one's
+// line is out of step. The line is kept under its completion's place, so there's always room for
+// it.
 
 import ./lines { Line }
 import ./queues { Queues }
 
-// Cuts are usually few, and would touch more and more pages of a larger table.
+// Such failures are usually few, and would touch more and more pages of a larger table.
 const hash_bits = 10
 
-pub type Cuts {
+pub type PartwayFailures {
   queues: Queues,
   count: Int = 0,
 
-  // By a descriptor's low byte, whether one like it has been cut since there were last no cuts.
+  // By a descriptor's low byte, whether one like it has been added since the count was last 0.
   // Most reads and writes look no further.
   is_suspect: [Bool; 256] = [false; 256],
 
@@ -33,24 +34,24 @@ spec fn are_indexed(by_place: [Line?], queues: Queues, is_suspect: [Bool; 256]) 
   }
 }
 
-pub fn Cuts.new(capacity: Size) -> Cuts {
+pub fn PartwayFailures.new(capacity: Size) -> PartwayFailures {
   require 1 <= capacity <= 1 << 32
 
   claim result.by_place.size == capacity and every line in result.by_place { line is none }
 
-  Cuts {
+  PartwayFailures {
     queues: Queues.new(capacity, hash_bits),
     by_place: proof_only(List<Line?>.filled(capacity, none)),
   }
 }
 
-pub inline fn Cuts.has(self, line: Line) -> Bool {
-  claim result == any cut in @by_place { cut == line }
+pub inline fn PartwayFailures.has(self, line: Line) -> Bool {
+  claim result == any failed in @by_place { failed == line }
 
   @is_suspect[u8.wrap(line.descriptor)] and @queues.first(line.key()) is not none
 }
 
-pub fn Cuts.add(edit self, place: Size, line: Line) {
+pub fn PartwayFailures.add(edit self, place: Size, line: Line) {
   proved require place < @by_place.size and @by_place[place] is none
 
   claim @by_place == (old @by_place).with_item_at(place, line)
@@ -66,7 +67,7 @@ pub fn Cuts.add(edit self, place: Size, line: Line) {
   @by_place = proof_only(@by_place.with_item_at(place, line))
 }
 
-pub fn Cuts.remove(edit self, place: Size) {
+pub fn PartwayFailures.remove(edit self, place: Size) {
   proved require place < @by_place.size and @by_place[place] is not none
 
   claim @by_place == (old @by_place).with_item_at(place, none)
