@@ -106,7 +106,7 @@ test "so do connections of two pipes" {
   expect pipes.shelves.size == 2
 }
 
-test "a pipe that stays open doesn't stop the rest of its block from being reused" {
+test "a pipe that stays open doesn't stop the rest of its shelf from being reused" {
   var pipes = Pipes.new()
   for _ in 0..50 {
     opened = List.filled_by(200, _ => pipes.open(4096))
@@ -151,7 +151,7 @@ test "pipes take memory for how many were in use at once, however they come and 
 
 fn Pipes.places(self) -> Int { @shelves.sum(shelf => shelf.buffer_count) }
 
-// Opens these pipes and closes them again. Returns whether that made or freed any block.
+// Opens these pipes and closes them again. Returns whether that made or freed any shelf.
 fn Pipes.reconnect(edit self, capacities: [Int]) -> Bool {
   before = @places()
   opened = capacities.map(capacity => @open(capacity))
@@ -160,7 +160,7 @@ fn Pipes.reconnect(edit self, capacities: [Int]) -> Bool {
   during != before or @places() != before
 }
 
-test "a pipe that comes back needs no new block, however many are open" {
+test "a pipe that comes back needs no new shelf, however many are open" {
   (capacity, most) = each((64, 16_000), (4096, 1000), (65_536, 600), (1 << 20, 70))
   var pipes = Pipes.new()
   for _ in 0..most {
@@ -227,14 +227,14 @@ test "pipes whose capacities differ only in their high bits each keep their own"
   }
 }
 
-test "blocks grow to about 512 KB and no more, so that a few open pipes can't hold on to much" {
+test "while shelves are few, they stop at about 512 KB, so that one open pipe can't keep much" {
   var pipes = Pipes.new()
   for _ in 0..3000 { _ = pipes.open(1024) }
   largest = pipes.shelves.map(shelf => shelf.buffer_count * 1024).max() else 0
   expect 500 << 10 <= largest <= 520 << 10
 }
 
-test "once a crowd has gone, about 1 MB is kept, and the pipes that follow use the small blocks" {
+test "once a crowd has gone, about 1 MB is kept, and the pipes that follow use the small shelves" {
   var pipes = Pipes.new()
   var crowd = List.filled_by(each(3000, 40_000), _ => pipes.open(1024)), rng = random.new(1)
   if each(true, false) { crowd.reverse() }

@@ -51,7 +51,7 @@ import ./engine/ledger { Ledger, Posting, buffer_size, can_answer, is_linked, li
 import ./engine/lines { Line, Lines }
 import ./engine/message { Message, is_one_message, length_in, length_size }
 import ./engine/pool { Follower, Pool, Segment, Slot, View, inherited, max_followers }
-import ./engine/shared_buffers { Buffer, SharedBuffers, Use, loan_of }
+import ./engine/shared_buffers { BufferState, BufferUse, SharedBuffer, SharedBuffers, loan_of }
 import ./engine/stalls { Stall, Stalls }
 import ./engine/tags { Place, Tags, family_of, no_family, spilled }
 import ./engine/wheel { Micros, end_of_time }

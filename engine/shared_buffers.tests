@@ -1,8 +1,8 @@
 import random
 
 // Has slot 0 read into a buffer and complete, in this turn.
-fn SharedBuffers.lend(edit self, turn: Int) -> Buffer {
-  buffer = Buffer(@address_for(0) / 8)
+fn SharedBuffers.lend(edit self, turn: Int) -> SharedBuffer {
+  buffer = SharedBuffer(@address_for(0) / 8)
   @take_for(0)
   expect @address_for(0) == 8 * buffer and @finish(0, turn) == buffer
   buffer
@@ -58,6 +58,6 @@ test "giving back all is giving back each, from the highest down, in any group" 
     var expected = 0
     for number in reverse 0..count { expected += Int(plain.give_back(number, collected)) }
     expect shared.give_back_all(collected) == expected
-    expect shared.stages == plain.stages and shared.free == plain.free
+    expect shared.states == plain.states and shared.free == plain.free
   }
 }

@@ -3,7 +3,7 @@
 // returned last is lent first. So a few stay in the cache, and the rest are never touched.
 
 // A buffer's position on its shelf.
-pub type Buffer = u16
+pub type PipeBuffer = u16
 
 const max_buffers = 1 << 16
 
@@ -20,11 +20,11 @@ pub type Shelf {
   pub readonly max_users: Size,
   pub readonly buffer_count: Size = 0,  // It has none while it has no memory.
   bytes: List<u8> = [],
-  free: Buffer = 0,  // The next buffer to lend.
+  free: PipeBuffer = 0,  // The next buffer to lend.
   pub readonly users: Size = 0,
 
   pub readonly is_lent: ProofOnly<List<Bool>> = proof_only([]),  // By buffer.
-  spares: ProofOnly<List<Buffer>> = proof_only([]),              // The last is the next to lend.
+  spares: ProofOnly<List<PipeBuffer>> = proof_only([]),          // The last is the next to lend.
 }
   where capacity >= 1
     and users <= buffer_count <= max_buffers
@@ -50,11 +50,11 @@ pub type Shelf {
 
 pub spec fn Shelf.idle_users(self) -> Int { @users - (@buffer_count - @spares.size) }
 
-pub spec fn Shelf.has_lent(self, buffer: Buffer) -> Bool { @is_lent.get(buffer) == true }
+pub spec fn Shelf.has_lent(self, buffer: PipeBuffer) -> Bool { @is_lent.get(buffer) == true }
 
 pub spec fn Shelf.has_the_loans_of(self, other: Shelf) -> Bool {
   @capacity == other.capacity
-    and every buffer: Buffer { @has_lent(buffer) == other.has_lent(buffer) }
+    and every buffer: PipeBuffer { @has_lent(buffer) == other.has_lent(buffer) }
 }
 
 spec fn header_at(bytes: [u8], capacity: Int, buffer: Int) -> (u32, u32) {
@@ -105,7 +105,7 @@ pub fn Shelf.join(edit self) {
   require @has_room()
 
   claim @idle_users() == (old self).idle_users() + 1
-  claim every buffer: Buffer { @has_lent(buffer) == (old self).has_lent(buffer) }
+  claim every buffer: PipeBuffer { @has_lent(buffer) == (old self).has_lent(buffer) }
 
   if @buffer_count > 0 {
     @users += 1
@@ -120,7 +120,7 @@ pub fn Shelf.join(edit self) {
     bytes: List.filled(count * (header_size + @capacity), u8(0)),
     users: 1,
     is_lent: proof_only(List.filled(count, false)),
-    spares: proof_only(range_list(0, count).map(i => Buffer.wrap(count - 1 - i))),
+    spares: proof_only(range_list(0, count).map(i => PipeBuffer.wrap(count - 1 - i))),
   }
 }
 
@@ -128,7 +128,7 @@ pub fn Shelf.leave(edit self) {
   proved require @idle_users() > 0
 
   claim @idle_users() == (old self).idle_users() - 1 and @has_room()
-  claim every buffer: Buffer { @has_lent(buffer) == (old self).has_lent(buffer) }
+  claim every buffer: PipeBuffer { @has_lent(buffer) == (old self).has_lent(buffer) }
 
   @users -= 1
 }
@@ -143,7 +143,7 @@ pub fn Shelf.free_memory(edit self) {
 }
 
 // A buffer's header and bytes.
-inline fn Shelf.space(self, buffer: Buffer) -> edit [u8] {
+inline fn Shelf.space(self, buffer: PipeBuffer) -> edit [u8] {
   require buffer < @buffer_count
 
   start = Int(buffer) * (header_size + @capacity)
@@ -160,7 +160,7 @@ inline fn set_header(edit space: [u8], front: Int, size: Int) {
 }
 
 // Lends a buffer that holds these bytes.
-pub inline fn Shelf.lend(edit self, bytes: [u8]) -> Buffer {
+pub inline fn Shelf.lend(edit self, bytes: [u8]) -> PipeBuffer {
   require 1 <= bytes.size <= @capacity
   proved require @idle_users() > 0
 
@@ -170,7 +170,7 @@ pub inline fn Shelf.lend(edit self, bytes: [u8]) -> Buffer {
 
   buffer = @free
   edit space = @space(buffer)
-  skip = Buffer.wrap(front_of(space))
+  skip = PipeBuffer.wrap(front_of(space))
   set_header(edit space, 0, bytes.size)
   copy_bytes(edit space[header_size..header_size + bytes.size], bytes)
   @free = buffer +% 1 +% skip
@@ -181,7 +181,7 @@ pub inline fn Shelf.lend(edit self, bytes: [u8]) -> Buffer {
 }
 
 // Adds bytes until the buffer holds its limit, and returns how many, or none if it already did.
-pub inline fn Shelf.push(edit self, buffer: Buffer, bytes: [u8], limit: Int) -> Size? {
+pub inline fn Shelf.push(edit self, buffer: PipeBuffer, bytes: [u8], limit: Int) -> Size? {
   proved require @has_lent(buffer) and limit <= @capacity
 
   claim if result is some(count) { min(bytes.size, 1) <= count <= bytes.size }
@@ -209,7 +209,7 @@ pub inline fn Shelf.push(edit self, buffer: Buffer, bytes: [u8], limit: Int) -> 
 pub data Popped { count: Size, was_all: Bool }
 
 // Takes as many of the oldest bytes as fit. If that's all of them, the shelf takes the buffer back.
-pub inline fn Shelf.pop_into(edit self, buffer: Buffer, edit bytes: [u8]) -> Popped {
+pub inline fn Shelf.pop_into(edit self, buffer: PipeBuffer, edit bytes: [u8]) -> Popped {
   proved require @has_lent(buffer)
 
   claim min(bytes.size, 1) <= result.count <= bytes.size
