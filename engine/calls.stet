@@ -35,6 +35,8 @@ pub inline fn Kind.is_write(self) -> Bool {
   (Int(self) & 3) == 3
 }
 
+pub inline fn Kind.has_a_line(self) -> Bool { @is_read() or @is_write() }
+
 pub inline fn Kind.reads_a_message(self) -> Bool { self is :read_message | :read_shared }
 
 // Whether a request has state that's kept by slot. Then it has to be the first in a slot, even if

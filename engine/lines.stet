@@ -4,10 +4,23 @@
 // kept in a table that the descriptor's low bits index. A request that finds its cell taken, or
 // that has others ahead of it, goes in a hashed queue.
 
+import ./calls { Call, Kind }
 import ./pool { Slot }
 import ./queues { Queues }
 
+// A descriptor and a direction.
 pub data Line { descriptor: u32, is_for_writes: Bool }
+
+// The line that a read or a write uses. For any other kind, the result means nothing.
+pub inline fn Line.of(kind: Kind, call: Call) -> Line {
+  Line { descriptor: call.descriptor, is_for_writes: kind.is_write() }
+}
+
+pub inline fn Line.reads(descriptor: u32) -> Line { Line { descriptor, is_for_writes: false } }
+
+pub inline fn Line.writes(descriptor: u32) -> Line { Line { descriptor, is_for_writes: true } }
+
+pub fn Line.key(self) -> u64 { (u64(@descriptor) << 1) | u64(Int(@is_for_writes)) }
 
 pub type Lines {
   cells: List<u32>,  // A slot plus one, or 0. Its size is a power of two.
@@ -59,8 +72,6 @@ pub fn Lines.new(capacity: Size) -> Lines {
   }
 }
 
-pub fn Line.key(self) -> u64 { (u64(@descriptor) << 1) | u64(Int(@is_for_writes)) }
-
 // Writers start from the middle of the table, so that readers are close together.
 inline fn Lines.cell_of(self, line: Line) -> Size {
   claim result == cell_among(@cells.size, line) and result < @cells.size
@@ -80,12 +91,12 @@ pub inline fn Lines.first(self, line: Line, line_of: fn(Slot) -> Line) -> Slot? 
 }
 
 pub inline fn Lines.prefetch_reader(self, descriptor: u32) {
-  @cells.prefetch(@cell_of(Line { descriptor, is_for_writes: false }))
+  @cells.prefetch(@cell_of(Line.reads(descriptor)))
 }
 
 // A quick guess at a descriptor's first reader, which may be some other request.
 pub inline fn Lines.likely_reader(self, descriptor: u32) -> Slot? {
-  cell = @cells[@cell_of(Line { descriptor, is_for_writes: false })]
+  cell = @cells[@cell_of(Line.reads(descriptor))]
   if cell == 0 { none } else { cell - 1 }
 }
 
