@@ -14,6 +14,7 @@
 //     lending        hands out the shared buffers, and takes them back
 //     chains         runs the rest of a chain after a success
 //     canceling      cancels a request, and the rest of a chain after a failure
+//     out_of_step    protects a stream after a request has failed partway
 //     posting        posts completions
 //     lookahead      loads requests into the cache early
 //
@@ -31,6 +32,7 @@ part scheduler/forwards
 part scheduler/lending
 part scheduler/lookahead
 part scheduler/message_reads
+part scheduler/out_of_step
 part scheduler/parking
 part scheduler/posting
 part scheduler/segments
