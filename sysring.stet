@@ -94,12 +94,6 @@ pub data Counters {
 // Compares with making one system call for each request. It's negative if batching has cost more.
 pub fn Counters.crossings_saved(self) -> Int { @accepted - @crossings }
 
-fn Counters.note_pending(edit self, pending: Size) {
-  proved require pending <= @accepted
-
-  @completed = @accepted - pending
-}
-
 fn plus(total: Size, count: Size) -> Size {
   Size.of(total + count) else panic("a ring can count only 2^56 requests")
 }
@@ -177,10 +171,10 @@ pub fn Ring.submit(edit self, packed: [u8]) fails Refusal {
     fail refusal
   }
 
-  parked = @kernel.run_batch(edit @devices, packed)
-  @counters.parked = plus(@counters.parked, parked)
   @counters.accepted = plus(@counters.accepted, packed.size / request_size)
-  @counters.note_pending(@kernel.pending())
+  @kernel.run_batch(edit @devices, packed)
+  settle(edit @kernel, edit @devices, edit @counters)
+  @counters.parked = plus(@counters.parked, @kernel.end_batch())
 }
 
 // Sleeps until `count` completions are ready to collect, or the clock reaches `until`, and returns
@@ -237,8 +231,7 @@ fn Ring.sleep(edit self, count: Size, until: Duration) -> Bool {
 pub fn Ring.cancel(edit self, tag: u64) -> Bool {
   @counters.crossings += 1
   was_found = @kernel.cancel(tag)
-  @kernel.settle(edit @devices)
-  @counters.note_pending(@kernel.pending())
+  settle(edit @kernel, edit @devices, edit @counters)
   was_found
 }
 
@@ -288,16 +281,14 @@ pub fn Ring.give_back_all(edit self) -> Size {
 inline fn Ring.offer_freed_buffers(edit self) {
   if @kernel.next_offer() is not none {
     @counters.crossings += 1
-    @kernel.settle(edit @devices)
-    @counters.note_pending(@kernel.pending())
+    settle(edit @kernel, edit @devices, edit @counters)
   }
 }
 
 // Lets the outside world act on the devices, and then resumes the requests that this unblocked.
 pub fn Ring.interrupt<D: Devices + Owned, T: Owned>(edit self, event: fn(edit D) -> T) -> T {
   answer = event(edit @devices)
-  @kernel.settle(edit @devices)
-  @counters.note_pending(@kernel.pending())
+  settle(edit @kernel, edit @devices, edit @counters)
   answer
 }
 
@@ -319,7 +310,15 @@ inline fn Ring.advance(edit self, limit: Duration) -> Bool {
 
   if not @kernel.advance(limit.micros()) { return false }
 
-  @kernel.settle(edit @devices)
-  @counters.note_pending(@kernel.pending())
+  settle(edit @kernel, edit @devices, edit @counters)
   true
+}
+
+// Does all that an event has made possible, and counts what has completed. It takes a ring's parts,
+// because the ring's claims don't hold until it's done.
+inline fn settle<D: Devices>(edit kernel: Kernel, edit devices: D, edit counters: Counters) {
+  proved require kernel.is_at_rest() and counters.accepted == kernel.ledger.requests.size
+
+  kernel.settle(edit devices)
+  counters.completed = counters.accepted - kernel.pending()
 }

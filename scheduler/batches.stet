@@ -36,12 +36,12 @@ pub fn Kernel.admit(edit self, packed: [u8]) fails Refusal {
   proof admitted_are_next(packed, old @ledger.requests)
 }
 
-// Runs a batch that has been admitted, and returns how many of its requests are left in the pool.
-pub simd fn Kernel.run_batch<D: Devices>(edit self, edit devices: D, packed: [u8]) -> Size {
+// Starts the requests of a batch that has been admitted. The kernel has to be settled afterward.
+pub simd fn Kernel.run_batch<D: Devices>(edit self, edit devices: D, packed: [u8]) {
   proved require wire.is_well_formed(packed)
   proved require @is_at_rest() and @is_next(packed) and @ledger.may_start(@homes.size)
 
-  claim @is_between_calls() and @is_up_to_date() and @follows(old self)
+  claim @is_between_calls() and @follows(old self)
 
   var rest = packed, upcoming = if @pool.used < cached_segments { packed[..0] } else { packed }
   for ahead in 0..2 * lead { upcoming = @prefetch_chain(devices, upcoming, ahead) }
@@ -58,7 +58,10 @@ pub simd fn Kernel.run_batch<D: Devices>(edit self, edit devices: D, packed: [u8
   }
 
   proof nothing_is_left(rest, @ledger.requests, @homes.size)
-  @settle(edit devices)
+}
+
+// Returns how many of the batch's requests are still in the pool.
+pub fn Kernel.end_batch(edit self) -> Size {
   @batch_start = @next_sequence
   Size.of(replace(edit @parked_in_batch, 0)) else panic("no more of a batch leaves than entered")
 }
