@@ -35,7 +35,7 @@ test "a closed pipe gives up what it holds, and then its place" {
   expect pipes.write(pipe, "c") == :closed
   expect pipes.read(pipe, edit buffer) == :moved(2) and buffer[..2] == "ab"
   expect pipes.read(pipe, edit buffer) == :closed
-  expect pipes.shelves[pipes.pipes[pipe].shelf].users == 0
+  expect pipes.shelves.all[pipes.pipes[pipe].shelf].users == 0
   expect pipes.open(4) != pipe and pipes.places() == 1
 }
 
@@ -93,7 +93,7 @@ test "connections that come and go reuse the memory of those before them" {
   var pipes = Pipes.new()
   if each(true, false) { _ = pipes.open(64) }
   for _ in 0..1000 { expect pipes.close(pipes.open(64)) }
-  expect pipes.shelves.size <= 2 and pipes.places() <= 3
+  expect pipes.shelves.all.size <= 2 and pipes.places() <= 3
 }
 
 test "so do connections of two pipes" {
@@ -103,7 +103,7 @@ test "so do connections of two pipes" {
     expect pipes.close(uplink) and pipes.close(downlink)
   }
 
-  expect pipes.shelves.size == 2
+  expect pipes.shelves.all.size == 2
 }
 
 test "a pipe that stays open doesn't stop the rest of its shelf from being reused" {
@@ -121,8 +121,12 @@ test "a pipe that stays open doesn't stop the rest of its shelf from being reuse
 
 // Whether a capacity's memory suits the most of its pipes that have been in use at once.
 fn Pipes.is_frugal(self, capacity: Int, peak: Int) -> Bool {
-  shelves =
-    @shelves.filter_map(shelf => if shelf.capacity == capacity { shelf.buffer_count } else { none })
+  shelves = @shelves.all.filter_map(shelf => if shelf.capacity == capacity {
+    shelf.buffer_count
+  } else {
+    none
+  })
+
   most_shelves = u64(peak).bit_width() + peak * capacity / 500_000
   shelves.sum() < max(2 * peak, 1) and shelves.size <= most_shelves
 }
@@ -149,7 +153,7 @@ test "pipes take memory for how many were in use at once, however they come and 
   }
 }
 
-fn Pipes.places(self) -> Int { @shelves.sum(shelf => shelf.buffer_count) }
+fn Pipes.places(self) -> Int { @shelves.all.sum(shelf => shelf.buffer_count) }
 
 // Opens these pipes and closes them again. Returns whether that made or freed any shelf.
 fn Pipes.reconnect(edit self, capacities: [Int]) -> Bool {
@@ -216,7 +220,7 @@ test "pipes of many capacities each keep their own, on near shelves and far" {
     expect buffer[..capacity].all(byte => byte == u8.wrap(pipe))
   }
 
-  expect pipes.shelves.size > far and pipes.shelves.all(shelf => shelf.users == 0)
+  expect pipes.shelves.all.size > far and pipes.shelves.all.all(shelf => shelf.users == 0)
 }
 
 test "pipes whose capacities differ only in their high bits each keep their own" {
@@ -230,7 +234,7 @@ test "pipes whose capacities differ only in their high bits each keep their own"
 test "while shelves are few, they stop at about 512 KB, so that one open pipe can't keep much" {
   var pipes = Pipes.new()
   for _ in 0..3000 { _ = pipes.open(1024) }
-  largest = pipes.shelves.map(shelf => shelf.buffer_count * 1024).max() else 0
+  largest = pipes.shelves.all.map(shelf => shelf.buffer_count * 1024).max() else 0
   expect 500 << 10 <= largest <= 520 << 10
 }
 
@@ -243,5 +247,5 @@ test "once a crowd has gone, about 1 MB is kept, and the pipes that follow use t
   expect pipes.places() * 1024 <= 1 << 20
 
   for _ in 0..3 { _ = pipes.open(1024) }
-  expect pipes.shelves.sum(shelf => if shelf.users > 0 { shelf.buffer_count } else { 0 }) == 3
+  expect pipes.shelves.all.sum(shelf => if shelf.users > 0 { shelf.buffer_count } else { 0 }) == 3
 }
