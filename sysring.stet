@@ -317,7 +317,11 @@ inline fn Ring.advance(edit self, limit: Duration) -> Bool {
 // Does all that an event has made possible, and counts what has completed. It takes a ring's parts,
 // because the ring's claims don't hold until it's done.
 inline fn settle<D: Devices>(edit kernel: Kernel, edit devices: D, edit counters: Counters) {
-  proved require kernel.is_at_rest() and counters.accepted == kernel.ledger.requests.size
+  proved require kernel.is_between_calls() and counters.accepted == kernel.ledger.requests.size
+
+  claim kernel.is_between_calls() and kernel.is_up_to_date() and kernel.follows(old kernel)
+  claim counters == Counters { ..old counters, completed: counters.completed }
+  claim counters.completed == kernel.ledger.history.size
 
   kernel.settle(edit devices)
   counters.completed = counters.accepted - kernel.pending()
