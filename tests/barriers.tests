@@ -1,10 +1,10 @@
 import ./helpers {
-  barrier, cancel, collect, deliver, done, linked, nop, read_some, small_ring, submit, timer,
+  barrier, cancel, collect, deliver, done, linked, new_ring, nop, read_some, submit, timer,
   with_timeout,
 }
 
 test "a barrier waits for earlier batches, and later batches wait for it" {
-  var ring = small_ring()
+  var ring = new_ring()
   submit(edit ring, [read_some(1, 0, 0, 1)])
   submit(edit ring, [barrier(timer(2, 5ms)), nop(3)])
   ring.advance_to(10ms)
@@ -19,7 +19,7 @@ test "a barrier waits for earlier batches, and later batches wait for it" {
 }
 
 test "a running barrier defers a batch that comes after it started" {
-  var ring = small_ring()
+  var ring = new_ring()
   submit(edit ring, [barrier(timer(1, 5ms))])
   submit(edit ring, [nop(2)])
   expect collect(edit ring) == []
@@ -28,7 +28,7 @@ test "a running barrier defers a batch that comes after it started" {
 }
 
 test "a failure on either side of a barrier cancels nothing" {
-  var ring = small_ring()
+  var ring = new_ring()
   submit(edit ring, [
     with_timeout(read_some(1, 0, 0, 1), 1ms),
     barrier(read_some(2, 9, 0, 1)),
@@ -39,7 +39,7 @@ test "a failure on either side of a barrier cancels nothing" {
 }
 
 test "a barrier inside a chain waits for more than its predecessor" {
-  var ring = small_ring()
+  var ring = new_ring()
   submit(edit ring, [timer(1, 9ms), linked(timer(2, 1ms)), linked(barrier(nop(3))), nop(4)])
   ring.advance_to(8ms)
   expect collect(edit ring) == [done(2, :ok)]
@@ -48,7 +48,7 @@ test "a barrier inside a chain waits for more than its predecessor" {
 }
 
 test "a cancel request waits behind a barrier, and a direct cancel doesn't" {
-  var ring = small_ring()
+  var ring = new_ring()
   submit(edit ring, [read_some(1, 0, 0, 1), barrier(nop(2)), cancel(3, 1)])
   expect collect(edit ring) == []
   expect ring.cancel(1)
@@ -56,7 +56,7 @@ test "a cancel request waits behind a barrier, and a direct cancel doesn't" {
 }
 
 test "a canceled barrier defers nothing, but the next one still does" {
-  var ring = small_ring()
+  var ring = new_ring()
   submit(edit ring, [timer(1, 5ms), barrier(nop(2)), nop(3), barrier(nop(4)), nop(5)])
   expect ring.cancel(2)
   expect collect(edit ring) == [done(2, :canceled), done(3, :ok)]

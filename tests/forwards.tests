@@ -1,12 +1,12 @@
 import sysring { Batch, Limits, Ring }
 import ../pipes { Pipes }
 import ./helpers {
-  a, b, barrier, c, collect, deliver, done, drain, forward, framed, j, linked, message_ring, nop,
+  a, b, barrier, c, collect, deliver, done, drain, forward, framed, j, linked, new_ring, nop,
   read_exact, read_message, read_some, submit, timer, write,
 }
 
 test "whole messages are journaled as they're finished" {
-  var ring = message_ring()
+  var ring = new_ring()
   from_b = [linked(read_message(3, b, 32, 16)), forward(4, j)]
   submit(edit ring, [linked(read_message(1, a, 16, 16)), forward(2, j), from_b[0], from_b[1]])
   deliver(edit ring, a, framed(3, "a"))
@@ -20,7 +20,7 @@ test "whole messages are journaled as they're finished" {
 }
 
 test "a message that's too long isn't forwarded" {
-  var ring = message_ring()
+  var ring = new_ring()
   deliver(edit ring, a, framed(7, "abcdefg"))
   deliver(edit ring, b, framed(6, "abcdef"))
   submit(edit ring, [
@@ -36,7 +36,7 @@ test "a message that's too long isn't forwarded" {
 }
 
 test "a short read is forwarded twice, after a timer" {
-  var ring = message_ring()
+  var ring = new_ring()
   deliver(edit ring, a, "hi")
   submit(edit ring, [
     linked(read_some(1, a, 16, 8)),
@@ -51,7 +51,7 @@ test "a short read is forwarded twice, after a timer" {
 }
 
 test "a forward with no read before it in its chain is malformed" {
-  var ring = message_ring()
+  var ring = new_ring()
   first = each(linked(nop(1)), linked(write(1, a, 16, 8)), read_some(1, a, 16, 8))
   expect submit(edit ring, [first, forward(2, j)]) fails :malformed(1)
   expect submit(edit ring, [forward(1, j), linked(nop(2))]) fails :malformed(0)
@@ -64,7 +64,7 @@ test "a forward with no read before it in its chain is malformed" {
 }
 
 test "each forward takes the nearest read, whatever comes before and between" {
-  var ring = message_ring()
+  var ring = new_ring()
   between = List.filled(each(0..4), linked(each(nop(0), barrier(nop(0)), timer(0, 1ms))))
   is_early = each(true, false)
   if is_early { deliver(edit ring, a, "abcdef") }
@@ -84,13 +84,13 @@ test "each forward takes the nearest read, whatever comes before and between" {
 }
 
 test "a forward of no bytes succeeds without looking at its descriptor" {
-  var ring = message_ring()
+  var ring = new_ring()
   submit(edit ring, [linked(read_some(1, a, 64, 0)), forward(2, 99)])
   expect collect(edit ring) == [done(1, :ok), done(2, :ok)]
 }
 
 test "a forward takes turns with its descriptor's writes" {
-  var ring = message_ring()
+  var ring = new_ring()
   ring.memory()[32..36].copy_from("WXYZ")
   deliver(edit ring, j, List.filled(63, u8(0)))
   deliver(edit ring, a, "hi")
@@ -106,7 +106,7 @@ test "a forward takes turns with its descriptor's writes" {
 }
 
 test "a forward ignores its operand" {
-  var ring = message_ring()
+  var ring = new_ring()
   var packed = Batch.of([linked(read_some(1, a, 16, 8)), forward(2, j)]).packed
   packed.store_le64(48, u64.max_value())
   ring.submit(packed)

@@ -1,13 +1,11 @@
 import random
 import ./helpers {
-  a, b, barrier, c, collect, deliver, done, drain, end, forward, framed, j, linked, message_ring,
+  a, b, barrier, c, collect, d, deliver, done, drain, end, forward, framed, j, linked, new_ring,
   read_shared, read_some, submit, with_timeout, write,
 }
 
-const d = j  // The fourth pipe, where it isn't a journal.
-
 test "each buffer is given back once, with no crossing if no read is waiting" {
-  var ring = message_ring(shared_buffers: 3)
+  var ring = new_ring(shared_buffers: 3)
   submit(edit ring, [read_shared(1, a), read_shared(2, b), read_shared(3, c)])
   deliver(edit ring, a, framed(1, "a"))
   deliver(edit ring, b, framed(1, "b"))
@@ -20,7 +18,7 @@ test "each buffer is given back once, with no crossing if no read is waiting" {
 }
 
 test "waiting reads take the buffers, lowest first, in one crossing" {
-  var ring = message_ring()
+  var ring = new_ring(shared_buffers: 2)
   submit(edit ring, [read_shared(1, a), read_shared(2, b), read_shared(3, c), read_shared(4, d)])
   deliver(edit ring, a, framed(1, "a"))
   deliver(edit ring, b, framed(1, "b"))
@@ -35,7 +33,7 @@ test "waiting reads take the buffers, lowest first, in one crossing" {
 }
 
 test "failed reads' buffers are counted, and one that was already given back isn't" {
-  var ring = message_ring(shared_buffers: 3)
+  var ring = new_ring(shared_buffers: 3)
   submit(edit ring, [read_shared(1, a), with_timeout(read_shared(2, b), 1ms), read_shared(3, c)])
   deliver(edit ring, a, framed(1, "a"))
   deliver(edit ring, b, framed(4, "ab"))
@@ -51,7 +49,7 @@ test "failed reads' buffers are counted, and one that was already given back isn
 }
 
 test "a read that's partway through its message keeps its buffer" {
-  var ring = message_ring(shared_buffers: 1)
+  var ring = new_ring(shared_buffers: 1)
   submit(edit ring, [read_shared(1, a), read_shared(2, b)])
   deliver(edit ring, a, framed(4, "ab"))
   deliver(edit ring, b, framed(1, "b"))
@@ -64,12 +62,12 @@ test "a read that's partway through its message keeps its buffer" {
 }
 
 test "a ring with no shared buffers has nothing to give back" {
-  var ring = message_ring(shared_buffers: 0)
+  var ring = new_ring(shared_buffers: 0)
   expect ring.give_back_all() == 0 and ring.counters.crossings == 0
 }
 
 test "a completion that hasn't been collected keeps its buffer, and its report" {
-  var ring = message_ring()
+  var ring = new_ring(shared_buffers: 2)
   deliver(edit ring, a, framed(1, "a") + framed(1, "b") + framed(1, "c") + framed(1, "d"))
   submit(edit ring, [read_shared(1, a), read_shared(2, a), read_shared(3, a), read_shared(4, a)])
   expect ring.give_back_all() == 0 and ring.counters.crossings == 1
@@ -82,7 +80,7 @@ test "a completion that hasn't been collected keeps its buffer, and its report" 
 }
 
 test "a buffer that a pending forward uses is counted, but isn't free until that has ended" {
-  var ring = message_ring(shared_buffers: 1, journal_size: 2)
+  var ring = new_ring(shared_buffers: 1, journal_size: 2)
   submit(edit ring, [linked(read_shared(1, a)), forward(2, j), read_shared(3, b)])
   deliver(edit ring, a, framed(2, "ab"))
   deliver(edit ring, b, framed(2, "yz"))
@@ -96,7 +94,7 @@ test "a buffer that a pending forward uses is counted, but isn't free until that
 }
 
 test "the offers pass a read that finds no bytes, and the reads behind one that ends go on" {
-  var ring = message_ring(shared_buffers: 1)
+  var ring = new_ring(shared_buffers: 1)
   deliver(edit ring, a, framed(0))
   deliver(edit ring, c, framed(1, "c") + "xy")
   submit(edit ring, [
@@ -115,9 +113,9 @@ test "the offers pass a read that finds no bytes, and the reads behind one that 
 test "no read is left waiting while a buffer is free, and it's one crossing at most" (seed: u32) {
   var rng = random.new(seed)
   buffers = 1 + rng.below(8)
-  var ring = message_ring(shared_buffers: buffers), uncollected = 0
+  var ring = new_ring(shared_buffers: buffers), uncollected = 0
   for _ in 0..16 {
-    // The last pipe is silent, so its reads only get in the way of the offers.
+    // Pipe d is silent, so its reads only get in the way of the offers.
     pipe = u32(rng.below(4))
     submit(edit ring, [read_shared(0, pipe)])
     if pipe != d {
@@ -139,7 +137,7 @@ test "no read is left waiting while a buffer is free, and it's one crossing at m
 }
 
 test "the task's own write doesn't keep a buffer, and so may send the next report" {
-  var ring = message_ring(shared_buffers: 1, journal_size: 3)
+  var ring = new_ring(shared_buffers: 1, journal_size: 3)
   deliver(edit ring, j, [0xff, 0xff, 0xff])
   submit(edit ring, [read_shared(1, a), read_shared(2, b)])
   deliver(edit ring, a, framed(1, "A"))
@@ -153,7 +151,7 @@ test "the task's own write doesn't keep a buffer, and so may send the next repor
 }
 
 test "a forward that's a barrier keeps the buffer that an earlier read is waiting for" {
-  var ring = message_ring(shared_buffers: 1)
+  var ring = new_ring(shared_buffers: 1)
   submit(edit ring, [read_shared(1, a), linked(read_shared(2, b)), barrier(forward(3, j))])
   deliver(edit ring, b, framed(1, "B"))
   deliver(edit ring, a, framed(1, "A"))

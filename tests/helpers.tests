@@ -1,31 +1,36 @@
+// Short ways to make a ring and its requests, and to act as the task or the outside world.
+
 import sysring { Batch, Completion, Delay, Io, Limits, Request, Ring, Status }
 import ../pipes { Pipes }
 
 // The longest Duration, which is where the clock ends. As a wait's limit, it means no limit.
 pub const end = (1 << 60) * 1us
 
-// Returns a ring with 64 bytes of memory, and pipes 0, 1 and 2, which hold 8 bytes each.
-pub fn small_ring(pool: Int = 8, completions: Int = 16) -> Ring<Pipes> {
+// Returns empty pipes with these capacities, whose descriptors count up from 0.
+pub fn pipes_of(capacities: [Int]) -> Pipes {
   var pipes = Pipes.new()
-  for _ in 0..3 { _ = pipes.open(8) }
-  Ring.new(pipes, Limits { pool, completions, memory: 64 })
+  for descriptor, capacity in capacities { expect pipes.open(capacity) == descriptor }
+  pipes
 }
 
-// The pipes of `message_ring`. The last stands for a journal.
+// The pipes of `new_ring`. The last stands for a journal.
 pub const a: u32 = 0
 pub const b: u32 = 1
 pub const c: u32 = 2
-pub const j: u32 = 3
+pub const d: u32 = 3
+pub const j: u32 = 4
 
-// Returns a ring with 64 bytes of memory, and those four pipes.
-pub fn message_ring(
-  shared_buffers: Int = 2,
+// Returns a ring with 64 bytes of memory, and those five pipes.
+pub fn new_ring(
+  pool: Int = 16,
+  completions: Int = 32,
+  shared_buffers: Int = 0,
   shared_size: Int = 8,
+  pipe_size: Int = 64,
   journal_size: Int = 64,
 ) -> Ring<Pipes> {
-  var pipes = Pipes.new()
-  for capacity in [64, 64, 64, journal_size] { _ = pipes.open(capacity) }
-  Ring.new(pipes, Limits { pool: 16, completions: 32, memory: 64, shared_buffers, shared_size })
+  pipes = pipes_of([pipe_size, pipe_size, pipe_size, pipe_size, journal_size])
+  Ring.new(pipes, Limits { pool, completions, memory: 64, shared_buffers, shared_size })
 }
 
 // A length, and then some bytes, which needn't be that many.
@@ -89,9 +94,4 @@ pub fn drain(edit ring: Ring<Pipes>, descriptor: u32, limit: Size = 64) -> List<
   var buffer = List.filled(limit, u8(0))
   answer = ring.interrupt((edit pipes) => pipes.read(descriptor, edit buffer))
   if answer is :moved(count) { copy buffer[..count] } else { [] }
-}
-
-// The outside world empties a pipe of `small_ring`.
-pub fn receive(edit ring: Ring<Pipes>, descriptor: u32) -> Text {
-  drain(edit ring, descriptor, 8).utf8_lossy()
 }

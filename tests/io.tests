@@ -1,15 +1,15 @@
 import sysring { Counters, Limits, Ring }
 import ../pipes { Pipes }
 import ./helpers {
-  collect, deliver, done, nop, read_exact, read_some, receive, small_ring, submit, write,
+  collect, deliver, done, drain, new_ring, nop, read_exact, read_some, submit, write,
 }
 
 test "what can finish at once does, and the rest is parked" {
-  var ring = small_ring()
+  var ring = new_ring(pipe_size: 8)
   ring.memory()[..2].copy_from("hi")
   submit(edit ring, [read_some(1, 0, 8, 4), write(2, 1, 0, 2), nop(3)])
   expect collect(edit ring) == [done(2, :ok, 2), done(3, :ok)]
-  expect receive(edit ring, 1) == "hi" and ring.pending() == 1
+  expect drain(edit ring, 1) == "hi" and ring.pending() == 1
 
   deliver(edit ring, 0, "abc")
   expect collect(edit ring) == [done(1, :ok, 3)]
@@ -19,7 +19,7 @@ test "what can finish at once does, and the rest is parked" {
 }
 
 test "an exact read gathers pieces, and a later read waits its turn" {
-  var ring = small_ring()
+  var ring = new_ring(pipe_size: 8)
   submit(edit ring, [read_exact(1, 0, 0, 4), read_some(2, 0, 4, 4)])
   deliver(edit ring, 0, "ab")
   expect collect(edit ring) == []
@@ -30,17 +30,17 @@ test "an exact read gathers pieces, and a later read waits its turn" {
 }
 
 test "writes that are larger than a pipe aren't interleaved" {
-  var ring = small_ring()
+  var ring = new_ring(pipe_size: 8)
   ring.memory()[..14].copy_from("0123456789abcd")
   submit(edit ring, [write(1, 0, 0, 10), write(2, 0, 10, 4)])
   expect collect(edit ring) == []
-  expect receive(edit ring, 0) == "01234567"
+  expect drain(edit ring, 0) == "01234567"
   expect collect(edit ring) == [done(1, :ok, 10), done(2, :ok, 4)]
-  expect receive(edit ring, 0) == "89abcd"
+  expect drain(edit ring, 0) == "89abcd"
 }
 
 test "a read and a write of one pipe wake each other within a crossing" {
-  var ring = small_ring()
+  var ring = new_ring(pipe_size: 8)
   ring.memory()[..20].copy_from("twenty bytes of text")
   submit(edit ring, [read_exact(1, 0, 32, 20), write(2, 0, 0, 20)])
   expect collect(edit ring) == [done(2, :ok, 20), done(1, :ok, 20)]
@@ -48,7 +48,7 @@ test "a read and a write of one pipe wake each other within a crossing" {
 }
 
 test "closing a pipe ends its parked requests, which say how far they got" {
-  var ring = small_ring()
+  var ring = new_ring(pipe_size: 8)
   submit(edit ring, [read_exact(1, 0, 0, 4), read_some(2, 0, 4, 4), write(3, 1, 0, 10)])
   deliver(edit ring, 0, "ab")
   expect ring.interrupt((edit pipes) => pipes.close(0) and pipes.close(1))
@@ -56,7 +56,7 @@ test "closing a pipe ends its parked requests, which say how far they got" {
 }
 
 test "a bad buffer or descriptor fails only its own request" {
-  var ring = small_ring()
+  var ring = new_ring(pipe_size: 8)
   submit(edit ring, [
     write(1, 0, 61, 4),
     read_some(2, 0, 0xffff_ffff, 0xffff_ffff),

@@ -1,23 +1,23 @@
 import sysring { Limits, Ring }
 import ../pipes { Pipes }
 import ./helpers {
-  collect, deliver, done, linked, nop, read_exact, receive, small_ring, submit, timer, with_timeout,
+  collect, deliver, done, drain, linked, new_ring, nop, read_exact, submit, timer, with_timeout,
   write,
 }
 
 test "a linked write waits for its read, and other requests don't" {
-  var ring = small_ring()
+  var ring = new_ring()
   submit(edit ring, [linked(read_exact(1, 0, 0, 4)), write(2, 1, 0, 4), nop(3)])
   deliver(edit ring, 0, "pi")
-  expect collect(edit ring) == [done(3, :ok)] and receive(edit ring, 1) == ""
+  expect collect(edit ring) == [done(3, :ok)] and drain(edit ring, 1) == ""
 
   deliver(edit ring, 0, "ng")
   expect collect(edit ring) == [done(1, :ok, 4), done(2, :ok, 4)]
-  expect receive(edit ring, 1) == "ping"
+  expect drain(edit ring, 1) == "ping"
 }
 
 test "a failure during submission cancels the rest of its chain, and no more" {
-  var ring = small_ring()
+  var ring = new_ring()
   submit(edit ring, [
     linked(nop(1)),
     linked(write(2, 9, 0, 1)),
@@ -33,11 +33,11 @@ test "a failure during submission cancels the rest of its chain, and no more" {
     done(4, :canceled),
     done(5, :ok),
   ]
-  expect receive(edit ring, 0) == ""
+  expect drain(edit ring, 0) == ""
 }
 
 test "a later failure cancels the rest of its chain, and not the chain after it" {
-  var ring = small_ring()
+  var ring = new_ring()
   submit(edit ring, [
     linked(read_exact(1, 0, 0, 4)),
     linked(write(2, 2, 0, 4)),
@@ -48,18 +48,18 @@ test "a later failure cancels the rest of its chain, and not the chain after it"
 
   expect ring.interrupt((edit pipes) => pipes.close(0))
   expect collect(edit ring) == [done(1, :closed), done(2, :canceled), done(3, :canceled)]
-  expect receive(edit ring, 2) == "" and ring.pending() == 2
+  expect drain(edit ring, 2) == "" and ring.pending() == 2
 }
 
 test "a chain can't be left open for the next batch" {
-  var ring = small_ring()
+  var ring = new_ring()
   expect submit(edit ring, [nop(1), linked(nop(2))]) fails :malformed(1)
   expect collect(edit ring) == []
 }
 
 test "a very long chain runs, or is canceled, without recursion" {
   length = 100_000
-  var ring = small_ring(length, length), chain = List.filled(length, linked(nop(2)))
+  var ring = new_ring(length, length), chain = List.filled(length, linked(nop(2)))
   chain[0] = linked(read_exact(1, 0, 0, 1))
   chain[length - 1] = nop(2)
   submit(edit ring, chain)

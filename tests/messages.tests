@@ -1,12 +1,12 @@
 import sysring { Limits, Ring }
 import ../pipes { Pipes }
 import ./helpers {
-  a, b, barrier, collect, deliver, done, drain, framed, linked, message_ring, nop, read_message,
+  a, b, barrier, collect, deliver, done, drain, framed, linked, new_ring, nop, read_message,
   read_some, submit, timer, with_timeout,
 }
 
 test "a message read takes its own message and no more, wherever the bytes are split" {
-  var ring = message_ring()
+  var ring = new_ring()
   submit(edit ring, [read_message(1, a, 16, 16), read_message(2, a, 32, 16)])
 
   bytes = framed(3, "abc") + framed(0) + framed(1, "z")
@@ -21,7 +21,7 @@ test "a message read takes its own message and no more, wherever the bytes are s
 }
 
 test "a message that doesn't fit leaves all but its length in the pipe" {
-  var ring = message_ring()
+  var ring = new_ring()
   deliver(edit ring, a, framed(7, "abcdefg"))
   submit(edit ring, [linked(read_message(1, a, 16, 8)), nop(2)])
   expect collect(edit ring) == [done(1, :too_long, 2), done(2, :canceled)]
@@ -29,7 +29,7 @@ test "a message that doesn't fit leaves all but its length in the pipe" {
 }
 
 test "a buffer with no room for a length fails at once, even behind another read" {
-  var ring = message_ring()
+  var ring = new_ring()
   size = each(u32(0), 1)
   submit(edit ring, [read_some(1, a, 16, 4), read_message(2, a, 64 - size, size)])
   submit(edit ring, [read_message(3, a, 65 - size, size), read_message(4, a, 63, 2)])
@@ -37,7 +37,7 @@ test "a buffer with no room for a length fails at once, even behind another read
 }
 
 test "a message read that fails partway says how many bytes it took" {
-  var ring = message_ring()
+  var ring = new_ring()
   submit(edit ring, [with_timeout(read_message(1, a, 16, 16), 1ms), read_message(2, b, 32, 16)])
   submit(edit ring, [read_message(3, 99, 48, 16)])
   deliver(edit ring, a, framed(4, "ab"))
@@ -49,7 +49,7 @@ test "a message read that fails partway says how many bytes it took" {
 }
 
 test "overwriting the buffer doesn't move the end of the message" {
-  var ring = message_ring()
+  var ring = new_ring()
   submit(edit ring, [read_message(1, a, 16, 16)])
   for byte in framed(3, "abc") {
     expect ring.pending() == 1
@@ -61,7 +61,7 @@ test "overwriting the buffer doesn't move the end of the message" {
 }
 
 test "a message read keeps its turn among other requests" {
-  var ring = message_ring()
+  var ring = new_ring()
   deliver(edit ring, a, framed(1, "a") + framed(1, "b") + framed(1, "c"))
   submit(edit ring, [nop(1), linked(read_message(2, a, 16, 8)), nop(3), read_some(4, a, 24, 3)])
   submit(edit ring, [barrier(timer(5, 1ms)), read_message(6, a, 32, 8)])

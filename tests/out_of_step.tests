@@ -1,6 +1,6 @@
 import sysring { Delay, Request }
 import ./helpers {
-  a, b, c, cancel, collect, deliver, done, drain, forward, j, linked, message_ring, read_exact,
+  a, b, c, cancel, collect, deliver, done, drain, forward, j, linked, new_ring, read_exact,
   read_message, read_shared, read_some, submit, timer, with_timeout, write,
 }
 
@@ -18,7 +18,7 @@ fn chain(
 }
 
 test "the rest of a message that's too long isn't journaled as a report" {
-  var ring = message_ring(shared_buffers: 3)
+  var ring = new_ring(shared_buffers: 3)
   submit(edit ring, chain(1, a) + chain(3, a))
   deliver(edit ring, a, [7, 0, 0, 0, 1, 2, 3, 4, 5])
   expect collect(edit ring)
@@ -27,7 +27,7 @@ test "the rest of a message that's too long isn't journaled as a report" {
 }
 
 test "the rest of a message can be skipped as soon as its read's failure has been collected" {
-  var ring = message_ring(shared_buffers: 3)
+  var ring = new_ring(shared_buffers: 3)
   submit(edit ring, chain(1, a, read_timeout: 1ms))
   deliver(edit ring, a, [4, 0, 9])
   ring.advance_to(1ms)
@@ -48,7 +48,7 @@ test "the rest of a message can be skipped as soon as its read's failure has bee
 }
 
 test "no report is written into the middle of one whose forward timed out" {
-  var ring = message_ring(shared_buffers: 3, journal_size: 4)
+  var ring = new_ring(shared_buffers: 3, journal_size: 4)
   submit(edit ring, chain(1, a, forward_timeout: 1ms) + chain(3, b) + chain(5, c))
   deliver(edit ring, a, [4, 0, 1, 2, 3, 4])
   deliver(edit ring, b, [1, 0, 9])
@@ -71,7 +71,7 @@ test "no report is written into the middle of one whose forward timed out" {
 }
 
 test "a read that's canceled partway stops neither a write nor a read of no bytes" {
-  var ring = message_ring(shared_buffers: 3)
+  var ring = new_ring(shared_buffers: 3)
   ring.memory()[40..42].copy_from("hi")
   submit(edit ring, [read_exact(1, a, 32, 4)])
   deliver(edit ring, a, [1, 2])
@@ -87,7 +87,7 @@ test "a read that's canceled partway stops neither a write nor a read of no byte
 }
 
 test "neither a failure that moved nothing nor the end of the stream stops the next read" {
-  var ring = message_ring(shared_buffers: 3)
+  var ring = new_ring(shared_buffers: 3)
   submit(edit ring, [
     with_timeout(read_exact(1, a, 32, 4), 1ms),
     read_exact(2, a, 40, 4),
@@ -100,7 +100,7 @@ test "neither a failure that moved nothing nor the end of the stream stops the n
 }
 
 test "only a request that would try the same descriptor is out of step" {
-  var ring = message_ring(shared_buffers: 1)
+  var ring = new_ring(shared_buffers: 1)
   submit(edit ring, [read_exact(1, a, 32, 4)])
   deliver(edit ring, a, [1, 2])
   expect ring.cancel(1)
@@ -121,7 +121,7 @@ test "only a request that would try the same descriptor is out of step" {
 }
 
 test "the reads behind one that fails while it's being served end before a write goes on" {
-  var ring = message_ring(shared_buffers: 1, journal_size: 4)
+  var ring = new_ring(shared_buffers: 1, journal_size: 4)
   deliver(edit ring, j, [9])
   submit(edit ring, [read_message(1, j, 16, 8), read_some(2, j, 24, 4), write(3, j, 32, 5)])
   expect collect(edit ring) == [done(1, :too_long, 2), done(2, :out_of_step), done(3, :ok, 5)]
@@ -129,7 +129,7 @@ test "the reads behind one that fails while it's being served end before a write
 }
 
 test "a read that starts after the failure was collected isn't stopped, though submitted before" {
-  var ring = message_ring(shared_buffers: 1)
+  var ring = new_ring(shared_buffers: 1)
   submit(edit ring, [read_message(1, a, 16, 4), linked(timer(2, 1ms)), read_message(3, a, 24, 8)])
   deliver(edit ring, a, [3, 0, 1, 0, 7])
   expect collect(edit ring) == [done(1, :too_long, 2)]

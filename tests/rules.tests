@@ -4,7 +4,7 @@
 import random { Rng }
 import sysring { Batch, Completion, Io, Limits, Op, Request, Ring }
 import ../pipes { Pipes }
-import ./helpers { collect, receive, small_ring }
+import ./helpers { collect, drain, pipes_of }
 
 const rounds = 60
 const max_batch = 5
@@ -74,10 +74,9 @@ fn History.collect(edit self, edit ring: Ring<Pipes>) {
 }
 
 fn random_history(seed: u32) -> History {
-  var rng = random.new(seed), pipes = Pipes.new(), history = History {}
-  expect pipes.open(8) == inbox and pipes.open(8) == outbox
+  var rng = random.new(seed), history = History {}
   limits = Limits { pool: 12, completions: 16, memory: rounds * max_batch * buffer_size }
-  var ring = Ring.new(pipes, limits)
+  var ring = Ring.new(pipes_of([8, 8]), limits)
 
   for _ in 0..rounds {
     history.submit(edit ring, edit rng)
@@ -86,7 +85,7 @@ fn random_history(seed: u32) -> History {
       history.delivered.extend(bytes[..count])
     }
 
-    if rng.chance(0.5) { history.received.extend(receive(edit ring, outbox)) }
+    if rng.chance(0.5) { history.received.extend(drain(edit ring, outbox)) }
     if rng.chance(0.5) {
       _ = ring.cancel(u64(max(history.accepted.size - rng.below(8), 0)))
     }
@@ -97,8 +96,8 @@ fn random_history(seed: u32) -> History {
 
   for request in history.accepted { _ = ring.cancel(request.tag) }
   history.collect(edit ring)
-  history.read.extend(receive(edit ring, inbox))
-  history.received.extend(receive(edit ring, outbox))
+  history.read.extend(drain(edit ring, inbox))
+  history.received.extend(drain(edit ring, outbox))
   expect ring.room() == limits.pool
   expect ring.memory()[..history.accepted.size * buffer_size].all(byte => byte == 0)
   history
@@ -155,7 +154,8 @@ test "a batch of damaged bytes is refused, or else completes in full" (
   requests: List<Request>,
   damage: List<(u8, u8)>,
 ) {
-  var ring = small_ring(), packed = Batch.of(requests.first_items(8)).packed
+  var ring = Ring.new(pipes_of([8, 8, 8]), Limits { pool: 8, completions: 16, memory: 64 })
+  var packed = Batch.of(requests.first_items(8)).packed
   for (at, byte) in damage {
     if not packed.is_empty() { packed[Int(at) % packed.size] = byte }
   }

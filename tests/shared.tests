@@ -2,12 +2,12 @@ import runtime
 import sim
 import tasks
 import ./helpers {
-  a, b, barrier, c, cancel, collect, deliver, done, drain, forward, framed, j, linked, message_ring,
+  a, b, barrier, c, cancel, collect, deliver, done, drain, forward, framed, j, linked, new_ring,
   nop, read_shared, read_some, submit, timer, with_timeout,
 }
 
 test "reads take buffers as their bytes come, and wait when there are none" {
-  var ring = message_ring()
+  var ring = new_ring(shared_buffers: 2)
   submit(edit ring, [read_shared(1, a), read_shared(2, b), read_shared(3, c)])
   deliver(edit ring, b, framed(1, "b"))
   deliver(edit ring, a, framed(1, "a"))
@@ -22,7 +22,7 @@ test "reads take buffers as their bytes come, and wait when there are none" {
 }
 
 test "a buffer that's given back stays in use until its last forward has ended" {
-  var ring = message_ring(shared_buffers: 1, journal_size: 2)
+  var ring = new_ring(shared_buffers: 1, journal_size: 2)
   submit(edit ring, [
     linked(read_shared(1, a)),
     linked(forward(2, j)),
@@ -41,7 +41,7 @@ test "a buffer that's given back stays in use until its last forward has ended" 
 }
 
 test "a read times out with its buffer, or while it waits for one" {
-  var ring = message_ring(shared_buffers: 1)
+  var ring = new_ring(shared_buffers: 1)
   submit(edit ring, [
     linked(with_timeout(read_shared(1, a), 5ms)),
     forward(2, j),
@@ -61,7 +61,7 @@ test "a read times out with its buffer, or while it waits for one" {
 }
 
 test "a buffer is offered to reads in the order that they began to wait" {
-  var ring = message_ring(shared_buffers: 1)
+  var ring = new_ring(shared_buffers: 1)
   deliver(edit ring, a, framed(1, "a"))
   submit(edit ring, [read_shared(1, a), read_shared(2, b), read_shared(3, c), read_shared(4, a)])
   deliver(edit ring, a, framed(1, "d"))
@@ -76,7 +76,8 @@ test "a buffer is offered to reads in the order that they began to wait" {
 }
 
 test "a shared read fails at once if there are no buffers, or they can't hold a length" {
-  var without = message_ring(shared_buffers: 0), tiny = message_ring(shared_size: each(0, 1))
+  var without = new_ring(shared_buffers: 0)
+  var tiny = new_ring(shared_buffers: 2, shared_size: each(0, 1))
   submit(edit without, [read_shared(1, a)])
   submit(edit tiny, [read_shared(1, a)])
   expect collect(edit without) == [done(1, :bad_address)] and not without.give_back(0)
@@ -84,24 +85,27 @@ test "a shared read fails at once if there are no buffers, or they can't hold a 
 }
 
 test "a message that's too long still lends its buffer" {
-  var ring = message_ring()
+  var ring = new_ring(shared_buffers: 2)
   deliver(edit ring, a, framed(7, "abcdefg"))
   submit(edit ring, [linked(read_shared(1, a)), forward(2, j)])
   expect collect(edit ring) == [done(1, :too_long, 2, 0), done(2, :canceled)] and ring.give_back(0)
 }
 
 test "the shared buffers have to fit in the memory" {
-  expect message_ring(shared_buffers: 8, shared_size: 8).room() == 16
-  expect message_ring(shared_buffers: 0, shared_size: 1 << 32).room() == 16
+  expect new_ring(shared_buffers: 8, shared_size: 8).room() == 16
+  expect new_ring(shared_buffers: 0, shared_size: 1 << 32).room() == 16
 
   (count, size) = each((13, 5), (1, 65), (65_535, 1 << 32))
   sim.allow_panics(1)
-  expect (tasks.isolated(() => message_ring(count, size).room()) catch _ { 0 }) == 0
+  expect (tasks.isolated(() => new_ring(shared_buffers: count, shared_size: size).room()) catch _ {
+    0
+  }) == 0
+
   expect runtime.last_stop()?.message == "the shared buffers don't fit in Limits.memory"
 }
 
 test "the reads behind one that waits for a buffer go on when it's canceled, as is the next" {
-  var ring = message_ring(shared_buffers: 1)
+  var ring = new_ring(shared_buffers: 1)
   deliver(edit ring, a, framed(0))
   deliver(edit ring, b, "xyz")
   submit(edit ring, [read_shared(1, a), read_shared(2, b)])
@@ -120,7 +124,7 @@ test "the reads behind one that waits for a buffer go on when it's canceled, as 
 }
 
 test "a forward keeps its buffer behind a timer or a barrier, but a later read's doesn't" {
-  var ring = message_ring(shared_buffers: 1)
+  var ring = new_ring(shared_buffers: 1)
   deliver(edit ring, a, framed(1, "a"))
   submit(edit ring, [
     linked(read_shared(1, a)),
@@ -138,7 +142,7 @@ test "a forward keeps its buffer behind a timer or a barrier, but a later read's
 }
 
 test "a freed buffer is offered after requests that can start, and before a descriptor goes on" {
-  var ring = message_ring(journal_size: 4)
+  var ring = new_ring(shared_buffers: 2, journal_size: 4)
   deliver(edit ring, j, "full")
   deliver(edit ring, a, framed(0) + framed(0))
   deliver(edit ring, b, framed(0))
@@ -157,7 +161,7 @@ test "a freed buffer is offered after requests that can start, and before a desc
 }
 
 test "a new read doesn't pass those that are waiting, though a buffer has just been freed" {
-  var ring = message_ring(shared_buffers: 1)
+  var ring = new_ring(shared_buffers: 1)
   for pipe in [a, b, c] { deliver(edit ring, pipe, framed(0)) }
   submit(edit ring, [
     linked(read_shared(1, a)),
@@ -173,7 +177,7 @@ test "a new read doesn't pass those that are waiting, though a buffer has just b
 }
 
 test "the reads behind one that waited for a buffer go on once it has had its message" {
-  var ring = message_ring(shared_buffers: 1)
+  var ring = new_ring(shared_buffers: 1)
   deliver(edit ring, a, framed(0) + framed(1, "a") + "xy")
   submit(edit ring, [read_shared(1, a), read_shared(2, a), read_some(3, a, 16, 8)])
   expect collect(edit ring) == [done(1, :ok, 2, 0)] and ring.give_back(0)
@@ -181,7 +185,7 @@ test "the reads behind one that waited for a buffer go on once it has had its me
 }
 
 test "a forward of a later read doesn't keep a shared buffer" {
-  var ring = message_ring(shared_buffers: 1)
+  var ring = new_ring(shared_buffers: 1)
   deliver(edit ring, a, framed(0) + framed(0))
   between = List.filled(each(0..4), linked(nop(0)))
   submit(
@@ -194,14 +198,14 @@ test "a forward of a later read doesn't keep a shared buffer" {
 }
 
 test "a request's own buffer may point into the shared ones" {
-  var ring = message_ring(shared_buffers: 1)
+  var ring = new_ring(shared_buffers: 1)
   deliver(edit ring, a, framed(1, "a") + "xyz")
   submit(edit ring, [read_shared(1, a), read_some(2, a, 0, 8)])
   expect collect(edit ring) == [done(1, :ok, 3, 0), done(2, :ok, 3)] and ring.memory()[..3] == "xyz"
 }
 
 test "a truck that goes silent within a message keeps its buffer until its read ends" {
-  var ring = message_ring(shared_buffers: 1)
+  var ring = new_ring(shared_buffers: 1)
   submit(edit ring, [read_shared(1, a), with_timeout(read_shared(2, b), 1s)])
   deliver(edit ring, a, [4])
   deliver(edit ring, b, framed(1, "B"))
