@@ -1,45 +1,48 @@
 import random { Rng }
-import sysring { Batch, Io, Limits, Op, Refusal, Request, Ring }
+import sysring { Batch, Io, Limits, Refusal, Request, Ring }
+import ./draws { FewTags, Mix, drop_stray_forwards, random_bytes }
 import ./helpers { end }
-import ./model { Model, Streams, drop_stray_forwards, random_bytes }
+import ./model { Model }
+import ./streams { Streams }
 
 const memory_size = 32
 
-// Few tags, descriptors and times are used, so that requests often meet and tie.
-fn random_request(edit rng: Rng) -> Request {
-  io = Io {
+fn draw_io(edit rng: Rng, _position: Int) -> Io {
+  Io {
     descriptor: u32(rng.below(if rng.chance(0.1) { 5 } else { 3 })),
     address: u32(rng.below(27)),
     size: u32(rng.below(8)),
   }
-
-  ops: List<Op> = [
-    :nop,
-    :read(io),
-    :read_exact(io),
-    :write(io),
-    :write(io),
-    :timer(rng.below(4) * 1us),
-    :cancel(u64(rng.below(6))),
-    :read_message(io),
-    :read_shared(io.descriptor),
-    :read_shared(io.descriptor),
-    :forward(io.descriptor),
-    :forward(io.descriptor),
-  ]
-
-  Request {
-    tag: u64(rng.below(6)),
-    op: ops[rng.below(ops.size)],
-    timeout: if rng.chance(0.4) { rng.below(5) * 1us } else { none },
-    links_next: rng.chance(0.4),
-    is_barrier: rng.chance(0.07),
-  }
 }
 
+// Few tags, descriptors and times are used, so that requests often meet and tie.
+const mix = Mix {
+  ops: [
+    :nop,
+    :read,
+    :read_exact,
+    :write,
+    :write,
+    :timer,
+    :cancel,
+    :read_message,
+    :read_shared,
+    :read_shared,
+    :forward,
+    :forward,
+  ],
+  draw_io,
+  tags: FewTags { count: 6 },
+  delay_steps: 4,
+  timeout_steps: 5,
+  timeout_chance: 0.4,
+  link_chance: 0.4,
+  barrier_chance: 0.07,
+}
+
+// Some of these are malformed.
 fn random_batch(edit rng: Rng) -> List<Request> {
-  var requests = List<Request>()
-  for _ in 0..rng.below(7) { requests.push(random_request(edit rng)) }
+  var requests = List.filled_by(rng.below(7), _ => mix.request(edit rng))
   if not requests.is_empty() and rng.chance(0.9) { requests[requests.size - 1].links_next = false }
   if rng.chance(0.9) { drop_stray_forwards(edit requests) }
   requests
@@ -65,7 +68,7 @@ fn take_step(edit ring: Ring<Streams>, edit model: Model<Streams>, edit rng: Rng
       expect try_submit(edit ring, requests) == model.submit(requests)
     }
     35..=46 => {
-      tag = u64(rng.below(6))
+      tag = mix.target(edit rng)
       expect ring.cancel(tag) == model.cancel(tag)
     }
     47..=56 => {

@@ -2,64 +2,53 @@
 // in long chains, and their tags and descriptors collide in any table that's indexed by low bits.
 
 import random { Rng }
-import sysring { Batch, Io, Limits, Op, Request, Ring }
+import sysring { Batch, Io, Limits, Ring }
 import ../pipes { Pipes }
+import ./draws { FewTags, Mix, random_bytes }
 import ./helpers { collect }
-import ./model { Model, drop_stray_forwards, random_bytes }
+import ./model { Model }
 import ./plain_pipes { PlainPipes }
 
 const memory_size = 64
 const pipe_count = 130
 const descriptors: List<u32> = [0, 1, 32, 64, 65, 128]
 
-// What one history's requests look like.
-data Style {
-  tag_count: Int,
-  tag_stride: Int,
-  link_chance: F64,
-  barrier_chance: F64,
-  time_step: Duration,
+fn random_descriptor(edit rng: Rng) -> u32 { descriptors[rng.below(descriptors.size)] }
+
+fn draw_io(edit rng: Rng, _position: Int) -> Io {
+  (address, size) = (u32(rng.below(45)), u32(rng.below(21)))
+  Io { descriptor: random_descriptor(edit rng), address, size }
 }
 
-fn random_style(edit rng: Rng) -> Style {
-  Style {
-    tag_count: [1, 3, 8, 100][rng.below(4)],
-    tag_stride: [1, 1, 3, 1 << 32, 1 << 50][rng.below(5)],
+// Each history has a mix of its own.
+fn random_mix(edit rng: Rng) -> Mix {
+  Mix {
+    ops: [
+      :nop,
+      :read,
+      :read_exact,
+      :read_exact,
+      :write,
+      :write,
+      :timer,
+      :cancel,
+      :read_message,
+      :read_shared,
+      :read_shared,
+      :forward,
+      :forward,
+    ],
+    draw_io,
+    tags: FewTags {
+      count: [1, 3, 8, 100][rng.below(4)],
+      stride: [1, 1, 3, 1 << 32, 1 << 50][rng.below(5)],
+    },
+    timeout_chance: 0.3,
     link_chance: [0.2, 0.65, 0.9][rng.below(3)],
     barrier_chance: [0.0, 0.0, 0.04][rng.below(3)],
     time_step: [1us, 200us, 100ms, 10m][rng.below(4)],
-  }
-}
-
-fn Style.tag(self, edit rng: Rng) -> u64 { u64(rng.below(@tag_count) * @tag_stride) }
-
-fn random_descriptor(edit rng: Rng) -> u32 { descriptors[rng.below(descriptors.size)] }
-
-fn Style.request(self, edit rng: Rng, is_last: Bool) -> Request {
-  (address, size) = (u32(rng.below(45)), u32(rng.below(21)))
-  io = Io { descriptor: random_descriptor(edit rng), address, size }
-  ops: List<Op> = [
-    :nop,
-    :read(io),
-    :read_exact(io),
-    :read_exact(io),
-    :write(io),
-    :write(io),
-    :timer(rng.below(8) * @time_step),
-    :cancel(@tag(edit rng)),
-    :read_message(io),
-    :read_shared(io.descriptor),
-    :read_shared(io.descriptor),
-    :forward(io.descriptor),
-    :forward(io.descriptor),
-  ]
-
-  Request {
-    tag: @tag(edit rng),
-    op: ops[rng.below(ops.size)],
-    timeout: if rng.chance(0.3) { rng.below(8) * @time_step } else { none },
-    links_next: not is_last and rng.chance(@link_chance),
-    is_barrier: rng.chance(@barrier_chance),
+    delay_steps: 8,
+    timeout_steps: 8,
   }
 }
 
@@ -94,22 +83,21 @@ fn Pair.interrupt(edit self, edit rng: Rng) {
   @model.settle()
 }
 
-fn Pair.take_step(edit self, style: Style, edit rng: Rng) {
+fn Pair.take_step(edit self, mix: Mix, edit rng: Rng) {
   match rng.below(10) {
     0..=2 => {
       count = min(rng.below(24), @ring.room())
-      var requests = List.filled_by(count, i => style.request(edit rng, i == count - 1))
-      drop_stray_forwards(edit requests)
+      requests = mix.batch(edit rng, count)
       @ring.submit(Batch.of(requests).packed)
       expect @model.submit(requests) is none
     }
     3..=5 => @interrupt(edit rng)
     6..=8 => {
-      tag = style.tag(edit rng)
+      tag = mix.target(edit rng)
       expect @ring.cancel(tag) == @model.cancel(tag)
     }
     else => {
-      for _ in 0..rng.below(4) { @model.tick(style.time_step) }
+      for _ in 0..rng.below(4) { @model.tick(mix.time_step) }
       @ring.advance_to(@model.now)
     }
   }
@@ -118,9 +106,9 @@ fn Pair.take_step(edit self, style: Style, edit rng: Rng) {
 test "a crowded ring does just what the plain kernel does" (seed: u32) {
   var rng = random.new(seed)
   var pair = Pair.new(rng.between(20, 64), rng.between(1, 5), random_bytes(edit rng, memory_size))
-  style = random_style(edit rng)
+  mix = random_mix(edit rng)
   for _ in 0..60 {
-    pair.take_step(style, edit rng)
+    pair.take_step(mix, edit rng)
     if rng.choice(pair.model.held) is some(buffer) {
       expect pair.ring.give_back(buffer) and pair.model.give_back(buffer)
     }

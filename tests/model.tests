@@ -1,75 +1,8 @@
 // A slow, plain kernel, written from the rules. It keeps one list, and searches it for everything.
 // It shares only data types with the package.
 
-import random { Rng }
-import sysring { Completion, Counters, Devices, Io, Limits, Refusal, Request, Status, Transfer }
+import sysring { Completion, Counters, Devices, Io, Limits, Refusal, Request, Status }
 import ./helpers { end }
-
-// Half are zeros and many are small, so that two of them often make a length that fits a buffer.
-pub fn random_bytes(edit rng: Rng, count: Size) -> List<u8> {
-  List.filled_by(count, _ => u8(rng.below([1, 1, 1, 4, 6, 256][rng.below(6)])))
-}
-
-// Makes each forward that has no read before it into a nop.
-pub fn drop_stray_forwards(edit requests: [Request]) {
-  for i in 0..requests.size {
-    if requests[i].op is :forward(_) and nearest_read(requests[..i]) is none {
-      requests[i].op = :nop
-    }
-  }
-}
-
-// Streams that are as awkward as the Devices trait allows: they move at most three bytes in a call,
-// and raise false alarms. Stream 3 is broken. The log has every call that a kernel makes.
-pub data Streams {
-  contents: List<List<u8>> = [[], [], []],
-  closed: List<u32> = [],
-  ready: List<u32> = [],
-  log: List<(Text, u32, Int)> = [],
-}
-
-const stream_capacity = 5
-
-fn Streams.fault(self, descriptor: u32) -> Transfer? {
-  if descriptor == 3 { :io_error } else if descriptor > 3 { :bad_descriptor } else { none }
-}
-
-pub fn Streams.close(edit self, descriptor: u32) {
-  @closed.push(descriptor)
-  @ready.push(descriptor)
-}
-
-pub Streams is Devices {
-  fn read(edit self, descriptor: u32, edit buffer: [u8]) -> Transfer {
-    @log.push(("read", descriptor, buffer.size))
-    if @fault(descriptor) is some(fault) { return fault }
-
-    count = min(min(buffer.size, 3), @contents[descriptor].size)
-    if count == 0 {
-      return if @closed.has(descriptor) { :closed } else { :would_block }
-    }
-
-    for i in 0..count { buffer[i] = @contents[descriptor].remove(0) }
-    @ready.push(descriptor)
-    :moved(count)
-  }
-
-  fn write(edit self, descriptor: u32, buffer: [u8]) -> Transfer {
-    @log.push(("write", descriptor, buffer.size))
-    if @fault(descriptor) is some(fault) { return fault }
-    if @closed.has(descriptor) { return :closed }
-
-    count = min(min(buffer.size, 3), stream_capacity - @contents[descriptor].size)
-    if count == 0 { return :would_block }
-    @contents[descriptor].extend(buffer[..count])
-    @ready.push(descriptor)
-    :moved(count)
-  }
-
-  fn next_ready(edit self) -> u32? {
-    if @ready.is_empty() { none } else { @ready.remove(0) }
-  }
-}
 
 pub data Job {
   request: Request,

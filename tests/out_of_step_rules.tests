@@ -3,7 +3,8 @@
 
 import random { Rng }
 import sysring { Batch, Completion, Devices, Io, Limits, Op, Request, Ring, Transfer }
-import ./model { Model, drop_stray_forwards, random_bytes }
+import ./draws { Mix, random_bytes }
+import ./model { Model }
 
 const descriptors: List<u32> = [0, 1 << 31, u32.max_value()]
 
@@ -40,26 +41,19 @@ Flaky is Devices {
   fn next_ready(edit self) -> u32? { @ready.pop() }
 }
 
-fn random_request(edit rng: Rng, tag: Int, is_last: Bool) -> Request {
-  descriptor = descriptors[rng.below(descriptors.size)]
-  io = Io { descriptor, address: 16, size: u32(rng.below(8)) }
-  ops: List<Op> = [
-    :read(io),
-    :read_exact(io),
-    :read_message(io),
-    :read_shared(descriptor),
-    :write(io),
-    :forward(descriptor),
-    :cancel(u64(max(tag - rng.below(8), 0))),
-  ]
+fn random_descriptor(edit rng: Rng) -> u32 { descriptors[rng.below(descriptors.size)] }
 
-  Request {
-    tag: u64(tag),
-    op: ops[rng.below(ops.size)],
-    timeout: if rng.chance(0.5) { rng.below(3) * 1us } else { none },
-    links_next: not is_last and rng.chance(0.4),
-    is_barrier: rng.chance(0.02),
-  }
+fn draw_io(edit rng: Rng, _position: Int) -> Io {
+  Io { descriptor: random_descriptor(edit rng), address: 16, size: u32(rng.below(8)) }
+}
+
+const mix = Mix {
+  ops: [:read, :read_exact, :read_message, :read_shared, :write, :forward, :cancel],
+  draw_io,
+  timeout_steps: 3,
+  timeout_chance: 0.5,
+  link_chance: 0.4,
+  barrier_chance: 0.02,
 }
 
 fn stream_of(op: Op) -> Stream? {
@@ -101,15 +95,13 @@ fn History.take_step(edit self, edit rng: Rng) {
   match rng.below(10) {
     0..=2 => {
       count = min(rng.below(7), @ring.room())
-      var requests =
-        List.filled_by(count, i => random_request(edit rng, @accepted.size + i, i == count - 1))
-      drop_stray_forwards(edit requests)
+      requests = mix.batch(edit rng, count, @accepted.size)
       @ring.submit(Batch.of(requests).packed)
       _ = @model.submit(requests)
       @accepted.extend(requests)
     }
     3..=5 => {
-      descriptor = descriptors[rng.below(descriptors.size)]
+      descriptor = random_descriptor(edit rng)
       @ring.interrupt((edit flaky) => flaky.ready.push(descriptor))
       @model.devices.ready.push(descriptor)
       @model.settle()

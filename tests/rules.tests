@@ -2,8 +2,9 @@
 // kernel, these checks know nothing of the order in which things are scheduled.
 
 import random { Rng }
-import sysring { Batch, Completion, Io, Limits, Op, Request, Ring }
+import sysring { Batch, Completion, Io, Limits, Request, Ring }
 import ../pipes { Pipes }
+import ./draws { Mix }
 import ./helpers { collect, drain, pipes_of }
 
 const rounds = 60
@@ -22,28 +23,25 @@ data History {
   received: List<u8> = [],   // What the world took from it.
 }
 
-fn random_request(edit rng: Rng, tag: Int, is_last: Bool) -> Request {
-  (address, size) = (u32(tag * buffer_size), u32(rng.below(buffer_size)))
-  ops: List<Op> = [
-    :read(Io { descriptor: inbox, address, size }),
-    :read_exact(Io { descriptor: inbox, address, size }),
-    :write(Io { descriptor: outbox, address, size }),
-    :timer(rng.below(4) * 1ms),
-    :cancel(u64(max(tag - rng.below(8), 0))),
-  ]
+fn draw_io(edit rng: Rng, position: Int) -> Io {
+  Io { descriptor: inbox, address: u32(position * buffer_size), size: u32(rng.below(buffer_size)) }
+}
 
-  Request {
-    tag: u64(tag),
-    op: ops[rng.below(ops.size)],
-    timeout: if rng.chance(0.3) { rng.below(4) * 1ms } else { none },
-    links_next: not is_last and rng.chance(0.5),
-    is_barrier: rng.chance(0.1),
-  }
+const mix = Mix {
+  ops: [:read, :read_exact, :write, :timer, :cancel],
+  draw_io,
+  writes_to: outbox,
+  time_step: 1ms,
+  delay_steps: 4,
+  timeout_steps: 4,
+  timeout_chance: 0.3,
+  link_chance: 0.5,
+  barrier_chance: 0.1,
 }
 
 fn History.submit(edit self, edit ring: Ring<Pipes>, edit rng: Rng) {
   (first, count) = (@accepted.size, 1 + rng.below(max_batch))
-  requests = List.filled_by(count, i => random_request(edit rng, first + i, i == count - 1))
+  requests = mix.batch(edit rng, count, first)
   edit buffers = ring.memory()[first * buffer_size..(first + count) * buffer_size]
   for edit byte in buffers { byte = u8('a' + rng.below(26)) }
 
@@ -86,9 +84,7 @@ fn random_history(seed: u32) -> History {
     }
 
     if rng.chance(0.5) { history.received.extend(drain(edit ring, outbox)) }
-    if rng.chance(0.5) {
-      _ = ring.cancel(u64(max(history.accepted.size - rng.below(8), 0)))
-    }
+    if rng.chance(0.5) { _ = ring.cancel(mix.target(edit rng, history.accepted.size)) }
 
     if rng.chance(0.5) { ring.advance_to(ring.now() + 1ms) }
     if rng.chance(0.5) { history.collect(edit ring) }
