@@ -1,8 +1,10 @@
+// Compares a small ring with the plain kernel, on awkward devices, with every kind of call.
+
 import random { Rng }
-import sysring { Batch, Io, Limits, Refusal, Request, Ring }
+import sysring { Io, Limits, Request }
 import ./draws { FewTags, Mix, drop_stray_forwards, random_bytes }
 import ./helpers { end }
-import ./model { Model }
+import ./pairs { Pair, interrupt }
 import ./streams { Streams }
 
 const memory_size = 32
@@ -48,56 +50,26 @@ fn random_batch(edit rng: Rng) -> List<Request> {
   requests
 }
 
-fn try_submit(edit ring: Ring<Streams>, requests: [Request]) -> Refusal? {
-  ring.submit(Batch.of(requests).packed) catch refusal { return refusal }
-  none
-}
-
-// Does the same thing to both, as the outside world.
-fn interrupt(edit ring: Ring<Streams>, edit model: Model<Streams>, event: fn(edit Streams)) {
-  ring.interrupt((edit streams) => event(edit streams))
-  event(edit model.devices)
-  model.settle()
-}
-
-fn take_step(edit ring: Ring<Streams>, edit model: Model<Streams>, edit rng: Rng) {
+fn take_step(edit pair: Pair<Streams, Streams>, edit rng: Rng) {
   descriptor = u32(rng.below(3))
   match rng.below(126) {
-    0..=34 => {
-      requests = random_batch(edit rng)
-      expect try_submit(edit ring, requests) == model.submit(requests)
-    }
-    35..=46 => {
-      tag = mix.target(edit rng)
-      expect ring.cancel(tag) == model.cancel(tag)
-    }
-    47..=56 => {
-      for _ in 0..rng.below(6) { model.tick() }
-      ring.advance_to(model.now)
-    }
-    57..=61 => {
-      (count, until) = (rng.below(5), model.now + rng.below(6) * 1us)
-      expect ring.wait(count, until) == model.wait(count, until)
-    }
+    0..=34 => _ = pair.submit(random_batch(edit rng))
+    35..=46 => pair.cancel(mix.target(edit rng))
+    47..=56 => pair.pass_time(rng.below(6))
+    57..=61 => pair.wait(rng.below(5), pair.model.now + rng.below(6) * 1us)
     62..=70 => {
       bytes = random_bytes(edit rng, 1 + rng.below(3))
-      interrupt(edit ring, edit model, (edit streams) => { _ = streams.write(descriptor, bytes) })
+      interrupt(edit pair, (edit streams) => { _ = streams.write(descriptor, bytes) })
     }
-    71..=78 => interrupt(edit ring, edit model, (edit streams) => {
+    71..=78 => interrupt(edit pair, (edit streams) => {
       var buffer = [u8(0); 3]
       _ = streams.read(descriptor, edit buffer)
     })
-    79 => interrupt(edit ring, edit model, (edit streams) => streams.close(descriptor))
-    80..=84 => {
-      count = model.completions.size + rng.below(5)
-      expect ring.wait(count, end) == model.wait(count, end)
-    }
-    85..=99 => {
-      number = rng.below(model.limits.shared_buffers + 1)
-      expect ring.give_back(number) == model.give_back(number)
-    }
-    100..=105 => expect ring.give_back_all() == model.give_back_all()
-    else => for _ in 0..rng.below(20) { expect ring.next_completion() == model.next_completion() }
+    79 => interrupt(edit pair, (edit streams) => streams.close(descriptor))
+    80..=84 => pair.wait(pair.model.completions.size + rng.below(5), end)
+    85..=99 => _ = pair.give_back(rng.below(pair.model.limits.shared_buffers + 1))
+    100..=105 => pair.give_back_all()
+    else => for _ in 0..rng.below(20) { _ = pair.next_completion() }
   }
 }
 
@@ -111,26 +83,16 @@ fn compare_histories(seed: u32, start: Duration) {
     shared_size: rng.below(9),
   }
 
-  var ring = Ring.new(Streams {}, limits)
-  var model = Model {
-    limits,
-    memory: random_bytes(edit rng, memory_size),
-    devices: Streams {},
-    now: start,
-  }
-
-  ring.memory().copy_from(model.memory)
-  ring.advance_to(start)
+  var pair = Pair.new(Streams {}, Streams {}, limits, random_bytes(edit rng, memory_size))
+  pair.pass_time(1, step: start)
 
   for _ in 0..150 {
-    take_step(edit ring, edit model, edit rng)
-    expect ring.counters == model.counters and ring.now() == model.now
-    expect ring.pending() == model.pending().size
-    expect ring.memory() == model.memory and ring.devices == model.devices
+    take_step(edit pair, edit rng)
+    pair.expect_same_state()
+    expect pair.ring.devices == pair.model.devices
   }
 
-  for completion in model.completions { expect ring.next_completion() == completion }
-  expect ring.next_completion() is none
+  while pair.next_completion() is not none {}
 }
 
 test "the ring does just what the plain kernel does" (seed: u32) { compare_histories(seed, 0s) }

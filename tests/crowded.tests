@@ -2,11 +2,10 @@
 // in long chains, and their tags and descriptors collide in any table that's indexed by low bits.
 
 import random { Rng }
-import sysring { Batch, Io, Limits, Ring }
+import sysring { Io, Limits }
 import ../pipes { Pipes }
 import ./draws { FewTags, Mix, random_bytes }
-import ./helpers { collect }
-import ./model { Model }
+import ./pairs { Pair }
 import ./plain_pipes { PlainPipes }
 
 const memory_size = 64
@@ -52,74 +51,56 @@ fn random_mix(edit rng: Rng) -> Mix {
   }
 }
 
-data Pair { ring: Ring<Pipes>, model: Model<PlainPipes> }
-
-fn Pair.new(pool: Int, shared_buffers: Int, memory: List<u8>) -> Pair {
+fn random_pair(edit rng: Rng) -> Pair<Pipes, PlainPipes> {
   var pipes = Pipes.new(), plain = PlainPipes {}
   for _ in 0..pipe_count { expect pipes.open(16) == plain.open(16) }
 
-  limits = Limits { pool, completions: pool, memory: memory.size, shared_buffers, shared_size: 12 }
-  var ring = Ring.new(pipes, limits)
-  ring.memory().copy_from(memory)
-  Pair { ring, model: Model { limits, memory, devices: plain } }
+  (pool, shared_buffers) = (rng.between(20, 64), rng.between(1, 5))
+  limits = Limits { pool, completions: pool, memory: memory_size, shared_buffers, shared_size: 12 }
+  Pair.new(pipes, plain, limits, random_bytes(edit rng, memory_size))
 }
 
 // The outside world uses several pipes in one event, so that several are ready at once.
-fn Pair.interrupt(edit self, edit rng: Rng) {
-  @ring.interrupt(
-    (edit pipes) => for _ in 0..rng.below(6) {
-      descriptor = random_descriptor(edit rng)
-      bytes = random_bytes(edit rng, 1 + rng.below(20))
-      if rng.chance(0.6) {
-        expect pipes.write(descriptor, bytes) == @model.devices.write(descriptor, bytes)
-      } else {
-        var found = copy bytes, expected = copy bytes
-        expect pipes.read(descriptor, edit found) == @model.devices.read(descriptor, edit expected)
-        expect found == expected
-      }
+fn use_pipes(edit pipes: Pipes, edit plain: PlainPipes, edit rng: Rng) {
+  for _ in 0..rng.below(6) {
+    descriptor = random_descriptor(edit rng)
+    bytes = random_bytes(edit rng, 1 + rng.below(20))
+    if rng.chance(0.6) {
+      expect pipes.write(descriptor, bytes) == plain.write(descriptor, bytes)
+    } else {
+      var found = copy bytes, expected = copy bytes
+      expect pipes.read(descriptor, edit found) == plain.read(descriptor, edit expected)
+      expect found == expected
     }
-  )
-
-  @model.settle()
+  }
 }
 
-fn Pair.take_step(edit self, mix: Mix, edit rng: Rng) {
+fn take_step(edit pair: Pair<Pipes, PlainPipes>, mix: Mix, edit rng: Rng) {
   match rng.below(10) {
     0..=2 => {
-      count = min(rng.below(24), @ring.room())
-      requests = mix.batch(edit rng, count)
-      @ring.submit(Batch.of(requests).packed)
-      expect @model.submit(requests) is none
+      count = min(rng.below(24), pair.ring.room())
+      expect pair.submit(mix.batch(edit rng, count)) is none
     }
-    3..=5 => @interrupt(edit rng)
-    6..=8 => {
-      tag = mix.target(edit rng)
-      expect @ring.cancel(tag) == @model.cancel(tag)
+    3..=5 => {
+      pair.ring.interrupt((edit pipes) => use_pipes(edit pipes, edit pair.model.devices, edit rng))
+      pair.model.settle()
     }
-    else => {
-      for _ in 0..rng.below(4) { @model.tick(mix.time_step) }
-      @ring.advance_to(@model.now)
-    }
+    6..=8 => pair.cancel(mix.target(edit rng))
+    else => pair.pass_time(rng.below(4), mix.time_step)
   }
 }
 
 test "a crowded ring does just what the plain kernel does" (seed: u32) {
   var rng = random.new(seed)
-  var pair = Pair.new(rng.between(20, 64), rng.between(1, 5), random_bytes(edit rng, memory_size))
+  var pair = random_pair(edit rng)
   mix = random_mix(edit rng)
   for _ in 0..60 {
-    pair.take_step(mix, edit rng)
-    if rng.choice(pair.model.held) is some(buffer) {
-      expect pair.ring.give_back(buffer) and pair.model.give_back(buffer)
-    }
+    take_step(edit pair, mix, edit rng)
+    if rng.choice(pair.model.held) is some(buffer) { expect pair.give_back(buffer) }
+    if rng.chance(0.3) { pair.give_back_all() }
+    while pair.next_completion() is not none {}
 
-    if rng.chance(0.3) {
-      expect pair.ring.give_back_all() == pair.model.give_back_all()
-    }
-
-    for completion in collect(edit pair.ring) { expect pair.model.next_completion() == completion }
-    expect pair.model.completions == []
-    expect pair.ring.counters == pair.model.counters and pair.ring.memory() == pair.model.memory
+    pair.expect_same_state()
     expect pair.ring.room() == pair.model.limits.pool - pair.model.pending().size
   }
 }

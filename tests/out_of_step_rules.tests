@@ -2,9 +2,9 @@
 // the task is slow to collect.
 
 import random { Rng }
-import sysring { Batch, Completion, Devices, Io, Limits, Op, Request, Ring, Transfer }
+import sysring { Completion, Devices, Io, Limits, Op, Request, Transfer }
 import ./draws { Mix, random_bytes }
-import ./model { Model }
+import ./pairs { Pair, interrupt }
 
 const descriptors: List<u32> = [0, 1 << 31, u32.max_value()]
 
@@ -75,46 +75,37 @@ fn Seen.failed_partway(self) -> Bool {
 
 // A request's tag is its position among those accepted.
 data History {
-  ring: Ring<Flaky>,
-  model: Model<Flaky>,
+  pair: Pair<Flaky, Flaky>,
   accepted: List<Request> = [],
   seen: List<Seen> = [],
   collected_before: List<Int> = [],  // By completion, how many had been when it was posted.
-  expected: List<Completion?> = [],  // What the plain kernel gave in place of each.
 }
 
 fn History.collect_one(edit self) {
-  completion = @ring.next_completion() else return
+  completion = @pair.next_completion() else return
   stream = stream_of(@accepted[Int(completion.tag)].op)
-  stream_total = if stream is some(used) { @ring.devices.moved.get(used) else 0 } else { 0 }
+  stream_total = if stream is some(used) { @pair.ring.devices.moved.get(used) else 0 } else { 0 }
   @seen.push(Seen { completion, stream, stream_total })
-  @expected.push(@model.next_completion())
 }
 
 fn History.take_step(edit self, edit rng: Rng) {
   match rng.below(10) {
     0..=2 => {
-      count = min(rng.below(7), @ring.room())
+      count = min(rng.below(7), @pair.ring.room())
       requests = mix.batch(edit rng, count, @accepted.size)
-      @ring.submit(Batch.of(requests).packed)
-      _ = @model.submit(requests)
+      expect @pair.submit(requests) is none
       @accepted.extend(requests)
     }
     3..=5 => {
       descriptor = random_descriptor(edit rng)
-      @ring.interrupt((edit flaky) => flaky.ready.push(descriptor))
-      @model.devices.ready.push(descriptor)
-      @model.settle()
+      interrupt(edit @pair, (edit flaky) => flaky.ready.push(descriptor))
     }
-    6 => {
-      @model.tick()
-      @ring.advance_to(@model.now)
-    }
-    7 => _ = (@ring.give_back_all(), @model.give_back_all())
+    6 => @pair.pass_time(1)
+    7 => @pair.give_back_all()
     else => for _ in 0..rng.below(10) { @collect_one() }
   }
 
-  @collected_before.grow_to(@ring.counters.completed, @seen.size)
+  @collected_before.grow_to(@pair.ring.counters.completed, @seen.size)
 }
 
 fn random_history(seed: u32) -> History {
@@ -128,8 +119,8 @@ fn random_history(seed: u32) -> History {
   }
 
   devices = Flaky { rng: random.new(rng.below(1 << 32)) }
-  model = Model { limits, memory: List.filled(limits.memory, u8(0)), devices }
-  var history = History { ring: Ring.new(devices, limits), model }
+  pair = Pair.new(devices, devices, limits, List.filled(limits.memory, u8(0)))
+  var history = History { pair }
   for _ in 0..120 { history.take_step(edit rng) }
   for _ in 0..limits.completions { history.collect_one() }
   history
@@ -157,7 +148,6 @@ test "a request is out of step only for that reason, and then takes nothing" (se
 }
 
 test "the ring does just what the plain kernel does, on devices that fail partway" (seed: u32) {
-  history = random_history(seed)
-  expect history.seen.map(seen => some(seen.completion)) == history.expected
-  expect history.ring.counters == history.model.counters
+  // The pair compares each completion as the history collects it.
+  random_history(seed).pair.expect_same_state()
 }
