@@ -6,9 +6,8 @@ import sysring { Batch, Io, Limits, Op, Request, Ring }
 import ../pipes { Pipes }
 
 const truck_count = 100_000
-const sender_count = 2000
 const shared_buffers = 1000
-const shared_size = 4096
+const reply = "OK"
 const size = 1 << 20
 
 data Failed { rule: Text }
@@ -35,96 +34,84 @@ fn drain(edit ring: Ring<Pipes>, descriptor: u32, limit: Size) -> List<u8> {
   bytes
 }
 
-data Truck { uplink: u32, downlink: u32 }
+data Truck { uplink: u32, downlink: u32? }
 
-fn journal_reports() {
-  var pipes = Pipes.new(), batch = Batch.new(), rng = random.new(1)
-  journal = pipes.open(sender_count * shared_size)
-  var trucks = List.filled_by(truck_count, _ => Truck {
+// The trucks that have sent come first, in the order that they sent.
+data Fleet { ring: Ring<Pipes>, trucks: List<Truck>, journal: u32, sent: List<u8> = [] }
+
+// Parks a chain for each truck, which journals a report and may then reply to it.
+fn Fleet.new(shared_size: Size, journal_size: Size, has_replies: Bool) -> Fleet {
+  var pipes = Pipes.new(), batch = Batch.new()
+  journal = pipes.open(journal_size)
+  trucks = List.filled_by(truck_count, _ => Truck {
     uplink: pipes.open(shared_size),
-    downlink: pipes.open(2),
+    downlink: if has_replies { pipes.open(reply.size) } else { none },
   })
 
-  (pool, reply) = (3 * truck_count, shared_buffers * shared_size)
-  var ring = Ring.new(pipes, Limits {
-    pool,
-    completions: pool,
-    memory: reply + 2,
-    shared_buffers,
-    shared_size,
-  })
-
-  ring.memory()[reply..].copy_from("OK")
-  for number, truck in trucks {
-    tag = u64(3 * number)
+  reply_address = shared_buffers * shared_size
+  for truck in trucks {
+    tag = u64(batch.size())
     batch.add(Request { tag, op: :read_shared(truck.uplink), links_next: true })
-    batch.add(Request { tag: tag + 1, op: :forward(journal), links_next: true })
-    batch.add(Request {
-      tag: tag + 2,
-      op: :write(Io { descriptor: truck.downlink, address: u32(reply), size: 2 }),
-    })
+    batch.add(Request { tag: tag + 1, op: :forward(journal), links_next: has_replies })
+    if truck.downlink is some(descriptor) {
+      io = Io { descriptor, address: u32(reply_address), size: u32(reply.size) }
+      batch.add(Request { tag: tag + 2, op: :write(io) })
+    }
   }
 
+  (pool, memory) = (batch.size(), reply_address + if has_replies { reply.size } else { 0 })
+  limits = Limits { pool, completions: pool, memory, shared_buffers, shared_size }
+  var ring = Ring.new(pipes, limits)
+  if has_replies { ring.memory()[reply_address..].copy_from(reply) }
   ring.submit(batch.packed)
-  rng.shuffle(edit trucks)
-  lengths = [0, 4094] + List.filled_by(sender_count - 2, _ => rng.below(4095))
-  messages = lengths.map(length => concat([u16(length).le_bytes(), rng.bytes(length)]))
-  ring.interrupt((edit devices) => {
-    for i, message in messages { _ = devices.write(trucks[i].uplink, message) }
-  })
+  Fleet { ring, trucks, journal }
+}
 
-  check("the senders' chains succeed", collect_and_give_back(edit ring) == 3 * sender_count)
-  check("the others are pending", ring.pending() == 294_000)
-  check(
-    "the journal is in order",
-    drain(edit ring, journal, sender_count * shared_size)
-      == messages.flat_map(message => copy message),
-  )
-  for i, truck in trucks {
-    check(
-      "only senders are answered",
-      drain(edit ring, truck.downlink, 2) == if i < sender_count { "OK" } else { "" },
-    )
+// Random trucks send a report each, in one event. The shortest and the longest are among them.
+fn Fleet.send_reports(edit self, senders: Size, longest: Size, seed: Int) {
+  var rng = random.new(seed)
+  rng.shuffle(edit @trucks)
+  lengths = [0, longest] + List.filled_by(senders - 2, _ => rng.below(longest + 1))
+  messages = lengths.map(length => concat([u16(length).le_bytes(), rng.bytes(length)]))
+  for message in messages { @sent.extend(message) }
+  @ring.interrupt((edit devices) => {
+    for i, message in messages { _ = devices.write(@trucks[i].uplink, message) }
+  })
+}
+
+fn Fleet.check_journal(edit self) {
+  journaled = drain(edit @ring, @journal, @sent.size + 1)
+  check("the journal has just those reports, in order", journaled == @sent)
+}
+
+// Two trucks send for each buffer, and each buffer is given back as soon as it's collected.
+fn journal_reports() {
+  senders = 2 * shared_buffers
+  var fleet = Fleet.new(shared_size: 4096, journal_size: senders * 4096, has_replies: true)
+  fleet.send_reports(senders, longest: 4094, seed: 1)
+
+  check("the senders' chains succeed", collect_and_give_back(edit fleet.ring) == 3 * senders)
+  check("the others are pending", fleet.ring.pending() == 294_000)
+  fleet.check_journal()
+  for i, truck in fleet.trucks {
+    answer = drain(edit fleet.ring, truck.downlink else panic("this fleet has replies"), reply.size)
+    check("only senders are answered", answer == if i < senders { reply } else { "" })
   }
 }
 
 // Ten trucks send for each buffer, and every tick ends with one call.
 fn give_back_by_ticks() {
-  (senders, buffer_size) = (10_000, 256)
-  var pipes = Pipes.new(), batch = Batch.new(), rng = random.new(2)
-  journal = pipes.open(senders * buffer_size)
-  var uplinks = List.filled_by(truck_count, _ => pipes.open(buffer_size))
-  var ring = Ring.new(pipes, Limits {
-    pool: 2 * truck_count,
-    completions: 2 * truck_count,
-    memory: shared_buffers * buffer_size,
-    shared_buffers,
-    shared_size: buffer_size,
-  })
-
-  for number, uplink in uplinks {
-    batch.add(Request { tag: u64(2 * number), op: :read_shared(uplink), links_next: true })
-    batch.add(Request { tag: u64(2 * number + 1), op: :forward(journal) })
-  }
-
-  ring.submit(batch.packed)
-  rng.shuffle(edit uplinks)
-  lengths = [0, 254] + List.filled_by(senders - 2, _ => rng.below(255))
-  messages = lengths.map(length => concat([u16(length).le_bytes(), rng.bytes(length)]))
-  ring.interrupt((edit devices) => {
-    for i, message in messages { _ = devices.write(uplinks[i], message) }
-  })
+  senders = 10 * shared_buffers
+  var fleet = Fleet.new(shared_size: 256, journal_size: senders * 256, has_replies: false)
+  fleet.send_reports(senders, longest: 254, seed: 2)
 
   for tick in 0..11 {
-    while ring.next_completion() is some(done) { check("all succeed", done.status is :ok) }
-    check("a tick gives back all", ring.give_back_all() == if tick < 10 { 1000 } else { 0 })
+    while fleet.ring.next_completion() is some(done) { check("all succeed", done.status is :ok) }
+    check("a tick gives back all", fleet.ring.give_back_all() == if tick < 10 { 1000 } else { 0 })
   }
 
-  check(
-    "the journal has just those messages",
-    drain(edit ring, journal, senders * buffer_size) == messages.flat_map(message => copy message),
-  )
-  check("a tick is at most one crossing", ring.counters.crossings == 10)
+  fleet.check_journal()
+  check("a tick is at most one crossing", fleet.ring.counters.crossings == 10)
 }
 
 // One read is forwarded a million times. Half of the forwards are canceled, from the last back.
