@@ -1,4 +1,4 @@
-test "each kind of stall has its own queue, which a read can leave at any time" {
+test "each kind of stall has its own queue, which a read or a write can leave at any time" {
   var stalls = Stalls.new(4)
   for slot in [u32(2), 0, 3] { stalls.push(:needs_a_buffer, slot) }
   stalls.push(:is_untried, 1)

@@ -25,7 +25,7 @@ data Truck {
   message: List<u8> = [],  // What its latest read moved.
   forwarded: List<u8> = [],
   journaled: List<u8> = [],
-  is_cut_off: Bool = false,  // A read failed in the middle of a message, so it has no more chains.
+  is_dropped: Bool = false,  // A read failed in the middle of a message, so it has no more chains.
 }
 
 data Server {
@@ -88,7 +88,7 @@ fn Server.note_read(edit self, number: Int, completion: Completion) {
   expect completion.moved <= size and (completion.status is :ok) == (completion.moved == size)
   truck.message = copy truck.unread[..completion.moved]
   truck.unread.remove_range(0, completion.moved)
-  truck.is_cut_off = 0 < completion.moved < size
+  truck.is_dropped = 0 < completion.moved < size
 
   bytes = copy @buffer(completion.buffer.map(buffer => Int(buffer)) else (shared_buffers + number))
   expect bytes.starts_with(@trucks[number].message)
@@ -130,7 +130,7 @@ fn Server.give_back_all(edit self) {
 
 fn Server.take_step(edit self, edit rng: Rng) {
   number = rng.below(truck_count)
-  if @trucks[number].pending == 0 and not @trucks[number].is_cut_off {
+  if @trucks[number].pending == 0 and not @trucks[number].is_dropped {
     @add_chain(number, edit rng)
   }
 

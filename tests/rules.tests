@@ -1,5 +1,6 @@
-// Checks the rules in NOTES.md on what a task and the outside world can see. Unlike the plain
-// kernel, these checks know nothing of the order in which things are scheduled.
+// Checks the rules in NOTES.md about completions, links, barriers and bytes, on what a task and the
+// outside world can see. Unlike the plain kernel, these checks know nothing of the order in which
+// things are scheduled.
 
 import random { Rng }
 import sysring { Batch, Completion, Io, Limits, Request, Ring }
